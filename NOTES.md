@@ -1,0 +1,26 @@
+# Notes
+
+## Open questions
+SPEC.md is silent on these, so each has a working answer.
+
+1. **What makes a report newer?** The sender's revision number for that precinct, and never the time
+   of arrival. A report gives the precinct's whole count, and not a difference.
+2. **Does a held report block older ones?** No. If revision 3 is held back and a sound revision 2
+   then arrives, 2 replaces the published 1, and 3 stays held. So the published count doesn't depend
+   on the order of arrival, and one wild report can't freeze a precinct.
+3. **What if one revision comes twice, with different votes?** The first sound one stays published.
+   The other is held back as a conflict until a higher revision settles it.
+4. **What is a change of leader?** Any difference, between one root and the next, in who has the
+   most votes in a county, a district or the whole election. The first lead counts, and so does
+   going into or out of a tie. A single precinct raises none.
+5. **How long is a root retained?** Until the operator prunes it. Nothing is removed otherwise.
+6. **How many contests?** One to a site. Counties and districts are two ways to divide its precincts.
+
+## Rules that must always hold
+1. From any published root, every area's votes equal the sum of its precincts exactly.
+2. A file that I can reach from a retained root never changes or disappears.
+3. An older report that arrives late never replaces a newer correction.
+4. No precinct is ever published with more votes than it has registered voters.
+5. A change of leader stays on the editors' list until one of them acknowledges it.
+6. A kill or a power cut loses no report that was taken, and never shows readers half an update.
+7. A report rewrites only its precinct and the totals above it.
