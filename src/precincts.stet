@@ -1,0 +1,91 @@
+// One precinct, and the rule that decides which of its reports counts.
+
+pub type Count = Int where it >= 0
+
+// This bound keeps the totals of millions of precincts exact, even in a browser's floats.
+pub type Voters = Int where 0 <= it <= 1_000_000_000
+
+// Roots are numbered in the order that they're published.
+pub type RootNumber = Int where it >= 1
+
+// A precinct's whole count, with a number for each candidate. A correction has a higher revision.
+pub data Report { revision: Count, votes: List<Count> }
+
+// What became of a report.
+pub type Outcome =
+  | counted
+  | duplicate        // It's the report that already counts.
+  | outdated         // A report that's at least as new counts.
+  | over_registered  // It's held back, for having more votes than there are voters.
+  | conflicting      // It's held back, for having the counted revision but other votes.
+
+pub type Precinct {
+  pub readonly id: Text,
+  pub readonly county: Text,
+  pub readonly district: Text,
+  pub readonly registered: Voters,
+  pub readonly counted: Report? = none,
+  pub readonly held: Report? = none,        // the newest report that's held back
+  pub readonly changed_in: RootNumber = 1,  // the first root to show the precinct as it is now
+}
+  // A precinct never counts more votes than it has voters.
+  claim if @counted is some(report) { report.votes.sum() <= @registered }
+
+pub fn Precinct.new(id: Str, county: Str, district: Str, registered: Voters) -> Precinct {
+  Precinct { id, county, district, registered }
+}
+
+// Counts down, since the sum of a wild report's votes may not fit in an Int.
+pub fn Report.fits(self, registered: Voters) -> Bool {
+  claim result == (@votes.sum() <= registered)
+
+  var remaining: Int = registered
+  for at, count in @votes {
+    invariant remaining == registered - @votes[..at].sum() and remaining >= 0
+
+    if count > remaining { return false }
+    remaining -= count
+  }
+
+  true
+}
+
+// Whether `after` still counts the report that `before` did, or else a newer one.
+pub spec fn never_goes_back(before: Precinct, after: Precinct) -> Bool {
+  was = before.counted else return true
+  after.counted is some(now) and (now == was or now.revision > was.revision)
+}
+
+fn Precinct.judge(self, report: Report) -> Outcome {
+  fits = report.fits(@registered)
+  if @counted is some(current) and report.revision <= current.revision {
+    if report == current { return :duplicate }
+    return if report.revision == current.revision and fits { :conflicting } else { :outdated }
+  }
+
+  if fits { :counted } else { :over_registered }
+}
+
+// Counts the report, holds it back or ignores it. `root` is the one that would publish it.
+pub fn Precinct.receive(edit self, report: Report, root: RootNumber) -> Outcome {
+  // A report is counted exactly when it's newer than the one that counts, and isn't too large.
+  spec is_newer = (old @counted) is not some(was) or report.revision > was.revision
+  claim (result is :counted) == (is_newer and report.votes.sum() <= @registered)
+  claim @counted == if result is :counted { report } else { old @counted }
+  claim never_goes_back(old self, self)
+
+  outcome = @judge(report)
+  match outcome {
+    :counted => {
+      @counted = report
+      @changed_in = root
+      if @held is some(held) and held.revision <= report.revision { @held = none }
+    }
+    :over_registered | :conflicting => {
+      if (@held?.revision else 0) <= report.revision { @held = report }
+    }
+    :duplicate | :outdated => {}
+  }
+
+  outcome
+}

@@ -1,0 +1,59 @@
+fn hundred_voters() -> Precinct { Precinct.new("a1", "Adams", "North", 100) }
+
+fn Precinct.send(edit self, revision: Count, first: Count, second: Count) -> Outcome {
+  @receive(Report { revision, votes: [first, second] }, 2)
+}
+
+test "a correction replaces a report, and a late report doesn't replace the correction" {
+  var precinct = hundred_voters()
+  expect precinct.send(1, 10, 20) == :counted
+  expect precinct.send(3, 5, 6) == :counted
+  expect precinct.send(2, 30, 40) == :outdated
+  expect precinct.send(3, 5, 6) == :duplicate
+  expect precinct.counted == Report { revision: 3, votes: [5, 6] } and precinct.held is none
+}
+
+test "full turnout counts, and one vote more is held back until it's corrected" {
+  var precinct = hundred_voters()
+  expect precinct.send(1, 50, 50) == :counted
+  expect precinct.send(2, 50, 51) == :over_registered
+  expect precinct.counted?.revision == 1 and precinct.held?.revision == 2
+  expect precinct.send(2, 50, 49) == :counted
+  expect precinct.held is none
+}
+
+test "votes whose sum would overflow are held back" {
+  var precinct = hundred_voters()
+  expect precinct.send(0, Int.max_value(), Int.max_value()) == :over_registered
+  expect precinct.counted is none and precinct.held?.revision == 0
+}
+
+test "the newest held report stays held, and doesn't block a sound older one" {
+  var precinct = hundred_voters()
+  expect precinct.send(4, 900, 0) == :over_registered
+  expect precinct.send(3, 800, 0) == :over_registered
+  expect precinct.send(2, 80, 0) == :counted
+  expect precinct.held == Report { revision: 4, votes: [900, 0] }
+}
+
+test "other votes under the counted revision are held back until a higher revision" {
+  var precinct = hundred_voters()
+  _ = precinct.send(1, 10, 20)
+  expect precinct.send(1, 20, 10) == :conflicting
+  expect precinct.send(1, 10, 20) == :duplicate
+  expect precinct.counted?.votes == [10, 20] and precinct.held?.votes == [20, 10]
+  _ = precinct.send(2, 20, 10)
+  expect precinct.held is none
+}
+
+type Revision = Int where 0 <= it <= 4
+type Votes = Int where 48 <= it <= 52
+
+// A batch is sent again after a crash, so a repeat has to be harmless.
+test "receiving a batch twice is the same as receiving it once" (batch: List<(Revision, Votes)>) {
+  var precinct = hundred_voters()
+  for (revision, votes) in batch { _ = precinct.send(revision, votes, 50) }
+  once = copy precinct
+  for (revision, votes) in batch { _ = precinct.send(revision, votes, 50) }
+  expect precinct == once
+}
