@@ -1,0 +1,118 @@
+// Reads the two kinds of CSV file: the list of precincts, and reports.
+import csv
+import unicode
+import ./ledger { Delivery, Ledger }
+import ./precincts { Count, Precinct, Report, Voters }
+
+// What's wrong with a file. One mistake refuses all of it.
+pub data Invalid { message: Text }
+
+// A report has these columns, and one for each candidate.
+const report_columns: List<Text> = ["precinct", "revision"]
+
+fn is_name(text: Str) -> Bool {
+  not text.is_empty()
+    and unicode.trim(text) == text
+    and not text.char_list().any(char => char.is_unsafe_to_print())
+}
+
+// Returns why these can't be an election's candidates, or none if they can.
+pub fn candidates_problem(candidates: [Text]) -> Text? {
+  for at, name in candidates {
+    if not is_name(name) or report_columns.has(name) { return "'{name}' can't be a candidate" }
+    if candidates[..at].has(name) { return "{name} is a candidate twice" }
+  }
+
+  none
+}
+
+fn invalid_row(row: csv.Reader, problem: Str) -> Invalid {
+  Invalid { message: "line {row.line}: {problem}" }
+}
+
+fn open_table(contents: [u8], columns: [Text]) -> csv.Reader {
+  // Without this, a count of 153 that was cut off in transit could be published as 15.
+  if not contents.ends_with("\n") {
+    fail Invalid { message: "it doesn't end with a line break, so it may have been cut off" }
+  }
+
+  text = contents.utf8() else fail Invalid { message: "it isn't UTF-8" }
+  var rows = csv.named_reader(text, ',') catch e { fail Invalid { message: "{e}" } }
+  rows.rename_columns(name => unicode.trim(name)) catch e { fail Invalid { message: "{e}" } }
+  for column in columns {
+    if not rows.names.has(column) { fail Invalid { message: "it has no column {column}" } }
+  }
+
+  rows
+}
+
+fn next_row(edit rows: csv.Reader) -> Bool {
+  rows.next() catch e { fail Invalid { message: "{e}" } }
+}
+
+fn cell(row: csv.Reader, column: Str) -> Text {
+  unicode.trim(row.get(column) else panic("the columns were checked"))
+}
+
+fn name_in(row: csv.Reader, column: Str) -> Text {
+  name = cell(row, column)
+  if not is_name(name) {
+    fail invalid_row(row, "{column} is blank or has a control character")
+  }
+
+  name
+}
+
+fn count_in(row: csv.Reader, column: Str) -> Count {
+  if cell(row, column).parse_digits(10) is some(number) and Count.of(number) is some(count) {
+    return count
+  }
+
+  fail invalid_row(row, "{column} must be a whole number, from 0 to 2^63 - 1")
+}
+
+pub fn parse_precincts(contents: [u8]) -> List<Precinct> {
+  var rows = open_table(contents, ["precinct", "county", "district", "registered"])
+  var precincts = List<Precinct>(), ids = Set<Text>()
+  while next_row(edit rows) {
+    id = name_in(rows, "precinct")
+    if ids.has(id) { fail invalid_row(rows, "precinct {id} is listed twice") }
+    ids.add(id)
+    registered = Voters.of(count_in(rows, "registered"))
+      else fail invalid_row(rows, "registered is over a billion")
+    precincts.push(Precinct.new(id, name_in(rows, "county"), name_in(rows, "district"), registered))
+  }
+
+  if precincts.is_empty() { fail Invalid { message: "it lists no precincts" } }
+  precincts
+}
+
+// Reads the reports of one election.
+pub type ReportParser { candidates: List<Text>, positions: Map<Text, Size> }
+
+pub fn ReportParser.new(election: Ledger) -> ReportParser {
+  var positions = Map<Text, Size>()
+  for at, precinct in election.precincts { positions[precinct.id] = at }
+  ReportParser { candidates: election.candidates, positions }
+}
+
+pub fn ReportParser.parse(self, contents: [u8]) -> List<Delivery> {
+  columns = report_columns + @candidates
+  var rows = open_table(contents, columns)
+
+  // To skip such a column would be to drop somebody's votes.
+  if rows.names.first_where(name => not columns.has(name)) is some(unknown) {
+    fail Invalid { message: "column '{unknown}' isn't a candidate" }
+  }
+
+  var batch = List<Delivery>()
+  while next_row(edit rows) {
+    id = name_in(rows, "precinct")
+    precinct = @positions.get(id) else fail invalid_row(rows, "there's no precinct {id}")
+    revision = count_in(rows, "revision")
+    votes = @candidates.map(candidate => count_in(rows, candidate))
+    batch.push(Delivery { precinct, report: Report { revision, votes } })
+  }
+
+  batch
+}

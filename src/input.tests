@@ -1,0 +1,77 @@
+const header = "precinct,county,district,registered\n"
+const roster = "{header}a1,Adams,North,100\nb1,Brown,North,50\n"
+
+fn parser() -> ReportParser {
+  ReportParser.new(Ledger.new(["Ada", "Bo"], parse_precincts(roster)))
+}
+
+fn precincts_problem(contents: [u8]) -> Text {
+  _ = parse_precincts(contents) catch e { return e.message }
+  "none"
+}
+
+fn report_problem(contents: [u8]) -> Text {
+  _ = parser().parse(contents) catch e { return e.message }
+  "none"
+}
+
+test "a spreadsheet's list of precincts is read" {
+  text =
+    "\u{feff}note, registered,precinct,county,district\r\nx, 7 ,\"Ward 1, East\",Doña Ana ,2\r\n"
+  expect parse_precincts(text) == [Precinct.new("Ward 1, East", "Doña Ana", "2", 7)]
+}
+
+test "a list of precincts with a mistake is refused" {
+  expect precincts_problem(header) == "it lists no precincts"
+  expect precincts_problem("precinct,county,registered\n") == "it has no column district"
+  expect precincts_problem("{roster}a1,Clark,South,1\n") == "line 4: precinct a1 is listed twice"
+  expect precincts_problem("{header}a1,,North,1\n")
+    == "line 2: county is blank or has a control character"
+  expect precincts_problem("{header}a\u{1b}1,Adams,North,1\n")
+    == "line 2: precinct is blank or has a control character"
+  expect precincts_problem("{header}a1,Adams,North,1000000000\n") == "none"
+  expect precincts_problem("{header}a1,Adams,North,1000000001\n")
+    == "line 2: registered is over a billion"
+}
+
+test "candidates need names of their own" {
+  expect candidates_problem(["Ada", "Bo"]) is none
+  expect candidates_problem(["Ada", "Bo", "Ada"]) == "Ada is a candidate twice"
+  name = each("", " Ada", "revision", "precinct")
+  expect candidates_problem([name]) == "'{name}' can't be a candidate"
+}
+
+test "a report's votes go by the names of its columns" {
+  expect parser().parse("Bo,revision,Ada,precinct\n9,3,4,b1\n")
+    == [Delivery { precinct: 1, report: Report { revision: 3, votes: [4, 9] } }]
+}
+
+test "a file of reports with a mistake is refused" {
+  columns = "precinct,revision,Ada,Bo"
+  expect report_problem("{columns}\na1,1,2,3\nz9,1,2,3\n") == "line 3: there's no precinct z9"
+  expect report_problem("precinct,revision,Ada\n") == "it has no column Bo"
+  expect report_problem("{columns},Cy\n") == "column 'Cy' isn't a candidate"
+  expect report_problem("{columns}, Bo\na1,1,2,3,4\n")
+    == "two columns have the same name, on line 1"
+  expect report_problem("{columns}\na1,1,2\n").ends_with("on line 2")
+  expect report_problem([0xff, '\n']) == "it isn't UTF-8"
+
+  count = each("", "-1", "1.5", "many", "9223372036854775808")
+  expect report_problem("{columns}\na1,1,2,{count}\n")
+    == "line 2: Bo must be a whole number, from 0 to 2^63 - 1"
+}
+
+const two_reports = "precinct,revision,Ada,Bo\r\na1,1,10,53\r\n\"b1\",12,7,18\r\n"
+
+test "a file that's cut off never gives a wrong count" {
+  whole = parser().parse(two_reports)
+  part = parser().parse(two_reports.bytes[..each(0..two_reports.size)]) catch _ { return }
+  expect part == whole[..part.size]
+}
+
+test "a damaged file is refused, or fits the ledger" (position: u16, byte: u8) {
+  var contents = copy two_reports.bytes
+  contents[Int(position) % contents.size] = byte
+  batch = parser().parse(contents) catch _ { return }
+  expect batch.all(delivery => delivery.precinct < 2 and delivery.report.votes.size == 2)
+}
