@@ -1,21 +1,4 @@
-import ./precincts { Count }
-
-// Two counties and two districts that cross, with a precinct of 100 voters in each overlap.
-fn small_ledger() -> Ledger {
-  Ledger.new(
-    ["Ada", "Bo"],
-    [
-      Precinct.new("a1", "Adams", "North", 100),
-      Precinct.new("a2", "Adams", "South", 100),
-      Precinct.new("b1", "Brown", "North", 100),
-      Precinct.new("b2", "Brown", "South", 100),
-    ],
-  )
-}
-
-fn delivery(precinct: Size, revision: Count, ada: Count, bo: Count) -> Delivery {
-  Delivery { precinct, report: Report { revision, votes: [ada, bo] } }
-}
+import ./samples { delivery, small_ledger }
 
 test "a batch makes one new root, and only if something in it is counted" {
   var ledger = small_ledger()
