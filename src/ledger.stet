@@ -1,4 +1,5 @@
 // All that a site knows about its election. The published files are worked out from this alone.
+import bytes { Bytes }
 import ./areas { Area, Division }
 import ./precincts { Outcome, Precinct, Report, RootNumber, never_goes_back }
 
@@ -15,6 +16,8 @@ pub type Ledger {
     @precincts.size == (old @precincts).size
       and every at, precinct in @precincts { never_goes_back((old @precincts)[at], precinct) }
   }
+
+pub Ledger is Bytes { is_saved = true }
 
 pub fn Ledger.new(take candidates: List<Text>, take precincts: List<Precinct>) -> Ledger {
   Ledger { candidates, precincts }

@@ -1,4 +1,5 @@
 // One precinct, and the rule that decides which of its reports counts.
+import bytes { Bytes }
 
 pub type Count = Int where it >= 0
 
@@ -30,6 +31,8 @@ pub type Precinct {
 }
   // A precinct never counts more votes than it has voters.
   claim if @counted is some(report) { report.votes.sum() <= @registered }
+
+pub Precinct is Bytes
 
 pub fn Precinct.new(id: Str, county: Str, district: Str, registered: Voters) -> Precinct {
   Precinct { id, county, district, registered }

@@ -1,0 +1,2 @@
+// A failure, in words for the operator.
+pub data Problem { message: Text }

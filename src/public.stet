@@ -1,0 +1,97 @@
+// The folder that readers see: files/, roots/ and the link that says which root is current.
+import file_changes
+import file_details
+import io
+import system
+import ./precincts { RootNumber }
+import ./problem { Problem }
+import ./tree { File, Tree, files_folder, roots_folder }
+
+const link_name = "current.json"
+const next_link_name = ".next"
+
+pub type Public { folder: io.Folder }
+
+pub data Root { number: RootNumber, name: Text }
+
+// How each file below a root got there. One that's salvaged was finished by an interrupted run.
+pub data Publication { root: RootNumber, written: Int = 0, salvaged: Int = 0, reused: Int = 0 }
+
+pub fn Public.create(site: io.Folder) -> Public {
+  for name in [files_folder, roots_folder] { site.make_folders("public/{name}") }
+  Public.open(site)
+}
+
+pub fn Public.open(site: io.Folder) -> Public { Public { folder: site.subfolder("public") } }
+
+fn Root.from_name(name: Str) -> Root? {
+  number = try RootNumber.of(try name.cut('-').0.parse_digits(10))
+  Root { number, name }
+}
+
+pub fn Root.path(self) -> Text { "{roots_folder}/{@name}" }
+
+// Returns none before the first root is published.
+pub fn Public.current(self) -> Root? {
+  target = file_details.link_target_in(@folder, link_name) catch io.Error { reason: :missing, .. } {
+    return none
+  }
+
+  name = system.decode_file_name(target)
+  Root.from_name(name.trim_prefix("{roots_folder}/"))
+    else fail Problem { message: "{@folder.name_of(link_name)} doesn't lead to a root" }
+}
+
+// Makes the link durable, in case the run that flipped it was killed before it could.
+pub fn Public.sync_link(self) { @folder.sync() }
+
+// Makes this tree the current one. It's safe to call again after any failure.
+pub fn Public.publish(self, files: Tree) -> Publication {
+  // A reader who follows the link finds every file there, even after a power cut.
+  claim before Public.flip_link(_, _) { Public.put_files returned _ and Public.put_root returned _ }
+
+  root = Root { number: files.root.changed_in, name: files.root.name }
+  publication = @put_files(files.files, root.number)
+  @put_root(files.root)
+  @flip_link(root)
+  publication
+}
+
+fn holds(folder: io.Folder, file: File) -> Bool {
+  contents = folder.read(file.name) catch io.Error { reason: :missing, .. } { return false }
+  contents == file.contents.bytes
+}
+
+// A file gets its name only after its contents are synced, so one that has its name is finished.
+fn Public.put_files(self, files: [File], root: RootNumber) -> Publication {
+  folder = @folder.subfolder(files_folder)
+  var publication = Publication { root }
+  options = file_changes.SaveOptions { mode: 0o666 }
+  file_changes.save_many(batch => {
+    for file in files {
+      if not holds(folder, file) {
+        batch.stage(folder, file.name, options, add => add(file.contents))
+        publication.written += 1
+      } else if file.changed_in == root {
+        publication.salvaged += 1
+      } else {
+        publication.reused += 1
+      }
+    }
+  })
+
+  folder.sync()  // The names of salvaged files may not be durable yet.
+  publication
+}
+
+fn Public.put_root(self, root: File) {
+  folder = @folder.subfolder(roots_folder)
+  if holds(folder, root) { folder.sync() } else { folder.save(root.name, root.contents) }
+}
+
+// A rename replaces the link in one step, so readers never find it missing.
+fn Public.flip_link(self, root: Root) {
+  @folder.remove(next_link_name, durable: false)
+  file_details.make_symlink_below(@folder, next_link_name, root.path())
+  @folder.rename(next_link_name, link_name)
+}

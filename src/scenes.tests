@@ -1,0 +1,78 @@
+// Helpers for the tests that run the real main on a simulated machine.
+import io
+import json
+import system
+import server/scenarios { CommandResult, run_command, write_file }
+
+pub const precinct_list = """
+  precinct,county,district,registered
+  a1,Adams,North,100
+  a2,Adams,South,100
+  b1,Brown,North,100
+  b2,Brown,South,100
+
+  """
+
+pub const init_command = "init site precincts.csv Ada Bo"
+
+// Runs a command that has to succeed, and returns what it printed.
+pub fn output_of(command: Str) -> Text {
+  ended = run_command(command)
+  expect (ended.exit_code, ended.stderr) == (0, "")
+  ended.stdout
+}
+
+pub fn failure(message: Str) -> CommandResult {
+  CommandResult { exit_code: 1, stderr: "totals: {message}\n" }
+}
+
+pub fn set_up_site() {
+  write_file("precincts.csv", precinct_list)
+  _ = output_of(init_command)
+}
+
+pub fn write_reports(path: Str, rows: [Text]) {
+  write_file(path, "precinct,revision,Ada,Bo\n" + rows.map(row => "{row}\n").join(""))
+}
+
+pub fn submit_rows(rows: [Text]) -> CommandResult {
+  write_reports("reports.csv", rows)
+  run_command("submit site reports.csv")
+}
+
+// What a reader needs of a file. It's declared again here, so that a change to the format shows.
+pub data ReadPage { id: Text, changed_in: Int, votes: Map<Text, Int>, parts: List<ReadLink> }
+pub data ReadLink { file: Text }
+pub ReadPage is json.Json
+
+fn public_path(file: Str) -> Path { system.any_path("site/public/{file}") }
+
+pub fn read_page(file: Str) -> ReadPage {
+  text = io.read_text(public_path(file)) catch e { panic("{e}") }
+  json.decode<ReadPage>(text) catch e { panic("{file}: {e}") }
+}
+
+// Walks down from a root as a reader does, checks each sum, and returns the votes by id.
+pub fn votes_below(root: Str) -> Map<Text, List<Int>> {
+  total = read_page(root)
+  var found = Map.of_pairs([(total.id, total.votes.values())])
+  for area in total.parts.map(link => read_page(link.file)) {
+    precincts = area.parts.map(link => read_page(link.file))
+    for candidate, votes in area.votes {
+      expect votes == precincts.sum(precinct => precinct.votes[candidate])
+    }
+
+    found[area.id] = area.votes.values()
+    for precinct in precincts {
+      expect found.get_or_insert(precinct.id, precinct.votes.values()) == precinct.votes.values()
+    }
+  }
+
+  for candidate in 0..2 {
+    expect found["all"][candidate] == ["a1", "a2", "b1", "b2"].sum(id => found[id][candidate])
+  }
+
+  found
+}
+
+pub fn published_votes(id: Str) -> List<Int> { votes_below("current.json")[id] }

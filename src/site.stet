@@ -1,0 +1,76 @@
+// A site is a folder with a private ledger, and the public tree that's made from it.
+//
+// A change is saved in the ledger first, and published afterward. If a run is killed in between,
+// the next one renders the same tree from the same ledger, and writes whatever is still missing.
+import bytes
+import io
+import ./ledger { Ledger }
+import ./problem { Problem }
+import ./public { Public, Publication }
+import ./tree
+
+const ledger_name = "ledger"
+
+pub type Site { folder: io.Folder }
+
+pub fn Site.open_to_read(path: Path) -> Site { Site { folder: io.Folder.open_to_read(path) } }
+pub fn Site.open_to_edit(path: Path) -> Site { Site { folder: io.Folder.open_to_edit(path) } }
+
+// Sets a site up, and publishes its first root. The same call again finishes an interrupted one.
+pub fn create(path: Path, election: Ledger) -> List<Publication> {
+  site = Site { folder: io.Folder.open_or_create(path) }
+  site.start_ledger(election)
+  site.change(_ => {})
+}
+
+fn Site.start_ledger(self, election: Ledger) {
+  _lock = @folder.lock()
+  readers = Public.create(@folder)
+  if @folder.exists(ledger_name) and @load() == election { return }
+  if @folder.exists(ledger_name) or readers.current() is not none {
+    fail Problem { message: "{@folder.name} already has an election" }
+  }
+
+  @save(election)
+}
+
+// A save replaces the ledger in one step, so reading it needs no lock.
+pub fn Site.load(self) -> Ledger {
+  saved = @folder.read(ledger_name) catch io.Error { reason: :missing, .. } {
+    fail Problem { message: "{@folder.name} has no ledger, so it isn't a site" }
+  }
+
+  bytes.try_decode<Ledger>(saved)
+    else fail Problem { message: "{@folder.name_of(ledger_name)} is damaged" }
+}
+
+fn Site.save(self, election: Ledger) { @folder.save(ledger_name, bytes.encode(election)) }
+
+// Every change to the ledger goes through here, one run at a time. Returns the roots that it
+// published: one that an earlier run left unfinished, and one for this change.
+pub fn Site.change<E>(self, change: fn(edit Ledger) fails E) -> List<Publication> {
+  _lock = @folder.lock()
+  was = @load()
+  readers = Public.open(@folder)
+
+  // An earlier run may have been killed between a rename and its sync.
+  @folder.sync()
+  readers.sync_link()
+
+  var publications = List<Publication>()
+  if readers.current()?.number != was.root { publications.push(publish(readers, was)) }
+
+  var now = copy was
+  change(edit now)
+  if now != was { @save(now) }
+  if now.root != was.root { publications.push(publish(readers, now)) }
+  publications
+}
+
+fn publish(readers: Public, election: Ledger) -> Publication {
+  readers.publish(tree.render(election)) catch io.Error(cause) {
+    fail Problem {
+      message: "root {election.root} is saved, but isn't published yet: {cause.unquoted()}",
+    }
+  }
+}
