@@ -14,7 +14,9 @@ import ./site { Site }
 // Publishes an election's results as a tree of small files whose totals agree.
 type Command =
   | init(site: cli.File, precincts: cli.File, candidates: Names)  // set up a site
-  | submit(site: cli.File, reports: Files)                        // publish files of reports
+  | submit(site: cli.File, reports: Files)  // publish files of reports
+  | status(site: cli.File)  // show the count, and what needs attention
+  | recover(site: cli.File)  // finish an interrupted run, then show the status
 
 Command is cli.Cli
 
@@ -65,10 +67,23 @@ fn submit(target: Site, files: [cli.File]) -> Ending {
   ending
 }
 
+fn status(target: Site) -> Ending {
+  (election, is_published) = target.look()
+  for line in messages.status(election, is_published) { Console.print(line) }
+  :done
+}
+
+fn recover(target: Site) -> Ending {
+  print_publications(target.change(_ => {}))
+  status(target)
+}
+
 fn run(command: Command) -> Ending {
   match command {
     :init(folder, list, candidates) => init(folder.path(), list, candidates)
     :submit(folder, files) => submit(Site.open_to_edit(folder.path()), files)
+    :status(folder) => status(Site.open_to_read(folder.path()))
+    :recover(folder) => recover(Site.open_to_edit(folder.path()))
   }
 }
 

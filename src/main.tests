@@ -1,8 +1,13 @@
 // These tests run the real main on a simulated machine.
-import server/scenarios { CommandResult, remove_file, run_command, write_file }
+import io
+import tasks
+import server/scenarios {
+  CommandResult, check_all_or_nothing, check_concurrent, power_loss, read_file_bytes, remove_file,
+  run_command, set_disk_fault, write_file,
+}
 import ./scenes {
-  failure, init_command, output_of, precinct_list, published_votes, set_up_site, submit_rows,
-  write_reports,
+  failure, init_command, votes_below, roots, output_of, precinct_list, published_votes, set_up_site,
+  submit_rows, write_reports,
 }
 
 fn with_no_site(scene: fn()) {
@@ -85,5 +90,125 @@ test "a missing or damaged ledger is never taken for an empty one" with scenario
     expect submit_rows(["a1,1,5,6"]) == failure("site/ledger is damaged")
     remove_file("site/ledger")
     expect submit_rows(["a1,1,5,6"]) == failure("site has no ledger, so it isn't a site")
+  })
+}
+
+test "status gives the count, and why each report is held" with scenarios {
+  with_site(() => {
+    _ = submit_rows(["a1,1,0,0", "a1,1,6,5", "b2,4,50,51"])
+    expect output_of("status site").lines() == [
+      "root 2 is published",
+      "1 of 4 precincts: Ada 0, Bo 0",
+      "held: a1 revision 1 has Ada 6, Bo 5, but that revision is counted with other votes",
+      "held: b2 revision 4 has Ada 50, Bo 51, but only 100 are registered",
+    ]
+  })
+}
+
+test "a ledger from a backup can't take the site back" with scenarios {
+  with_site(() => {
+    backup = read_file_bytes("site/ledger") else panic("init saves a ledger")
+    _ = submit_rows(["a1,2,5,6"])
+    write_file("site/ledger", backup)
+    expect submit_rows(["a1,1,9,9"])
+      == failure("the ledger is older than root 2, which is published")
+    expect published_votes("all") == [5, 6]
+  })
+}
+
+test "a file that someone removed or damaged is put back before the next root" with scenarios {
+  with_site(() => {
+    names = io.list_names("site/public/files")
+    remove_file("site/public/files/{names[0]}")
+    for name in names[1..] { write_file("site/public/files/{name}", "\{\}") }
+    expect submit_rows(["a1,1,5,6"]).stdout.ends_with("8 written, 0 salvaged, 0 reused\n")
+    expect published_votes("all") == [5, 6]
+  })
+}
+
+test "recover salvages the files that an interrupted run had finished" with scenarios {
+  with_site(() => {
+    io.make_folders("site/public/.next/in the way")  // This stops the run just before the flip.
+    stopped = submit_rows(["a1,1,5,6"])
+    expect stopped.exit_code == 1
+      and stopped.stderr.contains("root 2 is saved, but isn't published")
+    expect output_of("status site").starts_with("root 2 is saved, but isn't published yet\n")
+    expect published_votes("all") == [0, 0]
+
+    io.remove_tree("site/public/.next")
+    expect output_of("recover site")
+      .starts_with("published root 2: 0 written, 3 salvaged, 5 reused")
+    expect published_votes("all") == [5, 6]
+  })
+}
+
+test "a full disk leaves the published root whole" with scenarios {
+  with_site(() => {
+    write_reports("reports.csv", ["a1,1,5,6"])
+    set_disk_fault(:full)
+    expect run_command("submit site reports.csv").exit_code == 1
+    expect published_votes("all") == [0, 0]
+    set_disk_fault(:ok)
+    _ = output_of("submit site reports.csv")
+    expect published_votes("all") == [5, 6]
+  })
+}
+
+test "whatever fails, readers see the old root or the new one, and it stays" with scenarios {
+  with_site(() => {
+    _ = submit_rows(["a1,1,1,2"])
+    write_reports("next.csv", ["a1,2,10,20", "b2,1,30,40"])
+    ended = simulate(() => run_command("submit site next.csv"))
+
+    seen = published_votes("all")
+    expect seen == [40, 60] or (seen == [1, 2] and ended.exit_code != 0)
+    for root in roots() { _ = votes_below(root) }
+
+    // What the ledger took is published by recover, without the reports being sent again.
+    was_taken = output_of("status site").starts_with("root 3")
+    expect was_taken or seen == [1, 2]
+    _ = output_of("recover site")
+    power_loss()
+    expect published_votes("all") == if was_taken { [40, 60] } else { [1, 2] }
+    expect output_of("status site").starts_with("root {if was_taken { 3 } else { 2 }} is published")
+  })
+}
+
+test "whatever fails, sending the reports again finishes the work once" with scenarios {
+  with_site(() => {
+    write_reports("reports.csv", ["a1,2,10,20", "b2,1,30,40"])
+    _ = simulate(() => run_command("submit site reports.csv"))
+    _ = output_of("submit site reports.csv")
+    power_loss()
+    expect published_votes("all") == [40, 60] and roots().size == 2
+    expect io.list_names("site/public/files").size == 8 + 6
+  })
+}
+
+test "whatever fails, init can be run again" with scenarios {
+  with_no_site(() => {
+    _ = simulate(() => run_command(init_command))
+    _ = output_of(init_command)
+    power_loss()
+    expect published_votes("all") == [0, 0]
+    expect output_of("status site").starts_with("root 1 is published")
+  })
+}
+
+test "several senders at once lose nothing, and a reader always finds totals that agree"
+    with scenarios {
+  with_site(() => {
+    for at, row in ["a1,2,1,2", "b1,1,10,20", "a1,1,50,50"] { write_reports("{at}.csv", [row]) }
+    simulate(only: [], () => {
+      _ = tasks.all(
+        () => tasks.map_index(3, at => output_of("submit site {at}.csv")),
+        () => for _ in 0..8 {
+          _ = published_votes("all")
+          _ = tasks.sleep(20ms)
+        },
+      )
+    })
+
+    expect published_votes("all") == [11, 22]
   })
 }

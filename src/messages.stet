@@ -1,6 +1,7 @@
 // The lines that the commands print.
+import ./areas
 import ./ledger { Delivery, Ledger }
-import ./precincts { Outcome }
+import ./precincts { Outcome, Precinct, Report }
 import ./public { Publication }
 
 pub fn published(publication: Publication) -> Text {
@@ -19,4 +20,36 @@ table explanation(outcome: Outcome) -> Str {
 pub fn received(election: Ledger, delivery: Delivery, outcome: Outcome) -> Text {
   id = election.precincts[delivery.precinct].id
   "{id} revision {delivery.report.revision}: {explanation(outcome)}"
+}
+
+fn votes_text(candidates: [Text], votes: [Int]) -> Text {
+  List.filled_by(candidates.size, at => "{candidates[at]} {votes[at]}").join(", ")
+}
+
+fn held_line(election: Ledger, precinct: Precinct, report: Report) -> Text {
+  votes = votes_text(election.candidates, report.votes.map(count => Int(count)))
+  reason = if report.fits(precinct.registered) {
+    "that revision is counted with other votes"
+  } else {
+    "only {precinct.registered} are registered"
+  }
+
+  "held: {precinct.id} revision {report.revision} has {votes}, but {reason}"
+}
+
+pub fn status(election: Ledger, is_published: Bool) -> List<Text> {
+  precincts = election.precincts
+  reporting = precincts.count(precinct => precinct.counted is not none)
+  votes = votes_text(election.candidates, areas.add_up(precincts, election.candidates.size))
+  stage = if is_published { "is published" } else { "is saved, but isn't published yet" }
+  var lines: List<Text> = [
+    "root {election.root} {stage}",
+    "{reporting} of {precincts.size} precincts: {votes}",
+  ]
+
+  for precinct in precincts {
+    if precinct.held is some(report) { lines.push(held_line(election, precinct, report)) }
+  }
+
+  lines
 }

@@ -76,3 +76,9 @@ pub fn votes_below(root: Str) -> Map<Text, List<Int>> {
 }
 
 pub fn published_votes(id: Str) -> List<Int> { votes_below("current.json")[id] }
+
+// Returns the paths of the retained roots.
+pub fn roots() -> List<Text> {
+  names = io.list_names("site/public/roots") catch e { panic("{e}") }
+  names.filter(name => name.ends_with(".json")).map(name => "roots/{name}")
+}

@@ -35,13 +35,19 @@ fn Site.start_ledger(self, election: Ledger) {
 }
 
 // A save replaces the ledger in one step, so reading it needs no lock.
-pub fn Site.load(self) -> Ledger {
+fn Site.load(self) -> Ledger {
   saved = @folder.read(ledger_name) catch io.Error { reason: :missing, .. } {
     fail Problem { message: "{@folder.name} has no ledger, so it isn't a site" }
   }
 
   bytes.try_decode<Ledger>(saved)
     else fail Problem { message: "{@folder.name_of(ledger_name)} is damaged" }
+}
+
+// Returns the ledger, and whether its root is published yet.
+pub fn Site.look(self) -> (Ledger, Bool) {
+  election = @load()
+  (election, (Public.open(@folder).current()?.number else 0) >= election.root)
 }
 
 fn Site.save(self, election: Ledger) { @folder.save(ledger_name, bytes.encode(election)) }
@@ -58,7 +64,12 @@ pub fn Site.change<E>(self, change: fn(edit Ledger) fails E) -> List<Publication
   readers.sync_link()
 
   var publications = List<Publication>()
-  if readers.current()?.number != was.root { publications.push(publish(readers, was)) }
+  published = readers.current()?.number else 0
+  if published > was.root {
+    fail Problem { message: "the ledger is older than root {published}, which is published" }
+  }
+
+  if published < was.root { publications.push(publish(readers, was)) }
 
   var now = copy was
   change(edit now)
