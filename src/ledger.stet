@@ -1,20 +1,38 @@
 // All that a site knows about its election. The published files are worked out from this alone.
 import bytes { Bytes }
-import ./areas { Area, Division }
-import ./precincts { Outcome, Precinct, Report, RootNumber, never_goes_back }
+import ./areas { Area, AreaName, Division }
+import ./precincts { Count, Outcome, Precinct, Report, RootNumber, never_goes_back }
 
 // A report, with the position of its precinct in the ledger.
 pub data Delivery { precinct: Size, report: Report }
+
+// `before` and `after` are the positions of the leading candidates.
+pub data LeaderChange {
+  number: Int,
+  root: RootNumber,
+  area: AreaName,
+  before: List<Size>,
+  after: List<Size>,
+}
+
+pub data NoSuchChange { number: Int }
 
 pub type Ledger {
   pub readonly candidates: List<Text>,
   pub readonly precincts: List<Precinct>,
   pub readonly root: RootNumber = 1,  // the root that shows these counts
+  pub readonly unacknowledged: List<LeaderChange> = [],
+  changes_raised: Count = 0,  // They're numbered from 1, and a number is never used again.
 }
   // Whatever is done to a ledger, an older report never replaces a newer one.
   claim every method {
     @precincts.size == (old @precincts).size
       and every at, precinct in @precincts { never_goes_back((old @precincts)[at], precinct) }
+  }
+
+  // Nothing but an acknowledgment takes a change of leader off the list.
+  claim every method except [acknowledge] {
+    every change in old @unacknowledged { @unacknowledged.has(change) }
   }
 
 pub Ledger is Bytes { is_saved = true }
@@ -42,12 +60,52 @@ pub fn Ledger.receive(edit self, batch: [Delivery]) -> List<Outcome> {
     every at, precinct in @precincts { precinct.counted == (old @precincts)[at].counted }
   }
 
+  areas_before = @areas()
   next_root = @root + 1
   var outcomes = List<Outcome>()
   for delivery in batch {
+    invariant if not outcomes.has(:counted) {
+      every at, precinct in @precincts { precinct.counted == (old @precincts)[at].counted }
+    }
+
     outcomes.push(@precincts[delivery.precinct].receive(delivery.report, next_root))
   }
 
-  if outcomes.has(:counted) { @root = next_root }
+  if outcomes.has(:counted) { @start_root(areas_before) }
   outcomes
+}
+
+// Moves on to the next root, and lists each area that it gives other leaders.
+fn Ledger.start_root(edit self, areas_before: [Area]) {
+  @root += 1
+  for at, area in @areas() {
+    before = areas.leaders(areas_before[at].votes)
+    after = areas.leaders(area.votes)
+    if before == after { continue }
+
+    @changes_raised += 1
+    @unacknowledged.push(LeaderChange {
+      number: @changes_raised,
+      root: @root,
+      area: area.name,
+      before,
+      after,
+    })
+  }
+}
+
+// A change may be acknowledged twice, but not before it has happened.
+pub fn Ledger.acknowledge(edit self, numbers: [Int]) {
+  claim succeeds == every number in numbers { 1 <= number <= @changes_raised }
+  claim if succeeds {
+    @unacknowledged == (old @unacknowledged).filter(change => not numbers.has(change.number))
+  } else {
+    identical(self, old self)
+  }
+
+  for number in numbers {
+    if not (1 <= number <= @changes_raised) { fail NoSuchChange { number } }
+  }
+
+  @unacknowledged.retain(change => not numbers.has(change.number))
 }

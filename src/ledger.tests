@@ -25,3 +25,61 @@ test "the counts don't depend on the order of arrival" (reports: List<(Position,
   _ = backward.receive(batch.reversed())
   expect in_order.precincts == backward.precincts
 }
+
+test "a lead that changes and changes back inside one batch was never published" {
+  var ledger = small_ledger()
+  _ = ledger.receive([delivery(0, 1, 9, 1)])
+  ledger.acknowledge([1, 2, 3])
+  _ = ledger.receive([delivery(0, 2, 1, 9), delivery(0, 3, 8, 1)])
+  expect ledger.root == 3 and ledger.unacknowledged == []
+}
+
+type Few = Int where 0 <= it <= 3
+type Step = report(precinct: Position, revision: Few, ada: Few, bo: Few) | acknowledge_oldest
+
+table Place | title: Str       | members: [Int] {
+  total     | "total"          | [0, 1, 2, 3]
+  adams     | "county Adams"   | [0, 1]
+  brown     | "county Brown"   | [2, 3]
+  north     | "district North" | [0, 2]
+  south     | "district South" | [1, 3]
+}
+
+// A precinct in the model is its revision, Ada's votes and Bo's.
+fn model_leaders(counts: [(Int, Int, Int)], place: Place) -> List<Size> {
+  ada = place.members.sum(at => counts[at].1)
+  bo = place.members.sum(at => counts[at].2)
+  if ada > bo { [0] } else if bo > ada { [1] } else if ada > 0 { [0, 1] } else { [] }
+}
+
+test "the list of changes matches a plain model" (steps: List<Step>) {
+  var ledger = small_ledger(), counts = List.filled(4, (-1, 0, 0))
+  var expected = List<Text>(), raised = 0, acknowledged = 0
+  for step in steps {
+    match step {
+      :report(precinct, revision, ada, bo) => {
+        // With these factors, some reports are too large, and ties are still common.
+        _ = ledger.receive([delivery(precinct, revision, ada * 20, bo * 20)])
+        earlier = copy counts
+        if revision > counts[precinct].0 and ada + bo <= 5 {
+          counts[precinct] = (revision, ada, bo)
+        }
+
+        for place in Place.all {
+          (before, after) = (model_leaders(earlier, place), model_leaders(counts, place))
+          if before == after { continue }
+          raised += 1
+          expected.push("{raised} {place.title} {before} {after}")
+        }
+      }
+      :acknowledge_oldest => if acknowledged < raised {
+        acknowledged += 1
+        ledger.acknowledge([acknowledged])
+      }
+    }
+
+    expect expected[acknowledged..] == ledger.unacknowledged.map(change => {
+      "{change.number} {change.area.text()} {change.before} {change.after}"
+    })
+  }
+}

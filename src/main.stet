@@ -16,11 +16,13 @@ type Command =
   | init(site: cli.File, precincts: cli.File, candidates: Names)  // set up a site
   | submit(site: cli.File, reports: Files)  // publish files of reports
   | status(site: cli.File)  // show the count, and what needs attention
+  | ack(site: cli.File, changes: Numbers)  // acknowledge changes of leader
   | recover(site: cli.File)  // finish an interrupted run, then show the status
 
 Command is cli.Cli
 
 type Names = List<Text> where it.size > 0
+type Numbers = List<Int> where it.size > 0
 type Files = List<cli.File> where it.size > 0
 
 table Ending | exit_code: u8 {
@@ -73,6 +75,17 @@ fn status(target: Site) -> Ending {
   :done
 }
 
+fn acknowledge(target: Site, numbers: [Int]) -> Ending {
+  publications = target.change((edit election) => {
+    election.acknowledge(numbers) catch e {
+      fail Problem { message: "there's no change {e.number}" }
+    }
+  })
+
+  print_publications(publications)
+  :done
+}
+
 fn recover(target: Site) -> Ending {
   print_publications(target.change(_ => {}))
   status(target)
@@ -83,6 +96,7 @@ fn run(command: Command) -> Ending {
     :init(folder, list, candidates) => init(folder.path(), list, candidates)
     :submit(folder, files) => submit(Site.open_to_edit(folder.path()), files)
     :status(folder) => status(Site.open_to_read(folder.path()))
+    :ack(folder, numbers) => acknowledge(Site.open_to_edit(folder.path()), numbers)
     :recover(folder) => recover(Site.open_to_edit(folder.path()))
   }
 }

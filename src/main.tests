@@ -154,6 +154,64 @@ test "a full disk leaves the published root whole" with scenarios {
   })
 }
 
+fn listed_changes(command: Str) -> List<Text> {
+  output_of(command).lines().filter(line => line.starts_with("change")).map(line => copy line)
+}
+
+test "a change of leader is listed until it's acknowledged" with scenarios {
+  with_site(() => {
+    _ = submit_rows(["a1,1,10,5"])
+    _ = submit_rows(["a2,1,0,5"])
+    expect output_of("ack site 2 3") == ""
+    expect output_of("ack site 2") == ""
+    expect run_command("ack site 1 7") == failure("there's no change 7")
+    expect listed_changes(each("status site", "recover site")) == [
+      "change 1: total, root 2: no votes -> Ada",
+      "change 4: total, root 3: Ada -> tie (Ada, Bo)",
+      "change 5: county Adams, root 3: Ada -> tie (Ada, Bo)",
+      "change 6: district South, root 3: no votes -> Bo",
+    ]
+  })
+}
+
+test "whatever fails, the changes of leader are listed exactly if readers see them" with scenarios {
+  with_site(() => {
+    _ = submit_rows(["a1,1,10,5"])
+    _ = output_of("ack site 1 2")
+    write_reports("next.csv", ["a2,1,0,6"])
+    _ = simulate(() => run_command("submit site next.csv"))
+
+    listed = listed_changes("recover site")
+    var expected: List<Text> = ["change 3: district North, root 2: no votes -> Ada"]
+    if published_votes("all") == [10, 11] {
+      expected.append([
+        "change 4: total, root 3: Ada -> Bo",
+        "change 5: county Adams, root 3: Ada -> Bo",
+        "change 6: district South, root 3: no votes -> Bo",
+      ])
+    }
+
+    expect listed == expected
+  })
+}
+
+test "an acknowledgment happens completely or not at all" with scenarios {
+  with_site(() => {
+    _ = submit_rows(["a1,1,10,5"])
+    check_all_or_nothing("ack site 1 3", reads: ["status site"])
+  })
+}
+
+test "an acknowledgment and a report at once act as if one came first" with scenarios {
+  with_site(() => {
+    _ = submit_rows(["a1,1,10,5"])
+    write_reports("next.csv", ["a2,1,0,6"])
+    commands = ["ack site 1", "submit site next.csv"]
+    first = each(0..2)
+    check_concurrent(commands[first], commands[1 - first], reads: ["status site"])
+  })
+}
+
 test "whatever fails, readers see the old root or the new one, and it stays" with scenarios {
   with_site(() => {
     _ = submit_rows(["a1,1,1,2"])

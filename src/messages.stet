@@ -1,6 +1,6 @@
 // The lines that the commands print.
 import ./areas
-import ./ledger { Delivery, Ledger }
+import ./ledger { Delivery, LeaderChange, Ledger }
 import ./precincts { Outcome, Precinct, Report }
 import ./public { Publication }
 
@@ -37,6 +37,20 @@ fn held_line(election: Ledger, precinct: Precinct, report: Report) -> Text {
   "held: {precinct.id} revision {report.revision} has {votes}, but {reason}"
 }
 
+fn leaders_text(candidates: [Text], leaders: [Size]) -> Text {
+  match leaders {
+    [] => "no votes"
+    [only] => candidates[only]
+    else => "tie ({leaders.map(at => candidates[at]).join(", ")})"
+  }
+}
+
+fn change_line(election: Ledger, change: LeaderChange) -> Text {
+  before = leaders_text(election.candidates, change.before)
+  after = leaders_text(election.candidates, change.after)
+  "change {change.number}: {change.area.text()}, root {change.root}: {before} -> {after}"
+}
+
 pub fn status(election: Ledger, is_published: Bool) -> List<Text> {
   precincts = election.precincts
   reporting = precincts.count(precinct => precinct.counted is not none)
@@ -51,5 +65,5 @@ pub fn status(election: Ledger, is_published: Bool) -> List<Text> {
     if precinct.held is some(report) { lines.push(held_line(election, precinct, report)) }
   }
 
-  lines
+  lines + election.unacknowledged.map(change => change_line(election, change))
 }
