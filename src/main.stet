@@ -18,9 +18,16 @@ type Command =
   | status(site: cli.File)  // show the count, and what needs attention
   | ack(site: cli.File, changes: Numbers)  // acknowledge changes of leader
   | recover(site: cli.File)  // finish an interrupted run, then show the status
+  | prune(site: cli.File, Retention)  // remove old roots and their files
+
+data Retention {
+  keep: RootCount,  // how many of the newest roots to retain
+}
 
 Command is cli.Cli
+Retention is cli.Cli
 
+type RootCount = Size where it >= 1
 type Names = List<Text> where it.size > 0
 type Numbers = List<Int> where it.size > 0
 type Files = List<cli.File> where it.size > 0
@@ -91,6 +98,15 @@ fn recover(target: Site) -> Ending {
   status(target)
 }
 
+fn prune(target: Site, keep: RootCount) -> Ending {
+  (publications, removed) = target.prune(keep)
+  print_publications(publications)
+  Console.print(
+    "removed {removed.roots.with_noun("root", "roots")} and {removed.files.with_noun("file", "files")}"
+  )
+  :done
+}
+
 fn run(command: Command) -> Ending {
   match command {
     :init(folder, list, candidates) => init(folder.path(), list, candidates)
@@ -98,6 +114,7 @@ fn run(command: Command) -> Ending {
     :status(folder) => status(Site.open_to_read(folder.path()))
     :ack(folder, numbers) => acknowledge(Site.open_to_edit(folder.path()), numbers)
     :recover(folder) => recover(Site.open_to_edit(folder.path()))
+    :prune(folder, retention) => prune(Site.open_to_edit(folder.path()), retention.keep)
   }
 }
 

@@ -6,8 +6,8 @@ import server/scenarios {
   run_command, set_disk_fault, write_file,
 }
 import ./scenes {
-  failure, init_command, votes_below, roots, output_of, precinct_list, published_votes, set_up_site,
-  submit_rows, write_reports,
+  failure, init_command, read_page, votes_below, roots, output_of, precinct_list, published_votes,
+  set_up_site, submit_rows, write_reports,
 }
 
 fn with_no_site(scene: fn()) {
@@ -268,5 +268,88 @@ test "several senders at once lose nothing, and a reader always finds totals tha
     })
 
     expect published_votes("all") == [11, 22]
+  })
+}
+
+// Publishes roots 2, 3 and 4.
+fn publish_three_roots() {
+  for row in ["a1,1,1,0", "b2,1,0,2", "a1,2,3,0"] { expect submit_rows([row]).exit_code == 0 }
+}
+
+test "prune removes just what no retained root reaches" with scenarios {
+  with_site(() => {
+    publish_three_roots()
+    write_file("site/public/files/index.html", "not ours")
+    expect output_of("prune site --keep 9") == "removed 0 roots and 0 files\n"
+    expect output_of("prune site --keep 2") == "removed 2 roots and 6 files\n"
+    expect roots().map(root => votes_below(root)["all"]) == [[1, 2], [3, 2]]
+    expect io.list_names("site/public/files").size == 8 + 3 + 1
+    expect run_command("prune site --keep 0").exit_code == 2
+  })
+}
+
+test "prune removes nothing if it can't tell what a retained root reaches" with scenarios {
+  with_site(() => {
+    publish_three_roots()
+    county = "site/public/{read_page("current.json").parts[0].file}"
+    write_file(county, "\{\}")
+    expect run_command("prune site --keep 1") == failure("{county} has been changed")
+    expect roots().size == 4 and io.list_names("site/public/files").size == 8 + 9
+  })
+}
+
+test "whatever fails during a prune, each root that's left is whole" with scenarios {
+  with_site(() => {
+    publish_three_roots()
+    _ = simulate(() => run_command("prune site --keep 2"))
+    for root in roots() { _ = votes_below(root) }
+
+    _ = output_of("prune site --keep 2")
+    power_loss()
+    expect roots().map(root => votes_below(root)["all"]) == [[1, 2], [3, 2]]
+  })
+}
+
+test "a prune beside a report never takes the new root's files" with scenarios {
+  with_site(() => {
+    publish_three_roots()
+    write_reports("next.csv", ["b1,1,10,20"])
+    commands = ["prune site --keep 1", "submit site next.csv"]
+    _ = simulate(only: [], () => tasks.map_index(2, at => output_of(commands[at])))
+    for root in roots() { _ = votes_below(root) }
+    expect published_votes("all") == [13, 22]
+  })
+}
+
+type Few = Int where 0 <= it <= 3
+type Step = report(precinct: Few, revision: Few, ada: Few, bo: Few) | prune(extra_roots: Few)
+
+const precinct_ids: List<Text> = ["a1", "a2", "b1", "b2"]
+
+test "each retained root shows what a plain model did when it was published" (steps: List<Step>)
+    with scenarios {
+  with_site(() => {
+    var revisions = List.filled(4, -1), votes: List<List<Int>> = List.filled(4, [0, 0])
+    var history: List<List<List<Int>>> = [votes]
+    for step in steps {
+      match step {
+        :report(at, revision, ada, bo) => {
+          _ = submit_rows(["{precinct_ids[at]},{revision},{ada * 25},{bo * 25}"])
+          if revision > revisions[at] and ada + bo <= 4 {
+            revisions[at] = revision
+            votes[at] = [ada * 25, bo * 25]
+            history.push(votes)
+          }
+        }
+        :prune(extra_roots) => {
+          _ = output_of("prune site --keep {extra_roots + 1}")
+          history = copy history.last_items(extra_roots + 1)
+        }
+      }
+    }
+
+    found = roots().sorted_by(root => read_page(root).changed_in).map(root => votes_below(root))
+    expect found.map(shown => precinct_ids.map(id => shown[id])) == history
+    expect precinct_ids.map(id => published_votes(id)) == votes
   })
 }

@@ -2,10 +2,11 @@
 import file_changes
 import file_details
 import io
+import json
 import system
 import ./precincts { RootNumber }
 import ./problem { Problem }
-import ./tree { File, Tree, files_folder, roots_folder }
+import ./tree { File, Page, Tree, files_folder, roots_folder }
 
 const link_name = "current.json"
 const next_link_name = ".next"
@@ -17,6 +18,9 @@ pub data Root { number: RootNumber, name: Text }
 // How each file below a root got there. One that's salvaged was finished by an interrupted run.
 pub data Publication { root: RootNumber, written: Int = 0, salvaged: Int = 0, reused: Int = 0 }
 
+// How many of each a prune removed.
+pub data Pruned { roots: Size, files: Size }
+
 pub fn Public.create(site: io.Folder) -> Public {
   for name in [files_folder, roots_folder] { site.make_folders("public/{name}") }
   Public.open(site)
@@ -25,8 +29,9 @@ pub fn Public.create(site: io.Folder) -> Public {
 pub fn Public.open(site: io.Folder) -> Public { Public { folder: site.subfolder("public") } }
 
 fn Root.from_name(name: Str) -> Root? {
-  number = try RootNumber.of(try name.cut('-').0.parse_digits(10))
-  Root { number, name }
+  (digits, rest) = name.cut('-')
+  if not tree.is_file_name(try rest) { return none }
+  Root { number: try RootNumber.of(try digits.parse_digits(10)), name }
 }
 
 pub fn Root.path(self) -> Text { "{roots_folder}/{@name}" }
@@ -40,6 +45,23 @@ pub fn Public.current(self) -> Root? {
   name = system.decode_file_name(target)
   Root.from_name(name.trim_prefix("{roots_folder}/"))
     else fail Problem { message: "{@folder.name_of(link_name)} doesn't lead to a root" }
+}
+
+// Returns the retained roots, oldest first.
+pub fn Public.roots(self) -> List<Root> {
+  @folder.list_names(roots_folder)
+    .filter_map(name => Root.from_name(name))
+    .sorted_by(root => root.number)
+}
+
+// Fails unless the file is as it was published.
+pub fn Public.read_page(self, path: Str) -> Page {
+  contents = @folder.read(path)
+  if not path.ends_with(tree.file_name(contents)) {
+    fail Problem { message: "{@folder.name_of(path)} has been changed" }
+  }
+
+  json.decode<Page>(contents) catch e { fail Problem { message: "{@folder.name_of(path)}: {e}" } }
 }
 
 // Makes the link durable, in case the run that flipped it was killed before it could.
@@ -94,4 +116,55 @@ fn Public.flip_link(self, root: Root) {
   @folder.remove(next_link_name, durable: false)
   file_details.make_symlink_below(@folder, next_link_name, root.path())
   @folder.rename(next_link_name, link_name)
+}
+
+// Retains the current root and the newest `keep`, and removes what only the others reach.
+pub fn Public.prune(self, keep: Size) -> Pruned {
+  // Nothing is removed unless every retained root could be read, and a root is gone before any of
+  // its files is.
+  claim before Public.remove_roots(_, _) { Public.reachable_files returned _ }
+  claim before Public.remove_files_except(_, spared) {
+    last Public.reachable_files returned found
+      and identical(found, spared)
+      and Public.remove_roots returned _
+  }
+
+  roots = @roots()
+  var retained = copy roots.last_items(keep)
+  if @current() is some(root) { retained.push_unique(root) }
+  reachable = @reachable_files(retained)
+
+  expired = roots.filter(root => not retained.has(root))
+  @remove_roots(expired)
+  Pruned { roots: expired.size, files: @remove_files_except(reachable) }
+}
+
+fn Public.reachable_files(self, roots: [Root]) -> Set<Text> {
+  var reachable = Set<Text>()
+  for root in roots {
+    for area in @read_page(root.path()).parts {
+      if reachable.has(area.file) { continue }
+      reachable.add(area.file)
+      for precinct in @read_page(area.file).parts { reachable.add(precinct.file) }
+    }
+  }
+
+  reachable
+}
+
+// It syncs even if there are none, since an earlier prune may have been killed before its sync.
+fn Public.remove_roots(self, roots: [Root]) {
+  for root in roots { @folder.remove(root.path(), durable: false) }
+  @folder.sync(roots_folder)
+}
+
+// Returns how many it removed. Files that this program didn't name are left alone.
+fn Public.remove_files_except(self, reachable: Set<Text>) -> Size {
+  paths = @folder.list_names(files_folder)
+    .filter(name => tree.is_file_name(name))
+    .map(name => "{files_folder}/{name}")
+  unreachable = paths.filter(path => not reachable.has(path))
+  for path in unreachable { @folder.remove(path, durable: false) }
+  @folder.sync(files_folder)
+  unreachable.size
 }

@@ -6,7 +6,7 @@ import bytes
 import io
 import ./ledger { Ledger }
 import ./problem { Problem }
-import ./public { Public, Publication }
+import ./public { Pruned, Public, Publication }
 import ./tree
 
 const ledger_name = "ledger"
@@ -57,29 +57,38 @@ fn Site.save(self, election: Ledger) { @folder.save(ledger_name, bytes.encode(el
 pub fn Site.change<E>(self, change: fn(edit Ledger) fails E) -> List<Publication> {
   _lock = @folder.lock()
   was = @load()
-  readers = Public.open(@folder)
-
-  // An earlier run may have been killed between a rename and its sync.
-  @folder.sync()
-  readers.sync_link()
-
-  var publications = List<Publication>()
-  published = readers.current()?.number else 0
-  if published > was.root {
-    fail Problem { message: "the ledger is older than root {published}, which is published" }
-  }
-
-  if published < was.root { publications.push(publish(readers, was)) }
-
-  var now = copy was
+  var publications = @catch_up(was), now = copy was
   change(edit now)
   if now != was { @save(now) }
-  if now.root != was.root { publications.push(publish(readers, now)) }
+  if now.root != was.root { publications.push(@publish(now)) }
   publications
 }
 
-fn publish(readers: Public, election: Ledger) -> Publication {
-  readers.publish(tree.render(election)) catch io.Error(cause) {
+// The lock keeps this from removing the files of a root that's about to be published.
+pub fn Site.prune(self, keep: Size) -> (List<Publication>, Pruned) {
+  _lock = @folder.lock()
+  publications = @catch_up(@load())
+  (publications, Public.open(@folder).prune(keep))
+}
+
+// Finishes what an interrupted run left, so that the ledger's root is published, durably.
+fn Site.catch_up(self, election: Ledger) -> List<Publication> {
+  readers = Public.open(@folder)
+
+  // That run may have been killed between a rename and its sync.
+  @folder.sync()
+  readers.sync_link()
+
+  published = readers.current()?.number else 0
+  if published > election.root {
+    fail Problem { message: "the ledger is older than root {published}, which is published" }
+  }
+
+  if published < election.root { [@publish(election)] } else { [] }
+}
+
+fn Site.publish(self, election: Ledger) -> Publication {
+  Public.open(@folder).publish(tree.render(election)) catch io.Error(cause) {
     fail Problem {
       message: "root {election.root} is saved, but isn't published yet: {cause.unquoted()}",
     }

@@ -47,6 +47,10 @@ pub fn file_name(contents: [u8]) -> Text {
   "{codec.hex(sha256.sha256(contents)[..hash_bytes])}.json"
 }
 
+pub fn is_file_name(name: Str) -> Bool {
+  name.strip_suffix(".json") is some(digits) and codec.from_hex(digits)?.size == hash_bytes
+}
+
 pub fn root_name(number: RootNumber, contents: [u8]) -> Text { "{number}-{file_name(contents)}" }
 
 table kind_of(division: Division) -> Kind {
