@@ -3,9 +3,12 @@ import csv
 import unicode
 import ./ledger { Delivery, Ledger }
 import ./precincts { Count, Precinct, Report, Voters }
+import ./problem { Problem }
 
 // What's wrong with a file. One mistake refuses all of it.
 pub data Invalid { message: Text }
+
+pub fn Invalid.in_file(self, name: Str) -> Problem { Problem { message: "{name}: {@message}" } }
 
 // A report has these columns, and one for each candidate.
 const report_columns: List<Text> = ["precinct", "revision"]

@@ -4,7 +4,9 @@
 import cli
 import io
 import system
-import ./input { Invalid, ReportParser }
+import ./inbox { Inbox }
+import ./input { Invalid }
+import ./intake
 import ./ledger { Ledger }
 import ./messages
 import ./problem { Problem }
@@ -15,6 +17,7 @@ import ./site { Site }
 type Command =
   | init(site: cli.File, precincts: cli.File, candidates: Names)  // set up a site
   | submit(site: cli.File, reports: Files)  // publish files of reports
+  | watch(site: cli.File)  // recover, then publish what arrives in SITE/inbox
   | status(site: cli.File)  // show the count, and what needs attention
   | ack(site: cli.File, changes: Numbers)  // acknowledge changes of leader
   | recover(site: cli.File)  // finish an interrupted run, then show the status
@@ -42,38 +45,14 @@ fn print_publications(publications: [Publication]) {
   for publication in publications { Console.print(messages.published(publication)) }
 }
 
-fn refusal(file: cli.File, reason: Invalid) -> Problem {
-  Problem { message: "{file.text()}: {reason.message}" }
-}
-
 fn init(path: Path, list: cli.File, candidates: [Text]) -> Ending {
   if input.candidates_problem(candidates) is some(message) { fail Problem { message } }
-  precincts = input.parse_precincts(io.read(list.path())) catch Invalid(e) { fail refusal(list, e) }
+  precincts = input.parse_precincts(io.read(list.path())) catch Invalid(e) {
+    fail e.in_file(list.text())
+  }
+
   print_publications(site.create(path, Ledger.new(copy candidates, precincts)))
   :done
-}
-
-fn submit(target: Site, files: [cli.File]) -> Ending {
-  // A file may be a slow pipe, so they're all read before the site is locked.
-  contents = files.map(file => io.read(file.path()))
-
-  var lines = List<Text>(), ending = Ending.done
-  publications = target.change((edit election) => {
-    parser = ReportParser.new(election)
-    var batch = List<ledger.Delivery>()
-    for at, file in files {
-      batch.append(parser.parse(contents[at]) catch e { fail refusal(file, e) })
-    }
-
-    for at, outcome in election.receive(batch) {
-      lines.push(messages.received(election, batch[at], outcome))
-      if outcome is :over_registered | :conflicting { ending = :held_back }
-    }
-  })
-
-  for line in lines { Console.print(line) }
-  print_publications(publications)
-  ending
 }
 
 fn status(target: Site) -> Ending {
@@ -98,19 +77,29 @@ fn recover(target: Site) -> Ending {
   status(target)
 }
 
+fn watch(path: Path) -> Ending {
+  target = Site.open_to_edit(path)
+  _ = recover(target)
+  var arrivals = Inbox.open(path)
+  intake.watch(target, edit arrivals)
+  :done
+}
+
 fn prune(target: Site, keep: RootCount) -> Ending {
   (publications, removed) = target.prune(keep)
   print_publications(publications)
-  Console.print(
-    "removed {removed.roots.with_noun("root", "roots")} and {removed.files.with_noun("file", "files")}"
-  )
+  roots = removed.roots.with_noun("root", "roots")
+  Console.print("removed {roots} and {removed.files.with_noun("file", "files")}")
   :done
 }
 
 fn run(command: Command) -> Ending {
   match command {
     :init(folder, list, candidates) => init(folder.path(), list, candidates)
-    :submit(folder, files) => submit(Site.open_to_edit(folder.path()), files)
+    :submit(folder, files) => {
+      if intake.submit(Site.open_to_edit(folder.path()), files) { :held_back } else { :done }
+    }
+    :watch(folder) => watch(folder.path())
     :status(folder) => status(Site.open_to_read(folder.path()))
     :ack(folder, numbers) => acknowledge(Site.open_to_edit(folder.path()), numbers)
     :recover(folder) => recover(Site.open_to_edit(folder.path()))

@@ -3,7 +3,7 @@ import io
 import tasks
 import server/scenarios {
   CommandResult, check_all_or_nothing, check_concurrent, power_loss, read_file_bytes, remove_file,
-  run_command, set_disk_fault, write_file,
+  run_command, set_disk_fault, start_command, wait, kill, write_file,
 }
 import ./scenes {
   failure, init_command, read_page, votes_below, roots, output_of, precinct_list, published_votes,
@@ -43,7 +43,14 @@ test "init never replaces an election, even one that has lost its ledger" with s
 test "a report rewrites its precinct, its county and its district" with scenarios {
   with_site(() => {
     expect submit_rows(["a2,1,5,6"]) == CommandResult {
-      stdout: "a2 revision 1: counted\npublished root 2: 3 written, 0 salvaged, 5 reused\n",
+      stdout: """
+          a2 revision 1: counted
+          change 1: total, root 2: no votes -> Bo
+          change 2: county Adams, root 2: no votes -> Bo
+          change 3: district South, root 2: no votes -> Bo
+          published root 2: 3 written, 0 salvaged, 5 reused
+
+          """,
     }
 
     expect ["all", "Adams", "South", "a2"].all(id => published_votes(id) == [5, 6])
@@ -351,5 +358,80 @@ test "each retained root shows what a plain model did when it was published" (st
     found = roots().sorted_by(root => read_page(root).changed_in).map(root => votes_below(root))
     expect found.map(shown => precinct_ids.map(id => shown[id])) == history
     expect precinct_ids.map(id => published_votes(id)) == votes
+  })
+}
+
+fn files_in(folder: Str) -> List<Text> {
+  entries = io.walk("site/{folder}", _ => true) catch e { panic("{e}") }
+  entries.filter(entry => entry.stat.kind is not :folder).map(entry => entry.name)
+}
+
+test "watch publishes what's waiting and what arrives, and sets a bad file aside" with scenarios {
+  with_site(() => {
+    write_reports("site/inbox/first.csv", ["a1,1,1,2"])
+    write_reports("site/inbox/bad.csv", ["b1,1,9,9", "z9,1,1,2"])
+    watcher = start_command("watch site")
+    wait(2s)
+    expect published_votes("all") == [1, 2]
+    expect watcher.stderr() == "totals: rejected bad.csv: line 3: there's no precinct z9\n"
+
+    for name in ["first.csv", ".hidden.csv", "next.csv.part"] {
+      write_reports("site/inbox/{name}", ["a1,2,{name.size},0"])
+    }
+
+    wait(2s)
+    expect published_votes("all") == [9, 0]
+    expect files_in("done") == ["2/first.csv", "3/first.csv"]
+    expect files_in("rejected") == ["2/bad.csv"]
+    expect files_in("inbox") == [".hidden.csv", "next.csv.part"]
+  })
+}
+
+test "editors can work beside a watcher, but a second watcher is refused" with scenarios {
+  with_site(() => {
+    _ = submit_rows(["a1,1,1,2"])
+    watcher = start_command("watch site")
+    wait(2s)
+    expect watcher.stdout() == output_of("status site")
+    _ = output_of("ack site 1")
+    expect run_command("watch site").stderr == "totals: another run is watching site\n"
+  })
+}
+
+test "watch leaves a file alone until its sender has closed it" with scenarios {
+  with_site(() => {
+    _ = start_command("watch site")
+    wait(2s)
+    upload = io.open_to_write("site/inbox/slow.csv")
+    upload.add("precinct,revision,Ada,Bo\na1,1,1,2\n")
+    wait(1m)
+    expect published_votes("all") == [0, 0]
+
+    upload.add("b1,1,10,20\n")
+    upload.close()
+    wait(2s)
+    expect published_votes("all") == [11, 22]
+  })
+}
+
+test "whatever fails, no file in the inbox is lost" with scenarios {
+  with_site(() => {
+    write_reports("site/inbox/a.csv", ["a1,1,1,2"])
+    write_reports("site/inbox/b.csv", ["b1,1,10,20"])
+    simulate(() => {
+      _ = start_command("watch site")
+      wait(2s)
+    })
+
+    kill()
+    expect [[0, 0], [11, 22]].any(votes => votes == published_votes("all"))
+    _ = start_command("watch site")
+    wait(3s)
+    power_loss()
+    expect published_votes("all") == [11, 22]
+
+    // A kill between the two files' moves puts them in different roots.
+    expect files_in("done").map(path => path.cut('/').1 else "").sorted() == ["a.csv", "b.csv"]
+    expect files_in("inbox") == [] and files_in("working") == []
   })
 }

@@ -45,7 +45,7 @@ fn leaders_text(candidates: [Text], leaders: [Size]) -> Text {
   }
 }
 
-fn change_line(election: Ledger, change: LeaderChange) -> Text {
+pub fn change_line(election: Ledger, change: LeaderChange) -> Text {
   before = leaders_text(election.candidates, change.before)
   after = leaders_text(election.candidates, change.after)
   "change {change.number}: {change.area.text()}, root {change.root}: {before} -> {after}"

@@ -47,6 +47,7 @@ fn Site.load(self) -> Ledger {
 // Returns the ledger, and whether its root is published yet.
 pub fn Site.look(self) -> (Ledger, Bool) {
   election = @load()
+  @folder.sync()  // Otherwise a power cut could undo what's shown, and reuse a change's number.
   (election, (Public.open(@folder).current()?.number else 0) >= election.root)
 }
 

@@ -1,0 +1,96 @@
+// Brings files of reports into a site, from the command line or from its inbox.
+import cli
+import io
+import system
+import tasks
+import ./inbox { Inbox }
+import ./input { Invalid, ReportParser }
+import ./ledger { Delivery, Ledger }
+import ./messages
+import ./precincts { RootNumber }
+import ./problem { Problem }
+import ./site { Site }
+
+// What to tell the operator. It's printed once the site is unlocked, since printing may block.
+data Receipt { lines: List<Text> = [], has_held: Bool = false, root: RootNumber = 1 }
+
+// Publishes the reports that `gather` returns as one root. Returns the receipt that it printed.
+fn publish<E>(target: Site, gather: fn(ReportParser) -> List<Delivery> fails E) -> Receipt {
+  var receipt = Receipt {}
+  publications = target.change((edit election) => {
+    batch = gather(ReportParser.new(election))
+    receipt = receive(edit election, batch)
+  })
+
+  for line in receipt.lines { Console.print(line) }
+  for publication in publications { Console.print(messages.published(publication)) }
+  receipt
+}
+
+fn receive(edit election: Ledger, batch: [Delivery]) -> Receipt {
+  listed = election.unacknowledged.size
+  outcomes = election.receive(batch)
+  var lines = List.filled_by(batch.size, at => messages.received(election, batch[at], outcomes[at]))
+  for change in election.unacknowledged[listed..] {
+    lines.push(messages.change_line(election, change))
+  }
+
+  has_held = outcomes.any(outcome => outcome is :over_registered | :conflicting)
+  Receipt { lines, has_held, root: election.root }
+}
+
+// Takes all of the files or none. Returns whether a report was held back.
+pub fn submit(target: Site, files: [cli.File]) -> Bool {
+  // A file may be a slow pipe, so they're all read before the site is locked.
+  contents = files.map(file => io.read(file.path()))
+  receipt = publish(target, parser => {
+    var batch = List<Delivery>()
+    for at, file in files {
+      batch.append(parser.parse(contents[at]) catch e { fail e.in_file(file.text()) })
+    }
+
+    batch
+  })
+
+  receipt.has_held
+}
+
+// Publishes what arrives in the inbox. All that came during one publication goes into the next.
+pub fn watch(target: Site, edit arrivals: Inbox) {
+  while not tasks.is_canceled() {
+    names = arrivals.claim_files()
+    if not names.is_empty() { take_files(target, arrivals, names) }
+    arrivals.wait()
+  }
+}
+
+fn take_files(target: Site, arrivals: Inbox, names: [Text]) {
+  var taken = List<Text>(), rejected = Map<Text, Problem>()
+  receipt = publish(target, parser => names.flat_map(name => {
+    batch = parser.parse(read_arrival(arrivals, name)) catch Invalid(e) {
+      rejected[name] = e.in_file(name)
+      return []
+    }
+
+    taken.push(name)
+    batch
+  }))
+
+  for _, reason in rejected {
+    Log.line("totals: rejected {system.unquoted_line(reason.message)}")
+  }
+
+  arrivals.put_away(taken, :done, receipt.root)
+  arrivals.put_away(rejected.keys(), :rejected, receipt.root)
+}
+
+// A failing disk is no fault of the file's, so it stops the run and the file is tried again.
+fn read_arrival(arrivals: Inbox, name: Str) -> List<u8> {
+  arrivals.read(name) catch e {
+    if e.reason is :denied | :link | :not_file | :is_folder {
+      fail Invalid { message: "{e.reason}" }
+    }
+
+    fail e
+  }
+}
