@@ -1,7 +1,7 @@
 // All that a site knows about its election. The published files are worked out from this alone.
 import bytes { Bytes }
 import ./areas { Area, AreaName, Division }
-import ./precincts { Count, Outcome, Precinct, Report, RootNumber, never_goes_back }
+import ./precincts { Count, Outcome, Precinct, Report, RootNumber, Voters, never_goes_back }
 
 // A report, with the position of its precinct in the ledger.
 pub data Delivery { precinct: Size, report: Report }
@@ -73,6 +73,17 @@ pub fn Ledger.receive(edit self, batch: [Delivery]) -> List<Outcome> {
 
   if outcomes.has(:counted) { @start_root(areas_before) }
   outcomes
+}
+
+// Corrects how many voters a precinct has, which may release a report that's held back.
+pub fn Ledger.set_registered(edit self, precinct: Size, registered: Voters) {
+  require precinct < @precincts.size
+
+  if @precincts[precinct].registered == registered { return }
+  areas_before = @areas()
+  next_root = @root + 1
+  @precincts[precinct].set_registered(registered, next_root)
+  @start_root(areas_before)
 }
 
 // Moves on to the next root, and lists each area that it gives other leaders.

@@ -9,6 +9,7 @@ import ./input { Invalid }
 import ./intake
 import ./ledger { Ledger }
 import ./messages
+import ./precincts { Voters }
 import ./problem { Problem }
 import ./public { Publication }
 import ./site { Site }
@@ -20,6 +21,7 @@ type Command =
   | watch(site: cli.File)  // recover, then publish what arrives in SITE/inbox
   | status(site: cli.File)  // show the count, and what needs attention
   | ack(site: cli.File, changes: Numbers)  // acknowledge changes of leader
+  | register(site: cli.File, precinct: Text, voters: Voters)  // correct the registered voters
   | recover(site: cli.File)  // finish an interrupted run, then show the status
   | prune(site: cli.File, Retention)  // remove old roots and their files
 
@@ -72,6 +74,19 @@ fn acknowledge(target: Site, numbers: [Int]) -> Ending {
   :done
 }
 
+fn register(target: Site, id: Str, voters: Voters) -> Ending {
+  publications = target.change((edit election) => {
+    at = election.precincts.find_where(precinct => precinct.id == id)
+      else fail Problem { message: "there's no precinct {id}" }
+    election.set_registered(at, voters) catch _ {
+      fail Problem { message: "{id} has more than {voters} votes counted" }
+    }
+  })
+
+  print_publications(publications)
+  :done
+}
+
 fn recover(target: Site) -> Ending {
   print_publications(target.change(_ => {}))
   status(target)
@@ -102,6 +117,7 @@ fn run(command: Command) -> Ending {
     :watch(folder) => watch(folder.path())
     :status(folder) => status(Site.open_to_read(folder.path()))
     :ack(folder, numbers) => acknowledge(Site.open_to_edit(folder.path()), numbers)
+    :register(folder, id, voters) => register(Site.open_to_edit(folder.path()), id, voters)
     :recover(folder) => recover(Site.open_to_edit(folder.path()))
     :prune(folder, retention) => prune(Site.open_to_edit(folder.path()), retention.keep)
   }

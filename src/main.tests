@@ -112,6 +112,31 @@ test "status gives the count, and why each report is held" with scenarios {
   })
 }
 
+test "correcting the registered voters releases a held report, once it fits" with scenarios {
+  with_site(() => {
+    _ = submit_rows(["a1,1,60,50"])
+    expect output_of("register site a1 109")
+      == "published root 2: 3 written, 0 salvaged, 5 reused\n"
+    expect published_votes("all") == [0, 0]
+    expect output_of("status site").contains("but only 109 are registered")
+
+    _ = output_of("register site a1 110")
+    expect published_votes("all") == [60, 50]
+    expect output_of("register site a1 110") == ""
+    expect output_of("status site").lines()[2] == "change 1: total, root 3: no votes -> Ada"
+  })
+}
+
+test "the registered voters can't go below the counted votes" with scenarios {
+  with_site(() => {
+    _ = submit_rows(["a1,1,30,20"])
+    expect run_command("register site a1 49") == failure("a1 has more than 49 votes counted")
+    expect run_command("register site z9 49") == failure("there's no precinct z9")
+    expect run_command("register site a1 -1").exit_code == 2
+    _ = output_of("register site a1 50")
+  })
+}
+
 test "a ledger from a backup can't take the site back" with scenarios {
   with_site(() => {
     backup = read_file_bytes("site/ledger") else panic("init saves a ledger")

@@ -92,3 +92,17 @@ pub fn Precinct.receive(edit self, report: Report, root: RootNumber) -> Outcome 
 
   outcome
 }
+
+// The failure of a correction that would leave fewer voters than counted votes.
+pub data TooFewVoters {}
+
+// Corrects the number of voters, and gives the held report another try.
+pub fn Precinct.set_registered(edit self, registered: Voters, root: RootNumber) {
+  claim never_goes_back(old self, self)
+  claim if succeeds { @registered == registered } else { identical(self, old self) }
+
+  if @counted is some(report) and not report.fits(registered) { fail TooFewVoters {} }
+  @registered = registered
+  @changed_in = root
+  if @held is some(report) { _ = @receive(report, root) }
+}
