@@ -1,0 +1,177 @@
+#!/usr/bin/env python3
+"""Plays an election night on the built program, $PROGRAM, with real files and real kills.
+
+It checks what's published as a reader would, and shares no code with the program.
+"""
+import hashlib
+import json
+import os
+import random
+import subprocess
+import time
+from concurrent.futures import ThreadPoolExecutor
+from pathlib import Path
+
+PROGRAM = os.environ["PROGRAM"]
+COUNT = int(os.environ.get("PRECINCTS", 5000))
+CANDIDATES = ["Ada", "Bo", "Cy"]
+REGISTERED = 1000
+PRECINCTS = {f"p{n}": {"county": f"c{n // 100}", "district": f"d{n % 13}"} for n in range(COUNT)}
+PUBLIC = Path("site/public")
+
+rng = random.Random(2027)
+newest = {}  # For each precinct, the highest sound revision that was sent, and its votes.
+sent = set()
+
+
+def run(*arguments):
+    command = [PROGRAM, *arguments]
+    return subprocess.run(command, check=True, stdout=subprocess.PIPE, text=True).stdout
+
+
+def start(*arguments):
+    return subprocess.Popen([PROGRAM, *arguments], stdout=subprocess.DEVNULL)
+
+
+def wait_until(condition):
+    deadline = time.monotonic() + 300
+    while not condition():
+        assert time.monotonic() < deadline, "timed out"
+        time.sleep(0.002)
+
+
+def write_reports(path, reports):
+    lines = ["precinct,revision," + ",".join(CANDIDATES)]
+    for precinct, revision, votes in reports:
+        if (precinct, revision) in sent:
+            continue
+        sent.add((precinct, revision))
+        lines.append(",".join(map(str, [precinct, revision, *votes])))
+        if sum(votes) <= REGISTERED and revision > newest.get(precinct, (0,))[0]:
+            newest[precinct] = (revision, votes)
+    Path(path).write_text("\n".join(lines) + "\n")
+
+
+def random_votes(most):
+    return [rng.randrange(most) for _ in CANDIDATES]
+
+
+def read_page(file):
+    contents = (PUBLIC / file).read_bytes()
+    assert file.endswith(hashlib.sha256(contents).hexdigest()[:32] + ".json"), f"{file} changed"
+    return json.loads(contents)
+
+
+def check_sum(area, precincts):
+    for name in CANDIDATES:
+        assert area["votes"][name] == sum(page["votes"][name] for page in precincts), area["id"]
+
+
+def check_root(root):
+    """Checks the whole tree below a root, and returns its counted reports by precinct."""
+    total = read_page(root)
+    links = {"county": {}, "district": {}}
+    pages = {}
+    for area in (read_page(link["file"]) for link in total["parts"]):
+        for link in area["parts"]:
+            assert PRECINCTS[link["id"]][area["kind"]] == area["id"]
+            assert link["id"] not in links[area["kind"]]
+            links[area["kind"]][link["id"]] = link["file"]
+            if link["id"] not in pages:
+                pages[link["id"]] = read_page(link["file"])
+        check_sum(area, [pages[link["id"]] for link in area["parts"]])
+
+    assert links["county"] == links["district"] and len(pages) == COUNT
+    check_sum(total, pages.values())
+    assert all(sum(page["votes"].values()) <= REGISTERED for page in pages.values())
+    counted = (page for page in pages.values() if "revision" in page)
+    return {page["id"]: (page["revision"], list(page["votes"].values())) for page in counted}
+
+
+def current_root():
+    return os.readlink(PUBLIC / "current.json")
+
+
+def finished_files():
+    return {name for name in os.listdir(PUBLIC / "files") if not name.startswith(".")}
+
+
+def set_up():
+    rows = (f"{id},{at['county']},{at['district']},{REGISTERED}\n" for id, at in PRECINCTS.items())
+    Path("precincts.csv").write_text("precinct,county,district,registered\n" + "".join(rows))
+    run("init", "site", "precincts.csv", *CANDIDATES)
+
+
+def kill_in_the_middle_of_a_large_batch():
+    write_reports("all.csv", [(id, 1, random_votes(300)) for id in PRECINCTS])
+    before = finished_files()
+    process = start("submit", "site", "all.csv")
+    try:
+        wait_until(lambda: finished_files() != before)
+    finally:
+        process.kill()
+        process.wait()
+
+    finished = len(finished_files() - before)
+    was_flipped = current_root().startswith("roots/2-")  # The kill may have come too late.
+    assert check_root(current_root()) == (newest if was_flipped else {})
+    printed = run("recover", "site")
+    assert was_flipped or f" {finished} salvaged" in printed, printed
+    assert "change 1: total, root 2: no votes -> " in printed
+    assert check_root(current_root()) == newest
+    assert finished_files() == set(os.listdir(PUBLIC / "files")), "a temporary file was left"
+
+
+def one_correction_writes_three_files():
+    before = finished_files()
+    write_reports("one.csv", [("p7", 2, [1, 2, 3])])
+    run("submit", "site", "one.csv")
+    assert len(finished_files() - before) == 3
+
+
+def send_late_and_wild_reports():
+    """Feeds a watcher reports in no order, and keeps killing it."""
+    busy = rng.sample(sorted(PRECINCTS), 200)
+    for number in range(25):
+        watcher = start("watch", "site")
+        try:
+            reports = [(id, rng.randrange(1, 30), random_votes(500)) for id in rng.sample(busy, 40)]
+            write_reports("site/inbox/.upload", reports)
+            os.rename("site/inbox/.upload", f"site/inbox/{number}.csv")
+            time.sleep(rng.random() * 0.25)
+            if number == 24:
+                wait_until(lambda: not os.listdir("site/inbox") + os.listdir("site/working"))
+            assert watcher.poll() is None, "the watcher stopped by itself"
+        finally:
+            watcher.kill()
+            watcher.wait()
+
+
+def read_while_the_watcher_is_killed():
+    os.mkdir("site/inbox")
+    with ThreadPoolExecutor() as pool:
+        sending = pool.submit(send_late_and_wild_reports)
+        earlier = {}
+        while not sending.done():
+            counted = check_root(current_root())
+            for id, report in earlier.items():
+                assert counted[id] == report or counted[id][0] > report[0], f"{id} went back"
+            earlier = counted
+        sending.result()
+
+    assert check_root(current_root()) == newest
+
+
+def prune():
+    run("prune", "site", "--keep", "2")
+    roots = [name for name in os.listdir(PUBLIC / "roots") if not name.startswith(".")]
+    assert len(roots) == 2
+    for name in roots:
+        check_root(f"roots/{name}")
+
+
+set_up()
+kill_in_the_middle_of_a_large_batch()
+one_correction_writes_three_files()
+read_while_the_watcher_is_killed()
+prune()
