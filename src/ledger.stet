@@ -46,6 +46,11 @@ pub fn Ledger.areas(self) -> List<Area> {
   Division.all.flat_map(division => areas.divide(@precincts, division, @candidates.size))
 }
 
+spec fn has_caught_up(precinct: Precinct, report: Report) -> Bool {
+  report.votes.sum() > precinct.registered
+    or (precinct.counted is some(counted) and counted.revision >= report.revision)
+}
+
 // Takes a batch of reports in order. Those that are counted go into one new root.
 pub fn Ledger.receive(edit self, batch: [Delivery]) -> List<Outcome> {
   require every delivery in batch {
@@ -53,6 +58,11 @@ pub fn Ledger.receive(edit self, batch: [Delivery]) -> List<Outcome> {
   }
 
   claim result.size == batch.size
+
+  // No sound report is dropped: its revision or a newer one ends up counted.
+  claim every delivery in batch {
+    has_caught_up(@precincts[delivery.precinct], delivery.report)
+  }
 
   // A root's number is never used for other counts.
   claim @root == old @root + 1 or @root == old @root
@@ -63,7 +73,11 @@ pub fn Ledger.receive(edit self, batch: [Delivery]) -> List<Outcome> {
   areas_before = @areas()
   next_root = @root + 1
   var outcomes = List<Outcome>()
-  for delivery in batch {
+  for done, delivery in batch {
+    invariant every earlier in batch[..done] {
+      has_caught_up(@precincts[earlier.precinct], earlier.report)
+    }
+
     invariant if not outcomes.has(:counted) {
       every at, precinct in @precincts { precinct.counted == (old @precincts)[at].counted }
     }

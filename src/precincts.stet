@@ -77,6 +77,11 @@ pub fn Precinct.receive(edit self, report: Report, root: RootNumber) -> Outcome 
   claim @counted == if result is :counted { report } else { old @counted }
   claim never_goes_back(old self, self)
 
+  // A newer report that's too large is kept for the desk to see, unless a later one is.
+  claim if is_newer and report.votes.sum() > @registered {
+    @held is some(held) and (held == report or held.revision > report.revision)
+  }
+
   outcome = @judge(report)
   match outcome {
     :counted => {

@@ -56,6 +56,11 @@ fn Site.save(self, election: Ledger) { @folder.save(ledger_name, bytes.encode(el
 // Every change to the ledger goes through here, one run at a time. Returns the roots that it
 // published: one that an earlier run left unfinished, and one for this change.
 pub fn Site.change<E>(self, change: fn(edit Ledger) fails E) -> List<Publication> {
+  // Readers never see counts that a crash could take out of the ledger.
+  claim before Site.publish(_, shown) {
+    (last Site.load returned loaded and loaded == shown) or Site.save(election: shown) returned _
+  }
+
   _lock = @folder.lock()
   was = @load()
   var publications = @catch_up(was), now = copy was
