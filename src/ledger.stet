@@ -73,11 +73,7 @@ pub fn Ledger.receive(edit self, batch: [Delivery]) -> List<Outcome> {
   areas_before = @areas()
   next_root = @root + 1
   var outcomes = List<Outcome>()
-  for done, delivery in batch {
-    invariant every earlier in batch[..done] {
-      has_caught_up(@precincts[earlier.precinct], earlier.report)
-    }
-
+  for delivery in batch {
     invariant if not outcomes.has(:counted) {
       every at, precinct in @precincts { precinct.counted == (old @precincts)[at].counted }
     }

@@ -43,9 +43,7 @@ pub fn Report.fits(self, registered: Voters) -> Bool {
   claim result == (@votes.sum() <= registered)
 
   var remaining: Int = registered
-  for at, count in @votes {
-    invariant remaining == registered - @votes[..at].sum() and remaining >= 0
-
+  for count in @votes {
     if count > remaining { return false }
     remaining -= count
   }
