@@ -24,3 +24,24 @@ SPEC.md is silent on these, so each has a working answer.
 5. A change of leader stays on the editors' list until one of them acknowledges it.
 6. A kill or a power cut loses no report that was taken, and never shows readers half an update.
 7. A report rewrites only its precinct and the totals above it.
+
+## Other rules
+- A CSV file has to be UTF-8 and end with a line break, since one without may have been cut off.
+- Columns go by name, and spaces around a cell are dropped. Names are otherwise compared exactly.
+- A report with an unknown precinct or column refuses its whole file. A list of precincts may have
+  extra columns.
+- Precinct ids are unique across the election. A precinct has at most a billion registered voters.
+- A candidate can't be named `precinct` or `revision`.
+- A precinct keeps only its newest held report, until that revision or a higher one is counted.
+- An oversized report whose revision is no higher than the counted one is ignored, and not held.
+- Registered voters can't be set below the votes that are counted.
+- A change of leader may be acknowledged twice. A number that hasn't been given out is refused.
+- The watcher leaves alone folders, empty files, names that begin with a dot and files that are open
+  for writing. Where Linux won't say if a file is open, it waits for the close or the rename, or for
+  5 quiet seconds if it saw no write. Uploading under a dot name and renaming is always safe.
+- The watcher rejects a link, a pipe or a file that it may not read. It exits if the disk fails, and
+  the next one takes up its files. A site has one watcher at a time.
+- A file in done/ROOT or rejected/ROOT replaces an earlier one of the same name there.
+- A published file that someone removed or damaged is put back before the next root that needs it.
+- A prune removes nothing if a retained root or area is damaged, and never a file of someone else's.
+- A ledger that's older than the published root, as from a backup, is refused.
