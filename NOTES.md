@@ -14,7 +14,7 @@ SPEC.md is silent on these, so each has a working answer.
    most votes in a county, a district or the whole election. The first lead counts, and so does
    going into or out of a tie. A single precinct raises none.
 5. **How long is a root retained?** Until the operator prunes it. Nothing is removed otherwise.
-6. **How many contests?** One to a site. Counties and districts are two ways to divide its precincts.
+6. **How many contests?** One to a site. Counties and districts both divide its precincts.
 
 ## Rules that must always hold
 1. From any published root, every area's votes equal the sum of its precincts exactly.

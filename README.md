@@ -71,7 +71,8 @@ precinct took 0.5 s and 18 s.
   counted reports. The counties add up to the total, and so do the districts. Copying those numbers
   into the linked files is only tested.
 - A counted report is only ever replaced by one with a higher revision, and a newer report that
-  fits is always counted. Reading reports from CSV is only tested.
+  fits is always counted. Reading reports from CSV, and keeping the ledger between runs, are only
+  tested.
 - No precinct counts more votes than it has registered voters.
 - An area's leaders are the candidates with the most votes, and nothing but acknowledging its number
   takes a change of leader off the ledger's list. Putting it on the list is only tested.
@@ -87,5 +88,4 @@ precinct took 0.5 s and 18 s.
   and runs several commands at once.
 - A whole night on a real disk: test/night.py kills the program again and again while an independent
   reader checks every hash and sum.
-- The inbox. For a sender who is another user, only the rule for a complete file is tested, and not
-  a real upload.
+- The inbox, including uploads that are still under way.

@@ -3,7 +3,7 @@ import io
 import tasks
 import server/scenarios {
   CommandResult, check_all_or_nothing, check_concurrent, power_loss, read_file_bytes, remove_file,
-  run_command, set_disk_fault, start_command, wait, kill, write_file,
+  run_command, set_disk_fault, start_command, wait, kill, main_host, write_file,
 }
 import ./scenes {
   failure, init_command, read_page, votes_below, roots, output_of, precinct_list, published_votes,
@@ -458,5 +458,27 @@ test "whatever fails, no file in the inbox is lost" with scenarios {
     // A kill between the two files' moves puts them in different roots.
     expect files_in("done").map(path => path.cut('/').1 else "").sorted() == ["a.csv", "b.csv"]
     expect files_in("inbox") == [] and files_in("working") == []
+  })
+}
+
+test "watch waits for another user's upload, though it can't see who has it open" with scenarios {
+  with_no_site(() => {
+    main_host().edit_disk(disk => { disk.user = 1000 })
+    set_up_site()
+    _ = start_command("watch site")
+    wait(2s)
+
+    main_host().edit_disk(disk => { disk.user = 2000 })
+    upload = io.open_to_write("site/inbox/slow.csv", durable: false)
+    main_host().edit_disk(disk => { disk.user = 1000 })
+    upload.add("precinct,revision,Ada,Bo\na1,1,1,2\n")
+    expect io.is_open_for_writing("site/inbox/slow.csv") is none
+    wait(1m)
+    expect published_votes("all") == [0, 0]
+
+    upload.add("b1,1,10,20\n")
+    upload.close()
+    wait(2s)
+    expect published_votes("all") == [11, 22]
   })
 }

@@ -69,7 +69,7 @@ pub fn Public.sync_link(self) { @folder.sync() }
 
 // Makes this tree the current one. It's safe to call again after any failure.
 pub fn Public.publish(self, files: Tree) -> Publication {
-  // A reader who follows the link finds every file there, even after a power cut.
+  // The link never flips before the files and the root have been put in place.
   claim before Public.flip_link(_, _) { Public.put_files returned _ and Public.put_root returned _ }
 
   root = Root { number: files.root.changed_in, name: files.root.name }
