@@ -1,7 +1,10 @@
 // All that a site knows about its election. The published files are worked out from this alone.
 import bytes { Bytes }
 import ./areas { Area, AreaName, Division }
-import ./precincts { Count, Outcome, Precinct, Report, RootNumber, Voters, never_goes_back }
+import ./precincts {
+  Count, Outcome, Precinct, Report, RootNumber, Voters, has_same_figures, is_dated, is_same_place,
+  never_goes_back,
+}
 
 // A report, with the position of its precinct in the ledger.
 pub data Delivery { precinct: Size, report: Report }
@@ -28,6 +31,21 @@ pub type Ledger {
   claim every method {
     @precincts.size == (old @precincts).size
       and every at, precinct in @precincts { never_goes_back((old @precincts)[at], precinct) }
+  }
+
+  // The candidates stay, and so does each precinct's place.
+  claim every method {
+    @candidates == old @candidates
+      and @precincts.size == (old @precincts).size
+      and every at, precinct in @precincts { is_same_place((old @precincts)[at], precinct) }
+  }
+
+  // A precinct's figures only change along with the root, and just those that do are dated anew.
+  claim every method {
+    @precincts.size == (old @precincts).size and every at, precinct in @precincts {
+      is_dated((old @precincts)[at], precinct, @root)
+        and (has_same_figures((old @precincts)[at], precinct) or @root == old @root + 1)
+    }
   }
 
   // Nothing but an acknowledgment takes a change of leader off the list.
@@ -64,6 +82,19 @@ pub fn Ledger.receive(edit self, batch: [Delivery]) -> List<Outcome> {
     has_caught_up(@precincts[delivery.precinct], delivery.report)
   }
 
+  // Nothing else is counted, and the precincts that the batch doesn't name are left alone.
+  claim every at, precinct in @precincts {
+    precinct.counted == (old @precincts)[at].counted or any delivery in batch {
+      delivery.precinct == at and precinct.counted == delivery.report
+    }
+  }
+
+  claim every at, precinct in @precincts {
+    precinct == (old @precincts)[at] or any delivery in batch { delivery.precinct == at }
+  }
+
+  claim every at, precinct in @precincts { precinct.registered == (old @precincts)[at].registered }
+
   // A root's number is never used for other counts.
   claim @root == old @root + 1 or @root == old @root
   claim if @root == old @root {
@@ -88,6 +119,13 @@ pub fn Ledger.receive(edit self, batch: [Delivery]) -> List<Outcome> {
 // Corrects how many voters a precinct has, which may release a report that's held back.
 pub fn Ledger.set_registered(edit self, precinct: Size, registered: Voters) {
   require precinct < @precincts.size
+  claim if succeeds {
+    @precincts[precinct].registered == registered
+  } else {
+    identical(self, old self)
+  }
+
+  claim every at, other in @precincts { at == precinct or other == (old @precincts)[at] }
 
   if @precincts[precinct].registered == registered { return }
   areas_before = @areas()

@@ -127,6 +127,21 @@ test "correcting the registered voters releases a held report, once it fits" wit
   })
 }
 
+test "a correction of the voters dates its precinct and its areas, and no others" with scenarios {
+  with_site(() => {
+    expect output_of("register site a2 150")
+      == "published root 2: 3 written, 0 salvaged, 5 reused\n"
+    total = read_page("current.json")
+    areas = total.parts.map(link => read_page(link.file))
+    adams = areas[0].parts.map(link => read_page(link.file))
+    expect ([total] + areas + adams).map(page => "{page.id} {page.changed_in} {page.registered}")
+      == [
+        "all 2 450", "Adams 2 250", "Brown 1 200", "North 1 200", "South 2 250", "a1 1 100",
+        "a2 2 150",
+      ]
+  })
+}
+
 test "the registered voters can't go below the counted votes" with scenarios {
   with_site(() => {
     _ = submit_rows(["a1,1,30,20"])

@@ -32,6 +32,9 @@ pub type Precinct {
   // A precinct never counts more votes than it has voters.
   claim if @counted is some(report) { report.votes.sum() <= @registered }
 
+  // It never moves to another county or district.
+  claim every method { is_same_place(old self, self) }
+
 pub Precinct is Bytes
 
 pub fn Precinct.new(id: Str, county: Str, district: Str, registered: Voters) -> Precinct {
@@ -57,6 +60,20 @@ pub spec fn never_goes_back(before: Precinct, after: Precinct) -> Bool {
   after.counted is some(now) and (now == was or now.revision > was.revision)
 }
 
+pub spec fn is_same_place(before: Precinct, after: Precinct) -> Bool {
+  before.id == after.id and before.county == after.county and before.district == after.district
+}
+
+// Whether the two have the same news for readers, who never see a held report.
+pub spec fn has_same_figures(before: Precinct, after: Precinct) -> Bool {
+  before.counted == after.counted and before.registered == after.registered
+}
+
+// Whether `after` is dated `root` if its figures have changed, and otherwise keeps its date.
+pub spec fn is_dated(before: Precinct, after: Precinct, root: Int) -> Bool {
+  after.changed_in == if has_same_figures(before, after) { before.changed_in } else { root }
+}
+
 fn Precinct.judge(self, report: Report) -> Outcome {
   fits = report.fits(@registered)
   if @counted is some(current) and report.revision <= current.revision {
@@ -74,6 +91,7 @@ pub fn Precinct.receive(edit self, report: Report, root: RootNumber) -> Outcome 
   claim (result is :counted) == (is_newer and report.votes.sum() <= @registered)
   claim @counted == if result is :counted { report } else { old @counted }
   claim never_goes_back(old self, self)
+  claim @registered == old @registered and is_dated(old self, self, root)
 
   // A newer report that's too large is kept for the desk to see, unless a later one is.
   claim if is_newer and report.votes.sum() > @registered {
@@ -102,7 +120,20 @@ pub data TooFewVoters {}
 // Corrects the number of voters, and gives the held report another try.
 pub fn Precinct.set_registered(edit self, registered: Voters, root: RootNumber) {
   claim never_goes_back(old self, self)
-  claim if succeeds { @registered == registered } else { identical(self, old self) }
+  claim fails == ((old @counted) is some(report) and report.votes.sum() > registered)
+  claim if succeeds {
+    @registered == registered and @changed_in == root
+  } else {
+    identical(self, old self)
+  }
+
+  // The count only changes to the held report, and does if that's newer and now fits.
+  spec is_released = (old @held) is some(held)
+    and held.votes.sum() <= registered
+    and ((old @counted) is not some(was) or held.revision > was.revision)
+  claim if succeeds {
+    @counted == if is_released { old @held } else { old @counted }
+  }
 
   if @counted is some(report) and not report.fits(registered) { fail TooFewVoters {} }
   @registered = registered

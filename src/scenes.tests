@@ -41,7 +41,14 @@ pub fn submit_rows(rows: [Text]) -> CommandResult {
 }
 
 // What a reader needs of a file. It's declared again here, so that a change to the format shows.
-pub data ReadPage { id: Text, changed_in: Int, votes: Map<Text, Int>, parts: List<ReadLink> }
+pub data ReadPage {
+  id: Text,
+  changed_in: Int,
+  registered: Int,
+  votes: Map<Text, Int>,
+  parts: List<ReadLink>,
+}
+
 pub data ReadLink { file: Text }
 pub ReadPage is json.Json
 
