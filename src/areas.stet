@@ -22,16 +22,37 @@ fn area_id(precinct: Precinct, division: Division) -> Text {
   }
 }
 
-// The next two functions word the rule for the claims, and share nothing with the code.
-spec fn is_in(precinct: Precinct, name: AreaName) -> Bool {
-  name.division is :total
+// The spec functions word the rules for the claims, and share nothing with the code.
+pub spec fn is_in(precinct: Precinct, name: AreaName) -> Bool {
+  (name.division is :total and name.id == "all")
     or (name.division is :county and name.id == precinct.county)
     or (name.division is :district and name.id == precinct.district)
 }
 
-spec fn votes_for(precinct: Precinct, candidate: Int) -> Int {
+pub spec fn votes_for(precinct: Precinct, candidate: Int) -> Int {
   report = precinct.counted else return 0
   report.votes.get(candidate) else 0
+}
+
+// Whether the area has just the precincts that are in it, and the sum of their votes.
+pub spec fn is_drawn_from(area: Area, precincts: [Precinct], candidate_count: Int) -> Bool {
+  area.precincts == precincts.filter(precinct => is_in(precinct, area.name))
+    and area.precincts.size > 0
+    and area.votes.size == candidate_count
+    and every candidate, votes in area.votes {
+      votes == area.precincts.sum(precinct => votes_for(precinct, candidate))
+    }
+}
+
+// Whether each area that has one of the precincts is listed, and just once.
+pub spec fn lists_each_once(areas: [Area], precincts: [Precinct]) -> Bool {
+  areas.all_distinct(area => area.name) and every precinct in precincts {
+    every name: AreaName {
+      if is_in(precinct, name) {
+        any area in areas { area.name == name }
+      }
+    }
+  }
 }
 
 // Returns each candidate's counted votes in these precincts.
@@ -52,16 +73,14 @@ pub fn add_up(precincts: [Precinct], candidate_count: Size) -> List<Int> {
 }
 
 // Returns the areas of one division, in the order of their first precincts.
-pub fn divide(precincts: [Precinct], division: Division, candidate_count: Size) -> List<Area> {
-  // Each area has just the precincts that are in it, and their votes.
+fn divide(precincts: [Precinct], division: Division, candidate_count: Size) -> List<Area> {
   claim every area in result {
-    area.precincts == precincts.filter(precinct => is_in(precinct, area.name))
+    area.name.division == division and is_drawn_from(area, precincts, candidate_count)
   }
 
-  claim every area in result {
-    area.votes.size == candidate_count and every candidate, votes in area.votes {
-      votes == area.precincts.sum(precinct => votes_for(precinct, candidate))
-    }
+  claim result.all_distinct(area => area.name)
+  claim every precinct in precincts {
+    any area in result { is_in(precinct, area.name) }
   }
 
   // No vote is lost or counted twice, whichever way the precincts are divided.
@@ -88,6 +107,18 @@ pub fn divide(precincts: [Precinct], division: Division, candidate_count: Size) 
     precincts: group.value,
     votes: add_up(group.value, candidate_count),
   })
+}
+
+// Returns the total, then the counties and then the districts.
+pub fn all_of(precincts: [Precinct], candidate_count: Size) -> List<Area> {
+  claim every area in result { is_drawn_from(area, precincts, candidate_count) }
+  claim lists_each_once(result, precincts)
+  claim every at, area in result { (area.name.division is :total) == (at == 0) }
+
+  total = divide(precincts, :total, candidate_count)
+  counties = divide(precincts, :county, candidate_count)
+  districts = divide(precincts, :district, candidate_count)
+  total + counties + districts
 }
 
 // Returns the candidates who have the most votes: several in a tie, and none before the first vote.

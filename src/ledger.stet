@@ -1,6 +1,6 @@
 // All that a site knows about its election. The published files are worked out from this alone.
 import bytes { Bytes }
-import ./areas { Area, AreaName, Division }
+import ./areas { Area, AreaName }
 import ./precincts {
   Count, Outcome, Precinct, Report, RootNumber, Voters, has_same_figures, is_dated, is_same_place,
   never_goes_back,
@@ -60,9 +60,7 @@ pub fn Ledger.new(take candidates: List<Text>, take precincts: List<Precinct>) -
 }
 
 // Returns the total, then the counties and then the districts.
-pub fn Ledger.areas(self) -> List<Area> {
-  Division.all.flat_map(division => areas.divide(@precincts, division, @candidates.size))
-}
+pub fn Ledger.areas(self) -> List<Area> { areas.all_of(@precincts, @candidates.size) }
 
 spec fn has_caught_up(precinct: Precinct, report: Report) -> Bool {
   report.votes.sum() > precinct.registered
