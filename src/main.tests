@@ -1,4 +1,5 @@
 // These tests run the real main on a simulated machine.
+import codec
 import io
 import tasks
 import server/scenarios {
@@ -160,6 +161,34 @@ test "a ledger from a backup can't take the site back" with scenarios {
     expect submit_rows(["a1,1,9,9"])
       == failure("the ledger is older than root 2, which is published")
     expect published_votes("all") == [5, 6]
+  })
+}
+
+// The first release saved this ledger, and published it under this name. A later one has to render
+// the same files, or the first report after an upgrade would rewrite the whole tree.
+const first_release_root = "roots/3-13e56e4bc3f2e70a023327a1037b6668.json"
+
+const first_release_ledger =
+  "853128b82e3d9313a07fcc624341646142426f03a305b82ea766766b4bba7bc70241000382d85d62e6454e6f"
+    + "727468c0e915400341010482d85d62e643616c6cc02d9641000341010582d85d62e6454164616d73c0089b41"
+    + "00a407e9153f22c95cd85d8889089b0fa0454e6f7274680282c5498eb9420a05014261311864454164616d73"
+    + "e045536f7574680382c5498eb9420006024261321864454164616d73e0454e6f72746801e042623118644542"
+    + "726f776ee045536f75746801e042623218644542726f776e82c5498eb94232330406"
+
+test "the first release's ledger gives the same tree, held reports and changes" with scenarios {
+  with_site(() => {
+    write_file("site/ledger", codec.from_hex(first_release_ledger) else panic("it's hex"))
+    expect output_of("recover site").lines()[1..] == [
+      "root 3 is published",
+      "2 of 4 precincts: Ada 10, Bo 11",
+      "held: b2 revision 4 has Ada 50, Bo 51, but only 100 are registered",
+      "change 3: district North, root 2: no votes -> Ada",
+      "change 4: total, root 3: Ada -> Bo",
+      "change 5: county Adams, root 3: Ada -> Bo",
+    ]
+
+    expect roots().last() == first_release_root
+    expect submit_rows(["a1,2,12,5"]).stdout.contains("change 7: total, root 4: Bo -> Ada")
   })
 }
 
