@@ -34,6 +34,22 @@ pub spec fn votes_for(precinct: Precinct, candidate: Int) -> Int {
   report.votes.get(candidate) else 0
 }
 
+pub spec fn votes_in(precincts: [Precinct], name: AreaName, candidate: Int) -> Int {
+  precincts
+    .filter(precinct => is_in(precinct, name))
+    .sum(precinct => votes_for(precinct, candidate))
+}
+
+// Those who have some votes, and no fewer than anyone else.
+pub spec fn foremost(votes: [Int]) -> [Int] {
+  range_list(0, votes.size)
+    .filter(at => votes[at] > 0 and every other in votes { other <= votes[at] })
+}
+
+pub spec fn leaders_in(precincts: [Precinct], name: AreaName, candidate_count: Int) -> [Int] {
+  foremost(range_list(0, candidate_count).map(candidate => votes_in(precincts, name, candidate)))
+}
+
 // Whether the area has just the precincts that are in it, and the sum of their votes.
 pub spec fn is_drawn_from(area: Area, precincts: [Precinct], candidate_count: Int) -> Bool {
   area.precincts == precincts.filter(precinct => is_in(precinct, area.name))
@@ -127,6 +143,8 @@ pub fn leaders(votes: [Int]) -> List<Size> {
     result.has(candidate) == (count > 0 and every other in votes { other <= count })
   }
 
+  claim result == foremost(votes)
+
   most = votes.max() else return []
   var found = List<Size>()
   for candidate, count in votes {
@@ -134,4 +152,15 @@ pub fn leaders(votes: [Int]) -> List<Size> {
   }
 
   found
+}
+
+// Returns each area's leaders, in the order of `all_of`.
+pub fn leaders_by_area(precincts: [Precinct], candidate_count: Size) -> Map<AreaName, List<Size>> {
+  claim every name: AreaName {
+    result.has(name) == any precinct in precincts { is_in(precinct, name) }
+  }
+
+  claim every name, found in result { found == leaders_in(precincts, name, candidate_count) }
+
+  Map.of(all_of(precincts, candidate_count), area => (area.name, leaders(area.votes)))
 }

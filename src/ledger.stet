@@ -1,6 +1,6 @@
 // All that a site knows about its election. The published files are worked out from this alone.
 import bytes { Bytes }
-import ./areas { Area, AreaName }
+import ./areas { Area, AreaName, leaders_in }
 import ./precincts {
   Count, Outcome, Precinct, Report, RootNumber, Voters, has_same_figures, is_dated, is_same_place,
   never_goes_back,
@@ -27,6 +27,12 @@ pub type Ledger {
   pub readonly unacknowledged: List<LeaderChange> = [],
   changes_raised: Count = 0,  // They're numbered from 1, and a number is never used again.
 }
+  // Each change of leader on the list has a number of its own, which `acknowledge` accepts.
+  claim every change in @unacknowledged { 1 <= change.number <= @changes_raised }
+  claim every at in 1..@unacknowledged.size {
+    @unacknowledged[at - 1].number < @unacknowledged[at].number
+  }
+
   // Whatever is done to a ledger, an older report never replaces a newer one.
   claim every method {
     @precincts.size == (old @precincts).size
@@ -53,6 +59,17 @@ pub type Ledger {
     every change in old @unacknowledged { @unacknowledged.has(change) }
   }
 
+  // A number is never given out again, so a late acknowledgment can't take off a newer change.
+  claim every method {
+    @changes_raised >= old @changes_raised and every change in @unacknowledged {
+      (old @unacknowledged).has(change) or change.number > old @changes_raised
+    }
+  }
+
+  // Each change of leader gets onto the list, and nothing else does.
+  claim every method { lists_every_change(old self, self) }
+  claim every method except [start_root] { lists_only_changes(old self, self) }
+
 pub Ledger is Bytes { is_saved = true }
 
 pub fn Ledger.new(take candidates: List<Text>, take precincts: List<Precinct>) -> Ledger {
@@ -61,6 +78,36 @@ pub fn Ledger.new(take candidates: List<Text>, take precincts: List<Precinct>) -
 
 // Returns the total, then the counties and then the districts.
 pub fn Ledger.areas(self) -> List<Area> { areas.all_of(@precincts, @candidates.size) }
+
+spec fn Ledger.leaders_of(self, area: AreaName) -> [Int] {
+  leaders_in(@precincts, area, @candidates.size)
+}
+
+// Whether the change is true of the step from one ledger to the next.
+spec fn describes(change: LeaderChange, was: Ledger, now: Ledger) -> Bool {
+  change.root == now.root
+    and change.before == was.leaders_of(change.area)
+    and change.after == now.leaders_of(change.area)
+    and change.before != change.after
+}
+
+spec fn lists_every_change(was: Ledger, now: Ledger) -> Bool {
+  every area: AreaName {
+    was.leaders_of(area) == now.leaders_of(area) or any change in now.unacknowledged {
+      change.area == area and change.number > was.changes_raised and describes(change, was, now)
+    }
+  }
+}
+
+spec fn lists_only_changes(was: Ledger, now: Ledger) -> Bool {
+  every change in now.unacknowledged {
+    was.unacknowledged.has(change) or describes(change, was, now)
+  }
+}
+
+fn Ledger.leaders(self) -> Map<AreaName, List<Size>> {
+  areas.leaders_by_area(@precincts, @candidates.size)
+}
 
 spec fn has_caught_up(precinct: Precinct, report: Report) -> Bool {
   report.votes.sum() > precinct.registered
@@ -99,7 +146,7 @@ pub fn Ledger.receive(edit self, batch: [Delivery]) -> List<Outcome> {
     every at, precinct in @precincts { precinct.counted == (old @precincts)[at].counted }
   }
 
-  areas_before = @areas()
+  leaders_before = @leaders()
   next_root = @root + 1
   var outcomes = List<Outcome>()
   for delivery in batch {
@@ -110,7 +157,7 @@ pub fn Ledger.receive(edit self, batch: [Delivery]) -> List<Outcome> {
     outcomes.push(@precincts[delivery.precinct].receive(delivery.report, next_root))
   }
 
-  if outcomes.has(:counted) { @start_root(areas_before) }
+  if outcomes.has(:counted) { @start_root(leaders_before) }
   outcomes
 }
 
@@ -126,28 +173,38 @@ pub fn Ledger.set_registered(edit self, precinct: Size, registered: Voters) {
   claim every at, other in @precincts { at == precinct or other == (old @precincts)[at] }
 
   if @precincts[precinct].registered == registered { return }
-  areas_before = @areas()
+  leaders_before = @leaders()
   next_root = @root + 1
   @precincts[precinct].set_registered(registered, next_root)
-  @start_root(areas_before)
+  @start_root(leaders_before)
 }
 
 // Moves on to the next root, and lists each area that it gives other leaders.
-fn Ledger.start_root(edit self, areas_before: [Area]) {
+fn Ledger.start_root(edit self, leaders_before: Map<AreaName, List<Size>>) {
+  claim @root == old @root + 1 and @precincts == old @precincts
+  claim every area: AreaName {
+    if leaders_before.get(area) is some(before)
+        and before != @leaders_of(area)
+        and any precinct in @precincts { areas.is_in(precinct, area) } {
+      any change in @unacknowledged { change.area == area and change.number > old @changes_raised }
+    }
+  }
+
+  claim every change in @unacknowledged {
+    ((old @unacknowledged).has(change) and change.number <= old @changes_raised)
+      or (change.root == @root
+        and leaders_before.get(change.area) == change.before
+        and change.after == @leaders_of(change.area)
+        and change.before != change.after)
+  }
+
   @root += 1
-  for at, area in @areas() {
-    before = areas.leaders(areas_before[at].votes)
-    after = areas.leaders(area.votes)
+  for area, after in @leaders() {
+    before = leaders_before[area]
     if before == after { continue }
 
     @changes_raised += 1
-    @unacknowledged.push(LeaderChange {
-      number: @changes_raised,
-      root: @root,
-      area: area.name,
-      before,
-      after,
-    })
+    @unacknowledged.push(LeaderChange { number: @changes_raised, root: @root, area, before, after })
   }
 }
 
@@ -164,5 +221,14 @@ pub fn Ledger.acknowledge(edit self, numbers: [Int]) {
     if not (1 <= number <= @changes_raised) { fail NoSuchChange { number } }
   }
 
+  proof numbers_rise(@unacknowledged)
   @unacknowledged.retain(change => not numbers.has(change.number))
+}
+
+// The ledger's claim only compares neighbors, since it's tested each time that a ledger is read.
+proof fn numbers_rise(changes: [LeaderChange]) {
+  require every at in 1..changes.size { changes[at - 1].number < changes[at].number }
+  claim every later in 0..changes.size {
+    every earlier in 0..later { changes[earlier].number < changes[later].number }
+  }
 }
