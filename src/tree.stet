@@ -6,7 +6,7 @@
 import codec
 import json { Json }
 import sha256
-import ./areas { Area, Division }
+import ./areas { Area, AreaName, Division, foremost, votes_for }
 import ./ledger { Ledger }
 import ./precincts { Count, Precinct, RootNumber }
 
@@ -59,10 +59,52 @@ table kind_of(division: Division) -> Kind {
   :district => :district
 }
 
+// Whether the page's figures are those of these precincts, under the right candidates' names.
+spec fn summarizes(page: Page, precincts: [Precinct], candidates: [Text]) -> Bool {
+  page.votes.keys() == candidates
+    and every at, candidate in candidates {
+      page.votes.get(candidate) is some(votes)
+        and votes == precincts.sum(precinct => votes_for(precinct, at))
+    }
+    and page.leaders == foremost(page.votes.values()).map(at => candidates.get(at) else "")
+    and page.registered == precincts.sum(precinct => precinct.registered)
+    and page.precincts == precincts.size
+    and page.reporting == precincts.count(precinct => precinct.counted is not none)
+    and every precinct in precincts { precinct.changed_in <= page.changed_in }
+    and any precinct in precincts { precinct.changed_in == page.changed_in }
+}
+
+spec fn shows_precinct(page: Page, precinct: Precinct, candidates: [Text]) -> Bool {
+  page.kind is :precinct
+    and page.id == precinct.id
+    and page.county == precinct.county
+    and page.district == precinct.district
+    and page.revision == precinct.counted?.revision
+    and page.parts.is_empty()
+    and summarizes(page, [precinct], candidates)
+}
+
+spec fn is_named(page: Page, area: AreaName) -> Bool {
+  page.id == area.id and match area.division {
+    :total => page.kind is :total
+    :county => page.kind is :county
+    :district => page.kind is :district
+  }
+}
+
 // Returns the page for these precincts, with no parts yet.
 fn summary(kind: Kind, id: Str, precincts: [Precinct], votes: [Int], candidates: [Text]) -> Page {
+  proved require candidates.all_distinct(name => name)
+  proved require votes.size == candidates.size
+    and every at, count in votes { count == precincts.sum(precinct => votes_for(precinct, at)) }
+
+  claim result.kind == kind and result.id == id and result.parts.is_empty()
+  claim result.county is none and result.district is none and result.revision is none
+  claim summarizes(result, precincts, candidates)
+
   var named_votes = Map<Text, Int>()
   for at, candidate in candidates { named_votes[candidate] = votes[at] }
+  prove named_votes.values() == votes
 
   Page {
     kind,
@@ -78,6 +120,9 @@ fn summary(kind: Kind, id: Str, precincts: [Precinct], votes: [Int], candidates:
 }
 
 fn precinct_page(precinct: Precinct, candidates: [Text]) -> Page {
+  proved require candidates.all_distinct(name => name)
+  claim shows_precinct(result, precinct, candidates)
+
   votes = areas.add_up([precinct], candidates.size)
   Page {
     ..summary(:precinct, precinct.id, [precinct], votes, candidates),
@@ -88,6 +133,14 @@ fn precinct_page(precinct: Precinct, candidates: [Text]) -> Page {
 }
 
 fn area_page(area: Area, candidates: [Text], take parts: List<Link>) -> Page {
+  proved require candidates.all_distinct(name => name)
+  proved require area.votes.size == candidates.size and every at, count in area.votes {
+    count == area.precincts.sum(precinct => votes_for(precinct, at))
+  }
+
+  claim is_named(result, area.name) and result.parts == old parts
+  claim summarizes(result, area.precincts, candidates)
+
   kind = kind_of(area.name.division)
   Page { ..summary(kind, area.name.id, area.precincts, area.votes, candidates), parts }
 }
@@ -103,6 +156,8 @@ fn add_file(edit files: List<File>, page: Page) -> Link {
 }
 
 pub fn render(election: Ledger) -> Tree {
+  require every at, name in election.candidates { not election.candidates[..at].has(name) }
+
   candidates = election.candidates
   var files = List<File>(), precinct_links = Map<Text, Link>()
   for precinct in election.precincts {
