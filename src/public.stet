@@ -73,7 +73,7 @@ pub fn Public.publish(self, files: Tree) -> Publication {
   claim before Public.flip_link(_, _) { Public.put_files returned _ and Public.put_root returned _ }
 
   root = Root { number: files.root.changed_in, name: files.root.name }
-  publication = @put_files(files.files, root.number)
+  publication = @put_files([files.precincts, files.areas], root.number)
   @put_root(files.root)
   @flip_link(root)
   publication
@@ -85,19 +85,21 @@ fn holds(folder: io.Folder, file: File) -> Bool {
 }
 
 // A file gets its name only after its contents are synced, so one that has its name is finished.
-fn Public.put_files(self, files: [File], root: RootNumber) -> Publication {
+fn Public.put_files(self, levels: [[File]], root: RootNumber) -> Publication {
   folder = @folder.subfolder(files_folder)
   var publication = Publication { root }
   options = file_changes.SaveOptions { mode: 0o666 }
   file_changes.save_many(batch => {
-    for file in files {
-      if not holds(folder, file) {
-        batch.stage(folder, file.name, options, add => add(file.contents))
-        publication.written += 1
-      } else if file.changed_in == root {
-        publication.salvaged += 1
-      } else {
-        publication.reused += 1
+    for files in levels {
+      for file in files {
+        if not holds(folder, file) {
+          batch.stage(folder, file.name, options, add => add(file.contents))
+          publication.written += 1
+        } else if file.changed_in == root {
+          publication.salvaged += 1
+        } else {
+          publication.reused += 1
+        }
       }
     }
   })

@@ -3,10 +3,12 @@
 // Each file is named by a hash of its contents, and names the files below it. So a report gives new
 // names to its precinct and the totals above it, every other name stays, and no name ever has to
 // hold anything else.
+part proofs/tree
+
 import codec
 import json { Json }
 import sha256
-import ./areas { Area, AreaName, Division, foremost, votes_for }
+import ./areas { Area, AreaName, Division, foremost, is_in, lists_each_once, votes_for }
 import ./ledger { Ledger }
 import ./precincts { Count, Precinct, RootNumber }
 
@@ -33,10 +35,68 @@ pub data Page {
 
 pub Page is Json
 
-pub data File { name: Text, contents: Text, changed_in: RootNumber }
+pub type File {
+  pub readonly name: Text,
+  pub readonly contents: Text,
+  pub readonly changed_in: RootNumber,
+  page: ProofOnly<Page>,
+}
+  // A reader who parses the file gets its page.
+  claim json.means(@contents, @page)
 
 // `root` has the total, and goes in the roots folder. The others go in the files folder.
-pub data Tree { root: File, files: List<File> }
+pub type Tree {
+  pub readonly root: File,
+  pub readonly areas: List<File>,
+  pub readonly precincts: List<File>,
+}
+  // The root links to every area's file, and its votes are the sum of all the precincts' files.
+  claim @root.page.kind is :total and are_links_to(@root.page.parts, @areas)
+  claim adds_up(@root.page, @precincts)
+
+  // An area's file links to just its precincts' files, and its votes are their sum.
+  claim every area in @areas {
+    area.page.kind is :county | :district
+      and are_links_to(area.page.parts, files_in(area.page, @precincts))
+      and adds_up(area.page, files_in(area.page, @precincts))
+  }
+
+  // Each precinct's county has one file, and so has its district.
+  claim @areas.all_distinct(area => (area.page.kind, area.page.id))
+  claim every precinct in @precincts { has_both_areas(precinct.page, @areas) }
+
+spec fn is_part_of(precinct: Page, area: Page) -> Bool {
+  (area.kind is :county and precinct.county == area.id)
+    or (area.kind is :district and precinct.district == area.id)
+}
+
+spec fn has_both_areas(precinct: Page, areas: [File]) -> Bool {
+  (any area in areas {
+    area.page.kind is :county and is_part_of(precinct, area.page)
+  })
+    and (any area in areas {
+      area.page.kind is :district and is_part_of(precinct, area.page)
+    })
+}
+
+spec fn files_in(area: Page, precincts: [File]) -> [File] {
+  precincts.filter(file => is_part_of(file.page, area))
+}
+
+spec fn is_link_to(link: Link, file: File) -> Bool {
+  link.kind == file.page.kind and link.id == file.page.id and link.file == "files/" + file.name
+}
+
+spec fn are_links_to(links: [Link], files: [File]) -> Bool {
+  links.size == files.size and every at, link in links { is_link_to(link, files[at]) }
+}
+
+spec fn adds_up(area: Page, precincts: [File]) -> Bool {
+  (every file in precincts { file.page.votes.keys() == area.votes.keys() })
+    and every candidate, votes in area.votes {
+      votes == precincts.sum(file => file.page.votes.get(candidate) else 0)
+    }
+}
 
 pub const files_folder = "files"
 pub const roots_folder = "roots"
@@ -145,33 +205,93 @@ fn area_page(area: Area, candidates: [Text], take parts: List<Link>) -> Page {
   Page { ..summary(kind, area.name.id, area.precincts, area.votes, candidates), parts }
 }
 
-fn encode(page: Page) -> Text { json.encode(page) + "\n" }
+fn encode(page: Page) -> Text {
+  claim json.means(result, page)
+
+  json.encode(page) + "\n"
+}
 
 fn add_file(edit files: List<File>, page: Page) -> Link {
+  claim files.size == old files.size + 1 and identical(files[..files.size - 1], old files)
+  claim identical(files[files.size - 1].page, page) and is_link_to(result, files[files.size - 1])
+
   contents = encode(page)
   name = file_name(contents)
   link = Link { kind: page.kind, id: page.id, file: "{files_folder}/{name}" }
-  files.push(File { name, contents, changed_in: page.changed_in })
+  files.push(File { name, contents, changed_in: page.changed_in, page: proof_only(page) })
   link
+}
+
+spec fn show_precincts(files: [File], precincts: [Precinct], candidates: [Text]) -> Bool {
+  files.size == precincts.size
+    and every at, file in files { shows_precinct(file.page, precincts[at], candidates) }
+}
+
+spec fn show_areas(files: [File], precincts: [Precinct], candidates: [Text]) -> Bool {
+  every file in files {
+    every area: AreaName {
+      if is_named(file.page, area) {
+        summarizes(file.page, precincts.filter(precinct => is_in(precinct, area)), candidates)
+      }
+    }
+  }
+}
+
+// Returns the precincts' files, and the links to them by id.
+fn render_precincts(precincts: [Precinct], candidates: [Text]) -> (List<File>, Map<Text, Link>) {
+  proved require candidates.all_distinct(name => name)
+  claim show_precincts(result.0, precincts, candidates)
+  claim every file in result.0 {
+    result.1.get(file.page.id) is some(link) and is_link_to(link, file)
+  }
+
+  var files = List<File>(), links = Map<Text, Link>()
+  for precinct in precincts {
+    if links.has(precinct.id) { panic("two precincts have the same id") }
+    links[precinct.id] = add_file(edit files, precinct_page(precinct, candidates))
+  }
+
+  (files, links)
 }
 
 pub fn render(election: Ledger) -> Tree {
   require every at, name in election.candidates { not election.candidates[..at].has(name) }
 
+  // Each precinct has a file, with its counted report.
+  claim show_precincts(result.precincts, election.precincts, election.candidates)
+
+  // Each area's figures are those of the precincts that are in it.
+  claim show_areas(result.areas, election.precincts, election.candidates)
+  claim summarizes(result.root.page, election.precincts, election.candidates)
+  claim result.root.changed_in == election.root
+
   candidates = election.candidates
-  var files = List<File>(), precinct_links = Map<Text, Link>()
-  for precinct in election.precincts {
-    precinct_links[precinct.id] = add_file(edit files, precinct_page(precinct, candidates))
-  }
-
+  (precincts, precinct_links) = render_precincts(election.precincts, candidates)
   all_areas = election.areas()
-  var area_links = List<Link>()
-  for area in all_areas[1..] {
+  var area_files = List<File>(), area_links = List<Link>()
+  for at, area in all_areas[1..] {
+    invariant area_files.size == at and are_links_to(area_links, area_files)
+    invariant every k, file in area_files { is_named(file.page, all_areas[k + 1].name) }
+    invariant show_areas(area_files, election.precincts, candidates)
+    invariant every file in area_files {
+      are_links_to(file.page.parts, files_in(file.page, precincts))
+        and adds_up(file.page, files_in(file.page, precincts))
+    }
+
     parts = area.precincts.map(precinct => precinct_links[precinct.id])
-    area_links.push(add_file(edit files, area_page(area, candidates, parts)))
+    page = area_page(area, candidates, parts)
+    proof same_members(precincts, election.precincts, candidates, page, area.name)
+    proof sums_agree(page, files_in(page, precincts), area.precincts, candidates)
+    prove are_links_to(page.parts, files_in(page, precincts))
+    area_links.push(add_file(edit area_files, page))
   }
 
-  contents = encode(area_page(all_areas[0], candidates, area_links))
+  total = area_page(all_areas[0], candidates, area_links)
+  prove all_areas[0].precincts == election.precincts
+  proof sums_agree(total, precincts, election.precincts, candidates)
+  proof areas_cover(area_files, all_areas, precincts, election.precincts, candidates)
+  contents = encode(total)
   name = root_name(election.root, contents)
-  Tree { root: File { name, contents, changed_in: election.root }, files }
+  root = File { name, contents, changed_in: election.root, page: proof_only(total) }
+  Tree { root, areas: area_files, precincts }
 }

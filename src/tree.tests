@@ -1,7 +1,9 @@
 import ./samples { delivery, small_ledger }
 
+fn Tree.files(self) -> List<File> { @precincts + @areas }
+
 fn Tree.page(self, id: Str) -> Page {
-  pages = @files.map(file => json.decode<Page>(file.contents))
+  pages = @files().map(file => json.decode<Page>(file.contents))
   pages.first_where(page => page.id == id) else panic("there's no page for {id}")
 }
 
@@ -11,16 +13,17 @@ test "a report renames only its precinct, its county, its district and the root"
   _ = election.receive([delivery(1, 1, 5, 6)])
   after = render(election)
 
-  renamed = after.files.filter(file => not before.files.any(was => was.name == file.name))
+  renamed = after.files().filter(file => not before.files().any(was => was.name == file.name))
   expect renamed.map(file => json.decode<Page>(file.contents).id) == ["a2", "Adams", "South"]
-  expect renamed == after.files.filter(file => file.changed_in == 2)
+  dated = after.files().filter(file => file.changed_in == 2)
+  expect renamed.map(file => file.contents) == dated.map(file => file.contents)
   expect before.root.name.starts_with("1-") and after.root.name.starts_with("2-")
 }
 
 test "a precinct's file gives its count and where it belongs" {
   var election = small_ledger()
   _ = election.receive([delivery(0, 7, 5, 6)])
-  expect render(election).files[0].contents
+  expect render(election).precincts[0].contents
     == `{"kind":"precinct","id":"a1","county":"Adams","district":"North","revision":7,`
       + `"changed_in":2,"registered":100,"precincts":1,"reporting":1,"votes":{"Ada":5,"Bo":6},`
       + `"leaders":["Bo"],"parts":[]}`
@@ -34,7 +37,7 @@ test "an area's file gives its totals and links to its precincts" {
 
   north = tree.page("North")
   expect north.votes.values() == [6, 6] and north.leaders == ["Ada", "Bo"]
-  expect north.parts.map(link => link.file) == [0, 2].map(at => "files/{tree.files[at].name}")
+  expect north.parts.map(link => link.file) == [0, 2].map(at => "files/{tree.precincts[at].name}")
 
   total = json.decode<Page>(tree.root.contents)
   expect (total.registered, total.precincts, total.reporting) == (400, 4, 3)
