@@ -10,7 +10,7 @@ import json { Json }
 import sha256
 import ./areas { Area, AreaName, Division, foremost, is_in, lists_each_once, votes_for }
 import ./ledger { Ledger }
-import ./precincts { Count, Precinct, RootNumber }
+import ./precincts { Count, Precinct, RootNumber, has_same_figures, is_same_place }
 
 pub type Kind = total | county | district | precinct
 
@@ -43,6 +43,10 @@ pub type File {
 }
   // A reader who parses the file gets its page.
   claim json.means(@contents, @page)
+
+  // The page alone decides the contents, and they decide the name.
+  claim @contents == encode(@page)
+  claim @page.kind is :total or @name == file_name(@contents)
 
 // `root` has the total, and goes in the roots folder. The others go in the files folder.
 pub type Tree {
@@ -145,11 +149,15 @@ spec fn shows_precinct(page: Page, precinct: Precinct, candidates: [Text]) -> Bo
 }
 
 spec fn is_named(page: Page, area: AreaName) -> Bool {
-  page.id == area.id and match area.division {
-    :total => page.kind is :total
-    :county => page.kind is :county
-    :district => page.kind is :district
-  }
+  page.county is none
+    and page.district is none
+    and page.revision is none
+    and page.id == area.id
+    and match area.division {
+      :total => page.kind is :total
+      :county => page.kind is :county
+      :district => page.kind is :district
+    }
 }
 
 // Returns the page for these precincts, with no parts yet.
@@ -237,6 +245,15 @@ spec fn show_areas(files: [File], precincts: [Precinct], candidates: [Text]) -> 
   }
 }
 
+// Whether each precinct has a file with its counted report, and each total has its precincts'
+// figures.
+pub spec fn shows(tree: Tree, election: Ledger) -> Bool {
+  show_precincts(tree.precincts, election.precincts, election.candidates)
+    and show_areas(tree.areas, election.precincts, election.candidates)
+    and summarizes(tree.root.page, election.precincts, election.candidates)
+    and tree.root.changed_in == election.root
+}
+
 // Returns the precincts' files, and the links to them by id.
 fn render_precincts(precincts: [Precinct], candidates: [Text]) -> (List<File>, Map<Text, Link>) {
   proved require candidates.all_distinct(name => name)
@@ -257,13 +274,8 @@ fn render_precincts(precincts: [Precinct], candidates: [Text]) -> (List<File>, M
 pub fn render(election: Ledger) -> Tree {
   require every at, name in election.candidates { not election.candidates[..at].has(name) }
 
-  // Each precinct has a file, with its counted report.
-  claim show_precincts(result.precincts, election.precincts, election.candidates)
-
-  // Each area's figures are those of the precincts that are in it.
-  claim show_areas(result.areas, election.precincts, election.candidates)
-  claim summarizes(result.root.page, election.precincts, election.candidates)
-  claim result.root.changed_in == election.root
+  claim shows(result, election)
+  claim result.root.name == root_name(election.root, result.root.contents)
 
   candidates = election.candidates
   (precincts, precinct_links) = render_precincts(election.precincts, candidates)
@@ -294,4 +306,53 @@ pub fn render(election: Ledger) -> Tree {
   name = root_name(election.root, contents)
   root = File { name, contents, changed_in: election.root, page: proof_only(total) }
   Tree { root, areas: area_files, precincts }
+}
+
+// Whether readers would see no difference between the two.
+spec fn looks_the_same(was: Precinct, now: Precinct) -> Bool {
+  is_same_place(was, now) and has_same_figures(was, now) and was.changed_in == now.changed_in
+}
+
+spec fn is_untouched(area: AreaName, was: [Precinct], now: [Precinct]) -> Bool {
+  was.size == now.size and every at, precinct in was {
+    is_same_place(precinct, now[at])
+      and (not is_in(precinct, area) or looks_the_same(precinct, now[at]))
+  }
+}
+
+spec fn is_same_file(a: File, b: File) -> Bool { a.name == b.name and a.contents == b.contents }
+
+// A precinct keeps its file unless it changes, and an area does unless one of its precincts does.
+pub proof fn unchanged_files_are_reused(was: Ledger, before: Tree, now: Ledger, after: Tree) {
+  require shows(before, was), shows(after, now)
+  require was.candidates == now.candidates, was.precincts.size == now.precincts.size
+  require every at, precinct in was.precincts { is_same_place(precinct, now.precincts[at]) }
+
+  claim every at, precinct in was.precincts {
+    if looks_the_same(precinct, now.precincts[at]) {
+      is_same_file(before.precincts[at], after.precincts[at])
+    }
+  } by {
+    same_precinct_file(
+      before.precincts[at],
+      after.precincts[at],
+      precinct,
+      now.precincts[at],
+      was.candidates,
+    )
+  }
+
+  claim every area: AreaName {
+    if is_untouched(area, was.precincts, now.precincts) {
+      every earlier in before.areas {
+        every later in after.areas {
+          if is_named(earlier.page, area) and is_named(later.page, area) {
+            is_same_file(earlier, later)
+          }
+        }
+      }
+    }
+  } by {
+    same_area_file(was, before, now, after, area)
+  }
 }

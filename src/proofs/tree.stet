@@ -73,3 +73,93 @@ proof fn areas_cover(
     })
   }
 }
+
+spec fn all_look_the_same(was: [Precinct], now: [Precinct]) -> Bool {
+  was.size == now.size and every at, precinct in was { looks_the_same(precinct, now[at]) }
+}
+
+proof fn same_page(a: Page, b: Page, was: [Precinct], now: [Precinct], candidates: [Text]) {
+  require summarizes(a, was, candidates),
+    summarizes(b, now, candidates),
+    all_look_the_same(was, now)
+  require a.kind == b.kind, a.id == b.id, a.parts == b.parts
+  require a.county == b.county, a.district == b.district, a.revision == b.revision
+  claim identical(a, b)
+
+  maps_go_by_entries()
+  prove every at in 0..candidates.size {
+    was.sum(precinct => votes_for(precinct, at)) == now.sum(precinct => votes_for(precinct, at))
+  }
+
+  prove every candidate in candidates { a.votes.get(candidate) == b.votes.get(candidate) }
+  prove a.votes.entry_list() == b.votes.entry_list()
+  prove a.votes.values() == b.votes.values()
+}
+
+proof fn same_precinct_file(a: File, b: File, was: Precinct, now: Precinct, candidates: [Text]) {
+  require shows_precinct(a.page, was, candidates), shows_precinct(b.page, now, candidates)
+  require looks_the_same(was, now)
+  claim is_same_file(a, b)
+
+  same_page(a.page, b.page, [was], [now], candidates)
+}
+
+proof fn same_precincts(area: AreaName, was: [Precinct], now: [Precinct]) {
+  require is_untouched(area, was, now)
+  claim all_look_the_same(
+    was.filter(precinct => is_in(precinct, area)),
+    now.filter(precinct => is_in(precinct, area)),
+  )
+
+  if was.size > 0 {
+    same_precincts(area, was[..was.size - 1], now[..was.size - 1])
+  }
+}
+
+proof fn same_links(
+  a: [Link],
+  b: [Link],
+  earlier: [File],
+  later: [File],
+  was: [Precinct],
+  now: [Precinct],
+  candidates: [Text],
+) {
+  require are_links_to(a, earlier), show_precincts(earlier, was, candidates)
+  require are_links_to(b, later), show_precincts(later, now, candidates)
+  require all_look_the_same(was, now)
+  claim a == b
+
+  prove every at in 0..a.size { a[at] == b[at] } by {
+    same_precinct_file(earlier[at], later[at], was[at], now[at], candidates)
+  }
+}
+
+proof fn same_area_file(was: Ledger, before: Tree, now: Ledger, after: Tree, area: AreaName) {
+  require shows(before, was), shows(after, now), was.candidates == now.candidates
+  require is_untouched(area, was.precincts, now.precincts)
+  claim every earlier in before.areas {
+    every later in after.areas {
+      if is_named(earlier.page, area) and is_named(later.page, area) {
+        is_same_file(earlier, later)
+      }
+    }
+  } by {
+    candidates = was.candidates
+    members_were = was.precincts.filter(precinct => is_in(precinct, area))
+    members = now.precincts.filter(precinct => is_in(precinct, area))
+    same_precincts(area, was.precincts, now.precincts)
+    same_members(before.precincts, was.precincts, candidates, earlier.page, area)
+    same_members(after.precincts, now.precincts, candidates, later.page, area)
+    same_links(
+      earlier.page.parts,
+      later.page.parts,
+      files_in(earlier.page, before.precincts),
+      files_in(later.page, after.precincts),
+      members_were,
+      members,
+      candidates,
+    )
+    same_page(earlier.page, later.page, members_were, members, candidates)
+  }
+}
