@@ -1,5 +1,6 @@
 // These tests run the real main on a simulated machine.
 import codec
+import file_details
 import io
 import tasks
 import server/scenarios {
@@ -361,6 +362,41 @@ test "prune removes just what no retained root reaches" with scenarios {
     expect roots().map(root => votes_below(root)["all"]) == [[1, 2], [3, 2]]
     expect io.list_names("site/public/files").size == 8 + 3 + 1
     expect run_command("prune site --keep 0").exit_code == 2
+  })
+}
+
+test "prune retains the current root, even if a newer one was written and never shown"
+    with scenarios {
+  with_site(() => {
+    _ = submit_rows(["a1,1,1,2"])
+    backup = read_file_bytes("site/ledger") else panic("init saves a ledger")
+    io.make_folders("site/public/.next/in the way")  // This stops the run just before the flip.
+    expect submit_rows(["a1,2,5,6"]).exit_code == 1
+    io.remove_tree("site/public/.next")
+    write_file("site/ledger", backup)
+
+    expect output_of("prune site --keep 1") == "removed 1 root and 3 files\n"
+    expect published_votes("all") == [1, 2]
+    expect roots().map(root => votes_below(root)["all"]) == [[1, 2], [5, 6]]
+  })
+}
+
+test "prune takes root 10 to be newer than root 9" with scenarios {
+  with_site(() => {
+    for revision in 2..=11 { _ = submit_rows(["a1,{revision},{revision},0"]) }
+    _ = output_of("prune site --keep 3")
+    expect roots().map(root => votes_below(root)["all"][0]).sorted() == [9, 10, 11]
+  })
+}
+
+test "prune removes nothing if it can't tell which root is current" with scenarios {
+  with_site(() => {
+    publish_three_roots()
+    io.remove("site/public/current.json")
+    file_details.make_symlink_below(io.Folder.open_to_edit("site/public"), "current.json", "roots")
+    expect run_command("prune site --keep 1")
+      == failure("site/public/current.json doesn't lead to a root")
+    expect roots().size == 4 and io.list_names("site/public/files").size == 8 + 9
   })
 }
 

@@ -49,6 +49,20 @@ pub fn Public.current(self) -> Root? {
 
 // Returns the retained roots, oldest first.
 pub fn Public.roots(self) -> List<Root> {
+  claim if succeeds {
+    every later in 0..result.size {
+      every earlier in 0..later { result[earlier].number <= result[later].number }
+    }
+  }
+
+  claim if succeeds {
+    last io.Folder.list_names(_, path) returned names
+      and path == roots_folder
+      and every name in names {
+        if Root.from_name(name) is some(root) { result.has(root) }
+      }
+  }
+
   @folder.list_names(roots_folder)
     .filter_map(name => Root.from_name(name))
     .sorted_by(root => root.number)
@@ -131,6 +145,26 @@ pub fn Public.prune(self, keep: Size) -> Pruned {
       and Public.remove_roots returned _
   }
 
+  // Neither the current root nor one of the newest is removed.
+  claim before Public.remove_roots(_, expired) {
+    last Public.roots returned listed
+      and last Public.current returned current
+      and every root in expired {
+        root != current and every at, other in listed { other != root or at < listed.size - keep }
+      }
+  }
+
+  // The files that are spared are those of the current root, and of every root that's left.
+  claim before Public.remove_files_except(_, _) {
+    last Public.reachable_files(_, walked) returned _
+      and (last Public.current returned current and (current is not some(root) or walked.has(root)))
+      and last Public.roots returned listed
+      and last Public.remove_roots(_, expired) returned _
+      and every root in listed { expired.has(root) or walked.has(root) }
+  }
+
+  claim never uses files except [files.read, Public.remove_roots, Public.remove_files_except]
+
   roots = @roots()
   var retained = copy roots.last_items(keep)
   if @current() is some(root) { retained.push_unique(root) }
@@ -141,27 +175,74 @@ pub fn Public.prune(self, keep: Size) -> Pruned {
   Pruned { roots: expired.size, files: @remove_files_except(reachable) }
 }
 
+// Returns the paths of the files that these pages link to.
+fn Public.linked_from(self, paths: Set<Text>) -> Set<Text> {
+  claim if succeeds {
+    every path in paths { has_links_of(path, result) }
+  }
+
+  var linked = Set<Text>()
+  for path in paths {
+    for link in @read_page(path).parts { linked.add(link.file) }
+  }
+
+  linked
+}
+
+// Whether the page at this path was read, and all that it links to is in the set.
+spec fn has_links_of(path: Str, files: Set<Text>) -> Bool {
+  any Public.read_page(_, from) returned page {
+    from == path and every link in page.parts { files.has(link.file) }
+  }
+}
+
 fn Public.reachable_files(self, roots: [Root]) -> Set<Text> {
-  var reachable = Set<Text>()
-  for root in roots {
-    for area in @read_page(root.path()).parts {
-      if reachable.has(area.file) { continue }
-      reachable.add(area.file)
-      for precinct in @read_page(area.file).parts { reachable.add(precinct.file) }
+  // It finds each root's areas, and each of those areas' precincts.
+  claim if succeeds {
+    every root in roots {
+      any Public.read_page(_, from) returned total {
+        from == root.path() and every area in total.parts {
+          result.has(area.file) and has_links_of(area.file, result)
+        }
+      }
     }
   }
 
-  reachable
+  areas = @linked_from(Set.of(roots.map(root => root.path())))
+  areas.union(@linked_from(areas))
 }
 
 // It syncs even if there are none, since an earlier prune may have been killed before its sync.
 fn Public.remove_roots(self, roots: [Root]) {
+  claim before io.Folder.remove(_, path, _) {
+    any root in roots { path == root.path() }
+  }
+
+  claim if succeeds {
+    every root in roots {
+      any io.Folder.remove(_, path, _) returned _ { path == root.path() }
+    }
+  }
+
+  claim if succeeds {
+    last io.Folder.sync(_, path) returned _ and path == roots_folder
+  }
+
+  claim before io.Folder.remove(_, _, _) { not io.Folder.sync called }
+  claim never uses files except [io.Folder.remove, io.Folder.sync]
+
   for root in roots { @folder.remove(root.path(), durable: false) }
   @folder.sync(roots_folder)
 }
 
 // Returns how many it removed. Files that this program didn't name are left alone.
 fn Public.remove_files_except(self, reachable: Set<Text>) -> Size {
+  claim before io.Folder.remove(_, path, _) {
+    path.starts_with("files/") and not reachable.has(path)
+  }
+
+  claim never uses files except [files.read, io.Folder.remove, io.Folder.sync]
+
   paths = @folder.list_names(files_folder)
     .filter(name => tree.is_file_name(name))
     .map(name => "{files_folder}/{name}")
