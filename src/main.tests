@@ -365,6 +365,25 @@ test "prune removes just what no retained root reaches" with scenarios {
   })
 }
 
+test "prune leaves someone else's file, even if its name is nearly like ours" with scenarios {
+  with_site(() => {
+    publish_three_roots()
+    hash = "0123456789abcdef0123456789abcdef"
+    name = each(
+      "files/{hash.upper_ascii()}.json",
+      "files/{hash}00.json",
+      "files/{hash}.json.gz",
+      "roots/1-{hash.upper_ascii()}.json",
+      "roots/01-{hash}.json",
+      "roots/1-final.json",
+    )
+
+    write_file("site/public/{name}", "not ours")
+    expect output_of("prune site --keep 2") == "removed 2 roots and 6 files\n"
+    expect read_file_bytes("site/public/{name}") is not none
+  })
+}
+
 test "prune retains the current root, even if a newer one was written and never shown"
     with scenarios {
   with_site(() => {

@@ -30,7 +30,7 @@ pub fn Public.open(site: io.Folder) -> Public { Public { folder: site.subfolder(
 
 fn Root.from_name(name: Str) -> Root? {
   (digits, rest) = name.cut('-')
-  if not tree.is_file_name(try rest) { return none }
+  if digits.starts_with("0") or not tree.is_file_name(try rest) { return none }
   Root { number: try RootNumber.of(try digits.parse_digits(10)), name }
 }
 

@@ -112,7 +112,8 @@ pub fn file_name(contents: [u8]) -> Text {
 }
 
 pub fn is_file_name(name: Str) -> Bool {
-  name.strip_suffix(".json") is some(digits) and codec.from_hex(digits)?.size == hash_bytes
+  digits = name.strip_suffix(".json") else return false
+  digits == digits.lower_ascii() and codec.from_hex(digits)?.size == hash_bytes
 }
 
 pub fn root_name(number: RootNumber, contents: [u8]) -> Text { "{number}-{file_name(contents)}" }
