@@ -85,6 +85,27 @@ pub fn Public.sync_link(self) { @folder.sync() }
 pub fn Public.publish(self, files: Tree) -> Publication {
   // The link never flips before the files and the root have been put in place.
   claim before Public.flip_link(_, _) { Public.put_files returned _ and Public.put_root returned _ }
+  claim before Public.flip_link(_, root) {
+    root.name == files.root.name
+      and are_in_place(files.precincts)
+      and are_in_place(files.areas)
+      and is_in_place(files.root)
+  }
+
+  claim if succeeds { Public.flip_link returned _ }
+
+  // A file is only written if it's missing or damaged.
+  claim before file_changes.SaveBatch.stage(_, _, name, _, _) {
+    last holds(_, file) returned false and file.name == name
+  }
+
+  claim before io.Folder.save(_, name, contents, _, _) {
+    last holds(_, file) returned false and file.name == name and file.contents.bytes == contents
+  }
+
+  // Nothing is removed or renamed but the link.
+  claim before io.Folder.remove(_, path, _) { path == next_link_name }
+  claim before io.Folder.rename(_, from, to, _, _) { from == next_link_name and to == link_name }
 
   root = Root { number: files.root.changed_in, name: files.root.name }
   publication = @put_files([files.precincts, files.areas], root.number)
@@ -93,13 +114,36 @@ pub fn Public.publish(self, files: Tree) -> Publication {
   publication
 }
 
+// Whether the file was found on the disk, or has been written.
+spec fn is_in_place(file: File) -> Bool {
+  (any holds(_, found) returned true {
+    found.name == file.name and found.contents == file.contents
+  })
+    or (any file_changes.SaveBatch.stage(_, _, name, _, _) returned _ { name == file.name })
+    or (any io.Folder.save(_, name, _, _, _) returned _ { name == file.name })
+}
+
+spec fn are_in_place(files: [File]) -> Bool {
+  every file in files { is_in_place(file) }
+}
+
 fn holds(folder: io.Folder, file: File) -> Bool {
+  claim if succeeds {
+    result == any io.Folder.read(_, name, _) returned contents {
+      name == file.name and contents == file.contents.bytes
+    }
+  }
+
   contents = folder.read(file.name) catch io.Error { reason: :missing, .. } { return false }
   contents == file.contents.bytes
 }
 
 // A file gets its name only after its contents are synced, so one that has its name is finished.
 fn Public.put_files(self, levels: [[File]], root: RootNumber) -> Publication {
+  claim if succeeds {
+    every files in levels { are_in_place(files) }
+  }
+
   folder = @folder.subfolder(files_folder)
   var publication = Publication { root }
   options = file_changes.SaveOptions { mode: 0o666 }
