@@ -65,6 +65,9 @@ pub fn watch(target: Site, edit arrivals: Inbox) {
 }
 
 fn take_files(target: Site, arrivals: Inbox, names: [Text]) {
+  // A file stays in working/ until its batch has been saved and published.
+  claim before Inbox.put_away(_, _, _, _) { Site.change returned _ }
+
   var taken = List<Text>(), rejected = Map<Text, Problem>()
   receipt = publish(target, parser => names.flat_map(name => {
     batch = parser.parse(read_arrival(arrivals, name)) catch Invalid(e) {

@@ -105,6 +105,20 @@ spec fn lists_only_changes(was: Ledger, now: Ledger) -> Bool {
   }
 }
 
+// Whether one command may take a saved ledger from `was` to `now`.
+pub spec fn can_follow(was: Ledger, now: Ledger) -> Bool {
+  now.candidates == was.candidates
+    and now.precincts.size == was.precincts.size
+    and (every at, precinct in now.precincts {
+      is_same_place(was.precincts[at], precinct)
+        and never_goes_back(was.precincts[at], precinct)
+        and (has_same_figures(was.precincts[at], precinct) or now.root > was.root)
+    })
+    and now.root >= was.root
+    and now.changes_raised >= was.changes_raised
+    and lists_every_change(was, now)
+}
+
 fn Ledger.leaders(self) -> Map<AreaName, List<Size>> {
   areas.leaders_by_area(@precincts, @candidates.size)
 }

@@ -11,8 +11,32 @@ import ./ledger { Ledger }
 import ./messages
 import ./precincts { Voters }
 import ./problem { Problem }
-import ./public { Publication }
+import ./public { Public, Publication }
 import ./site { Site }
+
+// A new command can't go round the functions that have the claims.
+claim never uses files except [
+  files.read,
+  io.Folder.open_to_edit,
+  io.Folder.open_or_create,
+  io.Folder.subfolder,
+  io.Folder.lock,
+  io.Folder.sync,
+  Site.save,
+  Public.create,
+  Public.publish,
+  Public.prune,
+  Inbox.open,
+  Inbox.claim_files,
+  Inbox.put_away,
+  Inbox.wait,
+]
+
+claim never uses Site.save except [Site.change, Site.start_ledger]
+claim never uses Public.publish except [Site.publish]
+claim never uses Site.publish except [Site.change, Site.prune]
+claim never uses Public.prune except [Site.prune]
+claim never uses Ledger.acknowledge except [acknowledge]
 
 // Publishes an election's results as a tree of small files whose totals agree.
 type Command =

@@ -4,7 +4,7 @@
 // the next one renders the same tree from the same ledger, and writes whatever is still missing.
 import bytes
 import io
-import ./ledger { Ledger }
+import ./ledger { Ledger, can_follow }
 import ./problem { Problem }
 import ./public { Pruned, Public, Publication }
 import ./tree
@@ -36,6 +36,14 @@ fn Site.start_ledger(self, election: Ledger) {
 
 // A save replaces the ledger in one step, so reading it needs no lock.
 fn Site.load(self) -> Ledger {
+  claim if succeeds {
+    last io.Folder.read(_, name, _) returned saved
+      and name == ledger_name
+      and every election: Ledger {
+        if bytes.spells(saved, election) { result == election }
+      }
+  }
+
   saved = @folder.read(ledger_name) catch io.Error { reason: :missing, .. } {
     fail Problem { message: "{@folder.name} has no ledger, so it isn't a site" }
   }
@@ -51,7 +59,17 @@ pub fn Site.look(self) -> (Ledger, Bool) {
   (election, (Public.open(@folder).current()?.number else 0) >= election.root)
 }
 
-fn Site.save(self, election: Ledger) { @folder.save(ledger_name, bytes.encode(election)) }
+fn Site.save(self, election: Ledger) {
+  // What's saved reads back as this ledger, and the save is a durable one.
+  claim if succeeds {
+    last io.Folder.save(_, name, saved, _, is_durable) returned _
+      and name == ledger_name
+      and is_durable
+      and bytes.spells(saved, election)
+  }
+
+  @folder.save(ledger_name, bytes.encode(election))
+}
 
 // Every change to the ledger goes through here, one run at a time. Returns the roots that it
 // published: one that an earlier run left unfinished, and one for this change.
@@ -60,6 +78,10 @@ pub fn Site.change<E>(self, change: fn(edit Ledger) fails E) -> List<Publication
   claim before Site.publish(_, shown) {
     (last Site.load returned loaded and loaded == shown) or Site.save(election: shown) returned _
   }
+
+  // No command saves a ledger that goes back on the one it loaded.
+  claim before Site.save(_, now) { last Site.load returned was and can_follow(was, now) }
+  claim before Site.load(_) { io.Folder.lock returned _ }
 
   _lock = @folder.lock()
   was = @load()
@@ -72,6 +94,9 @@ pub fn Site.change<E>(self, change: fn(edit Ledger) fails E) -> List<Publication
 
 // The lock keeps this from removing the files of a root that's about to be published.
 pub fn Site.prune(self, keep: Size) -> (List<Publication>, Pruned) {
+  claim before Site.load(_) { io.Folder.lock returned _ }
+  claim before Public.prune(_, kept) { kept == keep and Site.catch_up returned _ }
+
   _lock = @folder.lock()
   publications = @catch_up(@load())
   (publications, Public.open(@folder).prune(keep))
@@ -94,6 +119,8 @@ fn Site.catch_up(self, election: Ledger) -> List<Publication> {
 }
 
 fn Site.publish(self, election: Ledger) -> Publication {
+  claim before Public.publish(_, files) { tree.shows(files, election) }
+
   Public.open(@folder).publish(tree.render(election)) catch io.Error(cause) {
     fail Problem {
       message: "root {election.root} is saved, but isn't published yet: {cause.unquoted()}",
