@@ -21,6 +21,8 @@ fn is_name(text: Str) -> Bool {
 
 // Returns why these can't be an election's candidates, or none if they can.
 pub fn candidates_problem(candidates: [Text]) -> Text? {
+  claim if result is none { candidates.all_distinct(name => name) }
+
   for at, name in candidates {
     if not is_name(name) or report_columns.has(name) { return "'{name}' can't be a candidate" }
     if candidates[..at].has(name) { return "{name} is a candidate twice" }
@@ -75,9 +77,16 @@ fn count_in(row: csv.Reader, column: Str) -> Count {
 }
 
 pub fn parse_precincts(contents: [u8]) -> List<Precinct> {
+  claim if succeeds {
+    result.size > 0 and result.all_distinct(precinct => precinct.id)
+  }
+
   var rows = open_table(contents, ["precinct", "county", "district", "registered"])
   var precincts = List<Precinct>(), ids = Set<Text>()
   while next_row(edit rows) {
+    invariant every precinct in precincts { ids.has(precinct.id) }
+    invariant precincts.all_distinct(precinct => precinct.id)
+
     id = name_in(rows, "precinct")
     if ids.has(id) { fail invalid_row(rows, "precinct {id} is listed twice") }
     ids.add(id)
