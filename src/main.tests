@@ -42,6 +42,23 @@ test "init never replaces an election, even one that has lost its ledger" with s
   })
 }
 
+test "init sets nothing up if a candidate or a precinct comes twice" with scenarios {
+  with_no_site(() => {
+    expect run_command("init site precincts.csv Ada Ada") == failure("Ada is a candidate twice")
+    write_file("precincts.csv", precinct_list + "a1,Brown,South,100\n")
+    expect run_command(init_command)
+      == failure("precincts.csv: line 6: precinct a1 is listed twice")
+    expect not io.exists("site")
+  })
+}
+
+test "of two different inits at once, one sets the site up and the other is refused"
+    with scenarios {
+  with_no_site(() => {
+    check_concurrent(init_command, "init site precincts.csv Cy Di", reads: ["status site"])
+  })
+}
+
 test "a report rewrites its precinct, its county and its district" with scenarios {
   with_site(() => {
     expect submit_rows(["a2,1,5,6"]) == CommandResult {
@@ -72,6 +89,15 @@ test "late, repeated, conflicting and oversized reports publish nothing" with sc
         "a1 revision 3: held back, with more votes than registered voters",
       ]
     expect published_votes("all") == [5, 6]
+  })
+}
+
+test "a conflict alone makes submit exit with 3, and a late or repeated report doesn't"
+    with scenarios {
+  with_site(() => {
+    _ = submit_rows(["a1,2,5,6"])
+    expect ["a1,2,6,5", "a1,1,9,9", "a1,2,5,6"].map(row => submit_rows([row]).exit_code)
+      == [3, 0, 0]
   })
 }
 
