@@ -5,7 +5,7 @@ import io
 import tasks
 import server/scenarios {
   CommandResult, check_all_or_nothing, check_concurrent, power_loss, read_file_bytes, remove_file,
-  run_command, set_disk_fault, start_command, wait, kill, main_host, write_file,
+  run_command, set_disk_fault, start_command, wait, kill, main_host, move_clock, write_file,
 }
 import ./scenes {
   failure, init_command, read_page, votes_below, roots, output_of, precinct_list, published_votes,
@@ -605,5 +605,72 @@ test "watch waits for another user's upload, though it can't see who has it open
     upload.close()
     wait(2s)
     expect published_votes("all") == [11, 22]
+  })
+}
+
+test "watch leaves an empty file and a folder alone, and takes a name in capitals" with scenarios {
+  with_site(() => {
+    write_file("site/inbox/empty.csv", "")
+    write_reports("site/inbox/folder.csv/a.csv", ["a1,1,1,2"])
+    write_reports("site/inbox/B.CSV", ["b1,1,10,20"])
+    _ = start_command("watch site")
+    wait(1m)
+    expect published_votes("all") == [10, 20]
+    expect files_in("inbox") == ["empty.csv", "folder.csv/a.csv"] and files_in("rejected") == []
+  })
+}
+
+test "watch rejects a file that it may not read, and takes the others" with scenarios {
+  with_site(() => {
+    write_reports("site/inbox/a.csv", ["a1,1,1,2"])
+    write_reports("site/inbox/b.csv", ["b1,1,10,20"])
+    file_details.chmod("site/inbox/a.csv", 0o200)
+    _ = start_command("watch site")
+    wait(10s)
+    expect published_votes("all") == [10, 20] and files_in("rejected") == ["2/a.csv"]
+  })
+}
+
+// Runs the scene as the site's owner, with a file in the inbox that another user has just written.
+fn with_foreign_file(scene: fn()) {
+  with_no_site(() => {
+    main_host().edit_disk(disk => { disk.user = 1000 })
+    set_up_site()
+    io.make_folders("site/inbox")
+    main_host().edit_disk(disk => { disk.user = 2000 })
+    upload = io.open_to_write("site/inbox/early.csv", durable: false)
+    upload.add("precinct,revision,Ada,Bo\na1,1,1,2\n")
+    upload.close()
+    main_host().edit_disk(disk => { disk.user = 1000 })
+    scene()
+  })
+}
+
+test "another user's file that was there before the watcher needs 5 quiet seconds" with scenarios {
+  with_foreign_file(() => {
+    _ = start_command("watch site")
+    wait(4s)
+    expect published_votes("all") == [0, 0]
+    wait(3s)
+    expect published_votes("all") == [1, 2]
+  })
+}
+
+test "another user's file isn't kept waiting for being dated in the future" with scenarios {
+  with_foreign_file(() => {
+    move_clock(-1h)
+    _ = start_command("watch site")
+    wait(2s)
+    expect published_votes("all") == [1, 2]
+  })
+}
+
+test "watch stops if its inbox is removed" with scenarios {
+  with_site(() => {
+    watcher = start_command("watch site")
+    wait(2s)
+    io.remove("site/inbox")
+    wait(2s)
+    expect watcher.stderr() == "totals: site/inbox: no such file or folder\n"
   })
 }

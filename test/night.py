@@ -122,11 +122,19 @@ def kill_in_the_middle_of_a_large_batch():
     assert finished_files() == set(os.listdir(PUBLIC / "files")), "a temporary file was left"
 
 
+def identities():
+    """Returns each file's inode and time of change, which a rewrite alters even if no byte does."""
+    stats = {name: (PUBLIC / "files" / name).stat() for name in finished_files()}
+    return {name: (stat.st_ino, stat.st_ctime_ns) for name, stat in stats.items()}
+
+
 def one_correction_writes_three_files():
-    before = finished_files()
+    before = identities()
     write_reports("one.csv", [("p7", 2, [1, 2, 3])])
     run("submit", "site", "one.csv")
-    assert len(finished_files() - before) == 3
+    after = identities()
+    assert len(after.keys() - before.keys()) == 3
+    assert before.items() <= after.items(), "a published file was touched"
 
 
 def send_late_and_wild_reports():
