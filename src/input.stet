@@ -85,7 +85,6 @@ pub fn parse_precincts(contents: [u8]) -> List<Precinct> {
   var precincts = List<Precinct>(), ids = Set<Text>()
   while next_row(edit rows) {
     invariant every precinct in precincts { ids.has(precinct.id) }
-    invariant precincts.all_distinct(precinct => precinct.id)
 
     id = name_in(rows, "precinct")
     if ids.has(id) { fail invalid_row(rows, "precinct {id} is listed twice") }

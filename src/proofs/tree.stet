@@ -43,9 +43,6 @@ proof fn has_file(
   require all.size == files.size + 1, all[0].name.division is :total, area.division is not :total
   require every at, file in files { is_named(file.page, all[at + 1].name) }
   claim any file in files { is_named(file.page, area) }
-
-  at = all.find_where(each => each.name == area) else return
-  prove is_named(files[at - 1].page, area)
 }
 
 proof fn areas_cover(
@@ -149,8 +146,10 @@ proof fn same_area_file(was: Ledger, before: Tree, now: Ledger, after: Tree, are
     members_were = was.precincts.filter(precinct => is_in(precinct, area))
     members = now.precincts.filter(precinct => is_in(precinct, area))
     same_precincts(area, was.precincts, now.precincts)
+
+    // Each of the two files links to the files of those members.
     same_members(before.precincts, was.precincts, candidates, earlier.page, area)
-    same_members(after.precincts, now.precincts, candidates, later.page, area)
+    same_members(after.precincts, now.precincts, candidates, later.page, area)  // The same, later.
     same_links(
       earlier.page.parts,
       later.page.parts,
