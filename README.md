@@ -67,25 +67,56 @@ precinct took 0.5 s and 18 s.
 
 ## What's proved
 
-- The votes worked out for a county, a district or the total are exactly the sum of its precincts'
-  counted reports. The counties add up to the total, and so do the districts. Copying those numbers
-  into the linked files is only tested.
-- A counted report is only ever replaced by one with a higher revision, and a newer report that
-  fits is always counted. Reading reports from CSV, and keeping the ledger between runs, are only
-  tested.
-- No precinct counts more votes than it has registered voters.
-- An area's leaders are the candidates with the most votes, and nothing but acknowledging its number
-  takes a change of leader off the ledger's list. Putting it on the list is only tested.
-- Steps come in a safe order: a change is saved before it's published, the step that writes a root's
-  files succeeds before the link flips, and a prune removes old roots before their files. What those
-  steps do to the disk is only tested.
+Each rule is followed by where its proof stops.
+
+- **Totals agree.** In every tree that's handed over for publishing, the JSON of a county or a
+  district links to just its precincts' files, and its votes are their exact sum. The root links to
+  every county and district once, and its votes are the sum of all the precincts' files. A precinct's
+  file gives its counted report, under the right candidates' names. The leaders, the voters and the
+  numbers of precincts are right too. That the same bytes reach the disk, and that the link leads to
+  that root, is only tested.
+- **No report goes back.** A counted report is only ever replaced by one with a higher revision, in
+  any ledger that a command saves. A newer report that fits is always counted. Nothing is counted
+  but a report for that precinct, or its held one once the voters are corrected. A saved ledger
+  reads back the same if its bytes do. Reading reports from CSV, and that a command which succeeds
+  has saved its change, are only tested.
+- **No precinct counts more votes than it has registered voters.**
+- **Each change of leader is listed,** in every county, every district and the total, with the right
+  root and leaders, and nothing else is. Its number is never given to another. Nothing but
+  acknowledging that number takes it off, and only `ack` does that. That a change is listed just
+  once, and printing the list, are only tested.
+- **A report changes only its own part of the tree.** It leaves other precincts as they were, and a
+  precinct's `changed_in` moves exactly when its count or its voters do. An unchanged precinct keeps
+  its file's name and bytes, and so does a county or a district with no changed precinct. A
+  publication only writes a file that it found missing or different.
+- **A prune spares what's retained.** It removes neither the current root nor the N highest-numbered
+  ones that it found. It reads those and their areas before it removes anything, and removes no file
+  that they link to. Old roots are removed, and that's synced, before any file is. Parsing the
+  roots' names, the link and the pages is only tested, and so is leaving other people's files alone.
+- **Steps come in a safe order.** A change is saved before it's published, and each of a tree's files
+  is found or written before the link flips. A file of reports leaves working/ only after its batch's
+  change has succeeded. No command saves the ledger, publishes or prunes by any other route. What
+  those steps leave on the disk after a crash is only tested, and so is that the lock keeps runs
+  apart.
+
+The proofs are about calls that don't panic. They assume that nobody else changes the site, and that
+two different files never share the 128 bits of hash in their names. The proof that a file keeps its
+bytes also takes a map to be just its entries, in order.
+
+## What's checked as it runs
+
+- A ledger is refused as damaged if it can't be decoded, counts more votes than voters, or has
+  changes of leader whose numbers repeat. It has no checksum, so other damage can go unnoticed.
+- Nothing is published from a ledger that has a precinct's id or a candidate twice. It's proved that
+  the checks in `init` refuse both.
+- A prune checks each root and area that it reads against the hash in its name.
 
 ## What's only tested
 
-- That a file reachable from a retained root never changes or disappears, and that only the affected
-  files are rewritten.
+- That a file reachable from a retained root never changes or disappears on the disk itself.
 - Salvage and recovery. A simulated disk gets kills, power cuts and failures at each file operation,
   and runs several commands at once.
 - A whole night on a real disk: test/night.py kills the program again and again while an independent
   reader checks every hash and sum.
+- That a ledger from the first release still loads, and gives the same files.
 - The inbox, including uploads that are still under way.
