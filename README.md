@@ -71,10 +71,10 @@ Each rule is followed by where its proof stops.
 
 - **Totals agree.** In every tree that's handed over for publishing, the JSON of a county or a
   district links to just its precincts' files, and its votes are their exact sum. The root links to
-  every county and district once, and its votes are the sum of all the precincts' files. A precinct's
-  file gives its counted report, under the right candidates' names. The leaders, the voters and the
-  numbers of precincts are right too. That the same bytes reach the disk, and that the link leads to
-  that root, is only tested.
+  every county and district once, and its votes are the sum of all the precincts' files. A
+  precinct's file gives its counted report, under the right candidates' names. The leaders, the
+  voters and the numbers of precincts are right too. That the same bytes reach the disk, and that
+  the link leads to that root, is only tested.
 - **No report goes back.** A counted report is only ever replaced by one with a higher revision, in
   any ledger that a command saves. A newer report that fits is always counted. Nothing is counted
   but a report for that precinct, or its held one once the voters are corrected. A saved ledger
@@ -93,11 +93,11 @@ Each rule is followed by where its proof stops.
   ones that it found. It reads those and their areas before it removes anything, and removes no file
   that they link to. Old roots are removed, and that's synced, before any file is. Parsing the
   roots' names, the link and the pages is only tested, and so is leaving other people's files alone.
-- **Steps come in a safe order.** A change is saved before it's published, and each of a tree's files
-  is found or written before the link flips. A file of reports leaves working/ only after its batch's
-  change has succeeded. No command saves the ledger, publishes or prunes by any other route. What
-  those steps leave on the disk after a crash is only tested, and so is that the lock keeps runs
-  apart.
+- **Steps come in a safe order.** A change is saved before it's published, and each of a tree's
+  files is found or written before the link flips. A file of reports leaves working/ only after its
+  batch's change has succeeded. No command saves the ledger, publishes or prunes by any other route.
+  What those steps leave on the disk after a crash is only tested, and so is that the lock keeps
+  runs apart.
 
 The proofs are about calls that don't panic. They assume that nobody else changes the site, and that
 two different files never share the 128 bits of hash in their names. The proof that a file keeps its
