@@ -674,3 +674,22 @@ test "watch stops if its inbox is removed" with scenarios {
     expect watcher.stderr() == "totals: site/inbox: no such file or folder\n"
   })
 }
+
+test "watch waits for a file that its sender opened again just as it left the inbox"
+    with scenarios {
+  with_site(() => {
+    io.make_folders("site/working")
+    upload = io.open_to_write("site/working/slow.csv")
+    upload.add("precinct,revision,Ada,Bo\na1,1,1,2\n")
+    write_reports("site/inbox/other.csv", ["a2,1,30,0"])
+    write_reports("site/inbox/slow.csv", ["b2,1,0,40"])
+    _ = start_command("watch site")
+    wait(1m)
+    expect published_votes("all") == [30, 0]
+
+    upload.add("b1,1,10,20\n")
+    upload.close()
+    wait(3s)
+    expect published_votes("all") == [41, 62]
+  })
+}
