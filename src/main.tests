@@ -2,6 +2,7 @@
 import codec
 import file_details
 import io
+import sim
 import tasks
 import server/scenarios {
   CommandResult, check_all_or_nothing, check_concurrent, power_loss, read_file_bytes, remove_file,
@@ -691,5 +692,44 @@ test "watch waits for a file that its sender opened again just as it left the in
     upload.close()
     wait(3s)
     expect published_votes("all") == [41, 62]
+  })
+}
+
+// Starts to replace the file, which belongs to `sender` if it's new. The site's owner is user 1000.
+fn start_upload(path: Path, sender: Int, row: Str) -> io.File {
+  main_host().edit_disk(disk => { disk.user = sender })
+  upload = io.open_to_write(path, durable: false)
+  main_host().edit_disk(disk => { disk.user = 1000 })
+  upload.resize(0)
+  upload.add("precinct,revision,Ada,Bo\n{row}\n")
+  upload
+}
+
+test "whenever a sender starts its next upload under the same name, all of it is counted"
+    with scenarios {
+  with_no_site(() => {
+    main_host().edit_disk(disk => { disk.user = 1000 })
+    set_up_site()
+    _ = start_command("watch site")
+    wait(2500ms)
+
+    sender = each(1000, 2000)
+    operation = each(1..=30)
+    start_upload("site/inbox/next.csv", sender, "a1,1,1,2").close()
+    (_, started) = sim.pause_at_file_operation(
+      operation,
+      1m,
+      () => wait(20s),
+      _ => {
+        if operation == 30 { expect files_in("inbox") == [] }  // So no moment was left out.
+        start_upload("site/inbox/next.csv", sender, "a1,2,3,4")
+      },
+    )
+
+    upload = take started else panic("the watcher was paused")
+    upload.add("b1,1,10,20\n")
+    upload.close()
+    wait(3s)
+    expect published_votes("all") == [13, 24]
   })
 }
