@@ -39,6 +39,8 @@ SPEC.md is silent on these, so each has a working answer.
 - The watcher leaves alone folders, empty files, names that begin with a dot and files that are open
   for writing. Where Linux won't say if a file is open, it waits for the close or the rename, or for
   5 quiet seconds if it saw no write. Uploading under a dot name and renaming is always safe.
+- A file that its sender opened again just as it was taken waits in working/ until it's closed. It
+  holds up only a later file of the same name.
 - The watcher rejects a link, a pipe or a file that it may not read. It exits if the disk fails, and
   the next one takes up its files. A site has one watcher at a time.
 - A file in done/ROOT or rejected/ROOT replaces an earlier one of the same name there.

@@ -1,7 +1,8 @@
 // The folders that a file of reports moves through: inbox/, working/, and then done/ or rejected/.
 //
 // A file leaves the inbox before it's read, so that a newer one of the same name is never filed in
-// its place. It stays in working/ until it's in the ledger, and reading it twice does no harm.
+// its place. It stays in working/ until it's in the ledger, and reading it twice does no harm. Its
+// sender may open it again just as it's moved, so it has to be complete in working/ as well.
 import file_watch
 import io
 import system
@@ -18,13 +19,14 @@ const quiet_time = 5s
 
 pub type Shelf = done | rejected
 
-// The latest that the system has reported of a file in the inbox.
+// The latest that the system has reported of a file in inbox/ or working/.
 type Upload = unknown | under_way | finished
 
 pub type Inbox {
   site: io.Folder,
   watch: file_watch.TreeWatch,
-  uploads: Map<Text, Upload> = Map(),
+  uploads: Map<Text, Upload> = Map(),  // by path in the site
+  unfinished_move: Int? = none,        // the id of the latest move of an upload that was under way
   lock: io.Lock,
 }
 
@@ -39,7 +41,12 @@ pub fn Inbox.open(path: Path) -> Inbox {
   for folder in ["done", "rejected"] { site.sync_tree(folder) }
   for folder in ["working", "inbox"] { site.sync(folder) }
 
-  Inbox { site, watch: file_watch.watch_tree("{path}/inbox", []), lock }
+  Inbox { site, watch: file_watch.watch_tree_filtered(path, [], is_unwatched), lock }
+}
+
+fn is_unwatched(path: [u8], is_folder: Bool) -> Bool {
+  (top, below) = path.cut('/')
+  (top != "inbox".bytes and top != "working".bytes) or (is_folder and below is not none)
 }
 
 // Linux only says whether a file is open for writing to its owner, and a sender may be another
@@ -53,41 +60,39 @@ table is_complete(is_open: Bool?, upload: Upload, is_quiet: Bool) -> Bool {
   none        | :unknown   | false => false
 }
 
-fn Inbox.is_ready(self, entry: io.Entry) -> Bool {
-  name = entry.name
-  if name.starts_with(".") or not name.lower_ascii().ends_with(".csv") { return false }
-
-  // An empty file may have been created this instant.
-  if entry.stat.kind is :folder or (entry.stat.kind is :file and entry.stat.size == 0) {
-    return false
-  }
-
-  age = Clock.now() - entry.stat.modified.moment()
+fn Inbox.is_ready(self, path: Str, stat: io.Stat) -> Bool {
+  age = Clock.now() - stat.modified.moment()
   is_quiet = age >= quiet_time or age <= 0s - quiet_time  // The sender's clock may be fast.
-  is_open = @site.is_open_for_writing("inbox/{name}")
-  is_complete(is_open, @uploads.get(name) else :unknown, is_quiet)
+  is_complete(@site.is_open_for_writing(path), @uploads.get(path) else :unknown, is_quiet)
 }
 
-// Returns the names of the next files to read. Any that an earlier run left come first.
+fn may_be_reports(entry: io.Entry) -> Bool {
+  if entry.name.starts_with(".") or not entry.name.lower_ascii().ends_with(".csv") { return false }
+
+  // An empty file may have been created this instant.
+  entry.stat.kind is not :folder and not (entry.stat.kind is :file and entry.stat.size == 0)
+}
+
+// Returns the names of the files in working/ that can be read. If there are none, it moves the next
+// ones there from the inbox, for the call after the next `wait`.
 pub fn Inbox.claim_files(edit self) -> List<Text> {
-  unfinished = @site.list_names("working")
-  if not unfinished.is_empty() { return unfinished }
+  ready = @site.list("working").filter(entry => @is_ready("working/{entry.name}", entry.stat))
+  if ready.is_empty() { @move_arrivals() }
+  ready.map(entry => entry.name)
+}
 
-  var claimed = List<Text>()
+fn Inbox.move_arrivals(self) {
+  var has_moved = false
   for entry in @site.list("inbox") {
-    if not @is_ready(entry) { continue }
     (from, to) = ("inbox/{entry.name}", "working/{entry.name}")
+    if not may_be_reports(entry) or not @is_ready(from, entry.stat) or @site.exists(to) { continue }
     @site.rename(from, to, durable: false) catch io.Error { reason: :missing, .. } { continue }
-
-    @uploads.swap_remove(entry.name)
-    claimed.push(entry.name)
+    has_moved = true
   }
 
-  if not claimed.is_empty() {
+  if has_moved {
     for folder in ["working", "inbox"] { @site.sync(folder) }
   }
-
-  claimed
 }
 
 pub fn Inbox.read(self, name: Str) -> List<u8> { @site.read("working/{name}") }
@@ -110,18 +115,23 @@ pub fn Inbox.put_away(self, names: [Text], shelf: Shelf, root: RootNumber) {
 
 // Returns when something may have arrived.
 pub fn Inbox.wait(edit self) {
-  changes = tasks.limit_waits(recheck_interval, () => @watch.next()) else return
+  changes =
+    tasks.limit_waits(recheck_interval, () => @watch.next_skipping(is_unwatched)) else return
   for change in changes { @note(change) }
 }
 
 fn Inbox.note(edit self, change: unix.Change) {
-  name = system.decode_file_name(change.name)
+  path = system.decode_file_name(change.name)
   match change.kind {
-    :written => @uploads[name] = :under_way
-    :closed_after_write | :moved_here => @uploads[name] = :finished
-    :created | :removed | :moved_away => _ = @uploads.swap_remove(name)
+    :written => @uploads[path] = :under_way
+    :moved_here if @unfinished_move == change.move_id => @uploads[path] = :under_way
+    :closed_after_write | :moved_here => @uploads[path] = :finished
+    :moved_away => if @uploads.swap_remove(path) is some(:under_way) {
+      @unfinished_move = change.move_id
+    }
+    :created | :removed => _ = @uploads.swap_remove(path)
     :events_lost => @uploads.clear()
-    :watch_ended => fail @site.error("inbox", :missing)
+    :watch_ended => fail @site.error("", :missing)
     :metadata_changed | :unreadable => {}
   }
 }
