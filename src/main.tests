@@ -733,3 +733,17 @@ test "whenever a sender starts its next upload under the same name, all of it is
     expect published_votes("all") == [13, 24]
   })
 }
+
+test "an upload that the watcher can't see into isn't taken at once for having a wrong date"
+    with scenarios {
+  with_foreign_file(() => {
+    upload = start_upload("site/inbox/early.csv", 2000, "a1,1,1,2")
+    move_clock(each(-1h, -6s, 6s, 1h))
+    _ = start_command("watch site")
+    wait(3s)
+    upload.add("b1,1,10,20\n")
+    upload.close()
+    wait(2s)
+    expect published_votes("all") == [11, 22]
+  })
+}
