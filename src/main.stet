@@ -38,6 +38,9 @@ claim never uses Site.publish except [Site.change, Site.prune]
 claim never uses Public.prune except [Site.prune]
 claim never uses Ledger.acknowledge except [acknowledge]
 
+// No report's fate depends on this machine's clock agreeing with a sender's or a disk's.
+claim never uses Clock.now
+
 // Publishes an election's results as a tree of small files whose totals agree.
 type Command =
   | init(site: cli.File, precincts: cli.File, candidates: Names)  // set up a site
