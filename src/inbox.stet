@@ -22,11 +22,15 @@ pub type Shelf = done | rejected
 // The latest that the system has reported of a file in inbox/ or working/.
 type Upload = unknown | under_way | finished
 
+// How a file looks, and when the watcher first saw it so.
+data Sighting { stat: io.Stat, since: MonotonicTime }
+
 pub type Inbox {
   site: io.Folder,
   watch: file_watch.TreeWatch,
   uploads: Map<Text, Upload> = Map(),  // by path in the site
-  unfinished_move: Int? = none,        // the id of the latest move of an upload that was under way
+  sightings: Map<Text, Sighting> = Map(),  // likewise
+  unfinished_move: Int? = none,  // the id of the latest move of an upload that was under way
   lock: io.Lock,
 }
 
@@ -60,9 +64,10 @@ table is_complete(is_open: Bool?, upload: Upload, is_quiet: Bool) -> Bool {
   none        | :unknown   | false => false
 }
 
-fn Inbox.is_ready(self, path: Str, stat: io.Stat) -> Bool {
-  age = Clock.now() - stat.modified.moment()
-  is_quiet = age >= quiet_time or age <= 0s - quiet_time  // The sender's clock may be fast.
+fn Inbox.is_ready(edit self, path: Str, stat: io.Stat) -> Bool {
+  now = Clock.monotonic()
+  if @sightings.get(path)?.stat != stat { @sightings[path] = Sighting { stat, since: now } }
+  is_quiet = now - @sightings[path].since >= quiet_time
   is_complete(@site.is_open_for_writing(path), @uploads.get(path) else :unknown, is_quiet)
 }
 
@@ -81,7 +86,7 @@ pub fn Inbox.claim_files(edit self) -> List<Text> {
   ready.map(entry => entry.name)
 }
 
-fn Inbox.move_arrivals(self) {
+fn Inbox.move_arrivals(edit self) {
   var has_moved = false
   for entry in @site.list("inbox") {
     (from, to) = ("inbox/{entry.name}", "working/{entry.name}")
@@ -122,6 +127,7 @@ pub fn Inbox.wait(edit self) {
 
 fn Inbox.note(edit self, change: unix.Change) {
   path = system.decode_file_name(change.name)
+  @sightings.swap_remove(path)
   match change.kind {
     :written => @uploads[path] = :under_way
     :moved_here if @unfinished_move == change.move_id => @uploads[path] = :under_way

@@ -661,7 +661,9 @@ test "another user's file isn't kept waiting for being dated in the future" with
   with_foreign_file(() => {
     move_clock(-1h)
     _ = start_command("watch site")
-    wait(2s)
+    wait(4s)
+    expect published_votes("all") == [0, 0]
+    wait(3s)
     expect published_votes("all") == [1, 2]
   })
 }
