@@ -749,3 +749,15 @@ test "an upload that the watcher can't see into isn't taken at once for having a
     expect published_votes("all") == [11, 22]
   })
 }
+
+test "a second file of the same name doesn't replace the first in done/" with scenarios {
+  with_site(() => {
+    _ = start_command("watch site")
+    for row in ["a1,1,1,2", "b1,1,500,0"] {
+      write_reports("site/inbox/report.csv", [row])
+      wait(2s)
+    }
+
+    expect files_in("done").sorted() == ["2.2/report.csv", "2/report.csv"]
+  })
+}
