@@ -104,6 +104,12 @@ pub fn Inbox.read(self, name: Str) -> List<u8> { @site.read("working/{name}") }
 
 // Files these under the root that was current once they had been read.
 pub fn Inbox.put_away(self, names: [Text], shelf: Shelf, root: RootNumber) {
+  // It can't replace or remove a file that's been put away, nor the ledger or a published file.
+  claim never uses files except [
+    files.read, io.Folder.make_folders, io.Folder.rename_new, io.Folder.remove, io.Folder.sync,
+  ]
+  claim before io.Folder.remove(_, path, _) { path.starts_with("working/") }
+
   if names.is_empty() { return }
   folder = "{shelf.name}/{root}"
   @site.make_folders(folder)

@@ -5,7 +5,7 @@ import io
 import sim
 import tasks
 import server/scenarios {
-  CommandResult, check_all_or_nothing, check_concurrent, power_loss, read_file_bytes, remove_file,
+  CommandResult, check_all_or_nothing, check_concurrent, power_loss, read_file, read_file_bytes, remove_file,
   run_command, set_disk_fault, start_command, wait, kill, main_host, move_clock, write_file,
 }
 import ./scenes {
@@ -759,5 +759,27 @@ test "a second file of the same name doesn't replace the first in done/" with sc
     }
 
     expect files_in("done").sorted() == ["2.2/report.csv", "2/report.csv"]
+  })
+}
+
+test "every file that was sent is kept once, whatever its name and its fate"
+    (uploads: List<(Bool, Few, Few)>) with scenarios {
+  with_site(() => {
+    _ = start_command("watch site")
+    wait(2s)
+    var sent = List<Text>()
+    for (is_first_sender, revision, fate) in uploads {
+      votes = ["1", "2", "500", "many"][fate]
+      contents = "precinct,revision,Ada,Bo\na1,{revision},{votes},0\n"
+      write_file("site/inbox/{if is_first_sender { "a" } else { "b" }}.csv", contents)
+      sent.push(contents)
+      wait(1s)
+    }
+
+    kept = ["done", "rejected"].flat_map(shelf => {
+      files_in(shelf).filter_map(path => read_file("site/{shelf}/{path}"))
+    })
+
+    expect kept.sorted() == sent.sorted()
   })
 }
