@@ -43,7 +43,8 @@ SPEC.md is silent on these, so each has a working answer.
   holds up only a later file of the same name.
 - The watcher rejects a link, a pipe or a file that it may not read. It exits if the disk fails, and
   the next one takes up its files. A site has one watcher at a time.
-- A file in done/ROOT or rejected/ROOT replaces an earlier one of the same name there.
+- Every file that the watcher reads is kept. If its name is taken in done/ROOT or rejected/ROOT, it
+  goes in ROOT.2, then ROOT.3, and so on.
 - A published file that someone removed or damaged is put back before the next root that needs it.
 - A prune removes nothing if a retained root or area is damaged, and never a file of someone else's.
 - A prune goes by the roots' numbers, and always retains the current root too. A root that was

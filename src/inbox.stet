@@ -106,22 +106,41 @@ pub fn Inbox.read(self, name: Str) -> List<u8> { @site.read("working/{name}") }
 pub fn Inbox.put_away(self, names: [Text], shelf: Shelf, root: RootNumber) {
   // It can't replace or remove a file that's been put away, nor the ledger or a published file.
   claim never uses files except [
-    files.read, io.Folder.make_folders, io.Folder.rename_new, io.Folder.remove, io.Folder.sync,
+    files.read,
+    io.Folder.make_folders,
+    io.Folder.rename_new,
+    io.Folder.remove,
+    io.Folder.sync,
   ]
   claim before io.Folder.remove(_, path, _) { path.starts_with("working/") }
 
   if names.is_empty() { return }
-  folder = "{shelf.name}/{root}"
-  @site.make_folders(folder)
+  var folders = Set<Text>()
   for name in names {
-    @site.rename("working/{name}", "{folder}/{name}", durable: false)
+    folder = @folder_for(name, "{shelf.name}/{root}")
+    if not folders.has(folder) { @site.make_folders(folder) }
+    folders.add(folder)
+    to = "{folder}/{name}"
+    if not @site.exists(to) { @site.rename_new("working/{name}", to, durable: false) }
   }
 
-  @site.sync(folder)
+  for folder in folders { @site.sync(folder) }
 
-  // A power cut can leave one file with both names, and a rename between them then does nothing.
+  // A power cut can leave one file with both names.
   for name in names { @site.remove("working/{name}", durable: false) }
   @site.sync("working")
+}
+
+// Returns the first of `base`, `base`.2, `base`.3 and so on that has no other file of this name.
+fn Inbox.folder_for(self, name: Str, base: Str) -> Text {
+  file = @site.stat("working/{name}") else fail @site.error("working/{name}", :missing)
+  var folder: Text = base, number = 1
+  while @site.stat("{folder}/{name}") is some(other) and not other.is_same_file(file) {
+    number += 1
+    folder = "{base}.{number}"
+  }
+
+  folder
 }
 
 // Returns when something may have arrived.

@@ -5,8 +5,9 @@ import io
 import sim
 import tasks
 import server/scenarios {
-  CommandResult, check_all_or_nothing, check_concurrent, power_loss, read_file, read_file_bytes, remove_file,
-  run_command, set_disk_fault, start_command, wait, kill, main_host, move_clock, write_file,
+  CommandResult, check_all_or_nothing, check_concurrent, power_loss, read_file, read_file_bytes,
+  remove_file, run_command, set_disk_fault, start_command, wait, kill, main_host, move_clock,
+  write_file,
 }
 import ./scenes {
   failure, init_command, read_page, votes_below, roots, output_of, precinct_list, published_votes,
@@ -762,8 +763,9 @@ test "a second file of the same name doesn't replace the first in done/" with sc
   })
 }
 
-test "every file that was sent is kept once, whatever its name and its fate"
-    (uploads: List<(Bool, Few, Few)>) with scenarios {
+test "every file that was sent is kept once, whatever its name and its fate" (
+  uploads: List<(Bool, Few, Few)>,
+) with scenarios {
   with_site(() => {
     _ = start_command("watch site")
     wait(2s)
