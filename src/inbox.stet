@@ -17,6 +17,9 @@ const recheck_interval = 1s
 // How long a file has to be left alone, if nothing else says that it's complete.
 const quiet_time = 5s
 
+// That's room for 50 candidates' votes in each of 180,000 precincts.
+const max_file_bytes = 64_000_000
+
 pub type Shelf = done | rejected
 
 // The latest that the system has reported of a file in inbox/ or working/.
@@ -100,7 +103,13 @@ fn Inbox.move_arrivals(edit self) {
   }
 }
 
-pub fn Inbox.read(self, name: Str) -> List<u8> { @site.read("working/{name}") }
+pub fn Inbox.read(self, name: Str) -> List<u8> {
+  // A sender can't choose how much is read into memory.
+  claim before io.Folder.read(_, _, max_bytes) { max_bytes <= max_file_bytes }
+  claim never uses files except [io.Folder.read]
+
+  @site.read("working/{name}")
+}
 
 // Files these under the root that was current once they had been read.
 pub fn Inbox.put_away(self, names: [Text], shelf: Shelf, root: RootNumber) {

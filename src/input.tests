@@ -75,3 +75,10 @@ test "a damaged file is refused, or fits the ledger" (position: u16, byte: u8) {
   batch = parser().parse(contents) catch _ { return }
   expect batch.all(delivery => delivery.precinct < 2 and delivery.report.votes.size == 2)
 }
+
+// A cell takes far more memory than its one byte in the file.
+test "a very wide row is refused before it's all been taken apart" {
+  cells = ",".repeat(20_000)
+  start = each("", "precinct,revision,Ada,Bo", "precinct,revision,Ada,Bo\na1,1,2,3")
+  expect report_problem("{start}{cells}\n").contains("cells")
+}
