@@ -29,7 +29,7 @@ SPEC.md is silent on these, so each has a working answer.
 - A CSV file has to be UTF-8 and end with a line break, since one without may have been cut off.
 - Columns go by name, and spaces around a cell are dropped. Names are otherwise compared exactly.
 - A report with an unknown precinct or column refuses its whole file. A list of precincts may have
-  extra columns.
+  up to 16,384 extra columns.
 - Precinct ids are unique across the election. A precinct has at most a billion registered voters.
 - A candidate can't be named `precinct` or `revision`.
 - A precinct keeps only its newest held report, until that revision or a higher one is counted.
@@ -41,8 +41,9 @@ SPEC.md is silent on these, so each has a working answer.
   5 quiet seconds if it saw no write. Uploading under a dot name and renaming is always safe.
 - A file that its sender opened again just as it was taken waits in working/ until it's closed. It
   holds up only a later file of the same name.
-- The watcher rejects a link, a pipe or a file that it may not read. It exits if the disk fails, and
-  the next one takes up its files. A site has one watcher at a time.
+- The watcher rejects a link, a pipe, a file that it may not read or one of over 64 MB, which
+  `submit` still takes. It exits if the disk fails, and the next one takes up its files. A site has
+  one watcher at a time.
 - Every file that the watcher reads is kept. If its name is taken in done/ROOT or rejected/ROOT, it
   goes in ROOT.2, then ROOT.3, and so on.
 - A published file that someone removed or damaged is put back before the next root that needs it.

@@ -108,7 +108,7 @@ pub fn Inbox.read(self, name: Str) -> List<u8> {
   claim before io.Folder.read(_, _, max_bytes) { max_bytes <= max_file_bytes }
   claim never uses files except [io.Folder.read]
 
-  @site.read("working/{name}")
+  @site.read("working/{name}", max_file_bytes)
 }
 
 // Files these under the root that was current once they had been read.

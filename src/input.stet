@@ -13,6 +13,9 @@ pub fn Invalid.in_file(self, name: Str) -> Problem { Problem { message: "{name}:
 // A report has these columns, and one for each candidate.
 const report_columns: List<Text> = ["precinct", "revision"]
 
+// No spreadsheet is wider. Without a limit, a line of commas takes 45 times its size in memory.
+const max_extra_columns = 16_384
+
 fn is_name(text: Str) -> Bool {
   not text.is_empty()
     and unicode.trim(text) == text
@@ -42,7 +45,8 @@ fn open_table(contents: [u8], columns: [Text]) -> csv.Reader {
   }
 
   text = contents.utf8() else fail Invalid { message: "it isn't UTF-8" }
-  var rows = csv.named_reader(text, ',') catch e { fail Invalid { message: "{e}" } }
+  max_cells = columns.size + max_extra_columns
+  var rows = csv.named_reader(text, ',', max_cells) catch e { fail Invalid { message: "{e}" } }
   rows.rename_columns(name => unicode.trim(name)) catch e { fail Invalid { message: "{e}" } }
   for column in columns {
     if not rows.names.has(column) { fail Invalid { message: "it has no column {column}" } }

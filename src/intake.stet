@@ -90,7 +90,7 @@ fn take_files(target: Site, arrivals: Inbox, names: [Text]) {
 // A failing disk is no fault of the file's, so it stops the run and the file is tried again.
 fn read_arrival(arrivals: Inbox, name: Str) -> List<u8> {
   arrivals.read(name) catch e {
-    if e.reason is :denied | :link | :not_file | :is_folder {
+    if e.reason is :denied | :link | :not_file | :is_folder | :too_large {
       fail Invalid { message: "{e.reason}" }
     }
 

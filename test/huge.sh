@@ -6,7 +6,10 @@ printf 'precinct,county,district,registered\na1,Adams,North,100\n' > list.csv
 "$PROGRAM" init site list.csv Ada Bo > log
 mkdir site/inbox
 truncate -s 1T site/inbox/huge.csv  # It's sparse, so it takes no room.
-printf 'precinct,revision,Ada,Bo\na1,1,5,6\n' > site/inbox/sound.csv
+
+# Spaces pad this one to the largest size that's taken.
+printf 'precinct,revision,Ada,Bo\na1,1,5,%63999967s\n' 6 > site/inbox/sound.csv
+[ "$(wc -c < site/inbox/sound.csv)" -eq 64000000 ]
 
 timeout 120 "$PROGRAM" watch site > log 2>&1 &
 watcher=$!
