@@ -193,6 +193,16 @@ test "a ledger from a backup can't take the site back" with scenarios {
   })
 }
 
+test "status doesn't pass a backup's counts off as the published ones" with scenarios {
+  with_site(() => {
+    backup = read_file_bytes("site/ledger") else panic("init saves a ledger")
+    _ = submit_rows(["a1,2,5,6"])
+    write_file("site/ledger", backup)
+    expect run_command("status site")
+      == failure("the ledger is older than root 2, which is published")
+  })
+}
+
 // The first release saved this ledger, and published it under this name. A later one has to render
 // the same files, or the first report after an upgrade would rewrite the whole tree.
 const first_release_root = "roots/3-13e56e4bc3f2e70a023327a1037b6668.json"
