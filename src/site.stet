@@ -54,6 +54,13 @@ fn Site.load(self) -> Ledger {
 
 // Returns the ledger, and whether its root is published yet.
 pub fn Site.look(self) -> (Ledger, Bool) {
+  // It's never behind what readers see, and is only called published if they see just that root.
+  claim if succeeds {
+    last Public.current returned shown
+      and (shown?.number else 0) <= result.0.root
+      and result.1 == (shown?.number == result.0.root)
+  }
+
   election = @load()
   @folder.sync()  // Otherwise a power cut could undo what's shown, and reuse a change's number.
   (election, (Public.open(@folder).current()?.number else 0) >= election.root)
