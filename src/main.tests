@@ -203,6 +203,19 @@ test "status doesn't pass a backup's counts off as the published ones" with scen
   })
 }
 
+test "status isn't refused for a report that's published beside it" with scenarios {
+  with_site(() => {
+    write_reports("next.csv", ["a1,1,5,6"])
+    _ = simulate(
+      only: [],
+      () => tasks.all(
+        () => output_of("submit site next.csv"),
+        () => for _ in 0..8 { _ = output_of("status site") },
+      ),
+    )
+  })
+}
+
 // The first release saved this ledger, and published it under this name. A later one has to render
 // the same files, or the first report after an upgrade would rewrite the whole tree.
 const first_release_root = "roots/3-13e56e4bc3f2e70a023327a1037b6668.json"

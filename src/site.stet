@@ -6,7 +6,7 @@ import bytes
 import io
 import ./ledger { Ledger, can_follow }
 import ./problem { Problem }
-import ./public { Pruned, Public, Publication }
+import ./public { Pruned, Public, Publication, Root }
 import ./tree
 
 const ledger_name = "ledger"
@@ -61,9 +61,22 @@ pub fn Site.look(self) -> (Ledger, Bool) {
       and result.1 == (shown?.number == result.0.root)
   }
 
+  // The link comes first, or another run could flip it past the ledger that was loaded.
+  current = Public.open(@folder).current() catch io.Error { reason: :missing, .. } { none }
   election = @load()
   @folder.sync()  // Otherwise a power cut could undo what's shown, and reuse a change's number.
-  (election, (Public.open(@folder).current()?.number else 0) >= election.root)
+  is_published = has_published(current, election)
+  (election, is_published)
+}
+
+// Whether readers see the ledger's root. Fails if they see a later one.
+fn has_published(current: Root?, election: Ledger) -> Bool {
+  published = current?.number else 0
+  if published > election.root {
+    fail Problem { message: "the ledger is older than root {published}, which is published" }
+  }
+
+  published == election.root
 }
 
 fn Site.save(self, election: Ledger) {
@@ -117,12 +130,7 @@ fn Site.catch_up(self, election: Ledger) -> List<Publication> {
   @folder.sync()
   readers.sync_link()
 
-  published = readers.current()?.number else 0
-  if published > election.root {
-    fail Problem { message: "the ledger is older than root {published}, which is published" }
-  }
-
-  if published < election.root { [@publish(election)] } else { [] }
+  if has_published(readers.current(), election) { [] } else { [@publish(election)] }
 }
 
 fn Site.publish(self, election: Ledger) -> Publication {
