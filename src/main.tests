@@ -216,6 +216,19 @@ test "status isn't refused for a report that's published beside it" with scenari
   })
 }
 
+test "whatever fails, recover rebuilds a site from its ledger alone" with scenarios {
+  with_site(() => {
+    _ = submit_rows(["a1,2,5,6"])
+    root = roots()[1]
+    io.remove_tree("site/public")
+    expect output_of("status site").starts_with("root 2 is saved, but isn't published yet\n")
+    _ = simulate(() => run_command("recover site"))
+    _ = output_of("recover site")
+    power_loss()
+    expect published_votes("all") == [5, 6] and roots() == [root]
+  })
+}
+
 // The first release saved this ledger, and published it under this name. A later one has to render
 // the same files, or the first report after an upgrade would rewrite the whole tree.
 const first_release_root = "roots/3-13e56e4bc3f2e70a023327a1037b6668.json"
