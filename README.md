@@ -49,7 +49,7 @@ finishes what an earlier one left. The exit code is 1 for a failure, 2 for a wro
 ## Serving it
 
 Serve SITE/public, with links followed. The rest of SITE is private, and SITE/ledger is the file to
-back up.
+back up. Put it in an empty folder, and `recover` publishes its root there.
 
     current.json -> roots/2-HASH.json    the total, with links to the counties and districts
     files/HASH.json                      a county or a district, with links to its precincts,

@@ -124,7 +124,7 @@ pub fn Site.prune(self, keep: Size) -> (List<Publication>, Pruned) {
 
 // Finishes what an interrupted run left, so that the ledger's root is published, durably.
 fn Site.catch_up(self, election: Ledger) -> List<Publication> {
-  readers = Public.open(@folder)
+  readers = Public.create(@folder)  // A site that's restored may have only its ledger.
 
   // That run may have been killed between a rename and its sync.
   @folder.sync()
