@@ -448,19 +448,33 @@ test "prune leaves someone else's file, even if its name is nearly like ours" wi
   })
 }
 
+// Leaves a root that's written, but that no reader was shown and no ledger knows.
+fn abandon_root(row: Text) {
+  backup = read_file_bytes("site/ledger") else panic("init saves a ledger")
+  io.make_folders("site/public/.next/in the way")  // This stops the run just before the flip.
+  expect submit_rows([row]).exit_code == 1
+  io.remove_tree("site/public/.next")
+  write_file("site/ledger", backup)
+}
+
 test "prune retains the current root, even if a newer one was written and never shown"
     with scenarios {
   with_site(() => {
     _ = submit_rows(["a1,1,1,2"])
-    backup = read_file_bytes("site/ledger") else panic("init saves a ledger")
-    io.make_folders("site/public/.next/in the way")  // This stops the run just before the flip.
-    expect submit_rows(["a1,2,5,6"]).exit_code == 1
-    io.remove_tree("site/public/.next")
-    write_file("site/ledger", backup)
-
+    abandon_root("a1,2,5,6")
     expect output_of("prune site --keep 1") == "removed 1 root and 3 files\n"
     expect published_votes("all") == [1, 2]
     expect roots().map(root => votes_below(root)["all"]) == [[1, 2], [5, 6]]
+  })
+}
+
+test "a root that was never shown doesn't push out one that readers may be on" with scenarios {
+  with_site(() => {
+    _ = submit_rows(["a1,1,1,2"])
+    abandon_root("a1,2,5,6")
+    _ = submit_rows(["a1,3,7,8"])
+    _ = output_of("prune site --keep 2")
+    expect roots().map(root => votes_below(root)["all"]).sorted() == [[1, 2], [5, 6], [7, 8]]
   })
 }
 
