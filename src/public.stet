@@ -198,6 +198,13 @@ pub fn Public.prune(self, keep: Size) -> Pruned {
       }
   }
 
+  // Nor is one of the last `keep` that readers were shown, whatever other roots are lying there.
+  claim before Public.remove_roots(_, expired) {
+    last Public.current returned current and every root in expired {
+      current is not some(shown) or root.number + keep <= shown.number
+    }
+  }
+
   // The files that are spared are those of the current root, and of every root that's left.
   claim before Public.remove_files_except(_, _) {
     last Public.reachable_files(_, walked) returned _
