@@ -48,6 +48,6 @@ SPEC.md is silent on these, so each has a working answer.
   goes in ROOT.2, then ROOT.3, and so on.
 - A published file that someone removed or damaged is put back before the next root that needs it.
 - A prune removes nothing if a retained root or area is damaged, and never a file of someone else's.
-- A prune goes by the roots' numbers, and always retains the current root too. A root that was
-  written but never shown, as when a backup is restored after a kill, counts among the newest.
+- A prune goes by the roots' numbers. A root that was written but never shown, as when a backup is
+  restored after a kill, is retained beside the last N that were shown, and not in place of one.
 - A ledger that's older than the published root, as from a backup, is refused.

@@ -178,7 +178,8 @@ fn Public.flip_link(self, root: Root) {
   @folder.rename(next_link_name, link_name)
 }
 
-// Retains the current root and the newest `keep`, and removes what only the others reach.
+// Retains the newest `keep` roots and the last `keep` that were shown, which differ if a root was
+// written and then abandoned. Removes what only the others reach.
 pub fn Public.prune(self, keep: Size) -> Pruned {
   // Nothing is removed unless every retained root could be read, and a root is gone before any of
   // its files is.
@@ -218,7 +219,11 @@ pub fn Public.prune(self, keep: Size) -> Pruned {
 
   roots = @roots()
   var retained = copy roots.last_items(keep)
-  if @current() is some(root) { retained.push_unique(root) }
+  if @current() is some(shown) {
+    retained.append(roots.filter(root => root.number > shown.number - keep))
+    retained.push(shown)
+  }
+
   reachable = @reachable_files(retained)
 
   expired = roots.filter(root => not retained.has(root))
