@@ -56,17 +56,21 @@ fn Site.load(self) -> Ledger {
 pub fn Site.look(self) -> (Ledger, Bool) {
   // It's never behind what readers see, and is only called published if they see just that root.
   claim if succeeds {
-    last Public.current returned shown
+    last Site.current_root returned shown
       and (shown?.number else 0) <= result.0.root
       and result.1 == (shown?.number == result.0.root)
   }
 
   // The link comes first, or another run could flip it past the ledger that was loaded.
-  current = Public.open(@folder).current() catch io.Error { reason: :missing, .. } { none }
+  current = @current_root()
   election = @load()
   @folder.sync()  // Otherwise a power cut could undo what's shown, and reuse a change's number.
   is_published = has_published(current, election)
   (election, is_published)
+}
+
+fn Site.current_root(self) -> Root? {
+  Public.open(@folder).current() catch io.Error { reason: :missing, .. } { none }
 }
 
 // Whether readers see the ledger's root. Fails if they see a later one.
