@@ -519,6 +519,17 @@ test "whatever fails during a prune, each root that's left is whole" with scenar
   })
 }
 
+test "prune makes room for a root that a full disk kept from being published" with scenarios {
+  with_site(() => {
+    publish_three_roots()
+    main_host().edit_disk(disk => { disk.free_bytes = 600 })
+    expect submit_rows(["b1,1,10,20"]).stderr.contains("root 5 is saved")
+    expect run_command("recover site").exit_code == 1
+    expect run_command("prune site --keep 1").stderr == ""
+    expect published_votes("all") == [13, 22]
+  })
+}
+
 test "a prune beside a report never takes the new root's files" with scenarios {
   with_site(() => {
     publish_three_roots()
