@@ -530,6 +530,19 @@ test "prune makes room for a root that a full disk kept from being published" wi
   })
 }
 
+test "wherever a report fills the disk, a prune gets the site going again" with scenarios {
+  with_site(() => {
+    publish_three_roots()
+    room = each(0..=12) * 200
+    main_host().edit_disk(disk => { disk.free_bytes = room })
+    _ = submit_rows(["b1,1,10,20"])
+    _ = output_of("prune site --keep 1")
+    _ = output_of("submit site reports.csv")
+    for root in roots() { _ = votes_below(root) }
+    expect published_votes("all") == [13, 22]
+  })
+}
+
 test "a prune beside a report never takes the new root's files" with scenarios {
   with_site(() => {
     publish_three_roots()
