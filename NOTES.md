@@ -50,4 +50,6 @@ SPEC.md is silent on these, so each has a working answer.
 - A prune removes nothing if a retained root or area is damaged, and never a file of someone else's.
 - A prune goes by the roots' numbers. A root that was written but never shown, as when a backup is
   restored after a kill, is retained beside the last N that were shown, and not in place of one.
+- If the disk is too full to finish a saved root, a prune goes ahead, and then publishes that root.
+  So it leaves one more than N.
 - A ledger that's older than the published root, as from a backup, is refused.

@@ -119,10 +119,19 @@ pub fn Site.change<E>(self, change: fn(edit Ledger) fails E) -> List<Publication
 // The lock keeps this from removing the files of a root that's about to be published.
 pub fn Site.prune(self, keep: Size) -> (List<Publication>, Pruned) {
   claim before Site.load(_) { io.Folder.lock returned _ }
-  claim before Public.prune(_, kept) { kept == keep and Site.catch_up returned _ }
+  claim before Public.prune(_, kept) { kept == keep and Public.sync_link returned _ }
+
+  // An interrupted run's files are only given up once it has been tried again.
+  claim before Public.prune(_, _) { Site.catch_up returned _ or Site.publish called }
+  claim if succeeds { Site.catch_up returned _ }
 
   _lock = @folder.lock()
-  publications = @catch_up(@load())
+  election = @load()
+  publications = @catch_up(election) catch Problem { is_disk_full: true, .. } {
+    removed = Public.open(@folder).prune(keep)
+    return (@catch_up(election), removed)
+  }
+
   (publications, Public.open(@folder).prune(keep))
 }
 
@@ -143,6 +152,7 @@ fn Site.publish(self, election: Ledger) -> Publication {
   Public.open(@folder).publish(tree.render(election)) catch io.Error(cause) {
     fail Problem {
       message: "root {election.root} is saved, but isn't published yet: {cause.unquoted()}",
+      is_disk_full: cause.reason is :full,
     }
   }
 }
