@@ -130,6 +130,18 @@ test "a missing or damaged ledger is never taken for an empty one" with scenario
   })
 }
 
+test "a count that's damaged in the ledger isn't published" with scenarios {
+  with_site(() => {
+    _ = submit_rows(["a1,1,5,6"])
+    var saved = read_file_bytes("site/ledger") else panic("init saves a ledger")
+    saved[saved.find_bytes([5, 6]) else panic("the votes are side by side")] = 7
+    write_file("site/ledger", saved)
+    ended = submit_rows(["b1,1,0,0"])
+    expect published_votes("all") == [5, 6]
+    expect ended == failure("site/ledger is damaged")
+  })
+}
+
 test "status gives the count, and why each report is held" with scenarios {
   with_site(() => {
     _ = submit_rows(["a1,1,0,0", "a1,1,6,5", "b2,4,50,51"])
