@@ -142,6 +142,19 @@ test "a count that's damaged in the ledger isn't published" with scenarios {
   })
 }
 
+test "a ledger is refused, whichever of its bytes is damaged" with scenarios {
+  with_site(() => {
+    _ = submit_rows(["a1,1,5,6", "b2,4,50,51"])
+    saved = read_file_bytes("site/ledger") else panic("init saves a ledger")
+    for at in 0..saved.size {
+      var damaged = copy saved
+      damaged[at] ^= u8(1) << (at % 8)
+      write_file("site/ledger", damaged)
+      expect run_command("status site") == failure("site/ledger is damaged")
+    }
+  })
+}
+
 test "status gives the count, and why each report is held" with scenarios {
   with_site(() => {
     _ = submit_rows(["a1,1,0,0", "a1,1,6,5", "b2,4,50,51"])
