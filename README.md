@@ -105,8 +105,9 @@ bytes also takes a map to be just its entries, in order.
 
 ## What's checked as it runs
 
-- A ledger is refused as damaged if it can't be decoded, counts more votes than voters, or has
-  changes of leader whose numbers repeat. It has no checksum, so other damage can go unnoticed.
+- A ledger is refused as damaged if its checksum is wrong, it can't be decoded, it counts more votes
+  than voters, or it has changes of leader whose numbers repeat. One from an earlier release has no
+  checksum until it's next changed, and after that those releases can't read it.
 - Nothing is published from a ledger that has a precinct's id or a candidate twice. It's proved that
   the checks in `init` refuse both.
 - A prune checks each root and area that it reads against the hash in its name.

@@ -2,9 +2,9 @@
 //
 // A change is saved in the ledger first, and published afterward. If a run is killed in between,
 // the next one renders the same tree from the same ledger, and writes whatever is still missing.
-import bytes
 import io
 import ./ledger { Ledger, can_follow }
+import ./ledger_file
 import ./problem { Problem }
 import ./public { Pruned, Public, Publication, Root }
 import ./tree
@@ -40,7 +40,7 @@ fn Site.load(self) -> Ledger {
     last io.Folder.read(_, name, _) returned saved
       and name == ledger_name
       and every election: Ledger {
-        if bytes.spells(saved, election) { result == election }
+        if ledger_file.holds(saved, election) { result == election }
       }
   }
 
@@ -48,7 +48,7 @@ fn Site.load(self) -> Ledger {
     fail Problem { message: "{@folder.name} has no ledger, so it isn't a site" }
   }
 
-  bytes.try_decode<Ledger>(saved)
+  ledger_file.decode(saved)
     else fail Problem { message: "{@folder.name_of(ledger_name)} is damaged" }
 }
 
@@ -89,10 +89,10 @@ fn Site.save(self, election: Ledger) {
     last io.Folder.save(_, name, saved, _, is_durable) returned _
       and name == ledger_name
       and is_durable
-      and bytes.spells(saved, election)
+      and ledger_file.holds(saved, election)
   }
 
-  @folder.save(ledger_name, bytes.encode(election))
+  @folder.save(ledger_name, ledger_file.encode(election))
 }
 
 // Every change to the ledger goes through here, one run at a time. Returns the roots that it
