@@ -182,6 +182,20 @@ test "correcting the registered voters releases a held report, once it fits" wit
   })
 }
 
+test "a wild report doesn't make the others that are held back vanish" with scenarios {
+  with_site(() => {
+    rows: List<Text> = ["a1,2,60,50", "a1,99,900,0"]
+    _ = submit_rows(if each(false, true) { rows } else { rows.reversed() })
+    listed = output_of("status site")
+    _ = output_of("register site a1 110")
+    expect published_votes("all") == [60, 50]
+    expect listed.lines()[2..] == [
+      "held: a1 revision 2 has Ada 60, Bo 50, but only 100 are registered",
+      "held: a1 revision 99 has Ada 900, Bo 0, but only 100 are registered",
+    ]
+  })
+}
+
 test "a correction of the voters dates its precinct and its areas, and no others" with scenarios {
   with_site(() => {
     expect output_of("register site a2 150")
