@@ -60,6 +60,8 @@ pub spec fn never_goes_back(before: Precinct, after: Precinct) -> Bool {
   after.counted is some(now) and (now == was or now.revision > was.revision)
 }
 
+spec fn holds_back(precinct: Precinct, report: Report) -> Bool { precinct.held == report }
+
 pub spec fn is_same_place(before: Precinct, after: Precinct) -> Bool {
   before.id == after.id and before.county == after.county and before.district == after.district
 }
@@ -93,10 +95,9 @@ pub fn Precinct.receive(edit self, report: Report, root: RootNumber) -> Outcome 
   claim never_goes_back(old self, self)
   claim @registered == old @registered and is_dated(old self, self, root)
 
-  // A newer report that's too large is kept for the desk to see, unless a later one is.
-  claim if is_newer and report.votes.sum() > @registered {
-    @held is some(held) and (held == report or held.revision > report.revision)
-  }
+  // A newer report that's too large is held back, and one that's said to be held back is kept.
+  claim (result is :over_registered) == (is_newer and report.votes.sum() > @registered)
+  claim if result is :over_registered | :conflicting { holds_back(self, report) }
 
   outcome = @judge(report)
   match outcome {

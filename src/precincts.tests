@@ -57,3 +57,18 @@ test "receiving a batch twice is the same as receiving it once" (batch: List<(Re
   for (revision, votes) in batch { _ = precinct.send(revision, votes, 50) }
   expect precinct == once
 }
+
+test "correcting the voters afterward counts what the right number would have all along" (
+  batch: List<(Revision, Votes)>,
+) {
+  var early = hundred_voters(), late = hundred_voters()
+  early.set_registered(101, 2)
+  for at, (revision, votes) in batch {
+    own_revision = revision * batch.size + at  // Of two with one revision, the first to fit counts.
+    _ = early.send(own_revision, votes, 50)
+    _ = late.send(own_revision, votes, 50)
+  }
+
+  late.set_registered(101, 2)
+  expect late == early
+}
