@@ -32,7 +32,7 @@ SPEC.md is silent on these, so each has a working answer.
   up to 16,384 extra columns.
 - Precinct ids are unique across the election. A precinct has at most a billion registered voters.
 - A candidate can't be named `precinct` or `revision`.
-- A precinct keeps only its newest held report, until that revision or a higher one is counted.
+- Each report that's held back is kept and listed, until its revision or a higher one is counted.
 - An oversized report whose revision is no higher than the counted one is ignored, and not held.
 - Registered voters can't be set below the votes that are counted.
 - A change of leader may be acknowledged twice. A number that hasn't been given out is refused.

@@ -38,7 +38,7 @@ A report gives a precinct's whole count. A correction is a report with a higher 
 | `watch SITE` | Recovers, and then publishes each `*.csv` that arrives in SITE/inbox. Files end up in SITE/done/ROOT, or in SITE/rejected/ROOT if they're malformed. |
 | `status SITE` | Shows the count, the held reports and the unacknowledged changes of leader. |
 | `ack SITE CHANGES...` | Acknowledges changes of leader, by number. |
-| `register SITE PRECINCT VOTERS` | Corrects a precinct's registered voters, and releases its held report if that now fits. |
+| `register SITE PRECINCT VOTERS` | Corrects a precinct's registered voters, and counts the newest held report that now fits. |
 | `recover SITE` | Finishes an interrupted publication, keeping the files that were finished, and shows the status. |
 | `prune SITE --keep N` | Retains the newest N roots, and removes what only older ones reach. Keep enough for your slowest reader. |
 

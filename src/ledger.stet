@@ -2,8 +2,8 @@
 import bytes { Bytes }
 import ./areas { Area, AreaName, leaders_in }
 import ./precincts {
-  Count, Outcome, Precinct, Report, RootNumber, Voters, has_same_figures, is_dated, is_same_place,
-  never_goes_back,
+  Count, Outcome, Precinct, Report, RootNumber, Voters, has_caught_up, has_same_figures, is_dated,
+  is_same_place, keeps_held, never_goes_back,
 }
 
 // A report, with the position of its precinct in the ledger.
@@ -37,6 +37,12 @@ pub type Ledger {
   claim every method {
     @precincts.size == (old @precincts).size
       and every at, precinct in @precincts { never_goes_back((old @precincts)[at], precinct) }
+  }
+
+  // A report that's held back stays so, until one that's as new or newer is counted.
+  claim every method {
+    @precincts.size == (old @precincts).size
+      and every at, precinct in @precincts { keeps_held((old @precincts)[at], precinct) }
   }
 
   // The candidates stay, and so does each precinct's place.
@@ -112,6 +118,7 @@ pub spec fn can_follow(was: Ledger, now: Ledger) -> Bool {
     and (every at, precinct in now.precincts {
       is_same_place(was.precincts[at], precinct)
         and never_goes_back(was.precincts[at], precinct)
+        and keeps_held(was.precincts[at], precinct)
         and (has_same_figures(was.precincts[at], precinct) or now.root > was.root)
     })
     and now.root >= was.root
@@ -121,11 +128,6 @@ pub spec fn can_follow(was: Ledger, now: Ledger) -> Bool {
 
 fn Ledger.leaders(self) -> Map<AreaName, List<Size>> {
   areas.leaders_by_area(@precincts, @candidates.size)
-}
-
-spec fn has_caught_up(precinct: Precinct, report: Report) -> Bool {
-  report.votes.sum() > precinct.registered
-    or (precinct.counted is some(counted) and counted.revision >= report.revision)
 }
 
 // Takes a batch of reports in order. Those that are counted go into one new root.

@@ -62,7 +62,7 @@ pub fn status(election: Ledger, is_published: Bool) -> List<Text> {
   ]
 
   for precinct in precincts {
-    if precinct.held is some(report) { lines.push(held_line(election, precinct, report)) }
+    for report in precinct.held { lines.push(held_line(election, precinct, report)) }
   }
 
   lines + election.unacknowledged.map(change => change_line(election, change))

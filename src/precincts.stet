@@ -26,7 +26,7 @@ pub type Precinct {
   pub readonly district: Text,
   pub readonly registered: Voters,
   pub readonly counted: Report? = none,
-  pub readonly held: Report? = none,        // the newest report that's held back
+  pub readonly held: List<Report> = [],     // the reports that are held back, by revision
   pub readonly changed_in: RootNumber = 1,  // the first root to show the precinct as it is now
 }
   // A precinct never counts more votes than it has voters.
@@ -35,7 +35,29 @@ pub type Precinct {
   // It never moves to another county or district.
   claim every method { is_same_place(old self, self) }
 
-pub Precinct is Bytes
+pub Precinct is Bytes {
+  version = 2
+
+  fn upgrade(take old: PrecinctV1) -> Precinct {
+    PrecinctV1 { id, county, district, registered, counted, held: newest, changed_in } = take old
+    held: List<Report> = if newest is some(report) { [report] } else { [] }
+    Precinct { id, county, district, registered, counted, held, changed_in }
+  }
+}
+
+// A precinct as earlier releases saved it, with just one held report.
+type PrecinctV1 {
+  id: Text,
+  county: Text,
+  district: Text,
+  registered: Voters,
+  counted: Report? = none,
+  held: Report? = none,
+  changed_in: RootNumber = 1,
+}
+  claim if @counted is some(report) { report.votes.sum() <= @registered }
+
+pub PrecinctV1 is Bytes
 
 pub fn Precinct.new(id: Str, county: Str, district: Str, registered: Voters) -> Precinct {
   Precinct { id, county, district, registered }
@@ -60,7 +82,20 @@ pub spec fn never_goes_back(before: Precinct, after: Precinct) -> Bool {
   after.counted is some(now) and (now == was or now.revision > was.revision)
 }
 
-spec fn holds_back(precinct: Precinct, report: Report) -> Bool { precinct.held == report }
+// Whether each held report is still held, unless one that's as new or newer has been counted since.
+pub spec fn keeps_held(before: Precinct, after: Precinct) -> Bool {
+  every report in before.held {
+    after.held.has(report)
+      or (after.counted != before.counted
+        and after.counted is some(now)
+        and now.revision >= report.revision)
+  }
+}
+
+pub spec fn has_caught_up(precinct: Precinct, report: Report) -> Bool {
+  report.votes.sum() > precinct.registered
+    or (precinct.counted is some(counted) and counted.revision >= report.revision)
+}
 
 pub spec fn is_same_place(before: Precinct, after: Precinct) -> Bool {
   before.id == after.id and before.county == after.county and before.district == after.district
@@ -97,17 +132,20 @@ pub fn Precinct.receive(edit self, report: Report, root: RootNumber) -> Outcome 
 
   // A newer report that's too large is held back, and one that's said to be held back is kept.
   claim (result is :over_registered) == (is_newer and report.votes.sum() > @registered)
-  claim if result is :over_registered | :conflicting { holds_back(self, report) }
+  claim if result is :over_registered | :conflicting { @held.has(report) }
+  claim keeps_held(old self, self)
+  claim every held in @held { held == report or (old @held).has(held) }
 
   outcome = @judge(report)
   match outcome {
     :counted => {
       @counted = report
       @changed_in = root
-      if @held is some(held) and held.revision <= report.revision { @held = none }
+      @held.retain(held => held.revision > report.revision)
     }
     :over_registered | :conflicting => {
-      if (@held?.revision else 0) <= report.revision { @held = report }
+      @held.push_unique(report)
+      @held.sort_by(held => held.revision)
     }
     :duplicate | :outdated => {}
   }
@@ -118,7 +156,7 @@ pub fn Precinct.receive(edit self, report: Report, root: RootNumber) -> Outcome 
 // The failure of a correction that would leave fewer voters than counted votes.
 pub data TooFewVoters {}
 
-// Corrects the number of voters, and gives the held report another try.
+// Corrects the number of voters, and gives each held report another try.
 pub fn Precinct.set_registered(edit self, registered: Voters, root: RootNumber) {
   claim never_goes_back(old self, self)
   claim fails == ((old @counted) is some(report) and report.votes.sum() > registered)
@@ -128,16 +166,16 @@ pub fn Precinct.set_registered(edit self, registered: Voters, root: RootNumber) 
     identical(self, old self)
   }
 
-  // The count only changes to the held report, and does if that's newer and now fits.
-  spec is_released = (old @held) is some(held)
-    and held.votes.sum() <= registered
-    and ((old @counted) is not some(was) or held.revision > was.revision)
+  // The count only changes to a held report, and none that now fits is newer than the count.
+  claim @counted == old @counted or any held in old @held { @counted == held }
   claim if succeeds {
-    @counted == if is_released { old @held } else { old @counted }
+    every held in old @held { has_caught_up(self, held) }
   }
+
+  claim keeps_held(old self, self)
 
   if @counted is some(report) and not report.fits(registered) { fail TooFewVoters {} }
   @registered = registered
   @changed_in = root
-  if @held is some(report) { _ = @receive(report, root) }
+  for report in copy @held { _ = @receive(report, root) }
 }

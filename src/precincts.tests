@@ -10,30 +10,31 @@ test "a correction replaces a report, and a late report doesn't replace the corr
   expect precinct.send(3, 5, 6) == :counted
   expect precinct.send(2, 30, 40) == :outdated
   expect precinct.send(3, 5, 6) == :duplicate
-  expect precinct.counted == Report { revision: 3, votes: [5, 6] } and precinct.held is none
+  expect precinct.counted == Report { revision: 3, votes: [5, 6] } and precinct.held == []
 }
 
 test "full turnout counts, and one vote more is held back until it's corrected" {
   var precinct = hundred_voters()
   expect precinct.send(1, 50, 50) == :counted
   expect precinct.send(2, 50, 51) == :over_registered
-  expect precinct.counted?.revision == 1 and precinct.held?.revision == 2
+  expect precinct.counted?.revision == 1 and precinct.held.map(held => held.revision) == [2]
   expect precinct.send(2, 50, 49) == :counted
-  expect precinct.held is none
+  expect precinct.held == []
 }
 
 test "votes whose sum would overflow are held back" {
   var precinct = hundred_voters()
   expect precinct.send(0, Int.max_value(), Int.max_value()) == :over_registered
-  expect precinct.counted is none and precinct.held?.revision == 0
+  expect precinct.counted is none and precinct.held.map(held => held.revision) == [0]
 }
 
-test "the newest held report stays held, and doesn't block a sound older one" {
+test "held reports stay held, and don't block a sound older one" {
   var precinct = hundred_voters()
   expect precinct.send(4, 900, 0) == :over_registered
   expect precinct.send(3, 800, 0) == :over_registered
   expect precinct.send(2, 80, 0) == :counted
-  expect precinct.held == Report { revision: 4, votes: [900, 0] }
+  expect precinct.held
+    == [Report { revision: 3, votes: [800, 0] }, Report { revision: 4, votes: [900, 0] }]
 }
 
 test "other votes under the counted revision are held back until a higher revision" {
@@ -41,9 +42,17 @@ test "other votes under the counted revision are held back until a higher revisi
   _ = precinct.send(1, 10, 20)
   expect precinct.send(1, 20, 10) == :conflicting
   expect precinct.send(1, 10, 20) == :duplicate
-  expect precinct.counted?.votes == [10, 20] and precinct.held?.votes == [20, 10]
+  expect precinct.counted?.votes == [10, 20] and precinct.held.map(held => held.votes) == [[20, 10]]
   _ = precinct.send(2, 20, 10)
-  expect precinct.held is none
+  expect precinct.held == []
+}
+
+test "if two held reports of one revision are released, the second is held as a conflict" {
+  var precinct = hundred_voters()
+  _ = precinct.send(1, 60, 50)
+  _ = precinct.send(1, 50, 60)
+  precinct.set_registered(110, 2)
+  expect precinct.counted?.votes == [60, 50] and precinct.held.map(held => held.votes) == [[50, 60]]
 }
 
 type Revision = Int where 0 <= it <= 4
