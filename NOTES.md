@@ -15,6 +15,15 @@ SPEC.md is silent on these, so each has a working answer.
    going into or out of a tie. A single precinct raises none.
 5. **How long is a root retained?** Until the operator prunes it. Nothing is removed otherwise.
 6. **How many contests?** One to a site. Counties and districts both divide its precincts.
+7. **How should a site go on from an older backup?** It's refused while a later root is published,
+   and no command overrides that. Restoring it to an empty folder works, but publishes its older
+   counts until the later reports are sent again, and reuses the numbers of roots and changes. The
+   alternative is a command that rebuilds the counts from the published tree.
+8. **Should `recover` check a tree that's already published?** It doesn't. It compares only the
+   root's number, so a file that someone removed stays missing until the next root, and another
+   ledger with the same number isn't noticed. Checking would read every file at each start.
+9. **Can a mistyped revision be withdrawn?** No. Once revision 9999 is counted, a correction needs a
+   higher one, and if it's held, it stays listed. Withdrawing one would be an exception to rule 3.
 
 ## Rules that must always hold
 1. From any published root, every area's votes equal the sum of its precincts exactly.

@@ -77,10 +77,14 @@ Each rule is followed by where its proof stops.
   the link leads to that root, is only tested.
 - **No report goes back.** A counted report is only ever replaced by one with a higher revision, in
   any ledger that a command saves. A newer report that fits is always counted. Nothing is counted
-  but a report for that precinct, or its held one once the voters are corrected. A saved ledger
+  but a report for that precinct, or a held one once the voters are corrected. A saved ledger
   reads back the same if its bytes do. Reading reports from CSV, and that a command which succeeds
   has saved its change, are only tested.
-- **No precinct counts more votes than it has registered voters.**
+- **No precinct counts more votes than it has registered voters.** A newer report that has more is
+  held back. A held report stays in the ledger until one that's as new or newer is counted, and
+  correcting the voters counts the newest that then fits. Listing them is only tested.
+- **`status` never shows an older root than readers see,** and only calls a root published if the
+  link has its number. Reading the link is only tested, and the two are only compared by number.
 - **Each change of leader is listed,** in every county, every district and the total, with the right
   root and leaders, and nothing else is. Its number is never given to another. Nothing but
   acknowledging that number takes it off, and only `ack` does that. That a change is listed just
@@ -89,15 +93,16 @@ Each rule is followed by where its proof stops.
   precinct's `changed_in` moves exactly when its count or its voters do. An unchanged precinct keeps
   its file's name and bytes, and so does a county or a district with no changed precinct. A
   publication only writes a file that it found missing or different.
-- **A prune spares what's retained.** It removes neither the current root nor the N highest-numbered
-  ones that it found. It reads those and their areas before it removes anything, and removes no file
-  that they link to. Old roots are removed, and that's synced, before any file is. Parsing the
-  roots' names, the link and the pages is only tested, and so is leaving other people's files alone.
+- **A prune spares what's retained.** It removes neither the current root, nor one with any of the
+  N - 1 numbers before that, nor the N highest-numbered ones that it found. It reads those and their
+  areas before it removes anything, and removes no file that they link to. Old roots are removed,
+  and that's synced, before any file is. Parsing the roots' names, the link and the pages is only
+  tested, and so is leaving other people's files alone.
 - **Steps come in a safe order.** A change is saved before it's published, and each of a tree's
   files is found or written before the link flips. A file of reports leaves working/ only after its
-  batch's change has succeeded. No command saves the ledger, publishes or prunes by any other route.
-  What those steps leave on the disk after a crash is only tested, and so is that the lock keeps
-  runs apart.
+  batch's change has succeeded. No command saves the ledger, publishes or prunes by any other route,
+  except that the code which opens the inbox and moves files out of it is only tested. So is what
+  those steps leave on the disk after a crash, and that the lock keeps runs apart.
 
 The proofs are about calls that don't panic. They assume that nobody else changes the site, and that
 two different files never share the 128 bits of hash in their names. The proof that a file keeps its
@@ -120,4 +125,5 @@ bytes also takes a map to be just its entries, in order.
 - A whole night on a real disk: test/night.py kills the program again and again while an independent
   reader checks every hash and sum.
 - That a ledger from the first release still loads, and gives the same files.
-- The inbox, including uploads that are still under way.
+- The inbox, including uploads that are still under way, and that every file it reads is kept.
+- That a prune frees a full disk, and that a site can be rebuilt from its ledger.
