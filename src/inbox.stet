@@ -14,6 +14,9 @@ import ./problem { Problem }
 // How often to look again if the system reports nothing.
 const recheck_interval = 1s
 
+// How soon to look again after a close, which Linux reports just before the file stops being open.
+const close_delay = 20ms
+
 // How long a file has to be left alone, if nothing else says that it's complete.
 const quiet_time = 5s
 
@@ -34,6 +37,7 @@ pub type Inbox {
   uploads: Map<Text, Upload> = Map(),  // by path in the site
   sightings: Map<Text, Sighting> = Map(),  // likewise
   unfinished_move: Int? = none,  // the id of the latest move of an upload that was under way
+  has_seen_close: Bool = false,  // in the latest wait
   lock: io.Lock,
 }
 
@@ -154,8 +158,9 @@ fn Inbox.folder_for(self, name: Str, base: Str) -> Text {
 
 // Returns when something may have arrived.
 pub fn Inbox.wait(edit self) {
-  changes =
-    tasks.limit_waits(recheck_interval, () => @watch.next_skipping(is_unwatched)) else return
+  limit = if @has_seen_close { close_delay } else { recheck_interval }
+  changes = tasks.limit_waits(limit, () => @watch.next_skipping(is_unwatched)) else []
+  @has_seen_close = changes.any(change => change.kind is :closed_after_write)
   for change in changes { @note(change) }
 }
 
