@@ -11,7 +11,7 @@ import server/scenarios {
 }
 import ./scenes {
   failure, init_command, read_page, votes_below, roots, output_of, precinct_list, published_votes,
-  set_up_site, submit_rows, write_reports,
+  set_up_site, submit_rows, write_reports, back_up_and_correct, carried_on_elsewhere,
 }
 
 fn with_no_site(scene: fn()) {
@@ -239,6 +239,16 @@ test "status doesn't pass a backup's counts off as the published ones" with scen
     write_file("site/ledger", backup)
     expect run_command("status site")
       == failure("the ledger is older than root 2, which is published")
+  })
+}
+
+test "a ledger that was carried on elsewhere can't take a correction back" with scenarios {
+  with_site(() => {
+    rows: List<Text> = ["b1,1,50,10", "b2,1,1,1"]
+    write_file("site/ledger", carried_on_elsewhere(back_up_and_correct(), rows[..each(1, 2)]))
+    endings = [run_command("status site"), run_command("recover site"), submit_rows(["a2,1,0,0"])]
+    expect published_votes("a1") == [30, 45]
+    expect endings.all(ended => ended.exit_code == 1 and ended.stderr.contains("doesn't match"))
   })
 }
 

@@ -2,7 +2,7 @@
 import io
 import json
 import system
-import server/scenarios { CommandResult, run_command, write_file }
+import server/scenarios { CommandResult, read_file_bytes, run_command, write_file }
 
 pub const precinct_list = """
   precinct,county,district,registered
@@ -38,6 +38,29 @@ pub fn write_reports(path: Str, rows: [Text]) {
 pub fn submit_rows(rows: [Text]) -> CommandResult {
   write_reports("reports.csv", rows)
   run_command("submit site reports.csv")
+}
+
+pub fn ledger_of(site: Str) -> List<u8> {
+  read_file_bytes("{site}/ledger") else panic("{site} has a ledger")
+}
+
+// Publishes root 2, where Ada leads, and root 3, where Bo does. Returns the ledger at root 2.
+pub fn back_up_and_correct() -> List<u8> {
+  _ = submit_rows(["a1,1,40,30"])
+  backup = ledger_of("site")
+  _ = submit_rows(["a1,2,30,45"])
+  backup
+}
+
+// Restores a ledger to an empty folder, submits each row there, and returns the ledger that makes.
+pub fn carried_on_elsewhere(backup: [u8], rows: [Text]) -> List<u8> {
+  write_file("elsewhere/ledger", backup)
+  for row in rows {
+    write_reports("reports.csv", [row])
+    _ = run_command("submit elsewhere reports.csv")
+  }
+
+  ledger_of("elsewhere")
 }
 
 // What a reader needs of a file. It's declared again here, so that a change to the format shows.
