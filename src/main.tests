@@ -11,7 +11,8 @@ import server/scenarios {
 }
 import ./scenes {
   failure, init_command, read_page, votes_below, roots, output_of, precinct_list, published_votes,
-  set_up_site, submit_rows, write_reports, back_up_and_correct, carried_on_elsewhere,
+  set_up_site, submit_rows, write_reports, back_up_and_correct, carried_on_elsewhere, ledger_of,
+  expect_refusal,
 }
 
 fn with_no_site(scene: fn()) {
@@ -633,6 +634,88 @@ test "each retained root shows what a plain model did when it was published" (st
     found = roots().sorted_by(root => read_page(root).changed_in).map(root => votes_below(root))
     expect found.map(shown => precinct_ids.map(id => shown[id])) == history
     expect precinct_ids.map(id => published_votes(id)) == votes
+  })
+}
+
+// Every command but `watch`, which doesn't end unless it's refused.
+const short_commands: List<Text> = [
+  "status site",
+  "recover site",
+  "submit site next.csv",
+  "ack site 1",
+  "register site b2 150",
+  "prune site --keep 1",
+  init_command,
+]
+
+data Sent { precinct: Bit, revision: Few, ada: Bit }
+type Bit = Int where 0 <= it <= 1
+type History = List<Sent> where it.size <= 4
+
+fn Sent.row(self) -> Text { "{precinct_ids[@precinct]},{@revision},{@ada},0" }
+
+// Returns the last root, and each precinct's counted report with the root that counted it.
+fn model_of(history: [Sent]) -> (Int, Map<Int, (Sent, Int)>) {
+  var root = 1, counted = Map<Int, (Sent, Int)>()
+  for sent in history {
+    if counted.get(sent.precinct) is some((was, _)) and was.revision >= sent.revision { continue }
+    root += 1
+    counted[sent.precinct] = (sent, root)
+  }
+
+  (root, counted)
+}
+
+test "a ledger with any other history is refused just if it disagrees with what readers see" (
+  common: History,
+  ours: History,
+  theirs: History,
+) with scenarios {
+  with_site(() => {
+    other = carried_on_elsewhere(ledger_of("site"), (common + theirs).map(sent => sent.row()))
+    for sent in common + ours { _ = submit_rows([sent.row()]) }
+    write_file("site/ledger", other)
+    write_reports("next.csv", ["b1,1,1,1"])
+
+    (shown_root, shown) = model_of(common + ours)
+    (root, counted) = model_of(common + theirs)
+    keeps_reports = shown.all((precinct, was) => {
+      counted.get(precinct) is some((now, _)) and (now == was.0 or now.revision > was.0.revision)
+    })
+
+    if root < shown_root {
+      expect_refusal(sim.one_of(short_commands), "is older than root {shown_root}")
+    } else if (root == shown_root and counted != shown) or not keeps_reports {
+      expect_refusal(sim.one_of(short_commands), "doesn't match")
+    } else {
+      _ = output_of("status site")
+      _ = output_of("submit site next.csv")
+      for at, (sent, _) in counted { expect published_votes(precinct_ids[at]) == [sent.ada, 0] }
+    }
+  })
+}
+
+test "every command refuses another election's ledger, whatever its root" with scenarios {
+  with_site(() => {
+    (list, candidates) = each(
+      (precinct_list[..], "Ada Cy"),
+      (precinct_list[..], "Bo Ada"),
+      (precinct_list[..], "Ada Bo Cy"),
+      ((precinct_list + "b3,Brown,South,100\n")[..], "Ada Bo"),
+      (precinct_list.replace("b2,Brown,South,100\n", "")[..], "Ada Bo"),
+      (precinct_list.replace("b2", "b3")[..], "Ada Bo"),
+      (precinct_list.replace("a2,Adams", "a2,Brown")[..], "Ada Bo"),
+      (precinct_list.replace("b1,Brown,North", "b1,Brown,South")[..], "Ada Bo"),
+      (precinct_list.replace("Brown", "Clark")[..], "Ada Bo"),
+      (precinct_list.replace("South", "East")[..], "Ada Bo"),
+    )
+
+    write_file("other.csv", list)
+    _ = output_of("init other other.csv {candidates}")
+    if each(false, true) { _ = output_of("register other a1 150") }
+    write_file("site/ledger", ledger_of("other"))
+    write_reports("next.csv", ["b1,1,1,1"])
+    for command in short_commands + ["watch site"] { expect_refusal(command, "doesn't match") }
   })
 }
 

@@ -1,4 +1,5 @@
 // Helpers for the tests that run the real main on a simulated machine.
+import codec
 import io
 import json
 import system
@@ -61,6 +62,28 @@ pub fn carried_on_elsewhere(backup: [u8], rows: [Text]) -> List<u8> {
   }
 
   ledger_of("elsewhere")
+}
+
+// Returns the name, date and contents of all that's in a folder, to show that nothing has changed.
+pub fn snapshot(folder: Str) -> List<Text> {
+  entries = io.walk(system.any_path(folder), _ => true) catch e { panic("{e}") }
+  entries.map(entry => {
+    contents = if entry.stat.kind is :file {
+      read_file_bytes("{folder}/{entry.name}")
+    } else {
+      none
+    }
+
+    "{entry.name} {entry.stat.modified} {codec.hex(contents else [])}"
+  })
+}
+
+// Expects the command to exit with 1, to give these words as the reason, and to change nothing.
+pub fn expect_refusal(command: Str, words: Str) {
+  before = snapshot("site")
+  ended = run_command(command)
+  expect (ended.exit_code, ended.stdout) == (1, "") and ended.stderr.contains(words)
+  expect snapshot("site") == before
 }
 
 // What a reader needs of a file. It's declared again here, so that a change to the format shows.
