@@ -33,6 +33,7 @@ SPEC.md is silent on these, so each has a working answer.
 5. A change of leader stays on the editors' list until one of them acknowledges it.
 6. A kill or a power cut loses no report that was taken, and never shows readers half an update.
 7. A report rewrites only its precinct and the totals above it.
+8. Whatever ledger is put in a site, no new root takes back a report that readers can see.
 
 ## Other rules
 - A CSV file has to be UTF-8 and end with a line break, since one without may have been cut off.
@@ -62,3 +63,9 @@ SPEC.md is silent on these, so each has a working answer.
 - If the disk is too full to finish a saved root, a prune goes ahead, and then publishes that root.
   So it leaves one more than N.
 - A ledger that's older than the published root, as from a backup, is refused.
+- Every command refuses, with "doesn't match" and nothing changed, a ledger that has the published
+  root's number and another tree. So it does a later one that has other candidates, precincts,
+  counties or districts, or a published report that it neither counts nor has replaced with a higher
+  revision. Another order of candidates, of areas or of an area's precincts is a mismatch too.
+- A missing or damaged published file is no mismatch. One that can't be read for another reason, such
+  as a failing disk, stops the command.

@@ -3,6 +3,7 @@ import codec
 import file_details
 import io
 import sim
+import system
 import tasks
 import server/scenarios {
   CommandResult, check_all_or_nothing, check_concurrent, power_loss, read_file, read_file_bytes,
@@ -692,6 +693,62 @@ test "a ledger with any other history is refused just if it disagrees with what 
       _ = output_of("submit site next.csv")
       for at, (sent, _) in counted { expect published_votes(precinct_ids[at]) == [sent.ada, 0] }
     }
+  })
+}
+
+// Returns the path of one of the current root's files.
+fn file_of(id: Str) -> Text {
+  if id == "all" {
+    return "site/public/{roots().last() else panic("init publishes a root")}"
+  }
+
+  areas = read_page("current.json").parts
+  links = areas + areas.flat_map(area => read_page(area.file).parts)
+  link = links.first_where(link => read_page(link.file).id == id) else panic("there's no {id}")
+  "site/public/{link.file}"
+}
+
+type Damage = removed | emptied | overwritten | linked
+
+fn damage(file: Str, how: Damage) {
+  match how {
+    :removed => remove_file(file)
+    :emptied => write_file(file, "")
+    :overwritten => write_file(file, "\{\}")
+    :linked => {
+      remove_file(file)
+      file_details.make_symlink_below(io.Folder.open_to_edit("."), file, "nowhere")
+    }
+  }
+}
+
+test "a missing or damaged file is no mismatch" with scenarios {
+  with_site(() => {
+    _ = submit_rows(["a1,1,5,6"])
+    rows: List<Text> = ["b1,1,10,20"]
+    other = carried_on_elsewhere(ledger_of("site"), rows[..each(0, 1)])
+    damage(file_of(each("all", "Adams", "a1")), each(Damage.all))
+    write_file("site/ledger", other)
+    _ = output_of("status site")
+  })
+}
+
+test "a lost file doesn't hide a mismatch that the other files show" with scenarios {
+  with_site(() => {
+    other = carried_on_elsewhere(back_up_and_correct(), ["b1,1,50,10", "b2,1,1,1"])
+    damage(file_of(each("Adams", "North", "b1")), each(Damage.all))
+    write_file("site/ledger", other)
+    expect_refusal("recover site", "doesn't match")
+  })
+}
+
+test "a file that this user may not read isn't taken to be lost" with scenarios {
+  with_site(() => {
+    other = carried_on_elsewhere(back_up_and_correct(), ["b1,1,50,10", "b2,1,1,1"])
+    file = file_of("a1")
+    file_details.chmod(system.any_path(file), 0o200)
+    write_file("site/ledger", other)
+    expect_refusal("recover site", file)
   })
 }
 

@@ -6,6 +6,7 @@ import json
 import system
 import ./precincts { RootNumber }
 import ./problem { Problem }
+import ./survey { Survey }
 import ./tree { File, Page, Tree, files_folder, roots_folder }
 
 const link_name = "current.json"
@@ -76,6 +77,34 @@ pub fn Public.read_page(self, path: Str) -> Page {
   }
 
   json.decode<Page>(contents) catch e { fail Problem { message: "{@folder.name_of(path)}: {e}" } }
+}
+
+// Reads all that a reader can reach from this root. A precinct is found through either of its
+// areas, and is read once.
+pub fn Public.survey(self, root: Root) -> Survey {
+  var found = Survey {}, paths = Set.of([root.path()])
+  while not paths.is_empty() {
+    var linked = Set<Text>()
+    for path in paths {
+      page = @read_page(path) catch e {
+        if e is io.Error(cause) and not is_lost(cause.reason) { fail cause }
+        found.lost.push(path)
+        continue
+      }
+
+      for link in page.parts { linked.add(link.file) }
+      found.pages.push(page)
+    }
+
+    paths = linked
+  }
+
+  found
+}
+
+// Whether a read failed because the file isn't there. A failing disk doesn't say what readers get.
+fn is_lost(reason: system.FsError) -> Bool {
+  reason is :missing | :link | :not_file | :is_folder | :not_folder
 }
 
 // Makes the link durable, in case the run that flipped it was killed before it could.

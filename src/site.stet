@@ -25,8 +25,13 @@ pub fn create(path: Path, election: Ledger) -> List<Publication> {
 
 fn Site.start_ledger(self, election: Ledger) {
   _lock = @folder.lock()
+  if @folder.exists(ledger_name) {
+    found = @load()
+    _ = @has_published(@current_root(), found)
+    if found == election { return }
+  }
+
   readers = Public.create(@folder)
-  if @folder.exists(ledger_name) and @load() == election { return }
   if @folder.exists(ledger_name) or readers.current() is not none {
     fail Problem { message: "{@folder.name} already has an election" }
   }
@@ -65,7 +70,7 @@ pub fn Site.look(self) -> (Ledger, Bool) {
   current = @current_root()
   election = @load()
   @folder.sync()  // Otherwise a power cut could undo what's shown, and reuse a change's number.
-  is_published = has_published(current, election)
+  is_published = @has_published(current, election)
   (election, is_published)
 }
 
@@ -73,14 +78,26 @@ fn Site.current_root(self) -> Root? {
   Public.open(@folder).current() catch io.Error { reason: :missing, .. } { none }
 }
 
-// Whether readers see the ledger's root. Fails if they see a later one.
-fn has_published(current: Root?, election: Ledger) -> Bool {
-  published = current?.number else 0
-  if published > election.root {
-    fail Problem { message: "the ledger is older than root {published}, which is published" }
+// Whether readers see the ledger's root. Fails unless they do, or it can follow the one they see.
+fn Site.has_published(self, current: Root?, election: Ledger) -> Bool {
+  shown = current else return false
+  if shown.number > election.root {
+    fail Problem { message: "the ledger is older than root {shown.number}, which is published" }
   }
 
-  published == election.root
+  // A root's name has a hash of its whole tree, so no file has to be read.
+  if shown.number == election.root {
+    if tree.render(election).root.name != shown.name { fail mismatch(shown, "it has another tree") }
+    return true
+  }
+
+  found = Public.open(@folder).survey(shown)
+  if found.mismatch(election) is some(reason) { fail mismatch(shown, reason) }
+  false
+}
+
+fn mismatch(shown: Root, reason: Str) -> Problem {
+  Problem { message: "the ledger doesn't match root {shown.number}, which is published: {reason}" }
 }
 
 fn Site.save(self, election: Ledger) {
@@ -137,13 +154,14 @@ pub fn Site.prune(self, keep: Size) -> (List<Publication>, Pruned) {
 
 // Finishes what an interrupted run left, so that the ledger's root is published, durably.
 fn Site.catch_up(self, election: Ledger) -> List<Publication> {
+  is_published = @has_published(@current_root(), election)
   readers = Public.create(@folder)  // A site that's restored may have only its ledger.
 
   // That run may have been killed between a rename and its sync.
   @folder.sync()
   readers.sync_link()
 
-  if has_published(readers.current(), election) { [] } else { [@publish(election)] }
+  if is_published { [] } else { [@publish(election)] }
 }
 
 fn Site.publish(self, election: Ledger) -> Publication {

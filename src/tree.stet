@@ -118,7 +118,7 @@ pub fn is_file_name(name: Str) -> Bool {
 
 pub fn root_name(number: RootNumber, contents: [u8]) -> Text { "{number}-{file_name(contents)}" }
 
-table kind_of(division: Division) -> Kind {
+pub table kind_of(division: Division) -> Kind {
   :total    => :total
   :county   => :county
   :district => :district

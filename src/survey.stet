@@ -1,0 +1,68 @@
+// What readers can see of a published tree, and how a ledger stands to that.
+import ./areas { Area }
+import ./ledger { Ledger }
+import ./precincts { Precinct }
+import ./tree { Kind, Page, kind_of }
+
+// `pages` are those that a reader can reach from a root. `lost` has the paths of the missing or
+// damaged files that the reader would meet.
+pub data Survey { pages: List<Page> = [], lost: List<Text> = [] }
+
+// Returns why a later ledger can't follow these pages, or none if it can.
+pub fn Survey.mismatch(self, election: Ledger) -> Text? {
+  if @pages.any(page => page.votes.keys() != election.candidates) {
+    return "it has other candidates"
+  }
+
+  area_mismatch(@pages, election.areas()) else precinct_mismatch(@pages, election.precincts)
+}
+
+fn area_mismatch(pages: [Page], all_areas: [Area]) -> Text? {
+  var positions = Map<(Kind, Text), Size>()
+  for at, area in all_areas { positions[(kind_of(area.name.division), area.name.id)] = at }
+
+  for page in pages {
+    if page.kind is :precinct { continue }
+    at = positions.get((page.kind, page.id)) else return "it has no {page.kind.name} {page.id}"
+    area = all_areas[at]
+    parts = if page.kind is :total {
+      all_areas[1..].map(part => (kind_of(part.name.division), part.name.id))
+    } else {
+      area.precincts.map(part => (Kind.precinct, part.id))
+    }
+
+    if page.parts.map(link => (link.kind, link.id)) != parts
+        or page.precincts != area.precincts.size {
+      return "it has other precincts, counties or districts"
+    }
+  }
+
+  none
+}
+
+fn precinct_mismatch(pages: [Page], precincts: [Precinct]) -> Text? {
+  var positions = Map<Str, Size>()
+  for at, precinct in precincts { positions[precinct.id] = at }
+
+  for page in pages {
+    if page.kind is not :precinct { continue }
+    at = positions.get(page.id) else return "it has no precinct {page.id}"
+    precinct = precincts[at]
+    if page.county != precinct.county or page.district != precinct.district {
+      return "it has {page.id} in another county or district"
+    }
+
+    if page.revision is some(revision) and not has_kept(precinct, revision, page.votes.values()) {
+      return "it would take back revision {revision} of {page.id}"
+    }
+  }
+
+  none
+}
+
+// Whether the precinct counts that report, or else a newer one.
+fn has_kept(precinct: Precinct, revision: Int, votes: [Int]) -> Bool {
+  report = precinct.counted else return false
+  report.revision > revision
+    or (report.revision == revision and report.votes.map(count => Int(count)) == votes)
+}
