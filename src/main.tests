@@ -318,6 +318,17 @@ test "a file that someone removed or damaged is put back before the next root" w
   })
 }
 
+test "recover puts back a county's file, or the root's own" with scenarios {
+  with_site(() => {
+    _ = back_up_and_correct()
+    status = output_of("status site")
+    remove_file(file_of(each("Adams", "all")))
+    expect output_of("recover site") == "repaired root 3: 1 written\n" + status
+    expect published_votes("all") == [30, 45]
+    expect output_of("recover site") == status
+  })
+}
+
 test "recover salvages the files that an interrupted run had finished" with scenarios {
   with_site(() => {
     io.make_folders("site/public/.next/in the way")  // This stops the run just before the flip.
