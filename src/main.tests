@@ -719,18 +719,65 @@ fn file_of(id: Str) -> Text {
   "site/public/{link.file}"
 }
 
-type Damage = removed | emptied | overwritten | linked
+type Damage = removed | emptied | overwritten | lengthened | linked
 
 fn damage(file: Str, how: Damage) {
   match how {
     :removed => remove_file(file)
     :emptied => write_file(file, "")
     :overwritten => write_file(file, "\{\}")
+    :lengthened => write_file(file, ((read_file(file) else panic("it's there")).bytes) + "\n")
     :linked => {
       remove_file(file)
       file_details.make_symlink_below(io.Folder.open_to_edit("."), file, "nowhere")
     }
   }
+}
+
+table Place | id: Str {
+  total     | "all"
+  adams     | "Adams"
+  brown     | "Brown"
+  north     | "North"
+  south     | "South"
+  a1        | "a1"
+  a2        | "a2"
+  b1        | "b1"
+  b2        | "b2"
+}
+
+test "whichever files are lost, recover and watch write just those of the current root" (
+  history: History,
+  losses: List<(Place, Damage)>,
+  is_watched: Bool,
+) with scenarios {
+  with_site(() => {
+    for sent in history { _ = submit_rows([sent.row()]) }
+    (status, saved, retained) = (output_of("status site"), ledger_of("site"), roots())
+    files = Place.all.map(place => file_of(place.id))
+    contents = files.map(file => read_file_bytes(file))
+    older = io.list_names("site/public/files")
+      .map(name => "site/public/files/{name}")
+      .filter(file => not files.has(file))
+    lost = Map.of(losses, ((place, how)) => (files[Int(place)], how))
+    for file, how in lost { damage(file, how) }
+    for file in older { io.remove(system.any_path(file)) }
+
+    printed = if is_watched {
+      watcher = start_command("watch site")
+      wait(2s)
+      watcher.stdout()
+    } else {
+      output_of("recover site")
+    }
+
+    repair = "repaired root {retained.size}: {lost.size} written\n"
+    expect printed == if lost.is_empty() { status } else { repair + status }
+    power_loss()
+    expect files.map(file => read_file_bytes(file)) == contents
+    expect ledger_of("site") == saved and roots() == retained
+    expect older.all(file => read_file_bytes(file) is none)
+  })
 }
 
 test "a missing or damaged file is no mismatch" with scenarios {
