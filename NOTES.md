@@ -34,6 +34,7 @@ SPEC.md is silent on these, so each has a working answer.
 6. A kill or a power cut loses no report that was taken, and never shows readers half an update.
 7. A report rewrites only its precinct and the totals above it.
 8. Whatever ledger is put in a site, no new root takes back a report that readers can see.
+9. When `recover` succeeds, every file of the current root is there and right.
 
 ## Other rules
 - A CSV file has to be UTF-8 and end with a line break, since one without may have been cut off.
@@ -57,6 +58,11 @@ SPEC.md is silent on these, so each has a working answer.
 - Every file that the watcher reads is kept. If its name is taken in done/ROOT or rejected/ROOT, it
   goes in ROOT.2, then ROOT.3, and so on.
 - A published file that someone removed or damaged is put back before the next root that needs it.
+- `recover`, and `watch` as it starts, put back each missing or damaged file of the current root, and
+  make no new root. If there were any, they first print `repaired root 3: N written`, where N includes
+  the root's own file. If they finish an interrupted root, its `published` line counts them instead.
+- Files that only older roots reach aren't repaired. A link in a file's place is replaced, but a
+  folder there, or a file that may not be read, stops the command.
 - A prune removes nothing if a retained root or area is damaged, and never a file of someone else's.
 - A prune goes by the roots' numbers. A root that was written but never shown, as when a backup is
   restored after a kill, is retained beside the last N that were shown, and not in place of one.

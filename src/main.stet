@@ -25,6 +25,7 @@ claim never uses files except [
   Site.save,
   Public.create,
   Public.publish,
+  Public.repair,
   Public.prune,
   Inbox.open,
   Inbox.claim_files,
@@ -34,7 +35,8 @@ claim never uses files except [
 
 claim never uses Site.save except [Site.change, Site.start_ledger]
 claim never uses Public.publish except [Site.publish]
-claim never uses Site.publish except [Site.change, Site.prune]
+claim never uses Site.publish except [Site.change, Site.recover, Site.prune]
+claim never uses Public.repair except [Site.recover]
 claim never uses Public.prune except [Site.prune]
 claim never uses Ledger.acknowledge except [acknowledge]
 
@@ -49,7 +51,7 @@ type Command =
   | status(site: cli.File)  // show the count, and what needs attention
   | ack(site: cli.File, changes: Numbers)  // acknowledge changes of leader
   | register(site: cli.File, precinct: Text, voters: Voters)  // correct the registered voters
-  | recover(site: cli.File)  // finish an interrupted run, then show the status
+  | recover(site: cli.File)  // finish an interrupted run or repair, then show the status
   | prune(site: cli.File, Retention)  // remove old roots and their files
 
 data Retention {
@@ -115,7 +117,13 @@ fn register(target: Site, id: Str, voters: Voters) -> Ending {
 }
 
 fn recover(target: Site) -> Ending {
-  print_publications(target.change(_ => {}))
+  match target.recover() {
+    :published(publication) => print_publications([publication])
+    :repaired(root, written) => if written > 0 {
+      Console.print("repaired root {root}: {written} written")
+    }
+  }
+
   status(target)
 }
 

@@ -780,14 +780,48 @@ test "whichever files are lost, recover and watch write just those of the curren
   })
 }
 
+test "whatever fails, a repair that succeeds has put every file back for good" with scenarios {
+  with_site(() => {
+    _ = back_up_and_correct()
+    retained = roots()
+    for file in ["all", "Adams", "b2"].map(id => file_of(id)) { damage(file, :overwritten) }
+    if simulate(() => run_command("recover site")).exit_code != 0 { _ = output_of("recover site") }
+    power_loss()
+    expect published_votes("all") == [30, 45] and roots() == retained
+  })
+}
+
+test "a repair beside a report and a prune leaves a whole tree" with scenarios {
+  with_site(() => {
+    _ = back_up_and_correct()
+    damage(file_of("Brown"), :removed)
+    write_reports("next.csv", ["a2,1,0,6"])
+    commands = ["recover site", "submit site next.csv", "prune site --keep 1"]
+    _ = simulate(only: [], () => tasks.map_index(3, at => run_command(commands[at])))
+    expect published_votes("all") == [30, 51]
+  })
+}
+
+test "recover fails if a folder is in a file's way" with scenarios {
+  with_site(() => {
+    file = file_of(each("all", "Adams"))
+    remove_file(file)
+    write_file("{file}/notes.txt", "not ours")
+    expect_refusal("recover site", file)
+  })
+}
+
 test "a missing or damaged file is no mismatch" with scenarios {
   with_site(() => {
     _ = submit_rows(["a1,1,5,6"])
-    rows: List<Text> = ["b1,1,10,20"]
-    other = carried_on_elsewhere(ledger_of("site"), rows[..each(0, 1)])
+    counts_more = each(false, true)
+    rows: List<Text> = if counts_more { ["b1,1,10,20"] } else { [] }
+    other = carried_on_elsewhere(ledger_of("site"), rows)
     damage(file_of(each("all", "Adams", "a1")), each(Damage.all))
     write_file("site/ledger", other)
     _ = output_of("status site")
+    _ = output_of("recover site")
+    expect published_votes("all") == if counts_more { [15, 26] } else { [5, 6] }
   })
 }
 

@@ -128,7 +128,7 @@ pub fn Public.publish(self, files: Tree) -> Publication {
     last holds(_, file) returned false and file.name == name
   }
 
-  claim before io.Folder.save(_, name, contents, _, _) {
+  claim before stage(_, _, name, contents) {
     last holds(_, file) returned false and file.name == name and file.contents.bytes == contents
   }
 
@@ -137,19 +137,40 @@ pub fn Public.publish(self, files: Tree) -> Publication {
   claim before io.Folder.rename(_, from, to, _, _) { from == next_link_name and to == link_name }
 
   root = Root { number: files.root.changed_in, name: files.root.name }
-  publication = @put_files([files.precincts, files.areas], root.number)
-  @put_root(files.root)
+  publication = @put_files(files)
+  _ = @put_root(files.root)
   @flip_link(root)
   publication
+}
+
+// Puts back each missing or damaged file of the current tree, and returns how many there were.
+pub fn Public.repair(self, files: Tree) -> Int {
+  claim if succeeds {
+    are_in_place(files.precincts) and are_in_place(files.areas) and is_in_place(files.root)
+  }
+
+  // It only writes what it found missing or damaged, and leaves the link alone.
+  claim before stage(_, _, name, contents) {
+    last holds(_, file) returned false and file.name == name and file.contents.bytes == contents
+  }
+
+  claim never uses files except [
+    files.read,
+    io.Folder.subfolder,
+    io.Folder.sync,
+    file_changes.save_many,
+    stage,
+  ]
+
+  below = @put_files(files)
+  below.written + @put_root(files.root).written
 }
 
 // Whether the file was found on the disk, or has been written.
 spec fn is_in_place(file: File) -> Bool {
   (any holds(_, found) returned true {
     found.name == file.name and found.contents == file.contents
-  })
-    or (any file_changes.SaveBatch.stage(_, _, name, _, _) returned _ { name == file.name })
-    or (any io.Folder.save(_, name, _, _, _) returned _ { name == file.name })
+  }) or (any file_changes.SaveBatch.stage(_, _, name, _, _) returned _ { name == file.name })
 }
 
 spec fn are_in_place(files: [File]) -> Bool {
@@ -163,24 +184,34 @@ fn holds(folder: io.Folder, file: File) -> Bool {
     }
   }
 
-  contents = folder.read(file.name) catch io.Error { reason: :missing, .. } { return false }
+  contents = folder.read(file.name, file.contents.size) catch e {
+    if is_lost(e.reason) or e.reason is :too_large { return false }
+    fail e
+  }
+
   contents == file.contents.bytes
 }
 
+fn Public.put_files(self, files: Tree) -> Publication {
+  put(@folder.subfolder(files_folder), [files.precincts, files.areas], files.root.changed_in)
+}
+
+fn Public.put_root(self, root: File) -> Publication {
+  put(@folder.subfolder(roots_folder), [[root]], root.changed_in)
+}
+
 // A file gets its name only after its contents are synced, so one that has its name is finished.
-fn Public.put_files(self, levels: [[File]], root: RootNumber) -> Publication {
+fn put(folder: io.Folder, levels: [[File]], root: RootNumber) -> Publication {
   claim if succeeds {
     every files in levels { are_in_place(files) }
   }
 
-  folder = @folder.subfolder(files_folder)
   var publication = Publication { root }
-  options = file_changes.SaveOptions { mode: 0o666 }
   file_changes.save_many(batch => {
     for files in levels {
       for file in files {
         if not holds(folder, file) {
-          batch.stage(folder, file.name, options, add => add(file.contents))
+          stage(edit batch, folder, file.name, file.contents)
           publication.written += 1
         } else if file.changed_in == root {
           publication.salvaged += 1
@@ -195,9 +226,10 @@ fn Public.put_files(self, levels: [[File]], root: RootNumber) -> Publication {
   publication
 }
 
-fn Public.put_root(self, root: File) {
-  folder = @folder.subfolder(roots_folder)
-  if holds(folder, root) { folder.sync() } else { folder.save(root.name, root.contents) }
+// It also replaces a link that has taken the file's name.
+fn stage(edit batch: file_changes.SaveBatch, folder: io.Folder, name: Str, contents: [u8]) {
+  options = file_changes.SaveOptions { mode: 0o666, overwrite: :link }
+  batch.stage(folder, name, options, add => add(contents))
 }
 
 // A rename replaces the link in one step, so readers never find it missing.

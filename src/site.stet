@@ -5,6 +5,7 @@
 import io
 import ./ledger { Ledger, can_follow }
 import ./ledger_file
+import ./precincts { RootNumber }
 import ./problem { Problem }
 import ./public { Pruned, Public, Publication, Root }
 import ./tree
@@ -12,6 +13,8 @@ import ./tree
 const ledger_name = "ledger"
 
 pub type Site { folder: io.Folder }
+
+pub type Recovery = published(Publication) | repaired(root: RootNumber, written: Int)
 
 pub fn Site.open_to_read(path: Path) -> Site { Site { folder: io.Folder.open_to_read(path) } }
 pub fn Site.open_to_edit(path: Path) -> Site { Site { folder: io.Folder.open_to_edit(path) } }
@@ -131,6 +134,24 @@ pub fn Site.change<E>(self, change: fn(edit Ledger) fails E) -> List<Publication
   if now != was { @save(now) }
   if now.root != was.root { publications.push(@publish(now)) }
   publications
+}
+
+// Finishes an interrupted publication, or else puts back what the published root has lost.
+pub fn Site.recover(self) -> Recovery {
+  claim before Site.load(_) { io.Folder.lock returned _ }
+
+  // Either way, it goes over the whole tree of the ledger that it loaded.
+  claim before Site.publish(_, shown) { last Site.load returned loaded and loaded == shown }
+  claim before Public.repair(_, files) {
+    last Site.load returned loaded and tree.shows(files, loaded)
+  }
+
+  claim if succeeds { Public.publish returned _ or Public.repair returned _ }
+
+  _lock = @folder.lock()
+  election = @load()
+  if @catch_up(election) is [publication] { return :published(publication) }
+  :repaired(election.root, Public.open(@folder).repair(tree.render(election)))
 }
 
 // The lock keeps this from removing the files of a root that's about to be published.
