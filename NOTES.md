@@ -1,42 +1,43 @@
 # Notes
 
 ## Open questions
-SPEC.md is silent on these, so each has a working answer.
+Each has a working answer.
 
-1. **What makes a report newer?** The sender's revision number for that precinct, and never the time
-   of arrival. A report gives the precinct's whole count, and not a difference.
-2. **Does a held report block older ones?** No. If revision 3 is held back and a sound revision 2
-   then arrives, 2 replaces the published 1, and 3 stays held. So the published count doesn't depend
-   on the order of arrival, and one wild report can't freeze a precinct.
-3. **What if one revision comes twice, with different votes?** The first sound one stays published.
-   The other is held back as a conflict until a higher revision settles it.
-4. **What is a change of leader?** Any difference, between one root and the next, in who has the
-   most votes in a county, a district or the whole election. The first lead counts, and so does
-   going into or out of a tie. A single precinct raises none.
-5. **How long is a root retained?** Until the operator prunes it. Nothing is removed otherwise.
-6. **How many contests?** One to a site. Counties and districts both divide its precincts.
-7. **How should a site go on from an older backup?** It's refused while a later root is published,
-   and no command overrides that. Restoring it to an empty folder works, but publishes its older
-   counts until the later reports are sent again, and reuses the numbers of roots and changes. The
-   alternative is a command that rebuilds the counts from the published tree.
-8. **Should `recover` check a tree that's already published?** It doesn't. It compares only the
-   root's number, so a file that someone removed stays missing until the next root, and another
-   ledger with the same number isn't noticed. Checking would read every file at each start.
-9. **Can a mistyped revision be withdrawn?** No. Once revision 9999 is counted, a correction needs a
-   higher one, and if it's held, it stays listed. Withdrawing one would be an exception to rule 3.
+1. **Should a later ledger be refused if a lost file keeps it from being checked?** It isn't, since
+   a lost file is no mismatch. So it can take back a report whose own file is lost, though readers
+   still see those votes in the totals. With the root's file lost, nothing can be compared. Running
+   `recover` before a ledger is replaced closes the gap.
+2. **How does a site go on if it has only an older backup, and a lost file too?** It can't, since
+   the restore refuses and the repair needs the current ledger. The file has to come from a mirror or
+   a cache, or else the backup goes in an empty folder, which shows its older counts.
 
 ## Rules that must always hold
 1. From any published root, every area's votes equal the sum of its precincts exactly.
 2. A file that I can reach from a retained root never changes or disappears.
 3. An older report that arrives late never replaces a newer correction.
 4. No precinct is ever published with more votes than it has registered voters.
-5. A change of leader stays on the editors' list until one of them acknowledges it.
+5. A change of leader stays on the editors' list until one of them acknowledges it, or the ledger
+   that lists it is replaced by a backup.
 6. A kill or a power cut loses no report that was taken, and never shows readers half an update.
 7. A report rewrites only its precinct and the totals above it.
 8. Whatever ledger is put in a site, no new root takes back a report that readers can see.
 9. When `recover` succeeds, every file of the current root is there and right.
+10. A restore that's killed can be run again, and never changes what readers see.
 
 ## Other rules
+- A report is newer if the sender's revision number for that precinct is higher, whenever it arrives.
+  It gives the precinct's whole count, and not a difference.
+- A held report doesn't block older ones. If revision 3 is held back and a sound revision 2 then
+  arrives, 2 replaces the published 1, and 3 stays held.
+- If one revision comes twice with different votes, the first sound one stays published. The other is
+  held back as a conflict until a higher revision settles it.
+- A mistyped revision can't be withdrawn. Once revision 9999 is counted, a correction needs a higher
+  one, and if it's held, it stays listed.
+- A change of leader is any difference, between one root and the next, in who has the most votes in a
+  county, a district or the whole election. The first lead counts, and so does going into or out of a
+  tie. A single precinct raises none.
+- A root is retained until the operator prunes it. Nothing is removed otherwise.
+- A site has one contest. Counties and districts both divide its precincts.
 - A CSV file has to be UTF-8 and end with a line break, since one without may have been cut off.
 - Columns go by name, and spaces around a cell are dropped. Names are otherwise compared exactly.
 - A report with an unknown precinct or column refuses its whole file. A list of precincts may have
@@ -46,7 +47,8 @@ SPEC.md is silent on these, so each has a working answer.
 - Each report that's held back is kept and listed, until its revision or a higher one is counted.
 - An oversized report whose revision is no higher than the counted one is ignored, and not held.
 - Registered voters can't be set below the votes that are counted.
-- A change of leader may be acknowledged twice. A number that hasn't been given out is refused.
+- A change of leader may be acknowledged twice. A number that hasn't been given out is refused,
+  unless a restore has jumped over it.
 - The watcher leaves alone folders, empty files, names that begin with a dot and files that are open
   for writing. Where Linux won't say if a file is open, it waits for the close or the rename, or for
   5 quiet seconds if it saw no write. Uploading under a dot name and renaming is always safe.
@@ -68,7 +70,18 @@ SPEC.md is silent on these, so each has a working answer.
   restored after a kill, is retained beside the last N that were shown, and not in place of one.
 - If the disk is too full to finish a saved root, a prune goes ahead, and then publishes that root.
   So it leaves one more than N.
-- A ledger that's older than the published root, as from a backup, is refused.
+- A ledger that's older than the published root, as from a backup, is refused, and the refusal names
+  `recover SITE --from-published`. Given any other ledger, that acts as plain `recover`.
+- That restore takes each precinct's report and voters from the published tree, even where the backup
+  counts a report that readers never saw. No public file changes, and the next root has the next
+  number. It refuses, with nothing changed, if the tree has a missing or damaged file or is another
+  election's.
+- It keeps the backup's unacknowledged changes, and its held reports unless one as new or newer has
+  been counted since. A held report that fits the published voters is counted if it's sent again.
+- It lists each area whose leaders differ between the backup and the published root as a change at
+  that root, under a number that no other change has had. Numbers jump, to nearly the number of areas
+  times the square of the root's. Restoring a backup of the same root again, with no new root in
+  between, gives an area the same number again.
 - Every command refuses, with "doesn't match" and nothing changed, a ledger that has the published
   root's number and another tree. So it does a later one that has other candidates, precincts,
   counties or districts, or a published report that it neither counts nor has replaced with a higher
