@@ -2,8 +2,8 @@
 import bytes { Bytes }
 import ./areas { Area, AreaName, leaders_in }
 import ./precincts {
-  Count, Outcome, Precinct, Report, RootNumber, Voters, has_caught_up, has_same_figures, is_dated,
-  is_same_place, keeps_held, never_goes_back,
+  Count, Figures, Outcome, Precinct, Report, RootNumber, Voters, has_caught_up, has_figures,
+  has_same_figures, is_dated, is_same_place, keeps_held, never_goes_back,
 }
 
 // A report, with the position of its precinct in the ledger.
@@ -126,6 +126,19 @@ pub spec fn can_follow(was: Ledger, now: Ledger) -> Bool {
     and lists_every_change(was, now)
 }
 
+// Whether `now` keeps all of a backup that readers can't see, and lists how the leaders differ.
+pub spec fn restores(backup: Ledger, now: Ledger) -> Bool {
+  now.candidates == backup.candidates
+    and now.precincts.size == backup.precincts.size
+    and (every at, precinct in now.precincts {
+      is_same_place(backup.precincts[at], precinct) and keeps_held(backup.precincts[at], precinct)
+    })
+    and now.changes_raised >= backup.changes_raised
+    and (every change in backup.unacknowledged { now.unacknowledged.has(change) })
+    and lists_every_change(backup, now)
+    and lists_only_changes(backup, now)
+}
+
 fn Ledger.leaders(self) -> Map<AreaName, List<Size>> {
   areas.leaders_by_area(@precincts, @candidates.size)
 }
@@ -222,6 +235,43 @@ fn Ledger.start_root(edit self, leaders_before: Map<AreaName, List<Size>>) {
     @changes_raised += 1
     @unacknowledged.push(LeaderChange { number: @changes_raised, root: @root, area, before, after })
   }
+}
+
+// Returns a backup, carried on to a later root that shows these figures for its precincts.
+pub fn Ledger.restored(self, root: RootNumber, shown: [Figures]) -> Ledger {
+  require root > @root and shown.size == @precincts.size
+  claim result.root == root and restores(self, result)
+  claim every at, precinct in result.precincts { has_figures(precinct, shown[at]) }
+
+  precincts = List.filled_by(shown.size, at => @precincts[at].restored(shown[at]))
+  leaders_before = @leaders()
+  (skipped, reserved) = restored_numbers(leaders_before.size, @root, root)
+  var number = max(@changes_raised, skipped), unacknowledged = copy @unacknowledged
+  for area, after in areas.leaders_by_area(precincts, @candidates.size) {
+    number += 1  // Even with no change, so that two backups of one root agree on an area's number.
+    before = leaders_before[area]
+    if before != after {
+      unacknowledged.push(LeaderChange { number, root, area, before, after })
+    }
+  }
+
+  changes_raised = max(number, reserved)
+  Ledger { candidates: @candidates, precincts, root, unacknowledged, changes_raised }
+}
+
+// Nothing records which numbers the lost ledger gave out, and it may have been restored itself. So
+// no ledger at root R goes above R * R numbers for each area. A restore at R takes a block near the
+// top of that, and each root that a backup may be from has its own. Returns the number before the
+// block, and the top.
+fn restored_numbers(area_count: Size, backup: RootNumber, root: RootNumber) -> (Int, Int) {
+  require backup < root
+
+  // The lost ledger may have been two roots past that limit for R - 1, with one left unpublished.
+  claim result.0 >= area_count * (root - 1) * (root - 1) + 2 * area_count
+  claim result.0 + area_count <= result.1 == area_count * root * root
+
+  top = area_count * root * root
+  (top - area_count * backup, top)
 }
 
 // A change may be acknowledged twice, but not before it has happened.

@@ -83,3 +83,79 @@ test "the list of changes matches a plain model" (steps: List<Step>) {
     })
   }
 }
+
+// Carries a backup on to what this ledger's root shows.
+fn Ledger.restore_from(self, backup: Ledger) -> Ledger {
+  backup.restored(@root, @precincts.map(precinct => Figures {
+    registered: precinct.registered,
+    counted: precinct.counted,
+    changed_in: precinct.changed_in,
+  }))
+}
+
+test "a backup's held reports stay held, unless one as new or newer has been counted since" {
+  var ledger = small_ledger()
+  _ = ledger.receive([
+    delivery(0, 1, 5, 6),
+    delivery(0, 1, 6, 5),  // a conflict, which a correction of the voters doesn't settle
+    delivery(1, 1, 5, 6),
+    delivery(1, 1, 6, 5),  // one that a correction does
+    delivery(2, 1, 200, 0),
+    delivery(2, 2, 200, 0),
+    delivery(2, 3, 200, 0),
+    delivery(3, 1, 200, 0),
+  ])
+
+  backup = copy ledger
+  ledger.set_registered(0, 150)
+  _ = ledger.receive([delivery(1, 2, 1, 1), delivery(2, 2, 1, 1)])
+  restored = ledger.restore_from(backup)
+  expect restored.precincts.map(precinct => precinct.held.map(held => Int(held.revision)))
+    == [[1], [], [3], [1]]
+  expect restored.precincts == ledger.precincts
+}
+
+// A root that's `unpublished` is saved, and its changes are shown, just before the ledger is lost.
+type Event = report(Position, Few, Few) | restore(roots_back: Few, unpublished: (Position, Few)?)
+
+test "however often a site is restored, and from whichever backup, no number is given twice" (
+  events: List<Event>,
+) {
+  var ledger = small_ledger(), backups: List<Ledger> = [small_ledger()]
+  var given = Map<Int, LeaderChange>(), restored_root = 0, forgotten = Set<Int>()
+  for revision, event in events {
+    match event {
+      :report(precinct, ada, bo) => {
+        listed = ledger.unacknowledged.size
+        _ = ledger.receive([delivery(precinct, revision, ada, bo)])
+        for change in ledger.unacknowledged[listed..] {
+          expect not given.has(change.number) or forgotten.swap_remove(change.number)
+          given[change.number] = change
+        }
+      }
+      :restore(roots_back, unpublished) => {
+        older = backups.filter(backup => backup.root < ledger.root)
+        backup = older.get(older.size - 1 - roots_back) else continue
+        var lost = copy ledger
+        if unpublished is some((precinct, bo)) {
+          _ = lost.receive([delivery(precinct, revision, 0, bo * 20)])
+        }
+
+        for change in lost.unacknowledged[ledger.unacknowledged.size..] {
+          given[change.number] = change
+
+          // Nothing tells this restore from the one before it, so a later root may reuse these.
+          if restored_root == ledger.root { forgotten.add(change.number) }
+        }
+
+        ledger = ledger.restore_from(backup)
+        restored_root = ledger.root
+        for change in ledger.unacknowledged[backup.unacknowledged.size..] {
+          expect given.get_or_insert(change.number, change) == change
+        }
+      }
+    }
+
+    backups.push(ledger)
+  }
+}

@@ -153,6 +153,38 @@ pub fn Precinct.receive(edit self, report: Report, root: RootNumber) -> Outcome 
   outcome
 }
 
+// What readers are shown of a precinct's count.
+pub data Figures { registered: Voters, counted: Report?, changed_in: RootNumber }
+  where counted is not some(report) or report.fits(registered)
+
+pub spec fn has_figures(precinct: Precinct, shown: Figures) -> Bool {
+  precinct.registered == shown.registered
+    and precinct.counted == shown.counted
+    and precinct.changed_in == shown.changed_in
+}
+
+// Returns a backup's precinct with the figures that have been published since.
+pub fn Precinct.restored(self, shown: Figures) -> Precinct {
+  claim is_same_place(self, result) and has_figures(result, shown)
+
+  // The held reports stay, but for just those that a report counted since has settled.
+  claim keeps_held(self, result)
+  claim every report in result.held {
+    @held.has(report)
+      and (result.counted == @counted
+        or result.counted is not some(now)
+        or now.revision < report.revision)
+  }
+
+  Figures { registered, counted, changed_in } = shown
+  var held = copy @held
+  if counted != @counted and counted is some(now) {
+    held.retain(report => report.revision > now.revision)
+  }
+
+  Precinct { ..self, registered, counted, held, changed_in }
+}
+
 // The failure of a correction that would leave fewer voters than counted votes.
 pub data TooFewVoters {}
 
