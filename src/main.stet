@@ -33,7 +33,7 @@ claim never uses files except [
   Inbox.wait,
 ]
 
-claim never uses Site.save except [Site.change, Site.start_ledger]
+claim never uses Site.save except [Site.change, Site.start_ledger, Site.restore]
 claim never uses Public.publish except [Site.publish]
 claim never uses Site.publish except [Site.change, Site.recover, Site.prune]
 claim never uses Public.repair except [Site.recover]
@@ -51,14 +51,19 @@ type Command =
   | status(site: cli.File)  // show the count, and what needs attention
   | ack(site: cli.File, changes: Numbers)  // acknowledge changes of leader
   | register(site: cli.File, precinct: Text, voters: Voters)  // correct the registered voters
-  | recover(site: cli.File)  // finish an interrupted run or repair, then show the status
+  | recover(site: cli.File, Source)  // finish or repair the current root, then show the status
   | prune(site: cli.File, Retention)  // remove old roots and their files
+
+data Source {
+  from_published: Bool,  // bring a ledger from an older backup up to the published root
+}
 
 data Retention {
   keep: RootCount,  // how many of the newest roots to retain
 }
 
 Command is cli.Cli
+Source is cli.Cli
 Retention is cli.Cli
 
 type RootCount = Size where it >= 1
@@ -153,7 +158,11 @@ fn run(command: Command) -> Ending {
     :status(folder) => status(Site.open_to_read(folder.path()))
     :ack(folder, numbers) => acknowledge(Site.open_to_edit(folder.path()), numbers)
     :register(folder, id, voters) => register(Site.open_to_edit(folder.path()), id, voters)
-    :recover(folder) => recover(Site.open_to_edit(folder.path()))
+    :recover(folder, source) => {
+      target = Site.open_to_edit(folder.path())
+      if source.from_published { target.restore() }
+      recover(target)
+    }
     :prune(folder, retention) => prune(Site.open_to_edit(folder.path()), retention.keep)
   }
 }

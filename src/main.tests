@@ -11,9 +11,9 @@ import server/scenarios {
   write_file,
 }
 import ./scenes {
-  failure, init_command, read_page, votes_below, roots, output_of, precinct_list, published_votes,
-  set_up_site, submit_rows, write_reports, back_up_and_correct, carried_on_elsewhere, ledger_of,
-  expect_refusal,
+  failure, init_command, read_page, snapshot, votes_below, roots, output_of, precinct_list,
+  published_votes, set_up_site, submit_rows, write_reports, back_up_and_correct,
+  carried_on_elsewhere, ledger_of, expect_refusal,
 }
 
 fn with_no_site(scene: fn()) {
@@ -223,13 +223,15 @@ test "the registered voters can't go below the counted votes" with scenarios {
   })
 }
 
+const older_than_root_2 = "the ledger is older than root 2, which is published. "
+  + "To go on from that root, run: totals recover site --from-published"
+
 test "a ledger from a backup can't take the site back" with scenarios {
   with_site(() => {
     backup = read_file_bytes("site/ledger") else panic("init saves a ledger")
     _ = submit_rows(["a1,2,5,6"])
     write_file("site/ledger", backup)
-    expect submit_rows(["a1,1,9,9"])
-      == failure("the ledger is older than root 2, which is published")
+    expect submit_rows(["a1,1,9,9"]) == failure(older_than_root_2)
     expect published_votes("all") == [5, 6]
   })
 }
@@ -239,8 +241,7 @@ test "status doesn't pass a backup's counts off as the published ones" with scen
     backup = read_file_bytes("site/ledger") else panic("init saves a ledger")
     _ = submit_rows(["a1,2,5,6"])
     write_file("site/ledger", backup)
-    expect run_command("status site")
-      == failure("the ledger is older than root 2, which is published")
+    expect run_command("status site") == failure(older_than_root_2)
   })
 }
 
@@ -859,12 +860,144 @@ test "every command refuses another election's ledger, whatever its root" with s
       (precinct_list.replace("South", "East")[..], "Ada Bo"),
     )
 
+    ours = ledger_of("site")
     write_file("other.csv", list)
     _ = output_of("init other other.csv {candidates}")
     if each(false, true) { _ = output_of("register other a1 150") }
     write_file("site/ledger", ledger_of("other"))
     write_reports("next.csv", ["b1,1,1,1"])
-    for command in short_commands + ["watch site"] { expect_refusal(command, "doesn't match") }
+    for command in short_commands + ["watch site", restore_command] {
+      expect_refusal(command, "doesn't match")
+    }
+
+    // So does a restore, once the ledger is the older of the two.
+    write_file("site/ledger", ours)
+    for voters in [101, 102] { _ = output_of("register site a1 {voters}") }
+    write_file("site/ledger", ledger_of("other"))
+    expect_refusal(restore_command, "it's another election's")
+  })
+}
+
+const restore_command = "recover site --from-published"
+
+test "a site goes on from its backup, even if the roots between were pruned" with scenarios {
+  with_site(() => {
+    backup = back_up_and_correct()
+    if each(false, true) { _ = output_of("prune site --keep 1") }
+    write_file("site/ledger", backup)
+    write_reports("next.csv", ["a2,1,5,6"])
+    for command in short_commands + ["watch site"] { expect_refusal(command, restore_command) }
+
+    before = snapshot("site/public")
+    expect output_of(restore_command).lines() == [
+      "root 3 is published",
+      "1 of 4 precincts: Ada 30, Bo 45",
+      "change 1: total, root 2: no votes -> Ada",
+      "change 2: county Adams, root 2: no votes -> Ada",
+      "change 3: district North, root 2: no votes -> Ada",
+      "change 36: total, root 3: Ada -> Bo",
+      "change 37: county Adams, root 3: Ada -> Bo",
+      "change 39: district North, root 3: Ada -> Bo",
+    ]
+
+    expect snapshot("site/public") == before
+    _ = output_of("ack site 1 2 3 4 5 6 37")
+    expect listed_changes("status site").map(line => line.cut(':').0) == ["change 36", "change 39"]
+    expect submit_rows(["a1,1,40,30", "a2,1,5,6"]).stdout.lines() == [
+      "a1 revision 1: ignored, since a report that's as new or newer is counted",
+      "a2 revision 1: counted",
+      "change 46: district South, root 4: no votes -> Bo",
+      "published root 4: 3 written, 0 salvaged, 5 reused",
+    ]
+  })
+}
+
+test "a restore takes the voters too, and keeps the backup's held reports" with scenarios {
+  with_site(() => {
+    first = ledger_of("site")
+    _ = submit_rows(["a1,1,0,110", "a2,1,0,110", "b1,1,0,110"])
+    backup = ledger_of("site")
+
+    // A first restore loses those three, so the correction of a1's voters doesn't release its one.
+    _ = submit_rows(["a2,1,0,0"])
+    write_file("site/ledger", first)
+    _ = output_of(restore_command)
+    _ = output_of("register site a1 120")
+    _ = output_of("register site b1 105")
+    _ = submit_rows(["b2,1,0,110"])
+
+    write_file("site/ledger", backup)
+    expect output_of(restore_command).lines() == [
+      "root 4 is published",
+      "1 of 4 precincts: Ada 0, Bo 0",
+      "held: a1 revision 1 has Ada 0, Bo 110, but it was held before a restore, and has to be sent again",
+      "held: b1 revision 1 has Ada 0, Bo 110, but only 105 are registered",
+    ]
+
+    expect submit_rows(["a1,1,0,110"]).exit_code == 0 and published_votes("all") == [0, 110]
+  })
+}
+
+test "whatever the backup's history, a restored site goes on as if its ledger had never been lost" (
+  common: History,
+  ours: History,
+  theirs: History,
+) with scenarios {
+  with_site(() => {
+    backup = carried_on_elsewhere(ledger_of("site"), (common + theirs).map(sent => sent.row()))
+    for sent in common + ours { _ = submit_rows([sent.row()]) }
+    for at in 0..=theirs.size { _ = output_of("register site b2 {200 + at}") }
+    (lost, before) = (ledger_of("site"), snapshot("site/public"))
+    status = output_of("status site")
+
+    write_file("site/ledger", backup)
+    expect output_of(restore_command).lines()[..2] == status.lines()[..2]
+    expect snapshot("site/public") == before
+
+    write_file("twin/ledger", lost)
+    write_reports("next.csv", ["a1,2,7,0", "b2,1,100,100"])
+    for folder in ["site", "twin"] { _ = run_command("submit {folder} next.csv") }
+    expect io.read("site/public/current.json") == io.read("twin/public/current.json")
+  })
+}
+
+test "a restore refuses a tree with a missing or damaged file" with scenarios {
+  with_site(() => {
+    write_file("site/ledger", back_up_and_correct())
+    file = file_of(each("all", "Brown", "North", "a1", "b2"))
+    damage(file, each(Damage.all))
+    expect_refusal(restore_command, "{file} is missing or damaged")
+  })
+}
+
+test "with a ledger that isn't older, a restore is a plain recover" with scenarios {
+  with_site(() => {
+    _ = back_up_and_correct()
+    status = output_of("status site")
+    damage(file_of("Adams"), :removed)
+    expect output_of(restore_command) == "repaired root 3: 1 written\n" + status
+    write_file("site/ledger", carried_on_elsewhere(ledger_of("site"), ["b1,1,0,1"]))
+    expect output_of(restore_command).starts_with("published root 4: 3 written")
+    io.remove_tree("site/public")
+    expect output_of(restore_command).starts_with("published root 4: 8 written")
+  })
+}
+
+test "whatever fails, a restore can be run again, and readers see no change" with scenarios {
+  with_site(() => {
+    write_file("site/ledger", back_up_and_correct())
+    before = snapshot("site/public")
+    check_all_or_nothing(restore_command, reads: ["status site"])
+    expect snapshot("site/public") == before
+  })
+}
+
+test "a restore and another command at once act as if one came first" with scenarios {
+  with_site(() => {
+    write_file("site/ledger", back_up_and_correct())
+    write_reports("next.csv", ["a2,1,0,6"])
+    other = each("submit site next.csv", "prune site --keep 1", restore_command)
+    check_concurrent(restore_command, other, reads: ["status site"])
   })
 }
 

@@ -28,10 +28,12 @@ fn votes_text(candidates: [Text], votes: [Int]) -> Text {
 
 fn held_line(election: Ledger, precinct: Precinct, report: Report) -> Text {
   votes = votes_text(election.candidates, report.votes.map(count => Int(count)))
-  reason = if report.fits(precinct.registered) {
+  reason = if not report.fits(precinct.registered) {
+    "only {precinct.registered} are registered"
+  } else if report.revision == precinct.counted?.revision {
     "that revision is counted with other votes"
   } else {
-    "only {precinct.registered} are registered"
+    "it was held before a restore, and has to be sent again"
   }
 
   "held: {precinct.id} revision {report.revision} has {votes}, but {reason}"

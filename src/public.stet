@@ -37,6 +37,8 @@ fn Root.from_name(name: Str) -> Root? {
 
 pub fn Root.path(self) -> Text { "{roots_folder}/{@name}" }
 
+pub fn Public.name_of(self, path: Str) -> Text { @folder.name_of(path) }
+
 // Returns none before the first root is published.
 pub fn Public.current(self) -> Root? {
   target = file_details.link_target_in(@folder, link_name) catch io.Error { reason: :missing, .. } {

@@ -3,7 +3,7 @@
 // A change is saved in the ledger first, and published afterward. If a run is killed in between,
 // the next one renders the same tree from the same ledger, and writes whatever is still missing.
 import io
-import ./ledger { Ledger, can_follow }
+import ./ledger { Ledger, can_follow, restores }
 import ./ledger_file
 import ./precincts { RootNumber }
 import ./problem { Problem }
@@ -85,7 +85,10 @@ fn Site.current_root(self) -> Root? {
 fn Site.has_published(self, current: Root?, election: Ledger) -> Bool {
   shown = current else return false
   if shown.number > election.root {
-    fail Problem { message: "the ledger is older than root {shown.number}, which is published" }
+    fail Problem {
+      message: "the ledger is older than root {shown.number}, which is published. "
+        + "To go on from that root, run: totals recover {@folder.name} --from-published",
+    }
   }
 
   // A root's name has a hash of its whole tree, so no file has to be read.
@@ -97,6 +100,13 @@ fn Site.has_published(self, current: Root?, election: Ledger) -> Bool {
   found = Public.open(@folder).survey(shown)
   if found.mismatch(election) is some(reason) { fail mismatch(shown, reason) }
   false
+}
+
+// Whether the ledger has been rendered, and gave the root with this name.
+spec fn gives_root(election: Ledger, root: Root) -> Bool {
+  election.root == root.number and any tree.render(rendered) returned files {
+    rendered == election and files.root.name == root.name
+  }
 }
 
 fn mismatch(shown: Root, reason: Str) -> Problem {
@@ -152,6 +162,46 @@ pub fn Site.recover(self) -> Recovery {
   election = @load()
   if @catch_up(election) is [publication] { return :published(publication) }
   :repaired(election.root, Public.open(@folder).repair(tree.render(election)))
+}
+
+// Brings a ledger that's older than the published root up to it, and leaves any other as it is.
+pub fn Site.restore(self) {
+  claim before Site.load(_) { io.Folder.lock returned _ }
+
+  // What's saved is the backup, carried on to just the tree that readers see.
+  claim before Site.save(_, now) { last Site.load returned backup and restores(backup, now) }
+
+  claim before Site.save(_, now) {
+    last Site.current_root returned current and current is some(shown) and gives_root(now, shown)
+  }
+
+  // The ledger is all that it writes.
+  claim never uses files except [
+    files.read,
+    io.Folder.subfolder,
+    io.Folder.lock,
+    io.Folder.sync,
+    Site.save,
+  ]
+
+  _lock = @folder.lock()
+  backup = @load()
+  shown = @current_root() else return
+  if shown.number <= backup.root { return }
+
+  readers = Public.open(@folder)
+  found = readers.survey(shown)
+  if found.lost.first() is some(path) {
+    fail Problem { message: "can't restore, since {readers.name_of(path)} is missing or damaged" }
+  }
+
+  restored = found.restore(backup, shown.number)
+  if restored is not some(election) or tree.render(election).root.name != shown.name {
+    fail mismatch(shown, "it's another election's")
+  }
+
+  readers.sync_link()  // The run that flipped it may have been killed before it could.
+  @save(election)
 }
 
 // The lock keeps this from removing the files of a root that's about to be published.

@@ -1,7 +1,7 @@
 // What readers can see of a published tree, and how a ledger stands to that.
 import ./areas { Area }
 import ./ledger { Ledger }
-import ./precincts { Precinct }
+import ./precincts { Count, Figures, Precinct, Report, RootNumber, Voters }
 import ./tree { Kind, Page, kind_of }
 
 // `pages` are those that a reader can reach from a root. `lost` has the paths of the missing or
@@ -15,6 +15,31 @@ pub fn Survey.mismatch(self, election: Ledger) -> Text? {
   }
 
   area_mismatch(@pages, election.areas()) else precinct_mismatch(@pages, election.precincts)
+}
+
+// Returns the backup with these pages' figures, or none unless each of its precincts has a page.
+pub fn Survey.restore(self, backup: Ledger, root: RootNumber) -> Ledger? {
+  require root > backup.root
+
+  var by_id = Map<Str, Figures>()
+  for page in @pages {
+    if page.votes.keys() != backup.candidates { return none }
+    if page.kind is :precinct { by_id[page.id] = try figures_in(page) }
+  }
+
+  var shown = List<Figures>()
+  for precinct in backup.precincts { shown.push(try by_id.get(precinct.id)) }
+  backup.restored(root, shown)
+}
+
+// Returns none if no precinct could have them.
+fn figures_in(page: Page) -> Figures? {
+  registered = try Voters.of(page.registered)
+  var votes = List<Count>()
+  for _, count in page.votes { votes.push(try Count.of(count)) }
+  counted = page.revision.map(revision => Report { revision, votes })
+  if counted is some(report) and not report.fits(registered) { return none }
+  Figures { registered, counted, changed_in: page.changed_in }
 }
 
 fn area_mismatch(pages: [Page], all_areas: [Area]) -> Text? {
