@@ -247,12 +247,36 @@ pub fn Ledger.restored(self, root: RootNumber, shown: [Figures]) -> Ledger {
   leaders_before = @leaders()
   (skipped, reserved) = restored_numbers(leaders_before.size, @root, root)
   var number = max(@changes_raised, skipped), unacknowledged = copy @unacknowledged
-  for area, after in areas.leaders_by_area(precincts, @candidates.size) {
+  leaders_after = areas.leaders_by_area(precincts, @candidates.size)
+  prove every area: AreaName { leaders_before.has(area) == leaders_after.has(area) }
+  for area, after in leaders_after {
+    invariant every change in unacknowledged {
+      @unacknowledged.has(change)
+        or (change.root == root
+          and leaders_before.get(change.area) == change.before
+          and leaders_after.get(change.area) == change.after
+          and change.before != change.after)
+    }
+
+    invariant every name, found in leaders_after {
+      _rest.has(name) or leaders_before.get(name) == found or any change in unacknowledged {
+        change.area == name
+          and change.number > @changes_raised
+          and change.root == root
+          and leaders_before.get(name) == change.before
+          and change.after == found
+      }
+    }
+
     number += 1  // Even with no change, so that two backups of one root agree on an area's number.
     before = leaders_before[area]
     if before != after {
       unacknowledged.push(LeaderChange { number, root, area, before, after })
     }
+  }
+
+  prove every area: AreaName {
+    leaders_after.has(area) or @leaders_of(area) == leaders_in(precincts, area, @candidates.size)
   }
 
   changes_raised = max(number, reserved)
