@@ -84,17 +84,39 @@ pub fn Public.read_page(self, path: Str) -> Page {
 // Reads all that a reader can reach from this root. A precinct is found through either of its
 // areas, and is read once.
 pub fn Public.survey(self, root: Root) -> Survey {
+  // It tries the root and each link of each page that it could read, and returns all those pages.
+  claim if succeeds {
+    has_tried(result, root.path())
+      and every Public.read_page(_, _) returned page {
+        is_among(page, result.pages) and every link in page.parts { has_tried(result, link.file) }
+      }
+  }
+
   var found = Survey {}, paths = Set.of([root.path()])
   while not paths.is_empty() {
+    invariant paths.has(root.path()) or has_tried(found, root.path())
+    invariant every Public.read_page(_, _) returned page {
+      is_among(page, found.pages)
+        and every link in page.parts { paths.has(link.file) or has_tried(found, link.file) }
+    }
+
     var linked = Set<Text>()
     for path in paths {
+      invariant _rest.has(root.path()) or has_tried(found, root.path())
+      invariant every Public.read_page(_, _) returned page {
+        is_among(page, found.pages) and every link in page.parts {
+          _rest.has(link.file) or linked.has(link.file) or has_tried(found, link.file)
+        }
+      }
+
       page = @read_page(path) catch e {
         if e is io.Error(cause) and not is_lost(cause.reason) { fail cause }
         found.lost.push(path)
         continue
       }
 
-      for link in page.parts { linked.add(link.file) }
+      linked.extend(page.parts.map(link => link.file))
+      prove every link in page.parts { linked.has(link.file) }
       found.pages.push(page)
     }
 
@@ -102,6 +124,14 @@ pub fn Public.survey(self, root: Root) -> Survey {
   }
 
   found
+}
+
+spec fn has_tried(found: Survey, path: Str) -> Bool {
+  found.lost.has(path) or any Public.read_page(_, from) returned _ { from == path }
+}
+
+spec fn is_among(page: Page, pages: [Page]) -> Bool {
+  any other in pages { identical(other, page) }
 }
 
 // Whether a read failed because the file isn't there. A failing disk doesn't say what readers get.

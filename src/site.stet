@@ -8,6 +8,7 @@ import ./ledger_file
 import ./precincts { RootNumber }
 import ./problem { Problem }
 import ./public { Pruned, Public, Publication, Root }
+import ./survey { takes_nothing_back }
 import ./tree
 
 const ledger_name = "ledger"
@@ -67,6 +68,7 @@ pub fn Site.look(self) -> (Ledger, Bool) {
     last Site.current_root returned shown
       and (shown?.number else 0) <= result.0.root
       and result.1 == (shown?.number == result.0.root)
+      and is_in_step(result.0, shown)
   }
 
   // The link comes first, or another run could flip it past the ledger that was loaded.
@@ -83,6 +85,10 @@ fn Site.current_root(self) -> Root? {
 
 // Whether readers see the ledger's root. Fails unless they do, or it can follow the one they see.
 fn Site.has_published(self, current: Root?, election: Ledger) -> Bool {
+  claim if succeeds {
+    is_in_step(election, current) and result == (current?.number == election.root)
+  }
+
   shown = current else return false
   if shown.number > election.root {
     fail Problem {
@@ -109,6 +115,23 @@ spec fn gives_root(election: Ledger, root: Root) -> Bool {
   }
 }
 
+// Whether the ledger has been found to give the published root, or to be fit to follow it.
+spec fn is_in_step(election: Ledger, current: Root?) -> Bool {
+  current is not some(shown)
+    or gives_root(election, shown)
+    or (election.root > shown.number
+      and any Public.survey(_, root) returned found {
+        root == shown and takes_nothing_back(election, found)
+      })
+}
+
+// Whether that's so of the latest ledger that was loaded, and the latest link that was read.
+spec fn is_checked() -> Bool {
+  last Site.load returned loaded
+    and last Site.current_root returned current
+    and is_in_step(loaded, current)
+}
+
 fn mismatch(shown: Root, reason: Str) -> Problem {
   Problem { message: "the ledger doesn't match root {shown.number}, which is published: {reason}" }
 }
@@ -133,6 +156,10 @@ pub fn Site.change<E>(self, change: fn(edit Ledger) fails E) -> List<Publication
     (last Site.load returned loaded and loaded == shown) or Site.save(election: shown) returned _
   }
 
+  // Nothing comes of a ledger that's out of step with what readers see.
+  claim before Site.publish(_, _) { is_checked() }
+  claim before Site.save(_, _) { is_checked() }
+
   // No command saves a ledger that goes back on the one it loaded.
   claim before Site.save(_, now) { last Site.load returned was and can_follow(was, now) }
   claim before Site.load(_) { io.Folder.lock returned _ }
@@ -149,6 +176,9 @@ pub fn Site.change<E>(self, change: fn(edit Ledger) fails E) -> List<Publication
 // Finishes an interrupted publication, or else puts back what the published root has lost.
 pub fn Site.recover(self) -> Recovery {
   claim before Site.load(_) { io.Folder.lock returned _ }
+
+  claim before Site.publish(_, _) { is_checked() }
+  claim before Public.repair(_, _) { is_checked() }
 
   // Either way, it goes over the whole tree of the ledger that it loaded.
   claim before Site.publish(_, shown) { last Site.load returned loaded and loaded == shown }
@@ -207,6 +237,11 @@ pub fn Site.restore(self) {
 // The lock keeps this from removing the files of a root that's about to be published.
 pub fn Site.prune(self, keep: Size) -> (List<Publication>, Pruned) {
   claim before Site.load(_) { io.Folder.lock returned _ }
+  claim before Site.publish(_, shown) {
+    is_checked() and last Site.load returned loaded and loaded == shown
+  }
+
+  claim before Public.prune(_, _) { is_checked() }
   claim before Public.prune(_, kept) { kept == keep and Public.sync_link returned _ }
 
   // An interrupted run's files are only given up once it has been tried again.

@@ -8,8 +8,30 @@ import ./tree { Kind, Page, kind_of }
 // damaged files that the reader would meet.
 pub data Survey { pages: List<Page> = [], lost: List<Text> = [] }
 
+// Whether each report on these pages is counted, or has been replaced by a higher revision.
+spec fn keeps_reports(precincts: [Precinct], pages: [Page]) -> Bool {
+  every page in pages {
+    if page.kind is :precinct and page.revision is some(revision) {
+      any precinct in precincts {
+        precinct.id == page.id
+          and precinct.counted is some(report)
+          and (report.revision > revision
+            or (report.revision == revision and report.votes == page.votes.values()))
+      }
+    }
+  }
+}
+
+// Whether the ledger could be published without taking back a report that's on these pages.
+pub spec fn takes_nothing_back(election: Ledger, found: Survey) -> Bool {
+  keeps_reports(election.precincts, found.pages)
+    and every page in found.pages { page.votes.keys() == election.candidates }
+}
+
 // Returns why a later ledger can't follow these pages, or none if it can.
 pub fn Survey.mismatch(self, election: Ledger) -> Text? {
+  claim if result is none { takes_nothing_back(election, self) }
+
   if @pages.any(page => page.votes.keys() != election.candidates) {
     return "it has other candidates"
   }
@@ -66,10 +88,18 @@ fn area_mismatch(pages: [Page], all_areas: [Area]) -> Text? {
 }
 
 fn precinct_mismatch(pages: [Page], precincts: [Precinct]) -> Text? {
-  var positions = Map<Str, Size>()
-  for at, precinct in precincts { positions[precinct.id] = at }
+  claim if result is none { keeps_reports(precincts, pages) }
 
-  for page in pages {
+  var positions = Map<Str, Size>()
+  for at, precinct in precincts {
+    invariant every id, found in positions { found < precincts.size and precincts[found].id == id }
+
+    positions[precinct.id] = at
+  }
+
+  for done, page in pages {
+    invariant keeps_reports(precincts, pages[..done])
+
     if page.kind is not :precinct { continue }
     at = positions.get(page.id) else return "it has no precinct {page.id}"
     precinct = precincts[at]
