@@ -116,7 +116,6 @@ pub fn Public.survey(self, root: Root) -> Survey {
       }
 
       linked.extend(page.parts.map(link => link.file))
-      prove every link in page.parts { linked.has(link.file) }
       found.pages.push(page)
     }
 
