@@ -781,6 +781,37 @@ test "whichever files are lost, recover and watch write just those of the curren
   })
 }
 
+test "a site is repaired twice, and its next root reuses the repaired files" with scenarios {
+  with_no_site(() => {
+    write_file("precincts.csv", precinct_list.replace("b2,Brown,South,100\n", ""))
+    expect output_of(init_command) == "published root 1: 7 written, 0 salvaged, 0 reused\n"
+    _ = back_up_and_correct()
+    status = """
+      root 3 is published
+      1 of 3 precincts: Ada 30, Bo 45
+      change 1: total, root 2: no votes -> Ada
+      change 2: county Adams, root 2: no votes -> Ada
+      change 3: district North, root 2: no votes -> Ada
+      change 4: total, root 3: Ada -> Bo
+      change 5: county Adams, root 3: Ada -> Bo
+      change 6: district North, root 3: Ada -> Bo
+
+      """
+
+    write_file("site/public/files/bcd52cc08b2aed6238e5b3c29d8c37d0.json", "oops\n")
+    expect output_of("recover site") == "repaired root 3: 1 written\n" + status
+    write_file("site/public/roots/3-d6a7ed114ea6b8dd16f2b34c2290070f.json", "")
+    write_file("site/public/files/234e2748c8976fe73c313d3e22dc6736.json", "\{\}\n")
+    expect output_of("recover site") == "repaired root 3: 2 written\n" + status
+    expect output_of("recover site") == status and output_of(restore_command) == status
+    expect submit_rows(["a2,1,5,6"]).stdout.lines() == [
+      "a2 revision 1: counted",
+      "change 7: district South, root 4: no votes -> Bo",
+      "published root 4: 3 written, 0 salvaged, 4 reused",
+    ]
+  })
+}
+
 test "whatever fails, a repair that succeeds has put every file back for good" with scenarios {
   with_site(() => {
     _ = back_up_and_correct()

@@ -7,6 +7,7 @@ import hashlib
 import json
 import os
 import random
+import re
 import subprocess
 import time
 from concurrent.futures import ThreadPoolExecutor
@@ -178,8 +179,51 @@ def prune():
         check_root(f"roots/{name}")
 
 
+def repair():
+    root = current_root()
+    lost = {root} | {link["file"] for link in read_page(root)["parts"][::2]}
+    lost.add(read_page(read_page(root)["parts"][0]["file"])["parts"][0]["file"])
+    for number, file in enumerate(sorted(lost)):
+        if number == 0:
+            os.truncate(PUBLIC / file, 2**40)  # It's sparse, and larger than memory.
+        else:
+            (PUBLIC / file).unlink()
+
+    printed = run("recover", "site")
+    assert re.match(rf"repaired root \d+: {len(lost)} written\n", printed), printed
+    assert current_root() == root and check_root(root) == newest
+
+
+def change_numbers(status):
+    return {int(number) for number in re.findall(r"^change (\d+):", status, re.MULTILINE)}
+
+
+def restore(backup):
+    """Goes on from a backup whose root has been pruned, and kills the first tries."""
+    root, before, status = current_root(), identities(), run("status", "site")
+    Path("site/ledger").write_bytes(backup)
+    for delay in [0.005, 0.02, 0.05]:
+        process = start("recover", "site", "--from-published")
+        time.sleep(delay)
+        process.kill()
+        process.wait()
+
+    restored = run("recover", "site", "--from-published")
+    assert restored.splitlines()[:2] == status.splitlines()[:2]
+    assert current_root() == root and identities() == before
+    raised = change_numbers(restored) - change_numbers(status)
+    assert raised and min(raised) > max(change_numbers(status))
+
+    write_reports("last.csv", [("p7", 99, [3, 2, 1])])
+    assert ": 3 written" in run("submit", "site", "last.csv")
+    assert check_root(current_root()) == newest
+
+
 set_up()
 kill_in_the_middle_of_a_large_batch()
+early_backup = Path("site/ledger").read_bytes()
 one_correction_writes_three_files()
 read_while_the_watcher_is_killed()
 prune()
+repair()
+restore(early_backup)
