@@ -8,8 +8,8 @@ Each has a working answer.
    still see those votes in the totals. With the root's file lost, nothing can be compared. Running
    `recover` before a ledger is replaced closes the gap.
 2. **How does a site go on if it has only an older backup, and a lost file too?** It can't, since
-   the restore refuses and the repair needs the current ledger. The file has to come from a mirror or
-   a cache, or else the backup goes in an empty folder, which shows its older counts.
+   the restore refuses and the repair needs the current ledger. The file has to come from a mirror
+   or a cache, or else the backup goes in an empty folder, which shows its older counts.
 
 ## Rules that must always hold
 1. From any published root, every area's votes equal the sum of its precincts exactly.
@@ -25,17 +25,17 @@ Each has a working answer.
 10. A restore that's killed can be run again, and never changes what readers see.
 
 ## Other rules
-- A report is newer if the sender's revision number for that precinct is higher, whenever it arrives.
-  It gives the precinct's whole count, and not a difference.
+- A report is newer if the sender's revision number for that precinct is higher, whenever it
+  arrives. It gives the precinct's whole count, and not a difference.
 - A held report doesn't block older ones. If revision 3 is held back and a sound revision 2 then
   arrives, 2 replaces the published 1, and 3 stays held.
-- If one revision comes twice with different votes, the first sound one stays published. The other is
-  held back as a conflict until a higher revision settles it.
+- If one revision comes twice with different votes, the first sound one stays published. The other
+  is held back as a conflict until a higher revision settles it.
 - A mistyped revision can't be withdrawn. Once revision 9999 is counted, a correction needs a higher
   one, and if it's held, it stays listed.
-- A change of leader is any difference, between one root and the next, in who has the most votes in a
-  county, a district or the whole election. The first lead counts, and so does going into or out of a
-  tie. A single precinct raises none.
+- A change of leader is any difference, between one root and the next, in who has the most votes in
+  a county, a district or the whole election. The first lead counts, and so does going into or out
+  of a tie. A single precinct raises none.
 - A root is retained until the operator prunes it. Nothing is removed otherwise.
 - A site has one contest. Counties and districts both divide its precincts.
 - A CSV file has to be UTF-8 and end with a line break, since one without may have been cut off.
@@ -60,9 +60,10 @@ Each has a working answer.
 - Every file that the watcher reads is kept. If its name is taken in done/ROOT or rejected/ROOT, it
   goes in ROOT.2, then ROOT.3, and so on.
 - A published file that someone removed or damaged is put back before the next root that needs it.
-- `recover`, and `watch` as it starts, put back each missing or damaged file of the current root, and
-  make no new root. If there were any, they first print `repaired root 3: N written`, where N includes
-  the root's own file. If they finish an interrupted root, its `published` line counts them instead.
+- `recover`, and `watch` as it starts, put back each missing or damaged file of the current root,
+  and make no new root. If there were any, they first print `repaired root 3: N written`, where N
+  includes the root's own file. If they finish an interrupted root, its `published` line counts them
+  instead.
 - Files that only older roots reach aren't repaired. A link in a file's place is replaced, but a
   folder there, or a file that may not be read, stops the command.
 - A prune removes nothing if a retained root or area is damaged, and never a file of someone else's.
@@ -72,19 +73,19 @@ Each has a working answer.
   So it leaves one more than N.
 - A ledger that's older than the published root, as from a backup, is refused, and the refusal names
   `recover SITE --from-published`. Given any other ledger, that acts as plain `recover`.
-- That restore takes each precinct's report and voters from the published tree, even where the backup
-  counts a report that readers never saw. No public file changes, and the next root has the next
-  number. It refuses, with nothing changed, if the tree has a missing or damaged file or is another
-  election's.
+- That restore takes each precinct's report and voters from the published tree, even where the
+  backup counts a report that readers never saw. No public file changes, and the next root has the
+  next number. It refuses, with nothing changed, if the tree has a missing or damaged file or is
+  another election's.
 - It keeps the backup's unacknowledged changes, and its held reports unless one as new or newer has
   been counted since. A held report that fits the published voters is counted if it's sent again.
 - It lists each area whose leaders differ between the backup and the published root as a change at
-  that root, under a number that no other change has had. Numbers jump, to nearly the number of areas
-  times the square of the root's. Restoring a backup of the same root again, with no new root in
-  between, gives an area the same number again.
+  that root, under a number that no other change has had, but for the one case in README.md. Numbers
+  jump, to nearly the number of areas times the square of the root's. Restoring a backup of the same
+  root again, with no new root in between, gives an area the same number again.
 - Every command refuses, with "doesn't match" and nothing changed, a ledger that has the published
   root's number and another tree. So it does a later one that has other candidates, precincts,
   counties or districts, or a published report that it neither counts nor has replaced with a higher
   revision. Another order of candidates, of areas or of an area's precincts is a mismatch too.
-- A missing or damaged published file is no mismatch. One that can't be read for another reason, such
-  as a failing disk, stops the command.
+- A missing or damaged published file is no mismatch. One that can't be read for another reason,
+  such as a failing disk, stops the command.

@@ -39,17 +39,19 @@ A report gives a precinct's whole count. A correction is a report with a higher 
 | `status SITE` | Shows the count, the held reports and the unacknowledged changes of leader. |
 | `ack SITE CHANGES...` | Acknowledges changes of leader, by number. |
 | `register SITE PRECINCT VOTERS` | Corrects a precinct's registered voters, and counts the newest held report that now fits. |
-| `recover SITE` | Finishes an interrupted publication, keeping the files that were finished, and shows the status. |
+| `recover SITE` | Finishes an interrupted publication, keeping the files that were finished, or puts back the current root's missing or damaged files. Then it shows the status. |
+| `recover SITE --from-published` | Carries the site on from an older backup of its ledger, as below. |
 | `prune SITE --keep N` | Retains the newest N roots, and removes what only older ones reach. Keep enough for your slowest reader. |
 
 Commands may run at the same time, and any may be killed. Each one that changes the site first
 finishes what an earlier one left. The exit code is 1 for a failure, 2 for a wrong command line, and
-3 if `submit` held a report back and took the rest.
+3 if `submit` held a report back and took the rest. Every command refuses a ledger that's older than
+the published root, or that doesn't match its tree.
 
 ## Serving it
 
 Serve SITE/public, with links followed. The rest of SITE is private, and SITE/ledger is the file to
-back up. Put it in an empty folder, and `recover` publishes its root there.
+back up.
 
     current.json -> roots/2-HASH.json    the total, with links to the counties and districts
     files/HASH.json                      a county or a district, with links to its precincts,
@@ -62,8 +64,28 @@ the first half of its SHA-256. Each has `kind`, `id`, `votes`, `leaders`, `regis
 has `county`, `district` and, once it's counted, `revision`.
 
 Before each flip, every file of the new tree is written or checked against the disk. On a test
-machine, one report took 0.07 s among 10,000 precincts and 1.8 s among 180,000. A report for every
-precinct took 0.5 s and 18 s.
+machine with 180,000 precincts, one report took 1.9 s, `status` 0.5 s, and a report for every
+precinct about 20 s.
+
+## Restoring a backup
+
+1. Stop the watcher.
+2. Copy the newest backup to SITE/ledger, and leave SITE/public as it is.
+3. Run `totals recover SITE --from-published`. If it's killed, run it again.
+4. Start the watcher, and send again any report that was held back or not yet published.
+
+Each precinct's report and voters are taken from the published tree, so readers see no change. The
+backup's held reports and unacknowledged changes stay, and each area whose leaders differ from the
+backup's is listed as a change at the published root. The numbers of changes jump.
+
+**Other changes of leader, acknowledgments and held reports since the backup are lost,** and so is a
+root that was saved but not yet published. If that happens between two restores at the same root,
+its changes' numbers may be used again.
+
+The restore refuses a tree that has a missing or damaged file, or is another election's. If the tree
+is gone, put the backup in an empty folder, and `recover` publishes the backup's own root there.
+That shows older counts until the later reports are sent again, and reuses numbers of roots and
+changes.
 
 ## What's proved
 
@@ -76,17 +98,31 @@ Each rule is followed by where its proof stops.
   voters and the numbers of precincts are right too. That the same bytes reach the disk, and that
   the link leads to that root, is only tested.
 - **No report goes back.** A counted report is only ever replaced by one with a higher revision, in
-  any ledger that a command saves. A newer report that fits is always counted. Nothing is counted
-  but a report for that precinct, or a held one once the voters are corrected. A saved ledger
-  reads back the same if its bytes do. Reading reports from CSV, and that a command which succeeds
-  has saved its change, are only tested.
+  any ledger that a command saves, except that a restore replaces the backup's with the published
+  ones. A newer report that fits is always counted. Nothing is counted but a report for that
+  precinct, or a held one once the voters are corrected. A saved ledger reads back the same if its
+  bytes do. Reading reports from CSV, and that a command which succeeds has saved its change, are
+  only tested.
 - **No precinct counts more votes than it has registered voters.** A newer report that has more is
   held back. A held report stays in the ledger until one that's as new or newer is counted, and
   correcting the voters counts the newest that then fits. Listing them is only tested.
-- **`status` never shows an older root than readers see,** and only calls a root published if the
-  link has its number. Reading the link is only tested, and the two are only compared by number.
+- **No ledger takes back a report that readers can see.** Nothing is published, repaired or pruned,
+  and no change is saved, until the ledger has been checked against the link. It has to give the
+  very root that the link names, or else have a later number, the same candidates, and each report
+  that can be reached from that root or a higher revision of it. Reading the link and the pages,
+  telling which files are lost, comparing the areas and accepting every ledger that does match are
+  only tested. A report whose own file is lost isn't compared.
+- **`status` never shows an older root than readers see,** makes that same check, and only calls a
+  root published if the link has its name.
+- **When `recover` succeeds, each file of the ledger's root has been found right or written.** A
+  repair writes no other file, and leaves the link alone. Its count is only tested.
+- **A restore writes only the ledger,** and only one that's been checked to give the published root.
+  It keeps the backup's unacknowledged changes, and its held reports unless one as new or newer has
+  been counted since. It lists just the areas whose leaders differ, under numbers above the
+  backup's. That the lost ledger never gave out those numbers is only tested, and so is refusing a
+  tree with a lost file.
 - **Each change of leader is listed,** in every county, every district and the total, with the right
-  root and leaders, and nothing else is. Its number is never given to another. Nothing but
+  root and leaders, and nothing else is. One ledger never gives a number twice. Nothing but
   acknowledging that number takes it off, and only `ack` does that. That a change is listed just
   once, and printing the list, are only tested.
 - **A report changes only its own part of the tree.** It leaves other precincts as they were, and a
@@ -120,10 +156,11 @@ bytes also takes a map to be just its entries, in order.
 ## What's only tested
 
 - That a file reachable from a retained root never changes or disappears on the disk itself.
-- Salvage and recovery. A simulated disk gets kills, power cuts and failures at each file operation,
-  and runs several commands at once.
+- Salvage, repair and restore. A simulated disk gets kills, power cuts and failures at each file
+  operation, and runs several commands at once.
 - A whole night on a real disk: test/night.py kills the program again and again while an independent
   reader checks every hash and sum.
 - That a ledger from the first release still loads, and gives the same files.
-- The inbox, including uploads that are still under way, and that every file it reads is kept.
+- The inbox, including uploads that are still under way or whose events were lost, and that every
+  file it reads is kept.
 - That a prune frees a full disk, and that a site can be rebuilt from its ledger.

@@ -961,7 +961,8 @@ test "a restore takes the voters too, and keeps the backup's held reports" with 
     expect output_of(restore_command).lines() == [
       "root 4 is published",
       "1 of 4 precincts: Ada 0, Bo 0",
-      "held: a1 revision 1 has Ada 0, Bo 110, but it was held before a restore, and has to be sent again",
+      "held: a1 revision 1 has Ada 0, Bo 110, but it was held before a restore, "
+        + "and has to be sent again",
       "held: b1 revision 1 has Ada 0, Bo 110, but only 105 are registered",
     ]
 
