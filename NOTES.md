@@ -3,15 +3,13 @@
 ## Open questions
 Each has a working answer.
 
-1. **Should a later ledger be refused if a lost file keeps it from being checked?** It isn't, since
-   a lost file is no mismatch. So it can take back a report whose own file is lost, though readers
-   still see those votes in the totals. With the root's file lost, nothing can be compared. Running
-   `recover` before a ledger is replaced closes the gap.
-2. **How does a site go on if it has only an older backup, and a lost file too?** It can't, since
-   the restore refuses and the repair needs the current ledger. The file has to come from a mirror
-   or a cache, or else the backup goes in an empty folder, which shows its older counts.
+1. **What is current.json's `changed_in` when a root changes only an added contest?** It's that
+   root's number, since the file's links have changed. So it's always the number of the root. The
+   `changed_in` of `main`'s counties and districts says when `main`'s own figures last changed.
 
 ## Rules that must always hold
+Each holds in every contest.
+
 1. From any published root, every area's votes equal the sum of its precincts exactly.
 2. A file that I can reach from a retained root never changes or disappears.
 3. An older report that arrives late never replaces a newer correction.
@@ -19,14 +17,21 @@ Each has a working answer.
 5. A change of leader stays on the editors' list until one of them acknowledges it, or the ledger
    that lists it is replaced by a backup.
 6. A kill or a power cut loses no report that was taken, and never shows readers half an update.
-7. A report rewrites only its precinct and the totals above it.
-8. Whatever ledger is put in a site, no new root takes back a report that readers can see.
+7. A report rewrites only its precinct and the totals above it. It changes no other contest's files,
+   apart from the root's own.
+8. Whatever ledger is put in a site, no new root takes back a report that readers can see. The
+   limit is a lost file: a later ledger can take back a report whose own file is lost or can't be
+   reached, though readers still see its votes in the totals. With the root's file lost, nothing is
+   compared. Running `recover` before a ledger is replaced closes the gap.
 9. When `recover` succeeds, every file of the current root is there and right.
 10. A restore that's killed can be run again, and never changes what readers see.
+11. Every root shows all or none of what a command counted, and the same voters for a precinct in
+    every contest.
+12. Votes in different contests are never added together, and a contest is never removed.
 
 ## Other rules
-- A report is newer if the sender's revision number for that precinct is higher, whenever it
-  arrives. It gives the precinct's whole count, and not a difference.
+- A report is newer if the sender's revision number for that precinct and contest is higher,
+  whenever it arrives. It gives the precinct's whole count in that contest, and not a difference.
 - A held report doesn't block older ones. If revision 3 is held back and a sound revision 2 then
   arrives, 2 replaces the published 1, and 3 stays held.
 - If one revision comes twice with different votes, the first sound one stays published. The other
@@ -34,19 +39,27 @@ Each has a working answer.
 - A mistyped revision can't be withdrawn. Once revision 9999 is counted, a correction needs a higher
   one, and if it's held, it stays listed.
 - A change of leader is any difference, between one root and the next, in who has the most votes in
-  a county, a district or the whole election. The first lead counts, and so does going into or out
-  of a tie. A single precinct raises none.
+  a county, a district or the whole of a contest. The first lead counts, and so does going into or
+  out of a tie. A single precinct raises none.
 - A root is retained until the operator prunes it. Nothing is removed otherwise.
-- A site has one contest. Counties and districts both divide its precincts.
+- Counties and districts both divide a site's precincts. A contest covers all of them, one county or
+  one district, and is counted as a site with only those precincts would be.
+- A contest's name follows the rules for a precinct's id. A contest that's listed again with its
+  candidates in another order has other candidates. A list of contests may have no rows, but an
+  unknown column refuses it.
+- A new contest starts with each precinct's current voters, and its files are dated by its root.
 - A CSV file has to be UTF-8 and end with a line break, since one without may have been cut off.
 - Columns go by name, and spaces around a cell are dropped. Names are otherwise compared exactly.
 - A report with an unknown precinct or column refuses its whole file. A list of precincts may have
   up to 16,384 extra columns.
+- If `main`'s candidates are named `contest`, `candidate` and `votes`, both kinds of file have the
+  same columns. One that reads as reports of `main`, with a column for each candidate, is taken so.
 - Precinct ids are unique across the election. A precinct has at most a billion registered voters.
 - A candidate can't be named `precinct` or `revision`.
 - Each report that's held back is kept and listed, until its revision or a higher one is counted.
 - An oversized report whose revision is no higher than the counted one is ignored, and not held.
-- Registered voters can't be set below the votes that are counted.
+- Registered voters can't be set below the votes that are counted in any contest. The refusal has
+  `[NAME]` in front if the first such contest is an added one.
 - A change of leader may be acknowledged twice. A number that hasn't been given out is refused,
   unless a restore has jumped over it.
 - The watcher leaves alone folders, empty files, names that begin with a dot and files that are open
@@ -66,7 +79,8 @@ Each has a working answer.
   instead.
 - Files that only older roots reach aren't repaired. A link in a file's place is replaced, but a
   folder there, or a file that may not be read, stops the command.
-- A prune removes nothing if a retained root or area is damaged, and never a file of someone else's.
+- A prune removes nothing if a retained root, contest's total or area is damaged, and never a file
+  of someone else's.
 - A prune goes by the roots' numbers. A root that was written but never shown, as when a backup is
   restored after a kill, is retained beside the last N that were shown, and not in place of one.
 - If the disk is too full to finish a saved root, a prune goes ahead, and then publishes that root.
@@ -76,16 +90,24 @@ Each has a working answer.
 - That restore takes each precinct's report and voters from the published tree, even where the
   backup counts a report that readers never saw. No public file changes, and the next root has the
   next number. It refuses, with nothing changed, if the tree has a missing or damaged file or is
-  another election's.
+  another election's, as it is if it lacks or alters one of the backup's contests.
+- A restore takes the contests that were added since the backup from the published tree, and lists
+  their leaders as changes from no votes.
+- A site with only an older backup, and a lost file too, can't go on in place, since the restore
+  refuses and the repair needs the current ledger. The file has to come from a mirror or a cache, or
+  else the backup goes in an empty folder, which shows its older counts.
 - It keeps the backup's unacknowledged changes, and its held reports unless one as new or newer has
   been counted since. A held report that fits the published voters is counted if it's sent again.
 - It lists each area whose leaders differ between the backup and the published root as a change at
   that root, under a number that no other change has had, but for the one case in README.md. Numbers
-  jump, to nearly the number of areas times the square of the root's. Restoring a backup of the same
-  root again, with no new root in between, gives an area the same number again.
+  jump, to nearly the number of areas in all contests times the square of the root's. Restoring a
+  backup of the same root again, with no new root in between, gives an area the same number again.
 - Every command refuses, with "doesn't match" and nothing changed, a ledger that has the published
   root's number and another tree. So it does a later one that has other candidates, precincts,
   counties or districts, or a published report that it neither counts nor has replaced with a higher
   revision. Another order of candidates, of areas or of an area's precincts is a mismatch too.
-- A missing or damaged published file is no mismatch. One that can't be read for another reason,
-  such as a failing disk, stops the command.
+- A later ledger may have more contests than the published root, anywhere in its list. It doesn't
+  match if it lacks a published contest, has them in another order, or has one with another `covers`
+  or any of the differences above.
+- A missing or damaged published file is no mismatch, even if it keeps a later ledger from being
+  checked. One that can't be read for another reason, such as a failing disk, stops the command.
