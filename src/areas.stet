@@ -10,6 +10,8 @@ pub data Area { name: AreaName, precincts: List<Precinct>, votes: List<Int> }
 
 const total_id = "all"
 
+pub fn total() -> AreaName { AreaName { division: :total, id: total_id } }
+
 pub fn AreaName.text(self) -> Text {
   if @division is :total { "total" } else { "{@division.name} {@id}" }
 }
@@ -131,10 +133,10 @@ pub fn all_of(precincts: [Precinct], candidate_count: Size) -> List<Area> {
   claim lists_each_once(result, precincts)
   claim every at, area in result { (area.name.division is :total) == (at == 0) }
 
-  total = divide(precincts, :total, candidate_count)
+  whole = divide(precincts, :total, candidate_count)
   counties = divide(precincts, :county, candidate_count)
   districts = divide(precincts, :district, candidate_count)
-  total + counties + districts
+  whole + counties + districts
 }
 
 // Returns the candidates who have the most votes: several in a tie, and none before the first vote.

@@ -107,8 +107,8 @@ pub type ReportParser { candidates: List<Text>, positions: Map<Text, Size> }
 
 pub fn ReportParser.new(election: Ledger) -> ReportParser {
   var positions = Map<Text, Size>()
-  for at, precinct in election.precincts { positions[precinct.id] = at }
-  ReportParser { candidates: election.candidates, positions }
+  for at, precinct in election.main().precincts { positions[precinct.id] = at }
+  ReportParser { candidates: election.main().candidates, positions }
 }
 
 pub fn ReportParser.parse(self, contents: [u8]) -> List<Delivery> {

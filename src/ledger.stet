@@ -1,18 +1,22 @@
 // All that a site knows about its election. The published files are worked out from this alone.
 import bytes { Bytes }
-import ./areas { Area, AreaName, leaders_in }
+import ./areas { AreaName }
+import ./contests {
+  Contest, Race, dates_news, has_no_news, is_same_contest, keeps_held, leaders_by_race, leaders_of,
+  never_goes_back,
+}
 import ./precincts {
   Count, Figures, Outcome, Precinct, Report, RootNumber, Voters, has_caught_up, has_figures,
-  has_same_figures, is_dated, is_same_place, keeps_held, never_goes_back,
 }
 
-// A report, with the position of its precinct in the ledger.
-pub data Delivery { precinct: Size, report: Report }
+// A report, with the positions of its contest in the ledger and of its precinct in that contest.
+pub data Delivery { contest: Size = 0, precinct: Size, report: Report }
 
 // `before` and `after` are the positions of the leading candidates.
 pub data LeaderChange {
   number: Int,
   root: RootNumber,
+  contest: Text = "main",
   area: AreaName,
   before: List<Size>,
   after: List<Size>,
@@ -21,12 +25,15 @@ pub data LeaderChange {
 pub data NoSuchChange { number: Int }
 
 pub type Ledger {
-  pub readonly candidates: List<Text>,
-  pub readonly precincts: List<Precinct>,
+  pub readonly contests: List<Contest>,
   pub readonly root: RootNumber = 1,  // the root that shows these counts
   pub readonly unacknowledged: List<LeaderChange> = [],
   changes_raised: Count = 0,  // They're numbered from 1, and a number is never used again.
 }
+  // `main` comes first, and each contest has a name of its own.
+  claim @contests.size > 0 and @contests[0].name == "main"
+  claim @contests.all_distinct(contest => contest.name)
+
   // Each change of leader on the list has a number of its own, which `acknowledge` accepts.
   claim every change in @unacknowledged { 1 <= change.number <= @changes_raised }
   claim every at in 1..@unacknowledged.size {
@@ -35,28 +42,27 @@ pub type Ledger {
 
   // Whatever is done to a ledger, an older report never replaces a newer one.
   claim every method {
-    @precincts.size == (old @precincts).size
-      and every at, precinct in @precincts { never_goes_back((old @precincts)[at], precinct) }
+    @contests.size >= (old @contests).size
+      and every at, was in old @contests { never_goes_back(was, @contests[at]) }
   }
 
   // A report that's held back stays so, until one that's as new or newer is counted.
   claim every method {
-    @precincts.size == (old @precincts).size
-      and every at, precinct in @precincts { keeps_held((old @precincts)[at], precinct) }
+    @contests.size >= (old @contests).size
+      and every at, was in old @contests { keeps_held(was, @contests[at]) }
   }
 
-  // The candidates stay, and so does each precinct's place.
+  // Each contest stays, and so do its candidates and each precinct's place.
   claim every method {
-    @candidates == old @candidates
-      and @precincts.size == (old @precincts).size
-      and every at, precinct in @precincts { is_same_place((old @precincts)[at], precinct) }
+    @contests.size >= (old @contests).size
+      and every at, was in old @contests { is_same_contest(was, @contests[at]) }
   }
 
   // A precinct's figures only change along with the root, and just those that do are dated anew.
   claim every method {
-    @precincts.size == (old @precincts).size and every at, precinct in @precincts {
-      is_dated((old @precincts)[at], precinct, @root)
-        and (has_same_figures((old @precincts)[at], precinct) or @root == old @root + 1)
+    @contests.size >= (old @contests).size and every at, was in old @contests {
+      dates_news(was, @contests[at], @root)
+        and (has_no_news(was, @contests[at]) or @root == old @root + 1)
     }
   }
 
@@ -76,32 +82,63 @@ pub type Ledger {
   claim every method { lists_every_change(old self, self) }
   claim every method except [start_root] { lists_only_changes(old self, self) }
 
-pub Ledger is Bytes { is_saved = true }
+pub Ledger is Bytes {
+  is_saved = true
+  version = 2
+
+  fn upgrade(take old: LedgerV1) -> Ledger {
+    LedgerV1 { candidates, precincts, root, unacknowledged, changes_raised } = take old
+    Ledger { contests: [Contest.main(candidates, precincts)], root, unacknowledged, changes_raised }
+  }
+}
+
+// A ledger as earlier releases saved it, with just one contest.
+type LedgerV1 {
+  candidates: List<Text>,
+  precincts: List<Precinct>,
+  root: RootNumber = 1,
+  unacknowledged: List<LeaderChange> = [],
+  changes_raised: Count = 0,
+}
+  claim every change in @unacknowledged { 1 <= change.number <= @changes_raised }
+  claim every at in 1..@unacknowledged.size {
+    @unacknowledged[at - 1].number < @unacknowledged[at].number
+  }
+
+pub LedgerV1 is Bytes
 
 pub fn Ledger.new(take candidates: List<Text>, take precincts: List<Precinct>) -> Ledger {
-  Ledger { candidates, precincts }
+  Ledger { contests: [Contest.main(candidates, precincts)] }
 }
 
-// Returns the total, then the counties and then the districts.
-pub fn Ledger.areas(self) -> List<Area> { areas.all_of(@precincts, @candidates.size) }
+pub fn Ledger.main(self) -> read Contest { @contests[0] }
 
-spec fn Ledger.leaders_of(self, area: AreaName) -> [Int] {
-  leaders_in(@precincts, area, @candidates.size)
+fn LeaderChange.new(
+  number: Int,
+  root: RootNumber,
+  race: Race,
+  take before: List<Size>,
+  take after: List<Size>,
+) -> LeaderChange {
+  LeaderChange { number, root, contest: race.contest, area: race.area, before, after }
 }
+
+spec fn LeaderChange.race(self) -> Race { Race { contest: @contest, area: @area } }
 
 // Whether the change is true of the step from one ledger to the next.
 spec fn describes(change: LeaderChange, was: Ledger, now: Ledger) -> Bool {
   change.root == now.root
-    and change.before == was.leaders_of(change.area)
-    and change.after == now.leaders_of(change.area)
+    and change.before == leaders_of(was.contests, change.race())
+    and change.after == leaders_of(now.contests, change.race())
     and change.before != change.after
 }
 
 spec fn lists_every_change(was: Ledger, now: Ledger) -> Bool {
-  every area: AreaName {
-    was.leaders_of(area) == now.leaders_of(area) or any change in now.unacknowledged {
-      change.area == area and change.number > was.changes_raised and describes(change, was, now)
-    }
+  every race: Race {
+    leaders_of(was.contests, race) == leaders_of(now.contests, race)
+      or any change in now.unacknowledged {
+        change.race() == race and change.number > was.changes_raised and describes(change, was, now)
+      }
   }
 }
 
@@ -113,13 +150,12 @@ spec fn lists_only_changes(was: Ledger, now: Ledger) -> Bool {
 
 // Whether one command may take a saved ledger from `was` to `now`.
 pub spec fn can_follow(was: Ledger, now: Ledger) -> Bool {
-  now.candidates == was.candidates
-    and now.precincts.size == was.precincts.size
-    and (every at, precinct in now.precincts {
-      is_same_place(was.precincts[at], precinct)
-        and never_goes_back(was.precincts[at], precinct)
-        and keeps_held(was.precincts[at], precinct)
-        and (has_same_figures(was.precincts[at], precinct) or now.root > was.root)
+  now.contests.size >= was.contests.size
+    and (every at, contest in was.contests {
+      is_same_contest(contest, now.contests[at])
+        and never_goes_back(contest, now.contests[at])
+        and keeps_held(contest, now.contests[at])
+        and (has_no_news(contest, now.contests[at]) or now.root > was.root)
     })
     and now.root >= was.root
     and now.changes_raised >= was.changes_raised
@@ -128,62 +164,67 @@ pub spec fn can_follow(was: Ledger, now: Ledger) -> Bool {
 
 // Whether `now` keeps all of a backup that readers can't see, and lists how the leaders differ.
 pub spec fn restores(backup: Ledger, now: Ledger) -> Bool {
-  now.candidates == backup.candidates
-    and now.precincts.size == backup.precincts.size
-    and (every at, precinct in now.precincts {
-      is_same_place(backup.precincts[at], precinct) and keeps_held(backup.precincts[at], precinct)
-    })
+  (every was in backup.contests {
+    any contest in now.contests { is_same_contest(was, contest) and keeps_held(was, contest) }
+  })
     and now.changes_raised >= backup.changes_raised
     and (every change in backup.unacknowledged { now.unacknowledged.has(change) })
     and lists_every_change(backup, now)
     and lists_only_changes(backup, now)
 }
 
-fn Ledger.leaders(self) -> Map<AreaName, List<Size>> {
-  areas.leaders_by_area(@precincts, @candidates.size)
+spec fn Delivery.is_for(self, contest: Int, precinct: Int) -> Bool {
+  @contest == contest and @precinct == precinct
 }
 
 // Takes a batch of reports in order. Those that are counted go into one new root.
 pub fn Ledger.receive(edit self, batch: [Delivery]) -> List<Outcome> {
   require every delivery in batch {
-    delivery.precinct < @precincts.size and delivery.report.votes.size == @candidates.size
+    delivery.contest < @contests.size
+      and delivery.precinct < @contests[delivery.contest].precincts.size
+      and delivery.report.votes.size == @contests[delivery.contest].candidates.size
   }
 
-  claim result.size == batch.size
+  claim result.size == batch.size and @contests.size == (old @contests).size
 
   // No sound report is dropped: its revision or a newer one ends up counted.
   claim every delivery in batch {
-    has_caught_up(@precincts[delivery.precinct], delivery.report)
+    has_caught_up(@contests[delivery.contest].precincts[delivery.precinct], delivery.report)
   }
 
-  // Nothing else is counted, and the precincts that the batch doesn't name are left alone.
-  claim every at, precinct in @precincts {
-    precinct.counted == (old @precincts)[at].counted or any delivery in batch {
-      delivery.precinct == at and precinct.counted == delivery.report
+  // Nothing else is counted, and what the batch doesn't name is left alone, in every contest.
+  claim every place, was in old @contests {
+    every at, precinct in @contests[place].precincts {
+      precinct.counted == was.precincts[at].counted or any delivery in batch {
+        delivery.is_for(place, at) and precinct.counted == delivery.report
+      }
     }
   }
 
-  claim every at, precinct in @precincts {
-    precinct == (old @precincts)[at] or any delivery in batch { delivery.precinct == at }
+  claim every place, was in old @contests {
+    every at, precinct in @contests[place].precincts {
+      precinct == was.precincts[at] or any delivery in batch { delivery.is_for(place, at) }
+    }
   }
 
-  claim every at, precinct in @precincts { precinct.registered == (old @precincts)[at].registered }
+  claim every place, was in old @contests {
+    every at, precinct in @contests[place].precincts {
+      precinct.registered == was.precincts[at].registered
+    }
+  }
 
   // A root's number is never used for other counts.
   claim @root == old @root + 1 or @root == old @root
   claim if @root == old @root {
-    every at, precinct in @precincts { precinct.counted == (old @precincts)[at].counted }
+    every place, was in old @contests { has_no_news(was, @contests[place]) }
   }
 
-  leaders_before = @leaders()
+  leaders_before = leaders_by_race(@contests)
   next_root = @root + 1
   var outcomes = List<Outcome>()
   for delivery in batch {
-    invariant if not outcomes.has(:counted) {
-      every at, precinct in @precincts { precinct.counted == (old @precincts)[at].counted }
-    }
-
-    outcomes.push(@precincts[delivery.precinct].receive(delivery.report, next_root))
+    edit precinct = @contests[delivery.contest].precincts[delivery.precinct]
+    outcomes.push(precinct.receive(delivery.report, next_root))
   }
 
   if outcomes.has(:counted) { @start_root(leaders_before) }
@@ -192,95 +233,94 @@ pub fn Ledger.receive(edit self, batch: [Delivery]) -> List<Outcome> {
 
 // Corrects how many voters a precinct has, which may release a report that's held back.
 pub fn Ledger.set_registered(edit self, precinct: Size, registered: Voters) {
-  require precinct < @precincts.size
+  require precinct < @main().precincts.size
   claim if succeeds {
-    @precincts[precinct].registered == registered
+    @main().precincts[precinct].registered == registered
   } else {
     identical(self, old self)
   }
 
-  claim every at, other in @precincts { at == precinct or other == (old @precincts)[at] }
+  claim every at, other in @main().precincts {
+    at == precinct or other == (old self).main().precincts[at]
+  }
 
-  if @precincts[precinct].registered == registered { return }
-  leaders_before = @leaders()
+  if @main().precincts[precinct].registered == registered { return }
+  leaders_before = leaders_by_race(@contests)
   next_root = @root + 1
-  @precincts[precinct].set_registered(registered, next_root)
+  @contests[0].precincts[precinct].set_registered(registered, next_root)
   @start_root(leaders_before)
 }
 
-// Moves on to the next root, and lists each area that it gives other leaders.
-fn Ledger.start_root(edit self, leaders_before: Map<AreaName, List<Size>>) {
-  claim @root == old @root + 1 and @precincts == old @precincts
-  claim every area: AreaName {
-    if leaders_before.get(area) is some(before)
-        and before != @leaders_of(area)
-        and any precinct in @precincts { areas.is_in(precinct, area) } {
-      any change in @unacknowledged { change.area == area and change.number > old @changes_raised }
+// Moves on to the next root, and lists each race that it gives other leaders.
+fn Ledger.start_root(edit self, leaders_before: Map<Race, List<Size>>) {
+  claim @root == old @root + 1 and @contests == old @contests
+  claim every race: Race {
+    if leaders_before.get(race) is some(before)
+        and before != leaders_of(@contests, race)
+        and contests.has_race(@contests, race) {
+      any change in @unacknowledged {
+        change.race() == race and change.number > old @changes_raised
+      }
     }
   }
 
   claim every change in @unacknowledged {
     ((old @unacknowledged).has(change) and change.number <= old @changes_raised)
       or (change.root == @root
-        and leaders_before.get(change.area) == change.before
-        and change.after == @leaders_of(change.area)
+        and leaders_before.get(change.race()) == change.before
+        and change.after == leaders_of(@contests, change.race())
         and change.before != change.after)
   }
 
   @root += 1
-  for area, after in @leaders() {
-    before = leaders_before[area]
+  for race, after in leaders_by_race(@contests) {
+    before = leaders_before[race]
     if before == after { continue }
 
     @changes_raised += 1
-    @unacknowledged.push(LeaderChange { number: @changes_raised, root: @root, area, before, after })
+    @unacknowledged.push(LeaderChange(@changes_raised, @root, race, before, after))
   }
 }
 
 // Returns a backup, carried on to a later root that shows these figures for its precincts.
 pub fn Ledger.restored(self, root: RootNumber, shown: [Figures]) -> Ledger {
-  require root > @root and shown.size == @precincts.size
+  require root > @root and shown.size == @main().precincts.size
   claim result.root == root and restores(self, result)
-  claim every at, precinct in result.precincts { has_figures(precinct, shown[at]) }
+  claim every at, precinct in result.main().precincts { has_figures(precinct, shown[at]) }
 
-  precincts = List.filled_by(shown.size, at => @precincts[at].restored(shown[at]))
-  leaders_before = @leaders()
+  precincts = List.filled_by(shown.size, at => @main().precincts[at].restored(shown[at]))
+  ballot: List<Contest> = [Contest { ..@main(), precincts }]
+  leaders_before = leaders_by_race(@contests)
   (skipped, reserved) = restored_numbers(leaders_before.size, @root, root)
   var number = max(@changes_raised, skipped), unacknowledged = copy @unacknowledged
-  leaders_after = areas.leaders_by_area(precincts, @candidates.size)
-  prove every area: AreaName { leaders_before.has(area) == leaders_after.has(area) }
-  for area, after in leaders_after {
+  leaders_after = leaders_by_race(ballot)
+  for race, after in leaders_after {
     invariant every change in unacknowledged {
       @unacknowledged.has(change)
         or (change.root == root
-          and leaders_before.get(change.area) == change.before
-          and leaders_after.get(change.area) == change.after
+          and leaders_before.get(change.race()) == change.before
+          and leaders_after.get(change.race()) == change.after
           and change.before != change.after)
     }
 
-    invariant every name, found in leaders_after {
-      _rest.has(name) or leaders_before.get(name) == found or any change in unacknowledged {
-        change.area == name
+    invariant every done, found in leaders_after {
+      _rest.has(done) or leaders_before.get(done) == found or any change in unacknowledged {
+        change.race() == done
           and change.number > @changes_raised
           and change.root == root
-          and leaders_before.get(name) == change.before
+          and leaders_before.get(done) == change.before
           and change.after == found
       }
     }
 
     number += 1  // Even with no change, so that two backups of one root agree on an area's number.
-    before = leaders_before[area]
+    before = leaders_before[race]
     if before != after {
-      unacknowledged.push(LeaderChange { number, root, area, before, after })
+      unacknowledged.push(LeaderChange(number, root, race, before, after))
     }
   }
 
-  prove every area: AreaName {
-    leaders_after.has(area) or @leaders_of(area) == leaders_in(precincts, area, @candidates.size)
-  }
-
-  changes_raised = max(number, reserved)
-  Ledger { candidates: @candidates, precincts, root, unacknowledged, changes_raised }
+  Ledger { contests: ballot, root, unacknowledged, changes_raised: max(number, reserved) }
 }
 
 // Nothing records which numbers the lost ledger gave out, and it may have been restored itself. So

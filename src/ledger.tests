@@ -4,8 +4,8 @@ test "a batch makes one new root, and only if something in it is counted" {
   var ledger = small_ledger()
   expect ledger.receive([delivery(0, 1, 5, 6), delivery(3, 1, 7, 8)]) == [:counted, :counted]
   expect ledger.root == 2
-  expect ledger.precincts.map(precinct => precinct.changed_in) == [2, 1, 1, 2]
-  expect ledger.areas().map(area => area.votes) == [[12, 14], [5, 6], [7, 8], [5, 6], [7, 8]]
+  expect ledger.main().precincts.map(precinct => precinct.changed_in) == [2, 1, 1, 2]
+  expect ledger.main().areas().map(area => area.votes) == [[12, 14], [5, 6], [7, 8], [5, 6], [7, 8]]
 
   expect ledger.receive([delivery(0, 1, 5, 6), delivery(1, 1, 99, 2)])
     == [:duplicate, :over_registered]
@@ -23,7 +23,7 @@ test "the counts don't depend on the order of arrival" (reports: List<(Position,
   var in_order = small_ledger(), backward = small_ledger()
   _ = in_order.receive(batch)
   _ = backward.receive(batch.reversed())
-  expect in_order.precincts == backward.precincts
+  expect in_order.main().precincts == backward.main().precincts
 }
 
 test "a lead that changes and changes back inside one batch was never published" {
@@ -86,7 +86,7 @@ test "the list of changes matches a plain model" (steps: List<Step>) {
 
 // Carries a backup on to what this ledger's root shows.
 fn Ledger.restore_from(self, backup: Ledger) -> Ledger {
-  backup.restored(@root, @precincts.map(precinct => Figures {
+  backup.restored(@root, @main().precincts.map(precinct => Figures {
     registered: precinct.registered,
     counted: precinct.counted,
     changed_in: precinct.changed_in,
@@ -110,9 +110,9 @@ test "a backup's held reports stay held, unless one as new or newer has been cou
   ledger.set_registered(0, 150)
   _ = ledger.receive([delivery(1, 2, 1, 1), delivery(2, 2, 1, 1)])
   restored = ledger.restore_from(backup)
-  expect restored.precincts.map(precinct => precinct.held.map(held => Int(held.revision)))
+  expect restored.main().precincts.map(precinct => precinct.held.map(held => Int(held.revision)))
     == [[1], [], [3], [1]]
-  expect restored.precincts == ledger.precincts
+  expect restored.main().precincts == ledger.main().precincts
 }
 
 // A root that's `unpublished` is saved, and its changes are shown, just before the ledger is lost.

@@ -110,7 +110,7 @@ fn acknowledge(target: Site, numbers: [Int]) -> Ending {
 
 fn register(target: Site, id: Str, voters: Voters) -> Ending {
   publications = target.change((edit election) => {
-    at = election.precincts.find_where(precinct => precinct.id == id)
+    at = election.main().precincts.find_where(precinct => precinct.id == id)
       else fail Problem { message: "there's no precinct {id}" }
     election.set_registered(at, voters) catch _ {
       fail Problem { message: "{id} has more than {voters} votes counted" }

@@ -309,6 +309,32 @@ test "the first release's ledger gives the same tree, held reports and changes" 
   })
 }
 
+// The last release to have just one contest saved this one.
+const one_contest_root = "roots/2-f67e82f0ed1b216afb72be45959886d4.json"
+
+const one_contest_ledger =
+  "746f74616c73206c65646765720a8c1bf698853128b82e3d9313a07fcc624341646142426f02a105b82ea766"
+    + "766b4bba7bc70241010282d85d62e6454164616d73c0089b40a4080000e9153f22c95cd85d8889089b0fa002"
+    + "454e6f7274680282c5498eb9420506014261311864454164616d73600245536f75746801e042613218644541"
+    + "64616d736002454e6f72746801e042623118644542726f776e600245536f75746801e042623218644542726f"
+    + "776ea202c5498eb942323304423c330503"
+
+test "a ledger with one contest gives the same tree, held reports and changes" with scenarios {
+  with_site(() => {
+    write_file("site/ledger", codec.from_hex(one_contest_ledger) else panic("it's hex"))
+    expect output_of("recover site").lines()[1..] == [
+      "root 2 is published",
+      "1 of 4 precincts: Ada 5, Bo 6",
+      "held: b2 revision 4 has Ada 50, Bo 51, but only 100 are registered",
+      "held: b2 revision 5 has Ada 60, Bo 51, but only 100 are registered",
+      "change 2: county Adams, root 2: no votes -> Bo",
+    ]
+
+    expect roots().last() == one_contest_root
+    expect submit_rows(["a1,2,12,5"]).stdout.contains("change 4: total, root 3: Bo -> Ada")
+  })
+}
+
 test "a file that someone removed or damaged is put back before the next root" with scenarios {
   with_site(() => {
     names = io.list_names("site/public/files")

@@ -18,7 +18,7 @@ table explanation(outcome: Outcome) -> Str {
 }
 
 pub fn received(election: Ledger, delivery: Delivery, outcome: Outcome) -> Text {
-  id = election.precincts[delivery.precinct].id
+  id = election.main().precincts[delivery.precinct].id
   "{id} revision {delivery.report.revision}: {explanation(outcome)}"
 }
 
@@ -27,7 +27,7 @@ fn votes_text(candidates: [Text], votes: [Int]) -> Text {
 }
 
 fn held_line(election: Ledger, precinct: Precinct, report: Report) -> Text {
-  votes = votes_text(election.candidates, report.votes.map(count => Int(count)))
+  votes = votes_text(election.main().candidates, report.votes.map(count => Int(count)))
   reason = if not report.fits(precinct.registered) {
     "only {precinct.registered} are registered"
   } else if report.revision == precinct.counted?.revision {
@@ -48,15 +48,16 @@ fn leaders_text(candidates: [Text], leaders: [Size]) -> Text {
 }
 
 pub fn change_line(election: Ledger, change: LeaderChange) -> Text {
-  before = leaders_text(election.candidates, change.before)
-  after = leaders_text(election.candidates, change.after)
+  before = leaders_text(election.main().candidates, change.before)
+  after = leaders_text(election.main().candidates, change.after)
   "change {change.number}: {change.area.text()}, root {change.root}: {before} -> {after}"
 }
 
 pub fn status(election: Ledger, is_published: Bool) -> List<Text> {
-  precincts = election.precincts
+  precincts = election.main().precincts
   reporting = precincts.count(precinct => precinct.counted is not none)
-  votes = votes_text(election.candidates, areas.add_up(precincts, election.candidates.size))
+  votes =
+    votes_text(election.main().candidates, areas.add_up(precincts, election.main().candidates.size))
   stage = if is_published { "is published" } else { "is saved, but isn't published yet" }
   var lines: List<Text> = [
     "root {election.root} {stage}",

@@ -24,19 +24,20 @@ spec fn keeps_reports(precincts: [Precinct], pages: [Page]) -> Bool {
 
 // Whether the ledger could be published without taking back a report that's on these pages.
 pub spec fn takes_nothing_back(election: Ledger, found: Survey) -> Bool {
-  keeps_reports(election.precincts, found.pages)
-    and every page in found.pages { page.votes.keys() == election.candidates }
+  keeps_reports(election.main().precincts, found.pages)
+    and every page in found.pages { page.votes.keys() == election.main().candidates }
 }
 
 // Returns why a later ledger can't follow these pages, or none if it can.
 pub fn Survey.mismatch(self, election: Ledger) -> Text? {
   claim if result is none { takes_nothing_back(election, self) }
 
-  if @pages.any(page => page.votes.keys() != election.candidates) {
+  if @pages.any(page => page.votes.keys() != election.main().candidates) {
     return "it has other candidates"
   }
 
-  area_mismatch(@pages, election.areas()) else precinct_mismatch(@pages, election.precincts)
+  area_mismatch(@pages, election.main().areas())
+    else precinct_mismatch(@pages, election.main().precincts)
 }
 
 // Returns the backup with these pages' figures, or none unless each of its precincts has a page.
@@ -45,12 +46,12 @@ pub fn Survey.restore(self, backup: Ledger, root: RootNumber) -> Ledger? {
 
   var by_id = Map<Str, Figures>()
   for page in @pages {
-    if page.votes.keys() != backup.candidates { return none }
+    if page.votes.keys() != backup.main().candidates { return none }
     if page.kind is :precinct { by_id[page.id] = try figures_in(page) }
   }
 
   var shown = List<Figures>()
-  for precinct in backup.precincts { shown.push(try by_id.get(precinct.id)) }
+  for precinct in backup.main().precincts { shown.push(try by_id.get(precinct.id)) }
   backup.restored(root, shown)
 }
 

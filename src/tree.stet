@@ -249,9 +249,9 @@ spec fn show_areas(files: [File], precincts: [Precinct], candidates: [Text]) -> 
 // Whether each precinct has a file with its counted report, and each total has its precincts'
 // figures.
 pub spec fn shows(tree: Tree, election: Ledger) -> Bool {
-  show_precincts(tree.precincts, election.precincts, election.candidates)
-    and show_areas(tree.areas, election.precincts, election.candidates)
-    and summarizes(tree.root.page, election.precincts, election.candidates)
+  show_precincts(tree.precincts, election.main().precincts, election.main().candidates)
+    and show_areas(tree.areas, election.main().precincts, election.main().candidates)
+    and summarizes(tree.root.page, election.main().precincts, election.main().candidates)
     and tree.root.changed_in == election.root
 }
 
@@ -273,19 +273,21 @@ fn render_precincts(precincts: [Precinct], candidates: [Text]) -> (List<File>, M
 }
 
 pub fn render(election: Ledger) -> Tree {
-  require every at, name in election.candidates { not election.candidates[..at].has(name) }
+  require every at, name in election.main().candidates {
+    not election.main().candidates[..at].has(name)
+  }
 
   claim shows(result, election)
   claim result.root.name == root_name(election.root, result.root.contents)
 
-  candidates = election.candidates
-  (precincts, precinct_links) = render_precincts(election.precincts, candidates)
-  all_areas = election.areas()
+  candidates = election.main().candidates
+  (precincts, precinct_links) = render_precincts(election.main().precincts, candidates)
+  all_areas = election.main().areas()
   var area_files = List<File>(), area_links = List<Link>()
   for at, area in all_areas[1..] {
     invariant area_files.size == at and are_links_to(area_links, area_files)
     invariant every k, file in area_files { is_named(file.page, all_areas[k + 1].name) }
-    invariant show_areas(area_files, election.precincts, candidates)
+    invariant show_areas(area_files, election.main().precincts, candidates)
     invariant every file in area_files {
       are_links_to(file.page.parts, files_in(file.page, precincts))
         and adds_up(file.page, files_in(file.page, precincts))
@@ -293,16 +295,16 @@ pub fn render(election: Ledger) -> Tree {
 
     parts = area.precincts.map(precinct => precinct_links[precinct.id])
     page = area_page(area, candidates, parts)
-    proof same_members(precincts, election.precincts, candidates, page, area.name)
+    proof same_members(precincts, election.main().precincts, candidates, page, area.name)
     proof sums_agree(page, files_in(page, precincts), area.precincts, candidates)
     prove are_links_to(page.parts, files_in(page, precincts))
     area_links.push(add_file(edit area_files, page))
   }
 
   total = area_page(all_areas[0], candidates, area_links)
-  prove all_areas[0].precincts == election.precincts
-  proof sums_agree(total, precincts, election.precincts, candidates)
-  proof areas_cover(area_files, all_areas, precincts, election.precincts, candidates)
+  prove all_areas[0].precincts == election.main().precincts
+  proof sums_agree(total, precincts, election.main().precincts, candidates)
+  proof areas_cover(area_files, all_areas, precincts, election.main().precincts, candidates)
   contents = encode(total)
   name = root_name(election.root, contents)
   root = File { name, contents, changed_in: election.root, page: proof_only(total) }
@@ -326,11 +328,14 @@ spec fn is_same_file(a: File, b: File) -> Bool { a.name == b.name and a.contents
 // A precinct keeps its file unless it changes, and an area does unless one of its precincts does.
 pub proof fn unchanged_files_are_reused(was: Ledger, before: Tree, now: Ledger, after: Tree) {
   require shows(before, was), shows(after, now)
-  require was.candidates == now.candidates, was.precincts.size == now.precincts.size
-  require every at, precinct in was.precincts { is_same_place(precinct, now.precincts[at]) }
+  require was.main().candidates == now.main().candidates,
+    was.main().precincts.size == now.main().precincts.size
+  require every at, precinct in was.main().precincts {
+    is_same_place(precinct, now.main().precincts[at])
+  }
 
-  claim every at, precinct in was.precincts {
-    if looks_the_same(precinct, now.precincts[at]) {
+  claim every at, precinct in was.main().precincts {
+    if looks_the_same(precinct, now.main().precincts[at]) {
       is_same_file(before.precincts[at], after.precincts[at])
     }
   } by {
@@ -338,13 +343,13 @@ pub proof fn unchanged_files_are_reused(was: Ledger, before: Tree, now: Ledger, 
       before.precincts[at],
       after.precincts[at],
       precinct,
-      now.precincts[at],
-      was.candidates,
+      now.main().precincts[at],
+      was.main().candidates,
     )
   }
 
   claim every area: AreaName {
-    if is_untouched(area, was.precincts, now.precincts) {
+    if is_untouched(area, was.main().precincts, now.main().precincts) {
       every earlier in before.areas {
         every later in after.areas {
           if is_named(earlier.page, area) and is_named(later.page, area) {

@@ -133,8 +133,8 @@ proof fn same_links(
 }
 
 proof fn same_area_file(was: Ledger, before: Tree, now: Ledger, after: Tree, area: AreaName) {
-  require shows(before, was), shows(after, now), was.candidates == now.candidates
-  require is_untouched(area, was.precincts, now.precincts)
+  require shows(before, was), shows(after, now), was.main().candidates == now.main().candidates
+  require is_untouched(area, was.main().precincts, now.main().precincts)
   claim every earlier in before.areas {
     every later in after.areas {
       if is_named(earlier.page, area) and is_named(later.page, area) {
@@ -142,14 +142,16 @@ proof fn same_area_file(was: Ledger, before: Tree, now: Ledger, after: Tree, are
       }
     }
   } by {
-    candidates = was.candidates
-    members_were = was.precincts.filter(precinct => is_in(precinct, area))
-    members = now.precincts.filter(precinct => is_in(precinct, area))
-    same_precincts(area, was.precincts, now.precincts)
+    candidates = was.main().candidates
+    members_were = was.main().precincts.filter(precinct => is_in(precinct, area))
+    members = now.main().precincts.filter(precinct => is_in(precinct, area))
+    same_precincts(area, was.main().precincts, now.main().precincts)
 
     // Each of the two files links to the files of those members.
-    same_members(before.precincts, was.precincts, candidates, earlier.page, area)
-    same_members(after.precincts, now.precincts, candidates, later.page, area)  // The same, later.
+    same_members(before.precincts, was.main().precincts, candidates, earlier.page, area)
+
+    // The same, later.
+    same_members(after.precincts, now.main().precincts, candidates, later.page, area)
     same_links(
       earlier.page.parts,
       later.page.parts,
