@@ -24,6 +24,12 @@ fn area_id(precinct: Precinct, division: Division) -> Text {
   }
 }
 
+pub fn AreaName.has(self, precinct: Precinct) -> Bool {
+  claim result == is_in(precinct, self)
+
+  area_id(precinct, @division) == @id
+}
+
 // The spec functions word the rules for the claims, and share nothing with the code.
 pub spec fn is_in(precinct: Precinct, name: AreaName) -> Bool {
   (name.division is :total and name.id == "all")

@@ -1,17 +1,44 @@
 // One contest: its candidates, and its own count of each precinct that it covers.
 import ./areas { Area, AreaName, is_in, leaders_in }
-import ./precincts { Precinct, has_same_figures, is_dated, is_same_place }
+import ./precincts {
+  Precinct, RootNumber, has_same_figures, is_blank_copy, is_dated, is_same_place,
+}
 
 // The contest that `init` makes.
 pub const main_name = "main"
 
 pub data Contest { name: Text, covers: AreaName, candidates: List<Text>, precincts: List<Precinct> }
 
+// What the ballot says of a contest.
+pub data Listing { name: Text, covers: AreaName, candidates: List<Text> }
+
 // A contest in one area, which is what has leaders.
 pub data Race { contest: Text, area: AreaName }
 
 pub fn Contest.main(take candidates: List<Text>, take precincts: List<Precinct>) -> Contest {
   Contest { name: main_name, covers: areas.total(), candidates, precincts }
+}
+
+// Returns a contest with no reports, or none if it covers none of the site's precincts.
+pub fn Contest.start(listing: Listing, all: [Precinct], root: RootNumber) -> Contest? {
+  claim (result is not none) == any precinct in all { is_in(precinct, listing.covers) }
+  claim if result is some(contest) { contest.listing() == listing and is_new(contest, all, root) }
+
+  Listing { name, covers, candidates } = listing
+  precincts = all.filter(precinct => covers.has(precinct)).map(precinct => precinct.blank(root))
+  if precincts.is_empty() { return none }
+  Contest { name, covers, candidates, precincts }
+}
+
+// Whether it has just the precincts that it covers, with their voters and no reports.
+pub spec fn is_new(contest: Contest, all: [Precinct], root: Int) -> Bool {
+  covered = all.filter(precinct => is_in(precinct, contest.covers))
+  contest.precincts.size == covered.size
+    and every at, precinct in contest.precincts { is_blank_copy(covered[at], precinct, root) }
+}
+
+pub fn Contest.listing(self) -> Listing {
+  Listing { name: @name, covers: @covers, candidates: @candidates }
 }
 
 // Returns the total, then the counties and then the districts.

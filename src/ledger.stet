@@ -2,8 +2,8 @@
 import bytes { Bytes }
 import ./areas { AreaName }
 import ./contests {
-  Contest, Race, dates_news, has_no_news, is_same_contest, keeps_held, leaders_by_race, leaders_of,
-  never_goes_back,
+  Contest, Listing, Race, dates_news, has_no_news, is_new, is_same_contest, keeps_held,
+  leaders_by_race, leaders_of, main_name, never_goes_back,
 }
 import ./precincts {
   Count, Figures, Outcome, Precinct, Report, RootNumber, Voters, has_caught_up, has_figures,
@@ -23,6 +23,9 @@ pub data LeaderChange {
 }
 
 pub data NoSuchChange { number: Int }
+
+// Why a list of contests is refused.
+pub type BadListing = named_main | unknown_area(AreaName) | altered(contest: Text)
 
 pub type Ledger {
   pub readonly contests: List<Contest>,
@@ -171,6 +174,45 @@ pub spec fn restores(backup: Ledger, now: Ledger) -> Bool {
     and (every change in backup.unacknowledged { now.unacknowledged.has(change) })
     and lists_every_change(backup, now)
     and lists_only_changes(backup, now)
+}
+
+// Adds the contests that aren't there yet, all in one new root, or else fails and adds none.
+pub fn Ledger.add_contests(edit self, listings: [Listing]) {
+  claim if fails { identical(self, old self) }
+  claim if succeeds {
+    every listing in listings {
+      listing.name != "main" and any contest in @contests { contest.listing() == listing }
+    }
+  }
+
+  // The contests that were there are left alone, and the others start with no reports.
+  claim every at, contest in @contests {
+    if at < (old @contests).size {
+      contest == (old @contests)[at]
+    } else {
+      listings.has(contest.listing()) and is_new(contest, (old self).main().precincts, @root)
+    }
+  }
+
+  claim @root == if @contests.size > (old @contests).size { old @root + 1 } else { old @root }
+
+  next_root = @root + 1
+  var ballot = copy @contests
+  for listing in listings {
+    if listing.name == main_name { fail BadListing.named_main }
+    if ballot.first_where(contest => contest.name == listing.name) is some(found) {
+      if found.listing() != listing { fail BadListing.altered(listing.name) }
+      continue
+    }
+
+    contest = Contest.start(listing, @main().precincts, next_root)
+      else fail BadListing.unknown_area(listing.covers)
+    ballot.push(contest)
+  }
+
+  if ballot.size == @contests.size { return }
+  @contests = ballot
+  @root = next_root
 }
 
 spec fn Delivery.is_for(self, contest: Int, precinct: Int) -> Bool {

@@ -1,4 +1,4 @@
-import ./samples { delivery, small_ledger }
+import ./samples { delivery, house, in_contest, levy, small_ledger, whole_ballot }
 
 test "a batch makes one new root, and only if something in it is counted" {
   var ledger = small_ledger()
@@ -158,4 +158,54 @@ test "however often a site is restored, and from whichever backup, no number is 
 
     backups.push(ledger)
   }
+}
+
+test "a contest starts with its own precincts, their voters as corrected, and no reports" {
+  var ledger = small_ledger()
+  _ = ledger.receive([delivery(0, 1, 5, 6), delivery(2, 1, 200, 0)])
+  ledger.set_registered(2, 150)
+  was = copy ledger
+  ledger.add_contests([house(), levy()])
+  expect ledger.root == 4 and ledger.main() == was.main()
+  expect ledger.unacknowledged == was.unacknowledged
+
+  added = ledger.contests[1..].flat_map(contest => contest.precincts)
+  expect added.map(precinct => "{precinct.id} {precinct.registered} {precinct.changed_in}")
+    == ["a1 100 4", "b1 150 4", "a1 100 4", "a2 100 4"]
+  expect added.all(precinct => precinct.counted is none and precinct.held == [])
+}
+
+test "a contest that's there already is skipped, and makes no root" {
+  var ledger = whole_ballot()
+  ledger.add_contests([levy(), house()])
+  ledger.add_contests([])
+  expect ledger == whole_ballot()
+}
+
+test "one bad contest refuses them all" {
+  nowhere = AreaName { division: :county, id: "North" }
+  (listing, reason) = each(
+    (Listing { ..levy(), name: "main" }, BadListing.named_main),
+    (whole_ballot().main().listing(), BadListing.named_main),
+    (Listing { ..levy(), name: "bond", covers: nowhere }, BadListing.unknown_area(nowhere)),
+    (Listing { ..levy(), covers: house().covers }, BadListing.altered("levy")),
+    (Listing { ..levy(), candidates: ["No", "Yes"] }, BadListing.altered("levy")),
+  )
+
+  var ledger = whole_ballot(), refused: BadListing? = none
+  ledger.add_contests([Listing { ..house(), name: "senate" }, listing]) catch e { refused = e }
+  expect refused == reason and ledger == whole_ballot()
+}
+
+test "each contest has its own revisions, held reports and leaders" {
+  var ledger = whole_ballot()
+  outcomes = ledger.receive([
+    in_contest(2, delivery(0, 9, 0, 100)),
+    in_contest(1, delivery(0, 5, 101, 0)),
+    delivery(0, 1, 100, 0),
+  ])
+
+  expect outcomes == [:counted, :over_registered, :counted] and ledger.root == 3
+  expect ledger.unacknowledged.map(change => "{change.number} {change.contest} {change.after}")
+    == ["1 main [0]", "2 main [0]", "3 main [0]", "4 levy [1]", "5 levy [1]", "6 levy [1]"]
 }

@@ -63,6 +63,21 @@ pub fn Precinct.new(id: Str, county: Str, district: Str, registered: Voters) -> 
   Precinct { id, county, district, registered }
 }
 
+// Returns the precinct as a contest that's added in this root starts with it.
+pub fn Precinct.blank(self, root: RootNumber) -> Precinct {
+  claim is_blank_copy(self, result, root)
+
+  Precinct { ..self, counted: none, held: [], changed_in: root }
+}
+
+pub spec fn is_blank_copy(original: Precinct, blank: Precinct, root: Int) -> Bool {
+  is_same_place(original, blank)
+    and blank.registered == original.registered
+    and blank.counted is none
+    and blank.held.is_empty()
+    and blank.changed_in == root
+}
+
 // Counts down, since the sum of a wild report's votes may not fit in an Int.
 pub fn Report.fits(self, registered: Voters) -> Bool {
   claim result == (@votes.sum() <= registered)
