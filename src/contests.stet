@@ -1,7 +1,8 @@
 // One contest: its candidates, and its own count of each precinct that it covers.
 import ./areas { Area, AreaName, is_in, leaders_in }
 import ./precincts {
-  Precinct, RootNumber, has_same_figures, is_blank_copy, is_dated, is_same_place,
+  Precinct, RootNumber, Voters, has_caught_up, has_same_figures, is_blank_copy, is_dated,
+  is_same_place,
 }
 
 // The contest that `init` makes.
@@ -43,6 +44,58 @@ pub fn Contest.listing(self) -> Listing {
 
 // Returns the total, then the counties and then the districts.
 pub fn Contest.areas(self) -> List<Area> { areas.all_of(@precincts, @candidates.size) }
+
+// Corrects a precinct's voters, if the contest covers it and has another number.
+pub fn Contest.set_registered(edit self, id: Str, registered: Voters, root: RootNumber) {
+  claim fails == is_outvoted(old self, id, registered)
+  claim if succeeds {
+    is_corrected(old self, self, id, registered)
+      and is_same_contest(old self, self)
+      and never_goes_back(old self, self)
+      and keeps_held(old self, self)
+      and dates_news(old self, self, root)
+  }
+
+  for edit precinct in @precincts {
+    if precinct.id == id and precinct.registered != registered {
+      precinct.set_registered(registered, root)
+    }
+  }
+}
+
+// Whether that precinct has more votes counted than this number of voters.
+pub spec fn is_outvoted(contest: Contest, id: Str, registered: Int) -> Bool {
+  any precinct in contest.precincts {
+    precinct.id == id and precinct.counted is some(report) and report.votes.sum() > registered
+  }
+}
+
+// Whether that precinct alone has changed, to these voters and the newest held report that fits.
+pub spec fn is_corrected(was: Contest, now: Contest, id: Str, registered: Int) -> Bool {
+  now.precincts.size == was.precincts.size and every at, before in was.precincts {
+    after = now.precincts[at]
+    if before.id != id or before.registered == registered {
+      after == before
+    } else {
+      after.registered == registered
+        and (after.counted == before.counted or any held in before.held { after.counted == held })
+        and every held in before.held { has_caught_up(after, held) }
+    }
+  }
+}
+
+// Whether each precinct has the same voters in every contest.
+pub spec fn agree_on_voters(contests: [Contest]) -> Bool {
+  every one in contests {
+    every other in contests {
+      every here in one.precincts {
+        every there in other.precincts {
+          here.id != there.id or here.registered == there.registered
+        }
+      }
+    }
+  }
+}
 
 // Whether the two differ in nothing but their precincts' reports and voters.
 pub spec fn is_same_contest(was: Contest, now: Contest) -> Bool {

@@ -2,8 +2,8 @@
 import bytes { Bytes }
 import ./areas { AreaName }
 import ./contests {
-  Contest, Listing, Race, dates_news, has_no_news, is_new, is_same_contest, keeps_held,
-  leaders_by_race, leaders_of, main_name, never_goes_back,
+  Contest, Listing, Race, agree_on_voters, dates_news, is_corrected, is_outvoted, has_no_news,
+  is_new, is_same_contest, keeps_held, leaders_by_race, leaders_of, main_name, never_goes_back,
 }
 import ./precincts {
   Count, Figures, Outcome, Precinct, Report, RootNumber, Voters, has_caught_up, has_figures,
@@ -23,6 +23,9 @@ pub data LeaderChange {
 }
 
 pub data NoSuchChange { number: Int }
+
+// A contest in which a precinct has more votes counted than a correction would leave it voters.
+pub data Outvoted { contest: Text }
 
 // Why a list of contests is refused.
 pub type BadListing = named_main | unknown_area(AreaName) | altered(contest: Text)
@@ -69,6 +72,11 @@ pub type Ledger {
     }
   }
 
+  // A precinct keeps one number of voters for all contests.
+  claim every method {
+    not agree_on_voters(old @contests) or agree_on_voters(@contests)
+  }
+
   // Nothing but an acknowledgment takes a change of leader off the list.
   claim every method except [acknowledge] {
     every change in old @unacknowledged { @unacknowledged.has(change) }
@@ -111,6 +119,10 @@ type LedgerV1 {
 pub LedgerV1 is Bytes
 
 pub fn Ledger.new(take candidates: List<Text>, take precincts: List<Precinct>) -> Ledger {
+  claim if (old precincts).all_distinct(precinct => precinct.id) {
+    agree_on_voters(result.contests)
+  }
+
   Ledger { contests: [Contest.main(candidates, precincts)] }
 }
 
@@ -160,6 +172,7 @@ pub spec fn can_follow(was: Ledger, now: Ledger) -> Bool {
         and keeps_held(contest, now.contests[at])
         and (has_no_news(contest, now.contests[at]) or now.root > was.root)
     })
+    and (not agree_on_voters(was.contests) or agree_on_voters(now.contests))
     and now.root >= was.root
     and now.changes_raised >= was.changes_raised
     and lists_every_change(was, now)
@@ -273,23 +286,32 @@ pub fn Ledger.receive(edit self, batch: [Delivery]) -> List<Outcome> {
   outcomes
 }
 
-// Corrects how many voters a precinct has, which may release a report that's held back.
+// Corrects how many voters one of `main`'s precincts has, in every contest that covers it. That may
+// release a held report in each.
 pub fn Ledger.set_registered(edit self, precinct: Size, registered: Voters) {
   require precinct < @main().precincts.size
+
+  spec corrected = (old self).main().precincts[precinct].id
+  claim fails == any contest in old @contests { is_outvoted(contest, corrected, registered) }
   claim if succeeds {
-    @main().precincts[precinct].registered == registered
+    @contests.size == (old @contests).size
+      and every at, was in old @contests { is_corrected(was, @contests[at], corrected, registered) }
   } else {
     identical(self, old self)
   }
 
-  claim every at, other in @main().precincts {
-    at == precinct or other == (old self).main().precincts[at]
+  id = @main().precincts[precinct].id
+  next_root = @root + 1
+  var ballot = copy @contests
+  for edit contest in ballot {
+    contest.set_registered(id, registered, next_root) catch _ {
+      fail Outvoted { contest: contest.name }
+    }
   }
 
-  if @main().precincts[precinct].registered == registered { return }
+  if ballot == @contests { return }
   leaders_before = leaders_by_race(@contests)
-  next_root = @root + 1
-  @contests[0].precincts[precinct].set_registered(registered, next_root)
+  @contests = ballot
   @start_root(leaders_before)
 }
 

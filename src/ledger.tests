@@ -209,3 +209,29 @@ test "each contest has its own revisions, held reports and leaders" {
   expect ledger.unacknowledged.map(change => "{change.number} {change.contest} {change.after}")
     == ["1 main [0]", "2 main [0]", "3 main [0]", "4 levy [1]", "5 levy [1]", "6 levy [1]"]
 }
+
+test "a correction of the voters reaches every contest there, in one root" {
+  var ledger = whole_ballot()
+  _ = ledger.receive([
+    delivery(2, 1, 60, 50),
+    in_contest(1, delivery(1, 1, 0, 105)),
+    in_contest(1, delivery(1, 2, 0, 110)),
+    in_contest(1, delivery(1, 3, 0, 111)),
+  ])
+
+  ledger.set_registered(2, 110)
+  b1 = [ledger.main().precincts[2], ledger.contests[1].precincts[1]]
+  expect b1.map(precinct => (Int(precinct.registered), precinct.counted?.votes.sum()))
+    == [(110, some(110)), (110, some(110))]
+  expect ledger.root == 3 and ledger.contests[2] == whole_ballot().contests[2]
+}
+
+test "votes in any one contest can refuse a correction, and those of several aren't added up" {
+  var ledger = whole_ballot()
+  _ = ledger.receive([delivery(0, 1, 40, 30), in_contest(2, delivery(0, 1, 50, 45))])
+  was = copy ledger
+  expect ledger.set_registered(0, 94) fails Outvoted { contest: "levy" }
+  expect ledger == was
+  ledger.set_registered(0, 95)
+  expect ledger.contests.all(contest => contest.precincts[0].registered == 95)
+}
