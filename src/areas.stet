@@ -16,6 +16,11 @@ pub fn AreaName.text(self) -> Text {
   if @division is :total { "total" } else { "{@division.name} {@id}" }
 }
 
+// Returns the area as a contest's `covers` gives it.
+pub fn AreaName.as_covers(self) -> Text {
+  if @division is :total { total_id } else { @text() }
+}
+
 fn area_id(precinct: Precinct, division: Division) -> Text {
   match division {
     :total => total_id

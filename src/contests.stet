@@ -38,6 +38,11 @@ pub spec fn is_new(contest: Contest, all: [Precinct], root: Int) -> Bool {
     and every at, precinct in contest.precincts { is_blank_copy(covered[at], precinct, root) }
 }
 
+// Returns the name that marks its files and its lines of output. Those of `main` have none.
+pub fn Contest.label(self) -> Text? {
+  if @name == main_name { none } else { @name }
+}
+
 pub fn Contest.listing(self) -> Listing {
   Listing { name: @name, covers: @covers, candidates: @candidates }
 }

@@ -7,7 +7,7 @@ import system
 import ./precincts { RootNumber }
 import ./problem { Problem }
 import ./survey { Survey }
-import ./tree { File, Page, Tree, files_folder, roots_folder }
+import ./tree { Branch, File, Page, Tree, files_folder, roots_folder }
 
 const link_name = "current.json"
 const next_link_name = ".next"
@@ -145,12 +145,7 @@ pub fn Public.sync_link(self) { @folder.sync() }
 pub fn Public.publish(self, files: Tree) -> Publication {
   // The link never flips before the files and the root have been put in place.
   claim before Public.flip_link(_, _) { Public.put_files returned _ and Public.put_root returned _ }
-  claim before Public.flip_link(_, root) {
-    root.name == files.root.name
-      and are_in_place(files.precincts)
-      and are_in_place(files.areas)
-      and is_in_place(files.root)
-  }
+  claim before Public.flip_link(_, root) { root.name == files.root().name and is_whole(files) }
 
   claim if succeeds { Public.flip_link returned _ }
 
@@ -167,18 +162,16 @@ pub fn Public.publish(self, files: Tree) -> Publication {
   claim before io.Folder.remove(_, path, _) { path == next_link_name }
   claim before io.Folder.rename(_, from, to, _, _) { from == next_link_name and to == link_name }
 
-  root = Root { number: files.root.changed_in, name: files.root.name }
+  root = Root { number: files.root().changed_in, name: files.root().name }
   publication = @put_files(files)
-  _ = @put_root(files.root)
+  _ = @put_root(files.root())
   @flip_link(root)
   publication
 }
 
 // Puts back each missing or damaged file of the current tree, and returns how many there were.
 pub fn Public.repair(self, files: Tree) -> Int {
-  claim if succeeds {
-    are_in_place(files.precincts) and are_in_place(files.areas) and is_in_place(files.root)
-  }
+  claim if succeeds { is_whole(files) }
 
   // It only writes what it found missing or damaged, and leaves the link alone.
   claim before stage(_, _, name, contents) {
@@ -194,7 +187,7 @@ pub fn Public.repair(self, files: Tree) -> Int {
   ]
 
   below = @put_files(files)
-  below.written + @put_root(files.root).written
+  below.written + @put_root(files.root()).written
 }
 
 // Whether the file was found on the disk, or has been written.
@@ -206,6 +199,14 @@ spec fn is_in_place(file: File) -> Bool {
 
 spec fn are_in_place(files: [File]) -> Bool {
   every file in files { is_in_place(file) }
+}
+
+spec fn is_branch_in_place(branch: Branch) -> Bool {
+  are_in_place(branch.precincts) and are_in_place(branch.areas) and is_in_place(branch.total)
+}
+
+spec fn is_whole(files: Tree) -> Bool {
+  is_branch_in_place(files.main) and every branch in files.added { is_branch_in_place(branch) }
 }
 
 fn holds(folder: io.Folder, file: File) -> Bool {
@@ -224,7 +225,10 @@ fn holds(folder: io.Folder, file: File) -> Bool {
 }
 
 fn Public.put_files(self, files: Tree) -> Publication {
-  put(@folder.subfolder(files_folder), [files.precincts, files.areas], files.root.changed_in)
+  totals = files.added.map(branch => branch.total)
+  var levels: List<[File]> = [files.main.precincts, files.main.areas, totals]
+  for branch in files.added { levels.extend([branch.precincts, branch.areas]) }
+  put(@folder.subfolder(files_folder), levels, files.root().changed_in)
 }
 
 fn Public.put_root(self, root: File) -> Publication {

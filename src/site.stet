@@ -99,7 +99,10 @@ fn Site.has_published(self, current: Root?, election: Ledger) -> Bool {
 
   // A root's name has a hash of its whole tree, so no file has to be read.
   if shown.number == election.root {
-    if tree.render(election).root.name != shown.name { fail mismatch(shown, "it has another tree") }
+    if tree.render(election).root().name != shown.name {
+      fail mismatch(shown, "it has another tree")
+    }
+
     return true
   }
 
@@ -111,7 +114,7 @@ fn Site.has_published(self, current: Root?, election: Ledger) -> Bool {
 // Whether the ledger has been rendered, and gave the root with this name.
 spec fn gives_root(election: Ledger, root: Root) -> Bool {
   election.root == root.number and any tree.render(rendered) returned files {
-    rendered == election and files.root.name == root.name
+    rendered == election and files.root().name == root.name
   }
 }
 
@@ -226,7 +229,7 @@ pub fn Site.restore(self) {
   }
 
   restored = found.restore(backup, shown.number)
-  if restored is not some(election) or tree.render(election).root.name != shown.name {
+  if restored is not some(election) or tree.render(election).root().name != shown.name {
     fail mismatch(shown, "it's another election's")
   }
 

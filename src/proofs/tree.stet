@@ -23,7 +23,7 @@ proof fn same_members(
 }
 
 proof fn sums_agree(page: Page, files: [File], precincts: [Precinct], candidates: [Text]) {
-  require show_precincts(files, precincts, candidates), summarizes(page, precincts, candidates)
+  require show_precincts(files, precincts, candidates), has_figures_of(page, precincts, candidates)
   claim adds_up(page, files)
 
   prove every at, candidate in candidates {
@@ -81,6 +81,7 @@ proof fn same_page(a: Page, b: Page, was: [Precinct], now: [Precinct], candidate
     all_look_the_same(was, now)
   require a.kind == b.kind, a.id == b.id, a.parts == b.parts
   require a.county == b.county, a.district == b.district, a.revision == b.revision
+  require a.contest == b.contest, a.covers == b.covers, a.contests == b.contests
   claim identical(a, b)
 
   maps_go_by_entries()
@@ -96,6 +97,7 @@ proof fn same_page(a: Page, b: Page, was: [Precinct], now: [Precinct], candidate
 proof fn same_precinct_file(a: File, b: File, was: Precinct, now: Precinct, candidates: [Text]) {
   require shows_precinct(a.page, was, candidates), shows_precinct(b.page, now, candidates)
   require looks_the_same(was, now)
+  require is_labeled(a.page, b.page.contest), is_labeled(b.page, a.page.contest)
   claim is_same_file(a, b)
 
   same_page(a.page, b.page, [was], [now], candidates)
@@ -121,10 +123,11 @@ proof fn same_links(
   was: [Precinct],
   now: [Precinct],
   candidates: [Text],
+  label: Text?,
 ) {
   require are_links_to(a, earlier), show_precincts(earlier, was, candidates)
   require are_links_to(b, later), show_precincts(later, now, candidates)
-  require all_look_the_same(was, now)
+  require all_look_the_same(was, now), are_labeled(earlier, label), are_labeled(later, label)
   claim a == b
 
   prove every at in 0..a.size { a[at] == b[at] } by {
@@ -132,9 +135,9 @@ proof fn same_links(
   }
 }
 
-proof fn same_area_file(was: Ledger, before: Tree, now: Ledger, after: Tree, area: AreaName) {
-  require shows(before, was), shows(after, now), was.main().candidates == now.main().candidates
-  require is_untouched(area, was.main().precincts, now.main().precincts)
+proof fn same_area_file(was: Contest, before: Branch, now: Contest, after: Branch, area: AreaName) {
+  require shows_contest(before, was), shows_contest(after, now), was.candidates == now.candidates
+  require was.name == now.name, is_untouched(area, was.precincts, now.precincts)
   claim every earlier in before.areas {
     every later in after.areas {
       if is_named(earlier.page, area) and is_named(later.page, area) {
@@ -142,16 +145,16 @@ proof fn same_area_file(was: Ledger, before: Tree, now: Ledger, after: Tree, are
       }
     }
   } by {
-    candidates = was.main().candidates
-    members_were = was.main().precincts.filter(precinct => is_in(precinct, area))
-    members = now.main().precincts.filter(precinct => is_in(precinct, area))
-    same_precincts(area, was.main().precincts, now.main().precincts)
+    candidates = was.candidates
+    members_were = was.precincts.filter(precinct => is_in(precinct, area))
+    members = now.precincts.filter(precinct => is_in(precinct, area))
+    same_precincts(area, was.precincts, now.precincts)
 
     // Each of the two files links to the files of those members.
-    same_members(before.precincts, was.main().precincts, candidates, earlier.page, area)
+    same_members(before.precincts, was.precincts, candidates, earlier.page, area)
 
     // The same, later.
-    same_members(after.precincts, now.main().precincts, candidates, later.page, area)
+    same_members(after.precincts, now.precincts, candidates, later.page, area)
     same_links(
       earlier.page.parts,
       later.page.parts,
@@ -160,6 +163,7 @@ proof fn same_area_file(was: Ledger, before: Tree, now: Ledger, after: Tree, are
       members_were,
       members,
       candidates,
+      was.label(),
     )
     same_page(earlier.page, later.page, members_were, members, candidates)
   }
