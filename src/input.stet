@@ -1,6 +1,8 @@
-// Reads the two kinds of CSV file: the list of precincts, and reports.
+// Reads the CSV files: the list of precincts, lists of contests, and reports.
 import csv
 import unicode
+import ./areas { AreaName }
+import ./contests { Listing }
 import ./ledger { Delivery, Ledger }
 import ./precincts { Count, Precinct, Report, Voters }
 import ./problem { Problem }
@@ -12,6 +14,8 @@ pub fn Invalid.in_file(self, name: Str) -> Problem { Problem { message: "{name}:
 
 // A report has these columns, and one for each candidate.
 const report_columns: List<Text> = ["precinct", "revision"]
+
+const listing_columns: List<Text> = ["contest", "covers", "candidate"]
 
 // No spreadsheet is wider. Without a limit, a line of commas takes 45 times its size in memory.
 const max_extra_columns = 16_384
@@ -53,6 +57,10 @@ fn open_table(contents: [u8], columns: [Text]) -> csv.Reader {
   }
 
   rows
+}
+
+fn unknown_column(rows: csv.Reader, columns: [Text]) -> Text? {
+  rows.names.first_where(name => not columns.has(name))
 }
 
 fn next_row(edit rows: csv.Reader) -> Bool {
@@ -102,6 +110,48 @@ pub fn parse_precincts(contents: [u8]) -> List<Precinct> {
   precincts
 }
 
+fn covers_in(row: csv.Reader) -> AreaName {
+  match name_in(row, "covers").cut(' ') {
+    ("all", none) => areas.total()
+    ("county", some(id)) => AreaName { division: :county, id }
+    ("district", some(id)) => AreaName { division: :district, id }
+    else => fail invalid_row(row, "covers must be all, county ID or district ID")
+  }
+}
+
+pub fn parse_contests(contents: [u8]) -> List<Listing> {
+  claim if succeeds {
+    every listing in result { listing.candidates.all_distinct(name => name) }
+  }
+
+  var rows = open_table(contents, listing_columns)
+
+  // A contest can't be taken back, so nothing that's said of it is skipped.
+  if unknown_column(rows, listing_columns) is some(unknown) {
+    fail Invalid { message: "column '{unknown}' isn't contest, covers or candidate" }
+  }
+
+  var by_name = Map<Text, Listing>()
+  while next_row(edit rows) {
+    (name, covers) = (name_in(rows, "contest"), covers_in(rows))
+    edit listing = by_name.get_or_insert(name, Listing { name, covers, candidates: [] })
+    if listing.covers != covers {
+      fail invalid_row(rows, "{name} covers {listing.covers.as_covers()} on an earlier line")
+    }
+
+    listing.candidates.push(name_in(rows, "candidate"))
+  }
+
+  listings = by_name.values()
+  for listing in listings {
+    if candidates_problem(listing.candidates) is some(problem) {
+      fail Invalid { message: "in {listing.name}, {problem}" }
+    }
+  }
+
+  listings
+}
+
 // Reads the reports of one election.
 pub type ReportParser { candidates: List<Text>, positions: Map<Text, Size> }
 
@@ -116,7 +166,7 @@ pub fn ReportParser.parse(self, contents: [u8]) -> List<Delivery> {
   var rows = open_table(contents, columns)
 
   // To skip such a column would be to drop somebody's votes.
-  if rows.names.first_where(name => not columns.has(name)) is some(unknown) {
+  if unknown_column(rows, columns) is some(unknown) {
     fail Invalid { message: "column '{unknown}' isn't a candidate" }
   }
 

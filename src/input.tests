@@ -41,6 +41,40 @@ test "candidates need names of their own" {
   expect candidates_problem([name]) == "'{name}' can't be a candidate"
 }
 
+const listing_header = "contest,covers,candidate\n"
+
+fn contests_problem(contents: [u8]) -> Text {
+  _ = parse_contests(contents) catch e { return e.message }
+  "none"
+}
+
+test "contests and their candidates go in order of first appearance" {
+  listings = parse_contests(
+    "candidate,contest, covers\nYes,levy,county Doña Ana\nYes,bond,all\nNo, levy ,county Doña Ana\n"
+  )
+
+  expect listings.map(found => "{found.name}, {found.covers.text()}: {found.candidates.join(" ")}")
+    == ["levy, county Doña Ana: Yes No", "bond, total: Yes"]
+  expect parse_contests(listing_header) == []
+}
+
+test "a list of contests with a mistake is refused" {
+  levy = "{listing_header}levy,county Adams,Yes\n"
+  expect contests_problem("contest,candidate\n") == "it has no column covers"
+  expect contests_problem("contest,covers,candidate,party\n").starts_with("column 'party' isn't")
+  expect contests_problem("{levy}levy,county Adams,N").contains("may have been cut off")
+  expect contests_problem("{levy}levy,district Adams,No\n")
+    == "line 3: levy covers county Adams on an earlier line"
+  expect contests_problem("{levy}levy,county Adams,Yes\n") == "in levy, Yes is a candidate twice"
+  expect contests_problem("{levy}bond,all,revision\n") == "in bond, 'revision' can't be a candidate"
+  expect contests_problem("{levy},all,No\n").starts_with("line 3: contest is blank")
+  expect contests_problem("{levy}bond,all,\n").starts_with("line 3: candidate is blank")
+
+  covers = each("total", "All", "all Adams", "county", "precinct a1")
+  expect contests_problem("{levy}bond,{covers},Yes\n")
+    == "line 3: covers must be all, county ID or district ID"
+}
+
 test "a report's votes go by the names of its columns" {
   expect parser().parse("Bo,revision,Ada,precinct\n9,3,4,b1\n")
     == [Delivery { precinct: 1, report: Report { revision: 3, votes: [4, 9] } }]

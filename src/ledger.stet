@@ -128,6 +128,10 @@ pub fn Ledger.new(take candidates: List<Text>, take precincts: List<Precinct>) -
 
 pub fn Ledger.main(self) -> read Contest { @contests[0] }
 
+pub fn Ledger.contest(self, name: Str) -> read Contest? {
+  @contests.first_where(contest => contest.name == name)
+}
+
 fn LeaderChange.new(
   number: Int,
   root: RootNumber,

@@ -46,6 +46,7 @@ claim never uses Clock.now
 // Publishes an election's results as a tree of small files whose totals agree.
 type Command =
   | init(site: cli.File, precincts: cli.File, candidates: Names)  // set up a site
+  | contests(site: cli.File, file: cli.File)  // add contests to the ballot
   | submit(site: cli.File, reports: Files)  // publish files of reports
   | watch(site: cli.File)  // recover, then publish what arrives in SITE/inbox
   | status(site: cli.File)  // show the count, and what needs attention
@@ -91,6 +92,21 @@ fn init(path: Path, list: cli.File, candidates: [Text]) -> Ending {
   :done
 }
 
+fn add_contests(target: Site, list: cli.File) -> Ending {
+  listings = input.parse_contests(io.read(list.path())) catch Invalid(e) {
+    fail e.in_file(list.text())
+  }
+
+  publications = target.change((edit election) => {
+    election.add_contests(listings) catch e {
+      fail Invalid { message: messages.refused(e) }.in_file(list.text())
+    }
+  })
+
+  print_publications(publications)
+  :done
+}
+
 fn status(target: Site) -> Ending {
   (election, is_published) = target.look()
   for line in messages.status(election, is_published) { Console.print(line) }
@@ -112,8 +128,9 @@ fn register(target: Site, id: Str, voters: Voters) -> Ending {
   publications = target.change((edit election) => {
     at = election.main().precincts.find_where(precinct => precinct.id == id)
       else fail Problem { message: "there's no precinct {id}" }
-    election.set_registered(at, voters) catch _ {
-      fail Problem { message: "{id} has more than {voters} votes counted" }
+    election.set_registered(at, voters) catch e {
+      message = messages.about(e.contest, "{id} has more than {voters} votes counted")
+      fail Problem { message }
     }
   })
 
@@ -151,6 +168,7 @@ fn prune(target: Site, keep: RootCount) -> Ending {
 fn run(command: Command) -> Ending {
   match command {
     :init(folder, list, candidates) => init(folder.path(), list, candidates)
+    :contests(folder, list) => add_contests(Site.open_to_edit(folder.path()), list)
     :submit(folder, files) => {
       if intake.submit(Site.open_to_edit(folder.path()), files) { :held_back } else { :done }
     }

@@ -13,11 +13,15 @@ import server/scenarios {
 import ./scenes {
   failure, init_command, read_page, snapshot, votes_below, roots, output_of, precinct_list,
   published_votes, set_up_site, submit_rows, write_reports, back_up_and_correct,
-  carried_on_elsewhere, ledger_of, expect_refusal,
+  carried_on_elsewhere, ledger_of, expect_refusal, put_on_ballot, ballot_below, house_rows,
+  levy_rows, published_totals, write_contests,
 }
 
 fn with_no_site(scene: fn()) {
-  scenarios.run(main, autostart: false, files: [("precincts.csv", precinct_list)], scene)
+  scenarios.run(main, autostart: false, files: [("precincts.csv", precinct_list)], () => {
+    write_contests(["bond,all,Yes"])
+    scene()
+  })
 }
 
 fn with_site(scene: fn()) {
@@ -683,6 +687,7 @@ const short_commands: List<Text> = [
   "submit site next.csv",
   "ack site 1",
   "register site b2 150",
+  "contests site contests.csv",
   "prune site --keep 1",
   init_command,
 ]
@@ -1056,6 +1061,85 @@ test "a restore and another command at once act as if one came first" with scena
     write_reports("next.csv", ["a2,1,0,6"])
     other = each("submit site next.csv", "prune site --keep 1", restore_command)
     check_concurrent(restore_command, other, reads: ["status site"])
+  })
+}
+
+// The site is at root 2, with house in a1 and b1, and levy in a1 and a2.
+fn with_ballot(scene: fn()) {
+  with_site(() => {
+    _ = put_on_ballot("site", house_rows + levy_rows)
+    scene()
+  })
+}
+
+test "contests are added in one root, and those that are there are skipped" with scenarios {
+  with_site(() => {
+    _ = submit_rows(["a1,1,0,0"])
+    expect put_on_ballot("site", house_rows)
+      == "published root 3: 6 written, 0 salvaged, 8 reused\n"
+    expect put_on_ballot("site", house_rows) == "" and put_on_ballot("site", []) == ""
+    expect put_on_ballot("site", levy_rows + house_rows + ["bond,all,Yes"])
+      == "published root 4: 15 written, 0 salvaged, 14 reused\n"
+    expect published_totals() == ["main [0, 0]", "house [0, 0]", "levy [0, 0]", "bond [0]"]
+    expect output_of("status site").lines() == [
+      "root 4 is published",
+      "1 of 4 precincts: Ada 0, Bo 0",
+      "[house] 0 of 2 precincts: Cy 0, Di 0",
+      "[levy] 0 of 2 precincts: Yes 0, No 0",
+      "[bond] 0 of 4 precincts: Yes 0",
+    ]
+  })
+}
+
+test "one bad contest refuses the whole file" with scenarios {
+  with_ballot(() => {
+    (row, reason) = each(
+      ("bond,county North,Yes", "there's no county North"),
+      ("main,all,Ada", "a contest can't be named main"),
+      ("house,district North,Cy", "house is already there, with other candidates"),
+      ("bond,everywhere,Yes", "line 3: covers must be"),
+    )
+
+    write_contests(["senate,all,Ed", row])
+    expect_refusal("contests site contests.csv", "contests.csv: {reason}")
+  })
+}
+
+test "whatever fails, readers see all of the new contests or none" with scenarios {
+  with_site(() => {
+    write_contests(["bond,county Adams,Yes", "levy,county Brown,No"])
+    ended = simulate(() => run_command("contests site contests.csv"))
+    expect published_totals().size == 3 or (published_totals().size == 1 and ended.exit_code != 0)
+    _ = output_of("contests site contests.csv")
+    power_loss()
+    expect published_totals() == ["main [0, 0]", "bond [0]", "levy [0]"] and roots().size == 2
+  })
+}
+
+test "a new contest and a correction of the voters at once agree on the voters" with scenarios {
+  with_site(() => {
+    write_contests(house_rows)
+    commands = ["contests site contests.csv", "register site a1 150"]
+    _ = simulate(only: [], () => tasks.map_index(2, at => output_of(commands[at])))
+    for root in roots() { _ = ballot_below(root) }
+    expect read_page(read_page("current.json").contests[0].file).registered == 250
+  })
+}
+
+test "prune spares every contest of a retained root, and removes their older files" with scenarios {
+  with_ballot(() => {
+    for voters in [101, 102] { _ = output_of("register site a1 {voters}") }
+    expect output_of("prune site --keep 2") == "removed 2 roots and 11 files\n"
+    for root in roots() { expect ballot_below(root).size == 5 + 3 + 3 }
+  })
+}
+
+test "prune removes nothing if a retained contest's total or area is damaged" with scenarios {
+  with_ballot(() => {
+    total = read_page("current.json").contests[1].file
+    file = "site/public/{if each(false, true) { read_page(total).parts[0].file } else { total }}"
+    damage(file, :overwritten)
+    expect_refusal("prune site --keep 1", "{file} has been changed")
   })
 }
 

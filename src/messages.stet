@@ -1,8 +1,22 @@
 // The lines that the commands print.
 import ./areas
-import ./ledger { Delivery, LeaderChange, Ledger }
+import ./contests { Contest, main_name }
+import ./ledger { BadListing, Delivery, LeaderChange, Ledger }
 import ./precincts { Outcome, Precinct, Report }
 import ./public { Publication }
+
+// Marks a line with its contest, unless that's `main`.
+pub fn about(contest: Str, line: Str) -> Text {
+  if contest == main_name { line } else { "[{contest}] {line}" }
+}
+
+pub fn refused(problem: BadListing) -> Text {
+  match problem {
+    :named_main => "a contest can't be named {main_name}"
+    :unknown_area(area) => "there's no {area.text()}"
+    :altered(name) => "{name} is already there, with other candidates or another covers"
+  }
+}
 
 pub fn published(publication: Publication) -> Text {
   Publication { root, written, salvaged, reused } = publication
@@ -18,16 +32,17 @@ table explanation(outcome: Outcome) -> Str {
 }
 
 pub fn received(election: Ledger, delivery: Delivery, outcome: Outcome) -> Text {
-  id = election.main().precincts[delivery.precinct].id
-  "{id} revision {delivery.report.revision}: {explanation(outcome)}"
+  contest = election.contests[delivery.contest]
+  id = contest.precincts[delivery.precinct].id
+  about(contest.name, "{id} revision {delivery.report.revision}: {explanation(outcome)}")
 }
 
 fn votes_text(candidates: [Text], votes: [Int]) -> Text {
   List.filled_by(candidates.size, at => "{candidates[at]} {votes[at]}").join(", ")
 }
 
-fn held_line(election: Ledger, precinct: Precinct, report: Report) -> Text {
-  votes = votes_text(election.main().candidates, report.votes.map(count => Int(count)))
+fn held_line(contest: Contest, precinct: Precinct, report: Report) -> Text {
+  votes = votes_text(contest.candidates, report.votes.map(count => Int(count)))
   reason = if not report.fits(precinct.registered) {
     "only {precinct.registered} are registered"
   } else if report.revision == precinct.counted?.revision {
@@ -36,7 +51,7 @@ fn held_line(election: Ledger, precinct: Precinct, report: Report) -> Text {
     "it was held before a restore, and has to be sent again"
   }
 
-  "held: {precinct.id} revision {report.revision} has {votes}, but {reason}"
+  about(contest.name, "held: {precinct.id} revision {report.revision} has {votes}, but {reason}")
 }
 
 fn leaders_text(candidates: [Text], leaders: [Size]) -> Text {
@@ -48,24 +63,28 @@ fn leaders_text(candidates: [Text], leaders: [Size]) -> Text {
 }
 
 pub fn change_line(election: Ledger, change: LeaderChange) -> Text {
-  before = leaders_text(election.main().candidates, change.before)
-  after = leaders_text(election.main().candidates, change.after)
-  "change {change.number}: {change.area.text()}, root {change.root}: {before} -> {after}"
+  contest = election.contest(change.contest) else panic("a contest is never removed")
+  before = leaders_text(contest.candidates, change.before)
+  after = leaders_text(contest.candidates, change.after)
+  line = "change {change.number}: {change.area.text()}, root {change.root}: {before} -> {after}"
+  about(contest.name, line)
+}
+
+fn count_line(contest: Contest) -> Text {
+  precincts = contest.precincts
+  reporting = precincts.count(precinct => precinct.counted is not none)
+  votes = votes_text(contest.candidates, areas.add_up(precincts, contest.candidates.size))
+  about(contest.name, "{reporting} of {precincts.size} precincts: {votes}")
 }
 
 pub fn status(election: Ledger, is_published: Bool) -> List<Text> {
-  precincts = election.main().precincts
-  reporting = precincts.count(precinct => precinct.counted is not none)
-  votes =
-    votes_text(election.main().candidates, areas.add_up(precincts, election.main().candidates.size))
   stage = if is_published { "is published" } else { "is saved, but isn't published yet" }
-  var lines: List<Text> = [
-    "root {election.root} {stage}",
-    "{reporting} of {precincts.size} precincts: {votes}",
-  ]
-
-  for precinct in precincts {
-    for report in precinct.held { lines.push(held_line(election, precinct, report)) }
+  var lines: List<Text> = ["root {election.root} {stage}"]
+  for contest in election.contests { lines.push(count_line(contest)) }
+  for contest in election.contests {
+    for precinct in contest.precincts {
+      for report in precinct.held { lines.push(held_line(contest, precinct, report)) }
+    }
   }
 
   lines + election.unacknowledged.map(change => change_line(election, change))

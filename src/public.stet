@@ -348,20 +348,52 @@ spec fn has_links_of(path: Str, files: Set<Text>) -> Bool {
   }
 }
 
+// Whether the total at this path was read, and the set has its areas and their precincts.
+spec fn has_branch_of(path: Str, files: Set<Text>) -> Bool {
+  any Public.read_page(_, from) returned total {
+    from == path
+      and every area in total.parts { files.has(area.file) and has_links_of(area.file, files) }
+  }
+}
+
+// Returns the paths of the added contests' totals.
+fn Public.totals_below(self, roots: [Root]) -> Set<Text> {
+  claim if succeeds {
+    every root in roots {
+      any Public.read_page(_, from) returned page {
+        from == root.path() and every link in page.contests else [] { result.has(link.file) }
+      }
+    }
+  }
+
+  var totals = Set<Text>()
+  for root in roots {
+    for link in @read_page(root.path()).contests else [] { totals.add(link.file) }
+  }
+
+  totals
+}
+
 fn Public.reachable_files(self, roots: [Root]) -> Set<Text> {
   // It finds each root's areas, and each of those areas' precincts.
   claim if succeeds {
+    every root in roots { has_branch_of(root.path(), result) }
+  }
+
+  // It finds each added contest's total, and the same below that.
+  claim if succeeds {
     every root in roots {
-      any Public.read_page(_, from) returned total {
-        from == root.path() and every area in total.parts {
-          result.has(area.file) and has_links_of(area.file, result)
+      any Public.read_page(_, from) returned page {
+        from == root.path() and every link in page.contests else [] {
+          result.has(link.file) and has_branch_of(link.file, result)
         }
       }
     }
   }
 
-  areas = @linked_from(Set.of(roots.map(root => root.path())))
-  areas.union(@linked_from(areas))
+  totals = @totals_below(roots)
+  areas = @linked_from(totals.union(Set.of(roots.map(root => root.path()))))
+  totals.union(areas).union(@linked_from(areas))
 }
 
 // It syncs even if there are none, since an earlier prune may have been killed before its sync.

@@ -41,6 +41,18 @@ pub fn submit_rows(rows: [Text]) -> CommandResult {
   run_command("submit site reports.csv")
 }
 
+pub const house_rows: List<Text> = ["house,district North,Cy", "house,district North,Di"]
+pub const levy_rows: List<Text> = ["levy,county Adams,Yes", "levy,county Adams,No"]
+
+pub fn write_contests(rows: [Text]) {
+  write_file("contests.csv", "contest,covers,candidate\n" + rows.map(row => "{row}\n").join(""))
+}
+
+pub fn put_on_ballot(site: Str, rows: [Text]) -> Text {
+  write_contests(rows)
+  output_of("contests {site} contests.csv")
+}
+
 pub fn ledger_of(site: Str) -> List<u8> {
   read_file_bytes("{site}/ledger") else panic("{site} has a ledger")
 }
@@ -89,10 +101,12 @@ pub fn expect_refusal(command: Str, words: Str) {
 // What a reader needs of a file. It's declared again here, so that a change to the format shows.
 pub data ReadPage {
   id: Text,
+  contest: Text?,
   changed_in: Int,
   registered: Int,
   votes: Map<Text, Int>,
   parts: List<ReadLink>,
+  contests: List<ReadLink> = [],
 }
 
 pub data ReadLink { file: Text }
@@ -126,6 +140,44 @@ pub fn votes_below(root: Str) -> Map<Text, List<Int>> {
   }
 
   found
+}
+
+// Walks down every contest of a root, and checks each sum and each precinct's voters. Returns the
+// votes under keys such as "house a1", and "house all" for a total.
+pub fn ballot_below(root: Str) -> Map<Text, List<Int>> {
+  top = read_page(root)
+  var found = Map<Text, List<Int>>(), voters = Map<Text, Int>()
+  for total in [top] + top.contests.map(link => read_page(link.file)) {
+    contest = total.contest else "main"
+    var covered = Map<Text, ReadPage>()
+    for area in total.parts.map(link => read_page(link.file)) {
+      precincts = area.parts.map(link => read_page(link.file))
+      for candidate, votes in area.votes {
+        expect votes == precincts.sum(precinct => precinct.votes[candidate])
+      }
+
+      for precinct in precincts {
+        expect precinct.contest == total.contest and area.contest == total.contest
+        expect covered.get_or_insert(precinct.id, precinct) == precinct
+        expect voters.get_or_insert(precinct.id, precinct.registered) == precinct.registered
+        found["{contest} {precinct.id}"] = precinct.votes.values()
+      }
+    }
+
+    for candidate, votes in total.votes {
+      expect votes == covered.values().sum(precinct => precinct.votes[candidate])
+    }
+
+    found["{contest} all"] = total.votes.values()
+  }
+
+  found
+}
+
+// Returns each published contest's total, as in "house [5, 6]".
+pub fn published_totals() -> List<Text> {
+  ballot_below("current.json")
+    .filter_map((key, votes) => { key.strip_suffix(" all").map(contest => "{contest} {votes}") })
 }
 
 pub fn published_votes(id: Str) -> List<Int> { votes_below("current.json")[id] }
