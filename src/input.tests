@@ -1,3 +1,5 @@
+import ./samples { delivery, in_contest, whole_ballot }
+
 const header = "precinct,county,district,registered\n"
 const roster = "{header}a1,Adams,North,100\nb1,Brown,North,50\n"
 
@@ -115,4 +117,69 @@ test "a very wide row is refused before it's all been taken apart" {
   cells = ",".repeat(20_000)
   start = each("", "precinct,revision,Ada,Bo", "precinct,revision,Ada,Bo\na1,1,2,3")
   expect report_problem("{start}{cells}\n").contains("cells")
+}
+
+const long_header = "precinct,revision,contest,candidate,votes\n"
+
+fn long_problem(rows: Str) -> Text {
+  _ = ReportParser(whole_ballot()).parse(long_header + rows) catch e { return e.message }
+  "none"
+}
+
+test "rows with one precinct, revision and contest are one report, placed at the first" {
+  text = """
+    votes,candidate,contest,revision,precinct
+    2,Di,house,7,b1
+    3,Ada,main,7,b1
+    5,Cy,house,8,b1
+    6,Di,house,8,b1
+    4,Bo,main,7,b1
+    1,Cy,house,07,b1
+
+    """
+
+  expect ReportParser(whole_ballot()).parse(text) == [
+    in_contest(1, delivery(1, 7, 1, 2)),
+    delivery(2, 7, 3, 4),
+    in_contest(1, delivery(1, 8, 5, 6)),
+  ]
+}
+
+test "a long file of reports with a mistake is refused" {
+  cy = "a1,1,house,Cy,5\n"
+  expect long_problem("") == "none"
+  expect long_problem("{cy}a1,2,house,Di,5\n") == "line 2: a1's report for house lacks Di"
+  expect long_problem("{cy}a1,1,house,Di,5\n{cy}") == "line 4: a1's report for house gives Cy twice"
+  expect long_problem("{cy}a1,1,house,Ada,5\n") == "line 3: Ada isn't a candidate in house"
+  expect long_problem("a1,1,senate,Cy,5\n") == "line 2: there's no contest senate"
+  expect long_problem("a2,1,house,Cy,5\n") == "line 2: house doesn't cover a2"
+  expect long_problem("z9,1,house,Cy,5\n") == "line 2: there's no precinct z9"
+  expect long_problem("a1,1,house,Cy,-5\n").starts_with("line 2: votes must be a whole number")
+}
+
+const two_long_reports =
+  long_header + "a1,1,house,Cy,10\na2,3,levy,No,41\na1,1,house,Di,53\na2,3,levy,Yes,18\n"
+
+test "a long file that's cut off never gives a wrong count" {
+  ballot = ReportParser(whole_ballot())
+  part = ballot.parse(two_long_reports.bytes[..each(0..two_long_reports.size)]) catch _ { return }
+  expect part == []
+}
+
+test "a damaged long file is refused, or fits the ledger" (position: u16, byte: u8) {
+  var contents = copy two_long_reports.bytes, election = whole_ballot()
+  contents[Int(position) % contents.size] = byte
+  batch = ReportParser(election).parse(contents) catch _ { return }
+  expect election.receive(batch).size == 2
+}
+
+test "candidates who are named like the long columns can still be reported either way" {
+  odd = ReportParser(Ledger.new(["contest", "candidate", "votes"], parse_precincts(roster)))
+  expected: List<Delivery> = [
+    Delivery { precinct: 0, report: Report { revision: 1, votes: [2, 3, 4] } },
+  ]
+
+  expect odd.parse("{long_header}a1,1,2,3,4\n") == expected
+  expect odd.parse("{long_header}a1,1,main,contest,2\na1,1,main,candidate,3\na1,1,main,votes,4\n")
+    == expected
 }

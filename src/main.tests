@@ -14,7 +14,7 @@ import ./scenes {
   failure, init_command, read_page, snapshot, votes_below, roots, output_of, precinct_list,
   published_votes, set_up_site, submit_rows, write_reports, back_up_and_correct,
   carried_on_elsewhere, ledger_of, expect_refusal, put_on_ballot, ballot_below, house_rows,
-  levy_rows, published_totals, write_contests,
+  levy_rows, published_totals, write_contests, long_rows, submit_long, write_long,
 }
 
 fn with_no_site(scene: fn()) {
@@ -1140,6 +1140,132 @@ test "prune removes nothing if a retained contest's total or area is damaged" wi
     file = "site/public/{if each(false, true) { read_page(total).parts[0].file } else { total }}"
     damage(file, :overwritten)
     expect_refusal("prune site --keep 1", "{file} has been changed")
+  })
+}
+
+test "a ballot is added, reported, corrected and listed, as in its ticket" with scenarios {
+  with_no_site(() => {
+    write_file("precincts.csv", precinct_list.replace("b2,Brown,South,100\n", ""))
+    expect output_of(init_command) == "published root 1: 7 written, 0 salvaged, 0 reused\n"
+    expect put_on_ballot("site", [house_rows[0]] + levy_rows + [house_rows[1]])
+      == "published root 2: 12 written, 0 salvaged, 7 reused\n"
+
+    first = long_rows("a1,1,house", 50, 45)
+      + long_rows("a1,1,main", 40, 30)
+      + long_rows("a1,1,levy", 60, 50)
+    first_changes = """
+      change 1: total, root 3: no votes -> Ada
+      change 2: county Adams, root 3: no votes -> Ada
+      change 3: district North, root 3: no votes -> Ada
+      [house] change 4: total, root 3: no votes -> Cy
+      [house] change 5: county Adams, root 3: no votes -> Cy
+      [house] change 6: district North, root 3: no votes -> Cy
+      """
+
+    expect submit_long("site", first) == CommandResult {
+      exit_code: 3,
+      stdout: """
+          [house] a1 revision 1: counted
+          a1 revision 1: counted
+          [levy] a1 revision 1: held back, with more votes than registered voters
+          {first_changes}
+          published root 3: 7 written, 0 salvaged, 12 reused
+
+          """,
+    }
+
+    expect submit_long("site", long_rows("a2,1,levy", 5, 6) + long_rows("a2,1,house", 7, 8))
+      == failure("long.csv: line 4: house doesn't cover a2")
+    expect run_command("register site a1 90")
+      == failure("[house] a1 has more than 90 votes counted")
+    expect output_of("register site a1 110")
+      == "published root 4: 11 written, 0 salvaged, 8 reused\n"
+
+    mixed: List<Text> = [
+      "a1,2,house,Di,60", "b1,1,house,Cy,90", "a1,2,house,Cy,30", "b1,1,house,Di,20",
+    ]
+
+    write_long("long.csv", mixed + long_rows("a1,0,levy", 1, 2))
+    write_reports("wide.csv", ["a1,1,40,30"])
+    last_changes = """
+      [house] change 10: total, root 5: Cy -> Di
+      [house] change 11: county Adams, root 5: Cy -> Di
+      [house] change 12: district North, root 5: Cy -> Di
+      """
+
+    expect run_command("submit site long.csv wide.csv") == CommandResult {
+      exit_code: 3,
+      stdout: """
+          [house] a1 revision 2: counted
+          [house] b1 revision 1: held back, with more votes than registered voters
+          [levy] a1 revision 0: ignored, since a report that's as new or newer is counted
+          a1 revision 1: already counted
+          {last_changes}
+          published root 5: 4 written, 0 salvaged, 15 reused
+
+          """,
+    }
+
+    expect output_of("status site") == """
+      root 5 is published
+      1 of 3 precincts: Ada 40, Bo 30
+      [house] 1 of 2 precincts: Cy 30, Di 60
+      [levy] 1 of 2 precincts: Yes 60, No 50
+      [house] held: b1 revision 1 has Cy 90, Di 20, but only 100 are registered
+      {first_changes}
+      [levy] change 7: total, root 4: no votes -> Yes
+      [levy] change 8: county Adams, root 4: no votes -> Yes
+      [levy] change 9: district North, root 4: no votes -> Yes
+      {last_changes}
+
+      """
+  })
+}
+
+test "a report's rows have to be in one file" with scenarios {
+  with_ballot(() => {
+    for at, row in long_rows("a1,1,house", 5, 6) { write_long("{at}.csv", [row]) }
+    expect_refusal("submit site 0.csv 1.csv", "0.csv: line 2: a1's report for house lacks Di")
+  })
+}
+
+test "a watcher that's already running takes reports for a new contest" with scenarios {
+  with_site(() => {
+    watcher = start_command("watch site")
+    write_long("site/inbox/early.csv", long_rows("a1,1,house", 5, 6))
+    wait(2s)
+    expect watcher.stderr() == "totals: rejected early.csv: line 2: there's no contest house\n"
+
+    _ = put_on_ballot("site", house_rows)
+    write_long("site/inbox/next.csv", long_rows("a1,1,house", 5, 6) + long_rows("a1,1,main", 1, 2))
+    wait(2s)
+    expect published_totals() == ["main [1, 2]", "house [5, 6]"]
+    expect files_in("done") == ["3/next.csv"]
+  })
+}
+
+test "whatever fails, readers see a precinct's return in every contest or in none" with scenarios {
+  with_ballot(() => {
+    write_long("next.csv", long_rows("a1,1,main", 1, 2) + long_rows("a1,1,levy", 3, 4))
+    ended = simulate(() => run_command("submit site next.csv"))
+    counted: List<Text> = ["main [1, 2]", "house [0, 0]", "levy [3, 4]"]
+    seen = published_totals()
+    expect seen == counted
+      or (seen == ["main [0, 0]", "house [0, 0]", "levy [0, 0]"] and ended.exit_code != 0)
+
+    _ = output_of("submit site next.csv")
+    power_loss()
+    expect published_totals() == counted and roots().size == 3
+  })
+}
+
+test "recover salvages an added contest's finished files, its total among them" with scenarios {
+  with_ballot(() => {
+    io.make_folders("site/public/.next/in the way")  // This stops the run just before the flip.
+    expect submit_long("site", long_rows("a1,1,house", 5, 6)).exit_code == 1
+    io.remove_tree("site/public/.next")
+    expect output_of("recover site")
+      .starts_with("published root 3: 0 written, 4 salvaged, 16 reused")
   })
 }
 

@@ -53,6 +53,27 @@ pub fn put_on_ballot(site: Str, rows: [Text]) -> Text {
   output_of("contests {site} contests.csv")
 }
 
+pub fn write_long(path: Str, rows: [Text]) {
+  header = "precinct,revision,contest,candidate,votes\n"
+  write_file(path, header + rows.map(row => "{row}\n").join(""))
+}
+
+// Returns the two rows of a report for main, house or levy. `start` is as in "a1,1,house".
+pub fn long_rows(start: Str, first: Int, second: Int) -> List<Text> {
+  (one, other) = match start.cut_last(',').1 {
+    some("house") => ("Cy", "Di")
+    some("levy") => ("Yes", "No")
+    else => ("Ada", "Bo")
+  }
+
+  ["{start},{one},{first}", "{start},{other},{second}"]
+}
+
+pub fn submit_long(site: Str, rows: [Text]) -> CommandResult {
+  write_long("long.csv", rows)
+  run_command("submit {site} long.csv")
+}
+
 pub fn ledger_of(site: Str) -> List<u8> {
   read_file_bytes("{site}/ledger") else panic("{site} has a ledger")
 }
