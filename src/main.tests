@@ -1269,6 +1269,90 @@ test "recover salvages an added contest's finished files, its total among them" 
   })
 }
 
+// Puts in a later ledger that has these contests, and has been sent these reports.
+fn put_in_later_ledger(ballot: [Text], reports: [Text]) {
+  _ = output_of("init other precincts.csv Ada Bo")
+  _ = put_on_ballot("other", ballot)
+  _ = submit_long("other", reports)
+  for voters in [101, 102] { _ = output_of("register other b2 {voters}") }
+  write_file("site/ledger", ledger_of("other"))
+}
+
+test "a later ledger may have more contests, and newer reports in them" with scenarios {
+  with_ballot(() => {
+    _ = submit_long("site", long_rows("a1,2,levy", 5, 6))
+    ballot = house_rows + levy_rows
+    at = each(0, 2, 4)
+    put_in_later_ledger(
+      ballot[..at] + ["bond,all,Yes"] + ballot[at..],
+      long_rows("a1,{each(2, 3)},levy", 5, 6),
+    )
+
+    expect output_of("recover site").starts_with("published root 5")
+    expect published_totals().sorted() == ["bond [0]", "house [0, 0]", "levy [5, 6]", "main [0, 0]"]
+  })
+}
+
+test "a later ledger can't lack, alter or reorder a published contest" with scenarios {
+  with_ballot(() => {
+    (ballot, reason) = each(
+      (copy levy_rows, "it has no contest house"),
+      (levy_rows + house_rows, "it has the contests in another order"),
+      (house_rows + levy_rows.reversed(), "in levy, it has other candidates"),
+      (house_rows + levy_rows.map(row => row.replace("Adams", "Brown")), "in levy, it covers"),
+    )
+
+    put_in_later_ledger(ballot, [])
+    write_reports("next.csv", ["b1,1,1,1"])
+    for command in short_commands + ["watch site", restore_command] {
+      expect_refusal(command, "doesn't match root 2, which is published: {reason}")
+    }
+  })
+}
+
+test "a contest that covers the same precincts under another name is altered" with scenarios {
+  with_no_site(() => {
+    write_file("precincts.csv", precinct_list.replace("Brown", "Adams"))
+    _ = output_of(init_command)
+    _ = put_on_ballot("site", ["bond,all,Yes"])
+    put_in_later_ledger(["bond,county Adams,Yes"], [])
+    expect_refusal("recover site", "in bond, it covers another area")
+  })
+}
+
+test "a later ledger can't take back an added contest's report" with scenarios {
+  with_ballot(() => {
+    _ = submit_long("site", long_rows("a1,2,levy", 5, 6))
+    (start, yes) = each(("a1,1,levy", 5), ("a1,2,levy", 4), ("a2,2,levy", 5), ("a1,2,house", 5))
+    put_in_later_ledger(house_rows + levy_rows, long_rows(start, yes, 6))
+    expect_refusal("recover site", "in levy, it would take back revision 2 of a1")
+  })
+}
+
+test "a contest's lost total is no mismatch, and doesn't hide that a ledger lacks it"
+    with scenarios {
+  with_ballot(() => {
+    damage("site/public/{read_page("current.json").contests[0].file}", each(Damage.all))
+    if each(false, true) {
+      put_in_later_ledger(levy_rows, [])
+      expect_refusal("recover site", "it has no contest house")
+    } else {
+      put_in_later_ledger(house_rows + levy_rows, [])
+      _ = output_of("recover site")
+      expect published_totals().size == 3
+    }
+  })
+}
+
+test "recover puts back the files of every contest" with scenarios {
+  with_ballot(() => {
+    status = output_of("status site")
+    for name in io.list_names("site/public/files") { remove_file("site/public/files/{name}") }
+    expect output_of("recover site") == "repaired root 2: 20 written\n" + status
+    expect published_totals().size == 3
+  })
+}
+
 fn files_in(folder: Str) -> List<Text> {
   entries = io.walk("site/{folder}", _ => true) catch e { panic("{e}") }
   entries.filter(entry => entry.stat.kind is not :folder).map(entry => entry.name)

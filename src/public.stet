@@ -6,7 +6,7 @@ import json
 import system
 import ./precincts { RootNumber }
 import ./problem { Problem }
-import ./survey { Survey }
+import ./survey { Survey, has_page }
 import ./tree { Branch, File, Page, Tree, files_folder, roots_folder }
 
 const link_name = "current.json"
@@ -88,7 +88,7 @@ pub fn Public.survey(self, root: Root) -> Survey {
   claim if succeeds {
     has_tried(result, root.path())
       and every Public.read_page(_, _) returned page {
-        is_among(page, result.pages) and every link in page.parts { has_tried(result, link.file) }
+        has_page(result, page) and every link in page.links() { has_tried(result, link.file) }
       }
   }
 
@@ -96,15 +96,15 @@ pub fn Public.survey(self, root: Root) -> Survey {
   while not paths.is_empty() {
     invariant paths.has(root.path()) or has_tried(found, root.path())
     invariant every Public.read_page(_, _) returned page {
-      is_among(page, found.pages)
-        and every link in page.parts { paths.has(link.file) or has_tried(found, link.file) }
+      has_page(found, page)
+        and every link in page.links() { paths.has(link.file) or has_tried(found, link.file) }
     }
 
     var linked = Set<Text>()
     for path in paths {
       invariant _rest.has(root.path()) or has_tried(found, root.path())
       invariant every Public.read_page(_, _) returned page {
-        is_among(page, found.pages) and every link in page.parts {
+        has_page(found, page) and every link in page.links() {
           _rest.has(link.file) or linked.has(link.file) or has_tried(found, link.file)
         }
       }
@@ -115,8 +115,8 @@ pub fn Public.survey(self, root: Root) -> Survey {
         continue
       }
 
-      linked.extend(page.parts.map(link => link.file))
-      found.pages.push(page)
+      linked.extend(page.links().map(link => link.file))
+      found.add(page)
     }
 
     paths = linked
@@ -127,10 +127,6 @@ pub fn Public.survey(self, root: Root) -> Survey {
 
 spec fn has_tried(found: Survey, path: Str) -> Bool {
   found.lost.has(path) or any Public.read_page(_, from) returned _ { from == path }
-}
-
-spec fn is_among(page: Page, pages: [Page]) -> Bool {
-  any other in pages { identical(other, page) }
 }
 
 // Whether a read failed because the file isn't there. A failing disk doesn't say what readers get.

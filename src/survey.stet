@@ -1,12 +1,25 @@
 // What readers can see of a published tree, and how a ledger stands to that.
 import ./areas { Area }
+import ./contests { Contest, main_name }
 import ./ledger { Ledger }
 import ./precincts { Count, Figures, Precinct, Report, RootNumber, Voters }
 import ./tree { Kind, Page, kind_of }
 
-// `pages` are those that a reader can reach from a root. `lost` has the paths of the missing or
-// damaged files that the reader would meet.
-pub data Survey { pages: List<Page> = [], lost: List<Text> = [] }
+// `pages` are those that a reader can reach from a root, by contest. `lost` has the paths of the
+// missing or damaged files that the reader would meet.
+pub data Survey { pages: Map<Text, List<Page>> = Map(), lost: List<Text> = [] }
+
+pub fn Survey.add(edit self, take page: Page) {
+  claim @lost == old @lost and has_page(self, old page)
+  claim every other: Page { not has_page(old self, other) or has_page(self, other) }
+
+  @pages.get_or_insert(page.contest else main_name, []).push(page)
+}
+
+pub spec fn has_page(found: Survey, page: Page) -> Bool {
+  found.pages.get(page.contest else "main") is some(pages)
+    and any other in pages { identical(other, page) }
+}
 
 // Whether each report on these pages is counted, or has been replaced by a higher revision.
 spec fn keeps_reports(precincts: [Precinct], pages: [Page]) -> Bool {
@@ -22,22 +35,56 @@ spec fn keeps_reports(precincts: [Precinct], pages: [Page]) -> Bool {
   }
 }
 
-// Whether the ledger could be published without taking back a report that's on these pages.
+// Whether the contest has these pages' candidates, `covers` and reports.
+spec fn keeps_contest(contest: Contest, pages: [Page]) -> Bool {
+  keeps_reports(contest.precincts, pages) and every page in pages {
+    page.votes.keys() == contest.candidates
+      and (page.covers is none or page.covers == contest.covers.as_covers())
+  }
+}
+
+// Whether the ledger could be published without taking back a contest or a report on these pages.
 pub spec fn takes_nothing_back(election: Ledger, found: Survey) -> Bool {
-  keeps_reports(election.main().precincts, found.pages)
-    and every page in found.pages { page.votes.keys() == election.main().candidates }
+  every name, pages in found.pages {
+    any contest in election.contests { contest.name == name and keeps_contest(contest, pages) }
+  }
 }
 
 // Returns why a later ledger can't follow these pages, or none if it can.
 pub fn Survey.mismatch(self, election: Ledger) -> Text? {
   claim if result is none { takes_nothing_back(election, self) }
 
-  if @pages.any(page => page.votes.keys() != election.main().candidates) {
-    return "it has other candidates"
+  for name, pages in @pages {
+    contest = election.contest(name) else return "it has no contest {name}"
+    if contest_mismatch(pages, contest) is some(reason) {
+      return if name == main_name { reason } else { "in {name}, {reason}" }
+    }
   }
 
-  area_mismatch(@pages, election.main().areas())
-    else precinct_mismatch(@pages, election.main().precincts)
+  // The root's own list also names the contests whose totals are lost.
+  root = @pages.get(main_name)?.first() else return none
+  shown = (root.contests else []).map(link => link.id)
+  names = election.contests.map(contest => contest.name)
+  if shown.first_where(name => not names.has(name)) is some(name) {
+    return "it has no contest {name}"
+  }
+
+  if names.filter(name => shown.has(name)) != shown {
+    return "it has the contests in another order"
+  }
+
+  none
+}
+
+fn contest_mismatch(pages: [Page], contest: Contest) -> Text? {
+  claim if result is none { keeps_contest(contest, pages) }
+
+  if pages.any(page => page.votes.keys() != contest.candidates) { return "it has other candidates" }
+  if pages.any(page => page.covers is some(covers) and covers != contest.covers.as_covers()) {
+    return "it covers another area"
+  }
+
+  area_mismatch(pages, contest.areas()) else precinct_mismatch(pages, contest.precincts)
 }
 
 // Returns the backup with these pages' figures, or none unless each of its precincts has a page.
@@ -45,7 +92,7 @@ pub fn Survey.restore(self, backup: Ledger, root: RootNumber) -> Ledger? {
   require root > backup.root
 
   var by_id = Map<Str, Figures>()
-  for page in @pages {
+  for page in try @pages.get(main_name) {
     if page.votes.keys() != backup.main().candidates { return none }
     if page.kind is :precinct { by_id[page.id] = try figures_in(page) }
   }
@@ -71,7 +118,10 @@ fn area_mismatch(pages: [Page], all_areas: [Area]) -> Text? {
 
   for page in pages {
     if page.kind is :precinct { continue }
-    at = positions.get((page.kind, page.id)) else return "it has no {page.kind.name} {page.id}"
+
+    // An added contest's total has the contest's name for its id.
+    id = if page.kind is :total { areas.total().id } else { page.id }
+    at = positions.get((page.kind, id)) else return "it has no {page.kind.name} {page.id}"
     area = all_areas[at]
     parts = if page.kind is :total {
       all_areas[1..].map(part => (kind_of(part.name.division), part.name.id))

@@ -41,6 +41,9 @@ pub data Page {
 
 pub Page is Json
 
+// Returns the links that a reader can follow from this page.
+pub fn Page.links(self) -> List<Link> { @parts + (@contests else []) }
+
 pub type File {
   pub readonly name: Text,
   pub readonly contents: Text,
