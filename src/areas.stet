@@ -21,6 +21,15 @@ pub fn AreaName.as_covers(self) -> Text {
   if @division is :total { total_id } else { @text() }
 }
 
+pub fn AreaName.from_covers(covers: Str) -> AreaName? {
+  match covers.cut(' ') {
+    ("all", none) => total()
+    ("county", some(id)) => AreaName { division: :county, id }
+    ("district", some(id)) => AreaName { division: :district, id }
+    else => none
+  }
+}
+
 fn area_id(precinct: Precinct, division: Division) -> Text {
   match division {
     :total => total_id

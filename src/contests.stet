@@ -1,8 +1,8 @@
 // One contest: its candidates, and its own count of each precinct that it covers.
 import ./areas { Area, AreaName, is_in, leaders_in }
 import ./precincts {
-  Precinct, RootNumber, Voters, has_caught_up, has_same_figures, is_blank_copy, is_dated,
-  is_same_place,
+  Figures, Precinct, RootNumber, Voters, has_caught_up, has_figures, has_same_figures,
+  is_blank_copy, is_dated, is_same_place,
 }
 
 // The contest that `init` makes.
@@ -100,6 +100,31 @@ pub spec fn agree_on_voters(contests: [Contest]) -> Bool {
       }
     }
   }
+}
+
+// Returns a backup's contest with the figures that have been published since.
+pub fn Contest.restored(self, shown: [Figures]) -> Contest {
+  require shown.size == @precincts.size
+  claim is_same_contest(self, result) and keeps_held(self, result)
+  claim every at, precinct in result.precincts { has_figures(precinct, shown[at]) }
+
+  precincts = List.filled_by(shown.size, at => @precincts[at].restored(shown[at]))
+  Contest { ..self, precincts }
+}
+
+pub fn have_same_voters(contests: [Contest]) -> Bool {
+  claim if result { agree_on_voters(contests) }
+
+  var voters = Map<Str, Voters>()
+  for contest in contests {
+    for precinct in contest.precincts {
+      if voters.get_or_insert(precinct.id, precinct.registered) != precinct.registered {
+        return false
+      }
+    }
+  }
+
+  true
 }
 
 // Whether the two differ in nothing but their precincts' reports and voters.

@@ -123,15 +123,6 @@ pub fn parse_precincts(contents: [u8]) -> List<Precinct> {
   precincts
 }
 
-fn covers_in(row: csv.Reader) -> AreaName {
-  match name_in(row, "covers").cut(' ') {
-    ("all", none) => areas.total()
-    ("county", some(id)) => AreaName { division: :county, id }
-    ("district", some(id)) => AreaName { division: :district, id }
-    else => fail invalid_row(row, "covers must be all, county ID or district ID")
-  }
-}
-
 pub fn parse_contests(contents: [u8]) -> List<Listing> {
   claim if succeeds {
     every listing in result { listing.candidates.all_distinct(name => name) }
@@ -146,7 +137,9 @@ pub fn parse_contests(contents: [u8]) -> List<Listing> {
 
   var by_name = Map<Text, Listing>()
   while next_row(edit rows) {
-    (name, covers) = (name_in(rows, "contest"), covers_in(rows))
+    name = name_in(rows, "contest")
+    covers = AreaName.from_covers(name_in(rows, "covers"))
+      else fail invalid_row(rows, "covers must be all, county ID or district ID")
     edit listing = by_name.get_or_insert(name, Listing { name, covers, candidates: [] })
     if listing.covers != covers {
       fail invalid_row(rows, "{name} covers {listing.covers.as_covers()} on an earlier line")

@@ -5,9 +5,7 @@ import ./contests {
   Contest, Listing, Race, agree_on_voters, dates_news, is_corrected, is_outvoted, has_no_news,
   is_new, is_same_contest, keeps_held, leaders_by_race, leaders_of, main_name, never_goes_back,
 }
-import ./precincts {
-  Count, Figures, Outcome, Precinct, Report, RootNumber, Voters, has_caught_up, has_figures,
-}
+import ./precincts { Count, Outcome, Precinct, Report, RootNumber, Voters, has_caught_up }
 
 // A report, with the positions of its contest in the ledger and of its precinct in that contest.
 pub data Delivery { contest: Size = 0, precinct: Size, report: Report }
@@ -182,11 +180,17 @@ pub spec fn can_follow(was: Ledger, now: Ledger) -> Bool {
     and lists_every_change(was, now)
 }
 
+// Whether the ballot has each of the backup's contests, with its held reports.
+spec fn carries_on(backup: Ledger, ballot: [Contest]) -> Bool {
+  every was in backup.contests {
+    any contest in ballot { is_same_contest(was, contest) and keeps_held(was, contest) }
+  }
+}
+
 // Whether `now` keeps all of a backup that readers can't see, and lists how the leaders differ.
 pub spec fn restores(backup: Ledger, now: Ledger) -> Bool {
-  (every was in backup.contests {
-    any contest in now.contests { is_same_contest(was, contest) and keeps_held(was, contest) }
-  })
+  carries_on(backup, now.contests)
+    and agree_on_voters(now.contests)
     and now.changes_raised >= backup.changes_raised
     and (every change in backup.unacknowledged { now.unacknowledged.has(change) })
     and lists_every_change(backup, now)
@@ -350,39 +354,40 @@ fn Ledger.start_root(edit self, leaders_before: Map<Race, List<Size>>) {
   }
 }
 
-// Returns a backup, carried on to a later root that shows these figures for its precincts.
-pub fn Ledger.restored(self, root: RootNumber, shown: [Figures]) -> Ledger {
-  require root > @root and shown.size == @main().precincts.size
-  claim result.root == root and restores(self, result)
-  claim every at, precinct in result.main().precincts { has_figures(precinct, shown[at]) }
+// Returns a backup, carried on to a later root that shows these contests.
+pub fn Ledger.restored(self, root: RootNumber, take ballot: List<Contest>) -> Ledger {
+  require root > @root
+  proved require ballot.size > 0 and ballot[0].name == main_name
+  proved require ballot.all_distinct(contest => contest.name)
+  proved require carries_on(self, ballot) and agree_on_voters(ballot)
+  claim result.root == root and result.contests == old ballot and restores(self, result)
 
-  precincts = List.filled_by(shown.size, at => @main().precincts[at].restored(shown[at]))
-  ballot: List<Contest> = [Contest { ..@main(), precincts }]
-  leaders_before = leaders_by_race(@contests)
-  (skipped, reserved) = restored_numbers(leaders_before.size, @root, root)
+  (leaders_before, leaders_after) = (leaders_by_race(@contests), leaders_by_race(ballot))
+  (skipped, reserved) = restored_numbers(leaders_after.size, @root, root)
   var number = max(@changes_raised, skipped), unacknowledged = copy @unacknowledged
-  leaders_after = leaders_by_race(ballot)
   for race, after in leaders_after {
     invariant every change in unacknowledged {
       @unacknowledged.has(change)
         or (change.root == root
-          and leaders_before.get(change.race()) == change.before
+          and (leaders_before.get(change.race()) else []) == change.before
           and leaders_after.get(change.race()) == change.after
           and change.before != change.after)
     }
 
     invariant every done, found in leaders_after {
-      _rest.has(done) or leaders_before.get(done) == found or any change in unacknowledged {
-        change.race() == done
-          and change.number > @changes_raised
-          and change.root == root
-          and leaders_before.get(done) == change.before
-          and change.after == found
-      }
+      _rest.has(done)
+        or (leaders_before.get(done) else []) == found
+        or any change in unacknowledged {
+          change.race() == done
+            and change.number > @changes_raised
+            and change.root == root
+            and (leaders_before.get(done) else []) == change.before
+            and change.after == found
+        }
     }
 
-    number += 1  // Even with no change, so that two backups of one root agree on an area's number.
-    before = leaders_before[race]
+    number += 1  // Even with no change, so that two backups of one root agree on a race's number.
+    before = leaders_before.get(race) else []  // A contest that's been added since had no votes.
     if before != after {
       unacknowledged.push(LeaderChange(number, root, race, before, after))
     }
@@ -392,18 +397,19 @@ pub fn Ledger.restored(self, root: RootNumber, shown: [Figures]) -> Ledger {
 }
 
 // Nothing records which numbers the lost ledger gave out, and it may have been restored itself. So
-// no ledger at root R goes above R * R numbers for each area. A restore at R takes a block near the
-// top of that, and each root that a backup may be from has its own. Returns the number before the
-// block, and the top.
-fn restored_numbers(area_count: Size, backup: RootNumber, root: RootNumber) -> (Int, Int) {
+// no ledger at root R goes above R * R numbers for each race. That limit never falls, as no contest
+// is removed, and a root that adds races lists no change. A restore at R takes a block near the top
+// of it, and each root that a backup may be from has its own. Returns the number before the block,
+// and the top.
+fn restored_numbers(race_count: Size, backup: RootNumber, root: RootNumber) -> (Int, Int) {
   require backup < root
 
   // The lost ledger may have been two roots past that limit for R - 1, with one left unpublished.
-  claim result.0 >= area_count * (root - 1) * (root - 1) + 2 * area_count
-  claim result.0 + area_count <= result.1 == area_count * root * root
+  claim result.0 >= race_count * (root - 1) * (root - 1) + 2 * race_count
+  claim result.0 + race_count <= result.1 == race_count * root * root
 
-  top = area_count * root * root
-  (top - area_count * backup, top)
+  top = race_count * root * root
+  (top - race_count * backup, top)
 }
 
 // A change may be acknowledged twice, but not before it has happened.

@@ -1,3 +1,4 @@
+import ./precincts { Figures }
 import ./samples { delivery, house, in_contest, levy, small_ledger, whole_ballot }
 
 test "a batch makes one new root, and only if something in it is counted" {
@@ -86,11 +87,16 @@ test "the list of changes matches a plain model" (steps: List<Step>) {
 
 // Carries a backup on to what this ledger's root shows.
 fn Ledger.restore_from(self, backup: Ledger) -> Ledger {
-  backup.restored(@root, @main().precincts.map(precinct => Figures {
-    registered: precinct.registered,
-    counted: precinct.counted,
-    changed_in: precinct.changed_in,
-  }))
+  ballot = @contests.map(contest => {
+    start = backup.contest(contest.name) else contest
+    start.restored(contest.precincts.map(precinct => Figures {
+      registered: precinct.registered,
+      counted: precinct.counted,
+      changed_in: precinct.changed_in,
+    }))
+  })
+
+  backup.restored(@root, ballot)
 }
 
 test "a backup's held reports stay held, unless one as new or newer has been counted since" {
@@ -116,7 +122,15 @@ test "a backup's held reports stay held, unless one as new or newer has been cou
 }
 
 // A root that's `unpublished` is saved, and its changes are shown, just before the ledger is lost.
-type Event = report(Position, Few, Few) | restore(roots_back: Few, unpublished: (Position, Few)?)
+type Event =
+  | report(Position, Few, Few)
+  | add_contest
+  | restore(roots_back: Few, unpublished: (Position, Few)?)
+
+// Returns the same report for each contest, so that a root can list as many changes as possible.
+fn Ledger.everywhere(self, sent: Delivery) -> List<Delivery> {
+  List.filled_by(@contests.size, contest => in_contest(contest, sent))
+}
 
 test "however often a site is restored, and from whichever backup, no number is given twice" (
   events: List<Event>,
@@ -127,18 +141,20 @@ test "however often a site is restored, and from whichever backup, no number is 
     match event {
       :report(precinct, ada, bo) => {
         listed = ledger.unacknowledged.size
-        _ = ledger.receive([delivery(precinct, revision, ada, bo)])
+        _ = ledger.receive(ledger.everywhere(delivery(precinct, revision, ada, bo)))
         for change in ledger.unacknowledged[listed..] {
           expect not given.has(change.number) or forgotten.swap_remove(change.number)
           given[change.number] = change
         }
       }
+      :add_contest =>
+        ledger.add_contests([Listing { ..ledger.main().listing(), name: "{revision}" }])
       :restore(roots_back, unpublished) => {
         older = backups.filter(backup => backup.root < ledger.root)
         backup = older.get(older.size - 1 - roots_back) else continue
         var lost = copy ledger
         if unpublished is some((precinct, bo)) {
-          _ = lost.receive([delivery(precinct, revision, 0, bo * 20)])
+          _ = lost.receive(lost.everywhere(delivery(precinct, revision, 0, bo * 20)))
         }
 
         for change in lost.unacknowledged[ledger.unacknowledged.size..] {

@@ -1353,6 +1353,76 @@ test "recover puts back the files of every contest" with scenarios {
   })
 }
 
+test "a restore takes the contests that were added since, and lists their leaders" with scenarios {
+  with_site(() => {
+    _ = put_on_ballot("site", house_rows)
+    _ = submit_long("site", long_rows("a1,1,house", 0, 0) + long_rows("b1,1,house", 200, 0))
+    backup = ledger_of("site")
+    _ = put_on_ballot("site", levy_rows)
+    _ = output_of("register site a1 120")
+    _ = submit_long("site", long_rows("a1,2,house", 0, 9) + long_rows("a1,1,levy", 110, 0))
+    write_file("site/ledger", backup)
+
+    before = snapshot("site/public")
+    expect output_of(restore_command).lines() == [
+      "root 6 is published",
+      "0 of 4 precincts: Ada 0, Bo 0",
+      "[house] 1 of 2 precincts: Cy 0, Di 9",
+      "[levy] 1 of 2 precincts: Yes 110, No 0",
+      "[house] held: b1 revision 1 has Cy 200, Di 0, but only 100 are registered",
+      "[house] change 435: total, root 6: no votes -> Di",
+      "[house] change 436: county Adams, root 6: no votes -> Di",
+      "[house] change 438: district North, root 6: no votes -> Di",
+      "[levy] change 439: total, root 6: no votes -> Yes",
+      "[levy] change 440: county Adams, root 6: no votes -> Yes",
+      "[levy] change 441: district North, root 6: no votes -> Yes",
+    ]
+
+    expect snapshot("site/public") == before
+    expect run_command("register site a1 100").stderr.contains("[levy] a1 has more")
+    expect submit_long("site", long_rows("a2,1,levy", 1, 2)).stdout.lines()[1..] == [
+      "[levy] change 469: district South, root 7: no votes -> No",
+      "published root 7: 4 written, 0 salvaged, 16 reused",
+    ]
+  })
+}
+
+test "a backup's changes stay with their contest, though another now comes before it"
+    with scenarios {
+  with_site(() => {
+    _ = put_on_ballot("site", levy_rows)
+    _ = submit_long("site", long_rows("a1,1,levy", 5, 6))
+    (backup, listed) = (ledger_of("site"), output_of("status site").lines()[3..].join("\n"))
+    put_in_later_ledger(house_rows + levy_rows, long_rows("a1,1,levy", 5, 6))
+    _ = output_of("recover site")
+    write_file("site/ledger", backup)
+    expect output_of(restore_command).lines()[4..].join("\n") == listed
+  })
+}
+
+test "a restore refuses a backup with a contest that's not published so" with scenarios {
+  with_ballot(() => {
+    for voters in 101..=104 { _ = output_of("register site b2 {voters}") }
+    rows: List<Text> = ["bond,all,Yes", "levy,county Adams,Yes"]
+    ballot =
+      each(copy rows[..1], copy rows[1..], house_rows.map(row => row.replace("North", "South")))
+    put_in_later_ledger(ballot, [])
+    expect_refusal(restore_command, "it's another election's")
+  })
+}
+
+test "a restore refuses a tree that has lost a file of an added contest" with scenarios {
+  with_site(() => {
+    backup = ledger_of("site")
+    _ = put_on_ballot("site", levy_rows)
+    write_file("site/ledger", backup)
+    var file = copy read_page("current.json").contests[0].file
+    for _ in 0..each(0..3) { file = read_page(file).parts[0].file }
+    damage("site/public/{file}", :removed)
+    expect_refusal(restore_command, "{file} is missing or damaged")
+  })
+}
+
 fn files_in(folder: Str) -> List<Text> {
   entries = io.walk("site/{folder}", _ => true) catch e { panic("{e}") }
   entries.filter(entry => entry.stat.kind is not :folder).map(entry => entry.name)

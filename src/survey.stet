@@ -1,7 +1,7 @@
 // What readers can see of a published tree, and how a ledger stands to that.
-import ./areas { Area }
-import ./contests { Contest, main_name }
-import ./ledger { Ledger }
+import ./areas { Area, AreaName }
+import ./contests { Contest, Listing, have_same_voters, is_same_contest, keeps_held, main_name }
+import ./ledger { Ledger, restores }
 import ./precincts { Count, Figures, Precinct, Report, RootNumber, Voters }
 import ./tree { Kind, Page, kind_of }
 
@@ -87,19 +87,43 @@ fn contest_mismatch(pages: [Page], contest: Contest) -> Text? {
   area_mismatch(pages, contest.areas()) else precinct_mismatch(pages, contest.precincts)
 }
 
-// Returns the backup with these pages' figures, or none unless each of its precincts has a page.
+// Returns the backup with these pages' contests and figures, or none if they can't be its own.
 pub fn Survey.restore(self, backup: Ledger, root: RootNumber) -> Ledger? {
   require root > backup.root
+  claim if result is some(restored) { restores(backup, restored) }
+
+  if not backup.contests.all(contest => @pages.has(contest.name)) { return none }
+  var ballot = List<Contest>()
+  for name, pages in @pages {
+    start = backup.contest(name)
+      else try Contest.start(try listing_in(name, pages), backup.main().precincts, root)
+    ballot.push(try carry_on(start, pages))
+  }
+
+  if ballot.first()?.name != main_name or not have_same_voters(ballot) { return none }
+  backup.restored(root, ballot)
+}
+
+// A contest's first page is its total.
+fn listing_in(name: Str, pages: [Page]) -> Listing? {
+  total = try pages.first()
+  covers = try AreaName.from_covers(try total.covers)
+  Listing { name, covers, candidates: total.votes.keys() }
+}
+
+// Returns the contest with these pages' figures, or none unless each of its precincts has a page.
+fn carry_on(contest: Contest, pages: [Page]) -> Contest? {
+  claim if result is some(now) { is_same_contest(contest, now) and keeps_held(contest, now) }
 
   var by_id = Map<Str, Figures>()
-  for page in try @pages.get(main_name) {
-    if page.votes.keys() != backup.main().candidates { return none }
+  for page in pages {
+    if page.votes.keys() != contest.candidates { return none }
     if page.kind is :precinct { by_id[page.id] = try figures_in(page) }
   }
 
   var shown = List<Figures>()
-  for precinct in backup.main().precincts { shown.push(try by_id.get(precinct.id)) }
-  backup.restored(root, shown)
+  for precinct in contest.precincts { shown.push(try by_id.get(precinct.id)) }
+  contest.restored(shown)
 }
 
 // Returns none if no precinct could have them.
