@@ -1423,6 +1423,110 @@ test "a restore refuses a tree that has lost a file of an added contest" with sc
   })
 }
 
+table Office | candidates: Str | members: [Int] | rows: [Text] {
+  main       | "Ada Bo"        | [0, 1, 2, 3]   | []
+  house      | "Cy Di"         | [0, 2]         | house_rows
+  levy       | "Yes No"        | [0, 1]         | levy_rows
+}
+
+data Return { office: Office, precinct: Bit, revision: Few, first: Few, second: Few }
+type Returns = List<Return> where it.size <= 4
+type Turn = add(Office) | report(Returns) | register(precinct: Few, voters: Few)
+type Night = List<Turn> where it.size <= 8
+
+// Sets up a site with only this contest, in a folder of its name.
+fn set_up_alone(office: Office, voters: [Int]) {
+  lines = precinct_list.lines()
+  rows = office.members.map(at => lines[at + 1].replace("100", "{voters[at]}"))
+  write_file("alone.csv", "{lines[0]}\n{rows.join("\n")}\n")
+  _ = output_of("init {office.name} alone.csv {office.candidates}")
+}
+
+// Returns the lines about one contest, without their label or the numbers of roots and changes.
+fn lines_about(office: Office, printed: Str) -> List<Text> {
+  label = if office is :main { "" } else { "[{office.name}] " }
+  printed.lines()
+    .filter_map(line => line.strip_prefix(label))
+    .filter(line => not ["[", "root", "published"].any(start => line.starts_with(start)))
+    .map(line => line.words().filter(word => not word.ends_with(":") or word == "held:").join(" "))
+}
+
+// Returns the files that each contest's total links to.
+fn links_by_contest() -> Map<Text, List<Text>> {
+  top = read_page("current.json")
+  totals = [top] + top.contests.map(link => read_page(link.file))
+  Map.of(totals, total => (total.contest else "main", total.parts.map(link => link.file)))
+}
+
+fn report_to_all(offices: [Office], returns: [Return]) {
+  var rows = List<Text>(), wide = Map<Text, Text>(), seen = Set<Text>()
+  for sent in returns {
+    start = "{precinct_ids[sent.office.members[sent.precinct]]},{sent.revision}"
+    if not offices.has(sent.office) or seen.has("{start},{sent.office.name}") { continue }
+    seen.add("{start},{sent.office.name}")
+    rows.append(long_rows("{start},{sent.office.name}", sent.first, sent.second))
+    wide.get_or_insert(sent.office.name, "").add("{start},{sent.first},{sent.second}\n")
+  }
+
+  (before, root_count) = (links_by_contest(), roots().size)
+  ended = submit_long("site", rows)
+  after = links_by_contest()
+  expect roots().size == root_count + if after == before { 0 } else { 1 }
+
+  var exit_code = 0
+  for office in offices {
+    header = "precinct,revision,{office.candidates.replace(" ", ",")}\n"
+    write_file("wide.csv", header + (wide.get(office.name) else ""))
+    alone = run_command("submit {office.name} wide.csv")
+    expect lines_about(office, ended.stdout) == lines_about(:main, alone.stdout)
+    expect (after[office.name] != before[office.name]) == alone.stdout.contains("published")
+    exit_code = max(exit_code, alone.exit_code)
+  }
+
+  expect ended.exit_code == exit_code
+}
+
+test "each contest goes as a site with only its precincts does, even after a restore" (night: Night)
+    with scenarios {
+  with_no_site(() => {
+    write_file("precincts.csv", precinct_list.replace("100", "3"))
+    _ = output_of(init_command)
+    var offices: List<Office> = [:main], voters = List.filled(4, 3)
+    set_up_alone(:main, voters)
+    backup = ledger_of("site")
+
+    for turn in night {
+      match turn {
+        :add(office) => {
+          _ = put_on_ballot("site", office.rows)
+          if not offices.has(office) { set_up_alone(office, voters) }
+          offices.push_unique(office)
+        }
+        :report(returns) => report_to_all(offices, returns)
+        :register(at, few) => {
+          (id, number) = (precinct_ids[at], few + 2)
+          there = offices.filter(office => office.members.has(at))
+          votes = ballot_below("current.json")
+          fits = there.all(office => votes["{office.name} {id}"].sum() <= number)
+          expect run_command("register site {id} {number}").exit_code == if fits { 0 } else { 1 }
+          if not fits { continue }
+          voters[at] = number
+          for office in there { _ = output_of("register {office.name} {id} {number}") }
+        }
+      }
+    }
+
+    for root in roots() { _ = ballot_below(root) }
+    status = output_of("status site")
+    for office in offices {
+      expect lines_about(office, status) == lines_about(:main, output_of("status {office.name}"))
+    }
+
+    write_file("site/ledger", backup)
+    expect output_of(restore_command).lines()[..=offices.size] == status.lines()[..=offices.size]
+  })
+}
+
 fn files_in(folder: Str) -> List<Text> {
   entries = io.walk("site/{folder}", _ => true) catch e { panic("{e}") }
   entries.filter(entry => entry.stat.kind is not :folder).map(entry => entry.name)
