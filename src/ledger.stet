@@ -36,7 +36,9 @@ pub type Ledger {
 }
   // `main` comes first, and each contest has a name of its own.
   claim @contests.size > 0 and @contests[0].name == "main"
-  claim @contests.all_distinct(contest => contest.name)
+  claim every later in 0..@contests.size {
+    every earlier in 0..later { @contests[earlier].name != @contests[later].name }
+  }
 
   // Each change of leader on the list has a number of its own, which `acknowledge` accepts.
   claim every change in @unacknowledged { 1 <= change.number <= @changes_raised }
