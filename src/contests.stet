@@ -40,6 +40,8 @@ pub spec fn is_new(contest: Contest, all: [Precinct], root: Int) -> Bool {
 
 // Returns the name that marks its files and its lines of output. Those of `main` have none.
 pub fn Contest.label(self) -> Text? {
+  claim (result is none) == (@name == "main") and (result is none or result == @name)
+
   if @name == main_name { none } else { @name }
 }
 
@@ -116,8 +118,13 @@ pub fn have_same_voters(contests: [Contest]) -> Bool {
   claim if result { agree_on_voters(contests) }
 
   var voters = Map<Str, Voters>()
-  for contest in contests {
-    for precinct in contest.precincts {
+  for done, contest in contests {
+    invariant every earlier in contests[..done] { have_voters(earlier.precincts, voters) }
+
+    for at, precinct in contest.precincts {
+      invariant every earlier in contests[..done] { have_voters(earlier.precincts, voters) }
+      invariant have_voters(contest.precincts[..at], voters)
+
       if voters.get_or_insert(precinct.id, precinct.registered) != precinct.registered {
         return false
       }
@@ -125,6 +132,10 @@ pub fn have_same_voters(contests: [Contest]) -> Bool {
   }
 
   true
+}
+
+spec fn have_voters(precincts: [Precinct], voters: Map<Str, Voters>) -> Bool {
+  every precinct in precincts { voters.get(precinct.id) == precinct.registered }
 }
 
 // Whether the two differ in nothing but their precincts' reports and voters.
@@ -179,11 +190,64 @@ pub fn leaders_by_race(contests: [Contest]) -> Map<Race, List<Size>> {
   claim every race: Race { (result.get(race) else []) == leaders_of(contests, race) }
 
   var found = Map<Race, List<Size>>()
-  for contest in contests {
-    for area, leaders in areas.leaders_by_area(contest.precincts, contest.candidates.size) {
+  for done, contest in contests {
+    invariant every race: Race { found.has(race) == has_race(contests[..done], race) }
+    invariant every race, leaders in found { leaders == leaders_of(contests, race) }
+
+    prove every area: AreaName {
+      leaders_of(contests, Race { contest: contest.name, area })
+        == leaders_in(contest.precincts, area, contest.candidates.size)
+    }
+
+    by_area = areas.leaders_by_area(contest.precincts, contest.candidates.size)
+    for area, leaders in by_area {
+      invariant every race: Race {
+        found.has(race)
+          == (has_race(contests[..done], race)
+            or (race.contest == contest.name
+              and by_area.has(race.area)
+              and not _rest.has(race.area)))
+      }
+
+      invariant every race, listed in found { listed == leaders_of(contests, race) }
+
       found[Race { contest: contest.name, area }] = leaders
     }
   }
 
+  prove every race: Race { found.has(race) or leaders_of(contests, race) == [] } by {
+    if not found.has(race) { no_leaders(contests, race) }
+  }
+
   found
+}
+
+proof fn no_leaders(contests: [Contest], race: Race) {
+  require not has_race(contests, race)
+  claim leaders_of(contests, race) == []
+}
+
+// Reports and corrections neither make a race nor end one.
+pub proof fn same_races(was: [Contest], now: [Contest]) {
+  require was.size == now.size and every at, contest in was { is_same_contest(contest, now[at]) }
+  claim every race: Race { has_race(was, race) == has_race(now, race) }
+  claim every race: Race { has_race(now, race) or leaders_of(now, race) == [] } by {
+    if not has_race(now, race) { no_leaders(now, race) }
+  }
+}
+
+pub proof fn same_leaders(was: [Contest], now: [Contest]) {
+  require was.size == now.size and every at, contest in was {
+    is_same_contest(contest, now[at]) and has_no_news(contest, now[at])
+  }
+
+  claim every race: Race { leaders_of(was, race) == leaders_of(now, race) } by {
+    if was.find_where(contest => contest.name == race.contest) is some(at) {
+      prove now.find_where(contest => contest.name == race.contest) == at
+      prove every candidate in 0..was[at].candidates.size {
+        areas.votes_in(was[at].precincts, race.area, candidate)
+          == areas.votes_in(now[at].precincts, race.area, candidate)
+      }
+    }
+  }
 }

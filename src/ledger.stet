@@ -2,8 +2,9 @@
 import bytes { Bytes }
 import ./areas { AreaName }
 import ./contests {
-  Contest, Listing, Race, agree_on_voters, dates_news, is_corrected, is_outvoted, has_no_news,
-  is_new, is_same_contest, keeps_held, leaders_by_race, leaders_of, main_name, never_goes_back,
+  Contest, Listing, Race, has_race, agree_on_voters, dates_news, is_corrected, is_outvoted,
+  has_no_news, is_new, is_same_contest, keeps_held, leaders_by_race, leaders_of, main_name,
+  never_goes_back,
 }
 import ./precincts { Count, Outcome, Precinct, Report, RootNumber, Voters, has_caught_up }
 
@@ -36,6 +37,7 @@ pub type Ledger {
 }
   // `main` comes first, and each contest has a name of its own.
   claim @contests.size > 0 and @contests[0].name == "main"
+  // allow(slow-guard): A ballot has hundreds of contests, and only its operator adds them.
   claim every later in 0..@contests.size {
     every earlier in 0..later { @contests[earlier].name != @contests[later].name }
   }
@@ -288,8 +290,21 @@ pub fn Ledger.receive(edit self, batch: [Delivery]) -> List<Outcome> {
   next_root = @root + 1
   var outcomes = List<Outcome>()
   for delivery in batch {
+    invariant if not outcomes.has(:counted) {
+      every place, was in old @contests { has_no_news(was, @contests[place]) }
+    }
+
     edit precinct = @contests[delivery.contest].precincts[delivery.precinct]
     outcomes.push(precinct.receive(delivery.report, next_root))
+  }
+
+  proof contests.same_races(old @contests, @contests)
+  prove if not outcomes.has(:counted) {
+    every race: Race {
+      leaders_of(old @contests, race) == leaders_of(@contests, race)
+    }
+  } by {
+    contests.same_leaders(old @contests, @contests)
   }
 
   if outcomes.has(:counted) { @start_root(leaders_before) }
@@ -320,6 +335,7 @@ pub fn Ledger.set_registered(edit self, precinct: Size, registered: Voters) {
   }
 
   if ballot == @contests { return }
+  proof contests.same_races(@contests, ballot)
   leaders_before = leaders_by_race(@contests)
   @contests = ballot
   @start_root(leaders_before)
@@ -329,9 +345,7 @@ pub fn Ledger.set_registered(edit self, precinct: Size, registered: Voters) {
 fn Ledger.start_root(edit self, leaders_before: Map<Race, List<Size>>) {
   claim @root == old @root + 1 and @contests == old @contests
   claim every race: Race {
-    if leaders_before.get(race) is some(before)
-        and before != leaders_of(@contests, race)
-        and contests.has_race(@contests, race) {
+    if has_race(@contests, race) and leaders_before.get(race) != leaders_of(@contests, race) {
       any change in @unacknowledged {
         change.race() == race and change.number > old @changes_raised
       }
@@ -347,7 +361,14 @@ fn Ledger.start_root(edit self, leaders_before: Map<Race, List<Size>>) {
   }
 
   @root += 1
-  for race, after in leaders_by_race(@contests) {
+  leaders_after = leaders_by_race(@contests)
+  for race, after in leaders_after {
+    invariant every done, found in leaders_after {
+      _rest.has(done) or leaders_before.get(done) == found or any change in @unacknowledged {
+        change.race() == done and change.number > old @changes_raised
+      }
+    }
+
     before = leaders_before[race]
     if before == after { continue }
 

@@ -221,9 +221,27 @@ fn holds(folder: io.Folder, file: File) -> Bool {
 }
 
 fn Public.put_files(self, files: Tree) -> Publication {
+  claim if succeeds {
+    are_in_place(files.main.precincts)
+      and are_in_place(files.main.areas)
+      and every branch in files.added { is_branch_in_place(branch) }
+  }
+
   totals = files.added.map(branch => branch.total)
   var levels: List<[File]> = [files.main.precincts, files.main.areas, totals]
-  for branch in files.added { levels.extend([branch.precincts, branch.areas]) }
+  for done, branch in files.added {
+    invariant levels.size == 3 + 2 * done
+    invariant identical(levels[0], files.main.precincts) and identical(levels[1], files.main.areas)
+    invariant identical(levels[2], totals)
+    invariant every at in 0..done {
+      identical(levels[3 + 2 * at], files.added[at].precincts)
+        and identical(levels[4 + 2 * at], files.added[at].areas)
+    }
+
+    levels.push(branch.precincts)
+    levels.push(branch.areas)
+  }
+
   put(@folder.subfolder(files_folder), levels, files.root().changed_in)
 }
 
@@ -388,8 +406,13 @@ fn Public.reachable_files(self, roots: [Root]) -> Set<Text> {
   }
 
   totals = @totals_below(roots)
-  areas = @linked_from(totals.union(Set.of(roots.map(root => root.path()))))
-  totals.union(areas).union(@linked_from(areas))
+  tops = totals.union(Set.of(roots.map(root => root.path())))
+  areas = @linked_from(tops)
+  reachable = totals.union(areas).union(@linked_from(areas))
+  prove every path in areas { has_links_of(path, reachable) }
+  prove every path in tops { has_branch_of(path, reachable) }
+  prove every root in roots { tops.has(root.path()) }
+  reachable
 }
 
 // It syncs even if there are none, since an earlier prune may have been killed before its sync.

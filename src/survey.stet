@@ -90,11 +90,18 @@ fn contest_mismatch(pages: [Page], contest: Contest) -> Text? {
 // Returns the backup with these pages' contests and figures, or none if they can't be its own.
 pub fn Survey.restore(self, backup: Ledger, root: RootNumber) -> Ledger? {
   require root > backup.root
-  claim if result is some(restored) { restores(backup, restored) }
+  claim if result is some(restored) { restored.root == root and restores(backup, restored) }
 
   if not backup.contests.all(contest => @pages.has(contest.name)) { return none }
   var ballot = List<Contest>()
   for name, pages in @pages {
+    invariant ballot.all_distinct(contest => contest.name)
+    invariant every contest in ballot { not _rest.has(contest.name) }
+    invariant every was in backup.contests {
+      _rest.has(was.name)
+        or any contest in ballot { is_same_contest(was, contest) and keeps_held(was, contest) }
+    }
+
     start = backup.contest(name)
       else try Contest.start(try listing_in(name, pages), backup.main().precincts, root)
     ballot.push(try carry_on(start, pages))

@@ -206,7 +206,12 @@ fn summary(kind: Kind, id: Str, precincts: [Precinct], votes: [Int], contest: Co
 
   candidates = contest.candidates
   var named_votes = Map<Text, Int>()
-  for at, candidate in candidates { named_votes[candidate] = votes[at] }
+  for at, candidate in candidates {
+    invariant named_votes.keys() == candidates[..at] and named_votes.values() == votes[..at]
+
+    named_votes[candidate] = votes[at]
+  }
+
   prove named_votes.values() == votes
 
   Page {

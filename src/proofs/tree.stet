@@ -155,6 +155,9 @@ proof fn same_area_file(was: Contest, before: Branch, now: Contest, after: Branc
 
     // The same, later.
     same_members(after.precincts, now.precincts, candidates, later.page, area)
+    prove was.label() == now.label()
+    prove are_labeled(files_in(earlier.page, before.precincts), was.label())
+    prove are_labeled(files_in(later.page, after.precincts), was.label())
     same_links(
       earlier.page.parts,
       later.page.parts,
