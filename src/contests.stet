@@ -46,6 +46,8 @@ pub fn Contest.label(self) -> Text? {
 }
 
 pub fn Contest.listing(self) -> Listing {
+  claim result.name == @name and result.covers == @covers and result.candidates == @candidates
+
   Listing { name: @name, covers: @covers, candidates: @candidates }
 }
 

@@ -201,9 +201,24 @@ pub spec fn restores(backup: Ledger, now: Ledger) -> Bool {
     and lists_only_changes(backup, now)
 }
 
+// Whether it's named `main`, covers no precinct, or is at odds with another contest of its name.
+spec fn is_bad(listing: Listing, listings: [Listing], election: Ledger) -> Bool {
+  listing.name == "main"
+    or (every precinct in election.contests[0].precincts {
+      not areas.is_in(precinct, listing.covers)
+    })
+    or (any other in listings { other.name == listing.name and other != listing })
+    or any contest in election.contests {
+      contest.name == listing.name and contest.listing() != listing
+    }
+}
+
 // Adds the contests that aren't there yet, all in one new root, or else fails and adds none.
 pub fn Ledger.add_contests(edit self, listings: [Listing]) {
-  claim if fails { identical(self, old self) }
+  claim if fails {
+    identical(self, old self) and any listing in listings { is_bad(listing, listings, self) }
+  }
+
   claim if succeeds {
     every listing in listings {
       listing.name != "main" and any contest in @contests { contest.listing() == listing }
@@ -278,6 +293,10 @@ pub fn Ledger.receive(edit self, batch: [Delivery]) -> List<Outcome> {
     every at, precinct in @contests[place].precincts {
       precinct.registered == was.precincts[at].registered
     }
+  }
+
+  claim every place, was in old @contests {
+    @contests[place] == was or any delivery in batch { delivery.contest == place }
   }
 
   // A root's number is never used for other counts.

@@ -411,6 +411,11 @@ pub fn render(election: Ledger) -> Tree {
   claim shows(result, election)
   claim result.root().name == root_name(election.root, result.root().contents)
 
+  // An added contest's files depend on nothing else, so they stay for as long as it's left alone.
+  claim every at, branch in result.added {
+    identical(branch, render_contest(election.contests[at + 1], :below_root))
+  }
+
   var added = List<Branch>(), links = List<Link>()
   for contest in election.contests[1..] {
     branch = render_contest(contest, :below_root)
