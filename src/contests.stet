@@ -121,8 +121,6 @@ pub fn have_same_voters(contests: [Contest]) -> Bool {
 
   var voters = Map<Str, Voters>()
   for done, contest in contests {
-    invariant every earlier in contests[..done] { have_voters(earlier.precincts, voters) }
-
     for at, precinct in contest.precincts {
       invariant every earlier in contests[..done] { have_voters(earlier.precincts, voters) }
       invariant have_voters(contest.precincts[..at], voters)
@@ -196,11 +194,6 @@ pub fn leaders_by_race(contests: [Contest]) -> Map<Race, List<Size>> {
     invariant every race: Race { found.has(race) == has_race(contests[..done], race) }
     invariant every race, leaders in found { leaders == leaders_of(contests, race) }
 
-    prove every area: AreaName {
-      leaders_of(contests, Race { contest: contest.name, area })
-        == leaders_in(contest.precincts, area, contest.candidates.size)
-    }
-
     by_area = areas.leaders_by_area(contest.precincts, contest.candidates.size)
     for area, leaders in by_area {
       invariant every race: Race {
@@ -210,8 +203,6 @@ pub fn leaders_by_race(contests: [Contest]) -> Map<Race, List<Size>> {
               and by_area.has(race.area)
               and not _rest.has(race.area)))
       }
-
-      invariant every race, listed in found { listed == leaders_of(contests, race) }
 
       found[Race { contest: contest.name, area }] = leaders
     }

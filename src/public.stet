@@ -231,8 +231,6 @@ fn Public.put_files(self, files: Tree) -> Publication {
   var levels: List<[File]> = [files.main.precincts, files.main.areas, totals]
   for done, branch in files.added {
     invariant levels.size == 3 + 2 * done
-    invariant identical(levels[0], files.main.precincts) and identical(levels[1], files.main.areas)
-    invariant identical(levels[2], totals)
     invariant every at in 0..done {
       identical(levels[3 + 2 * at], files.added[at].precincts)
         and identical(levels[4 + 2 * at], files.added[at].areas)
