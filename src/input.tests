@@ -51,10 +51,8 @@ fn contests_problem(contents: [u8]) -> Text {
 }
 
 test "contests and their candidates go in order of first appearance" {
-  listings = parse_contests(
-    "candidate,contest, covers\nYes,levy,county Doña Ana\nYes,bond,all\nNo, levy ,county Doña Ana\n"
-  )
-
+  rows = "Yes,levy,county Doña Ana\nYes,bond,all\nNo, levy ,county Doña Ana\n"
+  listings = parse_contests("candidate,contest, covers\n{rows}")
   expect listings.map(found => "{found.name}, {found.covers.text()}: {found.candidates.join(" ")}")
     == ["levy, county Doña Ana: Yes No", "bond, total: Yes"]
   expect parse_contests(listing_header) == []

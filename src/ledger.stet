@@ -2,9 +2,8 @@
 import bytes { Bytes }
 import ./areas { AreaName }
 import ./contests {
-  Contest, Listing, Race, has_race, agree_on_voters, dates_news, is_corrected, is_outvoted,
-  has_no_news, is_new, is_same_contest, keeps_held, leaders_by_race, leaders_of, main_name,
-  never_goes_back,
+  Contest, Listing, Race, agree_on_voters, dates_news, has_no_news, has_race, is_corrected, is_new,
+  is_outvoted, is_same_contest, keeps_held, leaders_by_race, leaders_of, main_name, never_goes_back,
 }
 import ./precincts { Count, Outcome, Precinct, Report, RootNumber, Voters, has_caught_up }
 
