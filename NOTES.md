@@ -6,6 +6,10 @@ Each has a working answer.
 1. **What is current.json's `changed_in` when a root changes only an added contest?** It's that
    root's number, since the file's links have changed. So it's always the number of the root. The
    `changed_in` of `main`'s counties and districts says when `main`'s own figures last changed.
+2. **Does "today's files, byte for byte" include SITE/ledger?** It's taken to mean SITE/public. The
+   private ledger gets a new layout when it's next changed, even with no added contest, and earlier
+   releases then refuse it as damaged. Until a contest is added, a site can go back to one by
+   restoring a backup from before the upgrade.
 
 ## Rules that must always hold
 Each holds in every contest.

@@ -2,7 +2,8 @@
 
 Publishes an election's results as thousands of small JSON files whose totals agree. A report
 rewrites one precinct, its county, its district and the total. Every other file is reused, and one
-link then flips to show readers the whole new tree at once. It runs on Linux.
+link then flips to show readers the whole new tree at once. A site can hold a whole ballot of
+contests behind that link. It runs on Linux.
 
 Build it with `stet release -o out/totals`, and put out/ on your PATH.
 
@@ -34,11 +35,12 @@ A report gives a precinct's whole count. A correction is a report with a higher 
 | Command | What it does |
 |-|-|
 | `init SITE PRECINCTS CANDIDATES...` | Sets up a site, and publishes root 1, with no votes. |
+| `contests SITE FILE` | Adds contests in one root, as below. |
 | `submit SITE REPORTS...` | Publishes files of reports as one root. A malformed file refuses them all. |
 | `watch SITE` | Recovers, and then publishes each `*.csv` that arrives in SITE/inbox. Files end up in SITE/done/ROOT, or in SITE/rejected/ROOT if they're malformed. |
-| `status SITE` | Shows the count, the held reports and the unacknowledged changes of leader. |
+| `status SITE` | Shows each contest's count, the held reports and the unacknowledged changes of leader. |
 | `ack SITE CHANGES...` | Acknowledges changes of leader, by number. |
-| `register SITE PRECINCT VOTERS` | Corrects a precinct's registered voters, and counts the newest held report that now fits. |
+| `register SITE PRECINCT VOTERS` | Corrects a precinct's registered voters in every contest, and counts in each the newest held report that now fits. |
 | `recover SITE` | Finishes an interrupted publication, keeping the files that were finished, or puts back the current root's missing or damaged files. Then it shows the status. |
 | `recover SITE --from-published` | Carries the site on from an older backup of its ledger, as below. |
 | `prune SITE --keep N` | Retains the newest N roots, and removes what only older ones reach. Keep enough for your slowest reader. |
@@ -48,14 +50,51 @@ finishes what an earlier one left. The exit code is 1 for a failure, 2 for a wro
 3 if `submit` held a report back and took the rest. Every command refuses a ledger that's older than
 the published root, or that doesn't match its tree.
 
+## More contests
+
+The contest that `init` made is named `main`. Others can be added at any time, and are never
+removed.
+
+```sh
+cat > contests.csv <<END
+contest,covers,candidate
+house,district North,Cy
+house,district North,Di
+levy,county Adams,Yes
+levy,county Adams,No
+END
+
+cat > returns.csv <<END
+precinct,revision,contest,candidate,votes
+a1,1,house,Cy,50
+a1,1,house,Di,45
+a1,2,main,Ada,41
+a1,2,main,Bo,30
+END
+
+totals contests site contests.csv
+totals submit site returns.csv  # both contests change in one root
+```
+
+`covers` is `all`, `county ID` or `district ID`. A contest that's already there, exactly so, is
+skipped. A malformed file, an unknown area, the name `main`, or an existing contest with other
+candidates or another `covers` refuses the whole file.
+
+`submit` and `watch` take both kinds of report file. In this kind, a file's rows with the same
+precinct, revision and contest are one report, which has to give each of that contest's candidates
+exactly once. Each contest has its own revisions, held reports and leaders, but a precinct has one
+number of voters. A line about an added contest begins with `[NAME] `, and changes of leader share
+one numbering.
+
 ## Serving it
 
 Serve SITE/public, with links followed. The rest of SITE is private, and SITE/ledger is the file to
 back up.
 
-    current.json -> roots/2-HASH.json    the total, with links to the counties and districts
-    files/HASH.json                      a county or a district, with links to its precincts,
-                                         or a precinct
+    current.json -> roots/2-HASH.json    main's total, with links to the counties and districts,
+                                         and to the other contests' totals
+    files/HASH.json                      such a total, a county or a district with links to its
+                                         precincts, or a precinct
 
 A reader fetches current.json once, and follows the `file` of each of its `parts`, which is relative
 to SITE/public. Don't cache current.json. Every other file can be cached forever, since its name has
@@ -63,9 +102,13 @@ the first half of its SHA-256. Each has `kind`, `id`, `votes`, `leaders`, `regis
 `reporting`, `parts` and `changed_in`, the number of the root that last changed it. A precinct also
 has `county`, `district` and, once it's counted, `revision`.
 
+Once there are added contests, current.json also has `contests`, a list of links like those in
+`parts`. Each leads to a total that has the contest's name as its `id`, and its `covers`, and on to
+just the areas and precincts that it covers. All of those files also have `contest`.
+
 Before each flip, every file of the new tree is written or checked against the disk. On a test
 machine with 180,000 precincts, one report took 1.9 s, `status` 0.5 s, and a report for every
-precinct about 20 s.
+precinct about 20 s. With 4,000 precincts and 200 contests, 12 to a precinct, one report took 0.5 s.
 
 ## Restoring a backup
 
@@ -76,7 +119,9 @@ precinct about 20 s.
 
 Each precinct's report and voters are taken from the published tree, so readers see no change. The
 backup's held reports and unacknowledged changes stay, and each area whose leaders differ from the
-backup's is listed as a change at the published root. The numbers of changes jump.
+backup's is listed as a change at the published root. Contests that were added since the backup come
+from the tree too, and their leaders are listed as changes from no votes. The numbers of changes
+jump.
 
 **Other changes of leader, acknowledgments and held reports since the backup are lost,** and so is a
 root that was saved but not yet published. If that happens between two restores at the same root,
@@ -89,14 +134,23 @@ changes.
 
 ## What's proved
 
-Each rule is followed by where its proof stops.
+Each rule holds in every contest, and is followed by where its proof stops.
 
 - **Totals agree.** In every tree that's handed over for publishing, the JSON of a county or a
-  district links to just its precincts' files, and its votes are their exact sum. The root links to
-  every county and district once, and its votes are the sum of all the precincts' files. A
-  precinct's file gives its counted report, under the right candidates' names. The leaders, the
-  voters and the numbers of precincts are right too. That the same bytes reach the disk, and that
-  the link leads to that root, is only tested.
+  district links to just its precincts' files, and its votes are their exact sum. A contest's total
+  links to each of its counties and districts once, and its votes are the sum of all its precincts'
+  files. The root is `main`'s total, and links to each other one, in order. A precinct's file gives
+  its counted report, under the right candidates' names. The leaders, the voters and the numbers of
+  precincts are right too. That the same bytes reach the disk, and that the link leads to that root,
+  is only tested.
+- **Contests are added whole, and stay.** A list is added in one root or not at all, and the ledger
+  only refuses it for the name `main`, an area with no precinct, or two versions of a contest. A new
+  contest has just the precincts that it covers, and no reports. No command removes a contest, or
+  changes its candidates, its `covers` or its precincts. Reading the list from CSV, and the wording
+  of `covers` in a file, are only tested.
+- **A precinct has the same voters in every contest.** No command saves a ledger that makes them
+  differ. A correction is refused just if some contest counts more votes there, and otherwise
+  reaches all of them in one root.
 - **No report goes back.** A counted report is only ever replaced by one with a higher revision, in
   any ledger that a command saves, except that a restore replaces the backup's with the published
   ones. A newer report that fits is always counted. Nothing is counted but a report for that
@@ -108,32 +162,34 @@ Each rule is followed by where its proof stops.
   correcting the voters counts the newest that then fits. Listing them is only tested.
 - **No ledger takes back a report that readers can see.** Nothing is published, repaired or pruned,
   and no change is saved, until the ledger has been checked against the link. It has to give the
-  very root that the link names, or else have a later number, the same candidates, and each report
-  that can be reached from that root or a higher revision of it. Reading the link and the pages,
-  telling which files are lost, comparing the areas and accepting every ledger that does match are
-  only tested. A report whose own file is lost isn't compared.
+  very root that the link names, or else have a later number and each contest that can be reached
+  from that root, with the same candidates and `covers`, and each of its reports or a higher
+  revision. Reading the link and the pages, telling which files are lost, comparing the areas and
+  the list of contests, and accepting every ledger that does match are only tested. A report whose
+  own file is lost or can't be reached isn't compared.
 - **`status` never shows an older root than readers see,** makes that same check, and only calls a
   root published if the link has its name.
 - **When `recover` succeeds, each file of the ledger's root has been found right or written.** A
   repair writes no other file, and leaves the link alone. Its count is only tested.
 - **A restore writes only the ledger,** and only one that's been checked to give the published root.
-  It keeps the backup's unacknowledged changes, and its held reports unless one as new or newer has
-  been counted since. It lists just the areas whose leaders differ, under numbers above the
-  backup's. That the lost ledger never gave out those numbers is only tested, and so is refusing a
-  tree with a lost file.
+  It keeps the backup's contests and unacknowledged changes, and its held reports unless one as new
+  or newer has been counted since. It lists just the areas whose leaders differ, under numbers above
+  the backup's. That the lost ledger never gave out those numbers is only tested, and so is refusing
+  a tree with a lost file.
 - **Each change of leader is listed,** in every county, every district and the total, with the right
   root and leaders, and nothing else is. One ledger never gives a number twice. Nothing but
   acknowledging that number takes it off, and only `ack` does that. That a change is listed just
   once, and printing the list, are only tested.
 - **A report changes only its own part of the tree.** It leaves other precincts as they were, and a
   precinct's `changed_in` moves exactly when its count or its voters do. An unchanged precinct keeps
-  its file's name and bytes, and so does a county or a district with no changed precinct. A
-  publication only writes a file that it found missing or different.
+  its file's name and bytes, and so does a county or a district with no changed precinct. An added
+  contest with no report in the batch keeps all of its files. A publication only writes a file that
+  it found missing or different.
 - **A prune spares what's retained.** It removes neither the current root, nor one with any of the
-  N - 1 numbers before that, nor the N highest-numbered ones that it found. It reads those and their
-  areas before it removes anything, and removes no file that they link to. Old roots are removed,
-  and that's synced, before any file is. Parsing the roots' names, the link and the pages is only
-  tested, and so is leaving other people's files alone.
+  N - 1 numbers before that, nor the N highest-numbered ones that it found. It reads those, their
+  contests' totals and their areas before it removes anything, and removes no file that they link
+  to. Old roots are removed, and that's synced, before any file is. Parsing the roots' names, the
+  link and the pages is only tested, and so is leaving other people's files alone.
 - **Steps come in a safe order.** A change is saved before it's published, and each of a tree's
   files is found or written before the link flips. A file of reports leaves working/ only after its
   batch's change has succeeded. No command saves the ledger, publishes or prunes by any other route,
@@ -147,11 +203,13 @@ bytes also takes a map to be just its entries, in order.
 ## What's checked as it runs
 
 - A ledger is refused as damaged if its checksum is wrong, it can't be decoded, it counts more votes
-  than voters, or it has changes of leader whose numbers repeat. One from an earlier release has no
-  checksum until it's next changed, and after that those releases can't read it.
-- Nothing is published from a ledger that has a precinct's id or a candidate twice. It's proved that
-  the checks in `init` refuse both.
-- A prune checks each root and area that it reads against the hash in its name.
+  than voters, or it repeats a contest's name or a change's number. One from an earlier release
+  keeps its layout, which may have no checksum, until it's next changed. After that those releases
+  can't read it.
+- Nothing is published from a ledger that has a precinct's id or a candidate twice in a contest.
+  It's proved that the checks in `init` refuse both, and that those in `contests` refuse the second.
+- A restore checks that the published contests agree on each precinct's voters.
+- A prune checks each root, total and area that it reads against the hash in its name.
 
 ## What's only tested
 
@@ -160,7 +218,9 @@ bytes also takes a map to be just its entries, in order.
   operation, and runs several commands at once.
 - A whole night on a real disk: test/night.py kills the program again and again while an independent
   reader checks every hash and sum.
-- That a ledger from the first release still loads, and gives the same files.
+- That each contest prints and holds what a site with only its precincts would. test/ballot.py runs
+  200 contests on a real disk.
+- That ledgers from earlier releases still load, and give the same files.
 - The inbox, including uploads that are still under way or whose events were lost, and that every
   file it reads is kept.
 - That a prune frees a full disk, and that a site can be rebuilt from its ledger.
