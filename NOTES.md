@@ -3,34 +3,37 @@
 ## Open questions
 Each has a working answer.
 
-1. **What is current.json's `changed_in` when a root changes only an added contest?** It's that
-   root's number, since the file's links have changed. So it's always the number of the root. The
-   `changed_in` of `main`'s counties and districts says when `main`'s own figures last changed.
-2. **Does "today's files, byte for byte" include SITE/ledger?** It's taken to mean SITE/public. The
-   private ledger gets a new layout when it's next changed, even with no added contest, and earlier
-   releases then refuse it as damaged. Until a contest is added, a site can go back to one by
-   restoring a backup from before the upgrade.
+1. **What if a precinct's real return has no higher revision than the report that was withdrawn?**
+   That's likely when the mistake was another precinct's id. It isn't counted, since nothing tells
+   it from a late report (rule 3), so the county has to send it again with a higher revision.
+2. **May a ledger that's put in a site withdraw a report that readers can see?** Rule 8 used to say
+   no. But a kill during `withdraw` leaves just such a ledger, and rule 6 has it published. So it
+   may, if it has withdrawn that very report, with the same votes, or a higher revision.
 
 ## Rules that must always hold
 Each holds in every contest.
 
-1. From any published root, every area's votes equal the sum of its precincts exactly.
+1. From any published root, every area's votes equal the sum of its precincts exactly, and so does
+   its number of precincts reporting.
 2. A file that I can reach from a retained root never changes or disappears.
-3. An older report that arrives late never replaces a newer correction.
+3. An older report that arrives late never replaces a newer correction. Once a report is withdrawn,
+   only a higher revision is counted there, even after a restore.
 4. No precinct is ever published with more votes than it has registered voters.
 5. A change of leader stays on the editors' list until one of them acknowledges it, or the ledger
    that lists it is replaced by a backup.
-6. A kill or a power cut loses no report that was taken, and never shows readers half an update.
-7. A report rewrites only its precinct and the totals above it. It changes no other contest's files,
-   apart from the root's own.
-8. Whatever ledger is put in a site, no new root takes back a report that readers can see. The
-   limit is a lost file: a later ledger can take back a report whose own file is lost or can't be
-   reached, though readers still see its votes in the totals. With the root's file lost, nothing is
-   compared. Running `recover` before a ledger is replaced closes the gap.
+6. A kill or a power cut loses no report or withdrawal that was taken, and never shows readers half
+   an update.
+7. A report or a withdrawal rewrites only its precinct and the totals above it. It changes no other
+   contest's files, apart from the root's own.
+8. Whatever ledger is put in a site, no new root takes back a report that readers can see, except by
+   a `withdraw` of it or of a higher revision, and none undoes a withdrawal that they can see. The
+   limit is a lost file: a later ledger can take back a report or a withdrawal whose own file is
+   lost or can't be reached, though readers still see it in the totals. With the root's file lost,
+   nothing is compared. Running `recover` before a ledger is replaced closes the gap.
 9. When `recover` succeeds, every file of the current root is there and right.
 10. A restore that's killed can be run again, and never changes what readers see.
-11. Every root shows all or none of what a command counted, and the same voters for a precinct in
-    every contest.
+11. Every root shows all or none of what a command counted or withdrew, and the same voters for a
+    precinct in every contest.
 12. Votes in different contests are never added together, and a contest is never removed.
 
 ## Other rules
@@ -40,8 +43,17 @@ Each holds in every contest.
   arrives, 2 replaces the published 1, and 3 stays held.
 - If one revision comes twice with different votes, the first sound one stays published. The other
   is held back as a conflict until a higher revision settles it.
-- A mistyped revision can't be withdrawn. Once revision 9999 is counted, a correction needs a higher
-  one, and if it's held, it stays listed.
+- A mistyped revision can't be taken back. Once revision 9999 is counted, a correction needs a
+  higher one, even after a withdrawal. If it's held, it stays listed.
+- A withdrawal doesn't bring back the report before it, or release a held one.
+- A withdrawn report that comes again is ignored, and so is an older one. A sound one with its
+  revision and other votes is held back as a conflict, which `register` doesn't release.
+- `withdraw` first finishes an interrupted root, even if it then withdraws nothing or is refused.
+- current.json's `changed_in` is always the number of the root, even if only an added contest has
+  changed. That of `main`'s counties and districts says when `main`'s own figures last changed.
+- An upgrade keeps the files in SITE/public byte for byte. The private ledger may get a new layout
+  when it's next changed, and earlier releases then refuse it as damaged. Until a contest is added
+  or a report is withdrawn, a site can go back to one by restoring a backup from before the upgrade.
 - A change of leader is any difference, between one root and the next, in who has the most votes in
   a county, a district or the whole of a contest. The first lead counts, and so does going into or
   out of a tie. A single precinct raises none.
@@ -61,7 +73,8 @@ Each holds in every contest.
 - Precinct ids are unique across the election. A precinct has at most a billion registered voters.
 - A candidate can't be named `precinct` or `revision`.
 - Each report that's held back is kept and listed, until its revision or a higher one is counted.
-- An oversized report whose revision is no higher than the counted one is ignored, and not held.
+- An oversized report whose revision is no higher than the counted or withdrawn one is ignored, and
+  not held.
 - Registered voters can't be set below the votes that are counted in any contest. The refusal has
   `[NAME]` in front if the first such contest is an added one.
 - A change of leader may be acknowledged twice. A number that hasn't been given out is refused,
@@ -91,10 +104,12 @@ Each holds in every contest.
   So it leaves one more than N.
 - A ledger that's older than the published root, as from a backup, is refused, and the refusal names
   `recover SITE --from-published`. Given any other ledger, that acts as plain `recover`.
-- That restore takes each precinct's report and voters from the published tree, even where the
-  backup counts a report that readers never saw. No public file changes, and the next root has the
-  next number. It refuses, with nothing changed, if the tree has a missing or damaged file or is
-  another election's, as it is if it lacks or alters one of the backup's contests.
+- That restore takes each precinct's report or withdrawal and its voters from the published tree,
+  even where the backup has one that readers never saw. No public file changes, and the next root
+  has the next number. It refuses, with nothing changed, if the tree has a missing or damaged file
+  or is another election's, as it is if it lacks or alters one of the backup's contests.
+- The tree only has a withdrawn report's revision. So after a restore from a backup that's older
+  than that report, any report with that revision is ignored, and none is held as a conflict.
 - A restore takes the contests that were added since the backup from the published tree, and lists
   their leaders as changes from no votes.
 - A site with only an older backup, and a lost file too, can't go on in place, since the restore
@@ -108,8 +123,9 @@ Each holds in every contest.
   backup of the same root again, with no new root in between, gives an area the same number again.
 - Every command refuses, with "doesn't match" and nothing changed, a ledger that has the published
   root's number and another tree. So it does a later one that has other candidates, precincts,
-  counties or districts, or a published report that it neither counts nor has replaced with a higher
-  revision. Another order of candidates, of areas or of an area's precincts is a mismatch too.
+  counties or districts, or a published report that it doesn't count and hasn't withdrawn, or lacks
+  a published withdrawal, unless it has had a higher revision counted there. Another order of
+  candidates, of areas or of an area's precincts is a mismatch too.
 - A later ledger may have more contests than the published root, anywhere in its list. It doesn't
   match if it lacks a published contest, has them in another order, or has one with another `covers`
   or any of the differences above.
