@@ -29,6 +29,8 @@ table explanation(outcome: Outcome) -> Str {
   :outdated        => "ignored, since a report that's as new or newer is counted"
   :over_registered => "held back, with more votes than registered voters"
   :conflicting     => "held back, since that revision is counted with other votes"
+  :withdrawn       => "ignored, since a report that's as new or newer was withdrawn"
+  :reused_revision => "held back, since that revision was withdrawn with other votes"
 }
 
 pub fn received(election: Ledger, delivery: Delivery, outcome: Outcome) -> Text {
@@ -47,6 +49,8 @@ fn held_line(contest: Contest, precinct: Precinct, report: Report) -> Text {
     "only {precinct.registered} are registered"
   } else if report.revision == precinct.counted?.revision {
     "that revision is counted with other votes"
+  } else if report.revision == precinct.withdrawn?.revision {
+    "that revision was withdrawn"
   } else {
     "it was held before a restore, and has to be sent again"
   }

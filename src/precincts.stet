@@ -12,6 +12,10 @@ pub type RootNumber = Int where it >= 1
 // A precinct's whole count, with a number for each candidate. A correction has a higher revision.
 pub data Report { revision: Count, votes: List<Count> }
 
+// A report that was counted, and then withdrawn. Readers are only shown its revision, so a restore
+// may not know its votes.
+pub data Withdrawal { revision: Count, votes: List<Count>? = none }
+
 // What became of a report.
 pub type Outcome =
   | counted
@@ -19,6 +23,8 @@ pub type Outcome =
   | outdated         // A report that's at least as new counts.
   | over_registered  // It's held back, for having more votes than there are voters.
   | conflicting      // It's held back, for having the counted revision but other votes.
+  | withdrawn        // A report that's at least as new was withdrawn.
+  | reused_revision  // It's held back, for having the withdrawn revision but other votes.
 
 pub type Precinct {
   pub readonly id: Text,
@@ -26,11 +32,15 @@ pub type Precinct {
   pub readonly district: Text,
   pub readonly registered: Voters,
   pub readonly counted: Report? = none,
-  pub readonly held: List<Report> = [],     // the reports that are held back, by revision
-  pub readonly changed_in: RootNumber = 1,  // the first root to show the precinct as it is now
+  pub readonly held: List<Report> = [],        // the reports that are held back, by revision
+  pub readonly changed_in: RootNumber = 1,     // the first root to show the precinct as it is now
+  pub readonly withdrawn: Withdrawal? = none,  // It's kept until a higher revision is counted.
 }
   // A precinct never counts more votes than it has voters.
   claim if @counted is some(report) { report.votes.sum() <= @registered }
+
+  // It counts nothing while its last report is withdrawn.
+  claim @counted is none or @withdrawn is none
 
   // It never moves to another county or district.
   claim every method { is_same_place(old self, self) }
@@ -67,13 +77,14 @@ pub fn Precinct.new(id: Str, county: Str, district: Str, registered: Voters) -> 
 pub fn Precinct.blank(self, root: RootNumber) -> Precinct {
   claim is_blank_copy(self, result, root)
 
-  Precinct { ..self, counted: none, held: [], changed_in: root }
+  Precinct { ..self, counted: none, withdrawn: none, held: [], changed_in: root }
 }
 
 pub spec fn is_blank_copy(original: Precinct, blank: Precinct, root: Int) -> Bool {
   is_same_place(original, blank)
     and blank.registered == original.registered
     and blank.counted is none
+    and blank.withdrawn is none
     and blank.held.is_empty()
     and blank.changed_in == root
 }
@@ -91,10 +102,35 @@ pub fn Report.fits(self, registered: Voters) -> Bool {
   true
 }
 
-// Whether `after` still counts the report that `before` did, or else a newer one.
+// The revision that was last counted, even if it has been withdrawn. It's -1 if there's been none.
+pub spec fn last_revision(precinct: Precinct) -> Int {
+  if precinct.counted is some(report) { return report.revision }
+  if precinct.withdrawn is some(gone) { gone.revision } else { -1 }
+}
+
+// Whether `after` has withdrawn just the report that `before` counted.
+pub spec fn is_withdrawn(before: Precinct, after: Precinct) -> Bool {
+  before.counted is some(report)
+    and after.counted is none
+    and after.withdrawn is some(gone)
+    and gone.revision == report.revision
+    and gone.votes == report.votes
+}
+
+// Whether the two count the same report, or have withdrawn the same one, or have neither.
+pub spec fn has_same_report(before: Precinct, after: Precinct) -> Bool {
+  after.counted == before.counted and after.withdrawn == before.withdrawn
+}
+
+// Whether `after` has the report or the withdrawal that `before` had, or counts a newer report.
+pub spec fn only_advances(before: Precinct, after: Precinct) -> Bool {
+  has_same_report(before, after)
+    or (after.counted is some(now) and now.revision > last_revision(before))
+}
+
+// Whether that's so, or else it has withdrawn its report.
 pub spec fn never_goes_back(before: Precinct, after: Precinct) -> Bool {
-  was = before.counted else return true
-  after.counted is some(now) and (now == was or now.revision > was.revision)
+  only_advances(before, after) or is_withdrawn(before, after)
 }
 
 // Whether each held report is still held, unless one that's as new or newer has been counted since.
@@ -108,8 +144,7 @@ pub spec fn keeps_held(before: Precinct, after: Precinct) -> Bool {
 }
 
 pub spec fn has_caught_up(precinct: Precinct, report: Report) -> Bool {
-  report.votes.sum() > precinct.registered
-    or (precinct.counted is some(counted) and counted.revision >= report.revision)
+  report.votes.sum() > precinct.registered or last_revision(precinct) >= report.revision
 }
 
 pub spec fn is_same_place(before: Precinct, after: Precinct) -> Bool {
@@ -118,7 +153,7 @@ pub spec fn is_same_place(before: Precinct, after: Precinct) -> Bool {
 
 // Whether the two have the same news for readers, who never see a held report.
 pub spec fn has_same_figures(before: Precinct, after: Precinct) -> Bool {
-  before.counted == after.counted and before.registered == after.registered
+  has_same_report(before, after) and before.registered == after.registered
 }
 
 // Whether `after` is dated `root` if its figures have changed, and otherwise keeps its date.
@@ -133,21 +168,27 @@ fn Precinct.judge(self, report: Report) -> Outcome {
     return if report.revision == current.revision and fits { :conflicting } else { :outdated }
   }
 
+  if @withdrawn is some(gone) and report.revision <= gone.revision {
+    differs = gone.votes is some(votes) and votes != report.votes
+    is_reused = report.revision == gone.revision and fits and differs
+    return if is_reused { :reused_revision } else { :withdrawn }
+  }
+
   if fits { :counted } else { :over_registered }
 }
 
 // Counts the report, holds it back or ignores it. `root` is the one that would publish it.
 pub fn Precinct.receive(edit self, report: Report, root: RootNumber) -> Outcome {
-  // A report is counted exactly when it's newer than the one that counts, and isn't too large.
-  spec is_newer = (old @counted) is not some(was) or report.revision > was.revision
+  // A report is counted exactly when it's newer than the last to be counted, and isn't too large.
+  spec is_newer = report.revision > last_revision(old self)
   claim (result is :counted) == (is_newer and report.votes.sum() <= @registered)
   claim @counted == if result is :counted { report } else { old @counted }
-  claim never_goes_back(old self, self)
+  claim only_advances(old self, self)
   claim @registered == old @registered and is_dated(old self, self, root)
 
   // A newer report that's too large is held back, and one that's said to be held back is kept.
   claim (result is :over_registered) == (is_newer and report.votes.sum() > @registered)
-  claim if result is :over_registered | :conflicting { @held.has(report) }
+  claim if result is :over_registered | :conflicting | :reused_revision { @held.has(report) }
   claim keeps_held(old self, self)
   claim every held in @held { held == report or (old @held).has(held) }
 
@@ -155,17 +196,29 @@ pub fn Precinct.receive(edit self, report: Report, root: RootNumber) -> Outcome 
   match outcome {
     :counted => {
       @counted = report
+      @withdrawn = none
       @changed_in = root
       @held.retain(held => held.revision > report.revision)
     }
-    :over_registered | :conflicting => {
+    :over_registered | :conflicting | :reused_revision => {
       @held.push_unique(report)
       @held.sort_by(held => held.revision)
     }
-    :duplicate | :outdated => {}
+    :duplicate | :outdated | :withdrawn => {}
   }
 
   outcome
+}
+
+// Stops counting its report, if it has one. `root` is the one that would publish that.
+pub fn Precinct.withdraw(edit self, root: RootNumber) {
+  claim if (old @counted) is none { self == old self } else { is_withdrawn(old self, self) }
+  claim @registered == old @registered and @held == old @held and is_dated(old self, self, root)
+
+  report = @counted else return
+  @withdrawn = Withdrawal { revision: report.revision, votes: report.votes }
+  @counted = none
+  @changed_in = root
 }
 
 // What readers are shown of a precinct's count.
@@ -197,7 +250,7 @@ pub fn Precinct.restored(self, shown: Figures) -> Precinct {
     held.retain(report => report.revision > now.revision)
   }
 
-  Precinct { ..self, registered, counted, held, changed_in }
+  Precinct { ..self, registered, counted, withdrawn: none, held, changed_in }
 }
 
 // The failure of a correction that would leave fewer voters than counted votes.
@@ -205,7 +258,7 @@ pub data TooFewVoters {}
 
 // Corrects the number of voters, and gives each held report another try.
 pub fn Precinct.set_registered(edit self, registered: Voters, root: RootNumber) {
-  claim never_goes_back(old self, self)
+  claim only_advances(old self, self)
   claim fails == ((old @counted) is some(report) and report.votes.sum() > registered)
   claim if succeeds {
     @registered == registered and @changed_in == root

@@ -55,6 +55,51 @@ test "if two held reports of one revision are released, the second is held as a 
   expect precinct.counted?.votes == [60, 50] and precinct.held.map(held => held.votes) == [[50, 60]]
 }
 
+test "after a withdrawal, only a higher revision is counted" {
+  var precinct = hundred_voters()
+  _ = precinct.send(2, 10, 20)
+  precinct.withdraw(3)
+  expect precinct.counted is none and precinct.changed_in == 3
+
+  withdrawn = copy precinct
+  expect precinct.send(2, 10, 20) == :withdrawn
+  expect precinct.send(1, 5, 6) == :withdrawn
+  expect precinct.send(2, 500, 6) == :withdrawn
+  precinct.withdraw(4)
+  expect precinct == withdrawn
+
+  expect precinct.send(3, 10, 20) == :counted
+  expect precinct.counted?.revision == 3 and precinct.withdrawn is none
+}
+
+test "other votes under a withdrawn revision are held back until a higher revision" {
+  var precinct = hundred_voters()
+  _ = precinct.send(1, 10, 20)
+  precinct.withdraw(3)
+  expect precinct.send(1, 20, 10) == :reused_revision
+  expect precinct.counted is none and precinct.held.map(held => held.votes) == [[20, 10]]
+  _ = precinct.send(2, 20, 10)
+  expect precinct.held == []
+}
+
+test "a withdrawal keeps the held reports, and more voters only release a newer one" {
+  var precinct = hundred_voters()
+  for (revision, votes) in [(1, 10), (1, 20), (2, 110)] { _ = precinct.send(revision, votes, 0) }
+  held = copy precinct.held
+  precinct.withdraw(3)
+  precinct.set_registered(109, 4)
+  expect precinct.counted is none and precinct.held == held and held.size == 2
+  precinct.set_registered(110, 5)
+  expect precinct.counted?.revision == 2 and precinct.held == []
+}
+
+test "with no counted report, a withdrawal does nothing, and revision 0 still counts" {
+  var precinct = hundred_voters()
+  precinct.withdraw(2)
+  expect precinct == hundred_voters()
+  expect precinct.send(0, 1, 2) == :counted
+}
+
 type Revision = Int where 0 <= it <= 4
 type Votes = Int where 48 <= it <= 52
 
