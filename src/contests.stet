@@ -2,7 +2,7 @@
 import ./areas { Area, AreaName, is_in, leaders_in }
 import ./precincts {
   Figures, Precinct, RootNumber, Voters, has_caught_up, has_figures, has_same_figures,
-  is_blank_copy, is_dated, is_same_place,
+  is_blank_copy, is_dated, is_same_place, is_withdrawn,
 }
 
 // The contest that `init` makes.
@@ -54,13 +54,17 @@ pub fn Contest.listing(self) -> Listing {
 // Returns the total, then the counties and then the districts.
 pub fn Contest.areas(self) -> List<Area> { areas.all_of(@precincts, @candidates.size) }
 
+pub fn Contest.precinct(self, id: Str) -> read Precinct? {
+  @precincts.first_where(precinct => precinct.id == id)
+}
+
 // Corrects a precinct's voters, if the contest covers it and has another number.
 pub fn Contest.set_registered(edit self, id: Str, registered: Voters, root: RootNumber) {
   claim fails == is_outvoted(old self, id, registered)
   claim if succeeds {
     is_corrected(old self, self, id, registered)
       and is_same_contest(old self, self)
-      and never_goes_back(old self, self)
+      and only_advances(old self, self)
       and keeps_held(old self, self)
       and dates_news(old self, self, root)
   }
@@ -91,6 +95,34 @@ pub spec fn is_corrected(was: Contest, now: Contest, id: Str, registered: Int) -
         and every held in before.held { has_caught_up(after, held) }
     }
   }
+}
+
+// Withdraws a precinct's report, if the contest covers it and counts one.
+pub fn Contest.withdraw(edit self, id: Str, root: RootNumber) {
+  claim withdraws(old self, self, id)
+  claim is_same_contest(old self, self) and dates_news(old self, self, root)
+
+  for edit precinct in @precincts {
+    if precinct.id == id { precinct.withdraw(root) }
+  }
+}
+
+// Whether that precinct alone has changed, and only by the withdrawal of a report that it counted.
+pub spec fn withdraws(was: Contest, now: Contest, id: Str) -> Bool {
+  now.precincts.size == was.precincts.size and every at, before in was.precincts {
+    after = now.precincts[at]
+    if before.id != id or before.counted is none {
+      after == before
+    } else {
+      is_withdrawn(before, after)
+        and after.registered == before.registered
+        and after.held == before.held
+    }
+  }
+}
+
+pub spec fn has_precinct(contest: Contest, id: Str) -> Bool {
+  any precinct in contest.precincts { precinct.id == id }
 }
 
 // Whether each precinct has the same voters in every contest.
@@ -151,6 +183,11 @@ pub spec fn never_goes_back(was: Contest, now: Contest) -> Bool {
   now.precincts.size == was.precincts.size and every at, precinct in now.precincts {
     precincts.never_goes_back(was.precincts[at], precinct)
   }
+}
+
+pub spec fn only_advances(was: Contest, now: Contest) -> Bool {
+  now.precincts.size == was.precincts.size
+    and every at, precinct in now.precincts { precincts.only_advances(was.precincts[at], precinct) }
 }
 
 pub spec fn keeps_held(was: Contest, now: Contest) -> Bool {

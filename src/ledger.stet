@@ -2,8 +2,9 @@
 import bytes { Bytes }
 import ./areas { AreaName }
 import ./contests {
-  Contest, Listing, Race, agree_on_voters, dates_news, has_no_news, has_race, is_corrected, is_new,
-  is_outvoted, is_same_contest, keeps_held, leaders_by_race, leaders_of, main_name, never_goes_back,
+  Contest, Listing, Race, agree_on_voters, dates_news, has_no_news, has_precinct, has_race,
+  is_corrected, is_new, is_outvoted, is_same_contest, keeps_held, leaders_by_race, leaders_of,
+  main_name, never_goes_back, only_advances, withdraws,
 }
 import ./precincts { Count, Outcome, Precinct, Report, RootNumber, Voters, has_caught_up }
 
@@ -28,6 +29,12 @@ pub data Outvoted { contest: Text }
 // Why a list of contests is refused.
 pub type BadListing = named_main | unknown_area(AreaName) | altered(contest: Text)
 
+// Why a withdrawal is refused.
+pub type BadWithdrawal = unknown_precinct | unknown_contest(Text) | not_covered(contest: Text)
+
+// A report that a withdrawal took out of the count.
+pub data Withdrawn { contest: Text, revision: Count }
+
 pub type Ledger {
   pub readonly contests: List<Contest>,
   pub readonly root: RootNumber = 1,  // the root that shows these counts
@@ -51,6 +58,12 @@ pub type Ledger {
   claim every method {
     @contests.size >= (old @contests).size
       and every at, was in old @contests { never_goes_back(was, @contests[at]) }
+  }
+
+  // Nothing but a withdrawal leaves a precinct that was reporting with no report.
+  claim every method except [withdraw] {
+    @contests.size >= (old @contests).size
+      and every at, was in old @contests { only_advances(was, @contests[at]) }
   }
 
   // A report that's held back stays so, until one that's as new or newer is counted.
@@ -357,6 +370,58 @@ pub fn Ledger.set_registered(edit self, precinct: Size, registered: Voters) {
   leaders_before = leaders_by_race(@contests)
   @contests = ballot
   @start_root(leaders_before)
+}
+
+// Withdraws a precinct's counted report in the contest that's named, or else in every one, all in
+// one new root. Returns those reports, by contest.
+pub fn Ledger.withdraw(edit self, id: Str, only: Str?) -> List<Withdrawn> {
+  claim succeeds
+    == (has_precinct((old self).main(), id)
+      and (only is none
+        or any contest in old @contests { only == contest.name and has_precinct(contest, id) }))
+
+  claim if succeeds {
+    @contests.size == (old @contests).size and every at, was in old @contests {
+      if only is none or only == was.name {
+        withdraws(was, @contests[at], id)
+      } else {
+        @contests[at] == was
+      }
+    }
+  }
+
+  // If it's refused, or there's nothing to withdraw, nothing changes.
+  claim if @contests == old @contests {
+    identical(self, old self)
+  } else {
+    succeeds and @root == old @root + 1
+  }
+
+  if @main().precinct(id) is none { fail BadWithdrawal.unknown_precinct }
+  if only is some(name) {
+    named = @contest(name) else fail BadWithdrawal.unknown_contest(name)
+    if named.precinct(id) is none { fail BadWithdrawal.not_covered(name) }
+  }
+
+  next_root = @root + 1
+  var ballot = copy @contests, reports = List<Withdrawn>()
+  for edit contest in ballot {
+    if only is some(name) and name != contest.name { continue }
+    if contest.precinct(id)?.counted is some(report) {
+      reports.push(Withdrawn { contest: contest.name, revision: report.revision })
+    }
+
+    contest.withdraw(id, next_root)
+  }
+
+  if ballot != @contests {
+    proof contests.same_races(@contests, ballot)
+    leaders_before = leaders_by_race(@contests)
+    @contests = ballot
+    @start_root(leaders_before)
+  }
+
+  reports
 }
 
 // Moves on to the next root, and lists each race that it gives other leaders.

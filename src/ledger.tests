@@ -36,7 +36,11 @@ test "a lead that changes and changes back inside one batch was never published"
 }
 
 type Few = Int where 0 <= it <= 3
-type Step = report(precinct: Position, revision: Few, ada: Few, bo: Few) | acknowledge_oldest
+
+type Step =
+  | report(precinct: Position, revision: Few, ada: Few, bo: Few)
+  | withdraw(precinct: Position)
+  | acknowledge_oldest
 
 table Place | title: Str       | members: [Int] {
   total     | "total"          | [0, 1, 2, 3]
@@ -57,26 +61,30 @@ test "the list of changes matches a plain model" (steps: List<Step>) {
   var ledger = small_ledger(), counts = List.filled(4, (-1, 0, 0))
   var expected = List<Text>(), raised = 0, acknowledged = 0
   for step in steps {
+    earlier = copy counts
     match step {
       :report(precinct, revision, ada, bo) => {
         // With these factors, some reports are too large, and ties are still common.
         _ = ledger.receive([delivery(precinct, revision, ada * 20, bo * 20)])
-        earlier = copy counts
         if revision > counts[precinct].0 and ada + bo <= 5 {
           counts[precinct] = (revision, ada, bo)
         }
-
-        for place in Place.all {
-          (before, after) = (model_leaders(earlier, place), model_leaders(counts, place))
-          if before == after { continue }
-          raised += 1
-          expected.push("{raised} {place.title} {before} {after}")
-        }
+      }
+      :withdraw(precinct) => {
+        _ = ledger.withdraw(["a1", "a2", "b1", "b2"][precinct], none)
+        counts[precinct] = (counts[precinct].0, 0, 0)
       }
       :acknowledge_oldest => if acknowledged < raised {
         acknowledged += 1
         ledger.acknowledge([acknowledged])
       }
+    }
+
+    for place in Place.all {
+      (before, after) = (model_leaders(earlier, place), model_leaders(counts, place))
+      if before == after { continue }
+      raised += 1
+      expected.push("{raised} {place.title} {before} {after}")
     }
 
     expect expected[acknowledged..] == ledger.unacknowledged.map(change => {
@@ -250,4 +258,48 @@ test "votes in any one contest can refuse a correction, and those of several are
   expect ledger == was
   ledger.set_registered(0, 95)
   expect ledger.contests.all(contest => contest.precincts[0].registered == 95)
+}
+
+// That election at root 3, where a1 has reported in main and levy, and b1 in house.
+fn reported_ballot() -> Ledger {
+  var ledger = whole_ballot()
+  _ = ledger.receive([
+    in_contest(2, delivery(0, 4, 0, 0)),
+    in_contest(1, delivery(1, 1, 5, 6)),
+    delivery(0, 2, 5, 6),
+  ])
+
+  ledger
+}
+
+test "a withdrawal reaches the named contest, or each one that counts a report, in one root" {
+  var ledger = reported_ballot()
+  only = each<Str?>(none, "main", "levy")
+  reports = [
+    Withdrawn { contest: "main", revision: 2 },
+    Withdrawn { contest: "levy", revision: 4 },
+  ].filter(report => only is none or only == report.contest)
+  expect ledger.withdraw("a1", only) == reports and ledger.root == 4
+  for at, was in reported_ballot().contests {
+    expect (ledger.contests[at] != was) == reports.any(report => report.contest == was.name)
+  }
+}
+
+test "with nothing to withdraw, or a name that's wrong, the ledger stays as it was" {
+  var ledger = reported_ballot()
+  expect ledger.withdraw("a2", none) == [] and ledger.withdraw("a1", "house") == []
+  expect ledger.withdraw("z9", none) fails :unknown_precinct
+  expect ledger.withdraw("z9", "house") fails :unknown_precinct
+  expect ledger.withdraw("a1", "bond") fails :unknown_contest("bond")
+  expect ledger.withdraw("b1", "levy") fails :not_covered("levy")
+  expect ledger == reported_ballot()
+}
+
+test "a contest that's added after a withdrawal takes any revision" {
+  var ledger = small_ledger()
+  _ = ledger.receive([delivery(0, 5, 1, 2)])
+  _ = ledger.withdraw("a1", none)
+  ledger.add_contests([house()])
+  expect ledger.receive([delivery(0, 1, 5, 6), in_contest(1, delivery(0, 1, 5, 6))])
+    == [:withdrawn, :counted]
 }

@@ -18,9 +18,9 @@ pub type Kind = total | county | district | precinct
 // `file` is relative to the public folder.
 pub data Link { kind: Kind, id: Text, file: Text }
 
-// What a file says. Only a precinct has a county, a district and, once it's counted, a revision.
-// Only an added contest's files have `contest`, and its total has `covers` too. Only the root has
-// `contests`, once there are added ones.
+// What a file says. Only a precinct has a county, a district and, once it's counted, a revision,
+// which moves to `withdrawn` if that report is. Only an added contest's files have `contest`, and
+// its total has `covers` too. Only the root has `contests`, once there are added ones.
 pub data Page {
   kind: Kind,
   id: Text,
@@ -29,6 +29,7 @@ pub data Page {
   county: Text? = none,
   district: Text? = none,
   revision: Count? = none,
+  withdrawn: Count? = none,
   changed_in: RootNumber,
   registered: Int,
   precincts: Int,
@@ -178,6 +179,7 @@ spec fn shows_precinct(page: Page, precinct: Precinct, candidates: [Text]) -> Bo
     and page.county == precinct.county
     and page.district == precinct.district
     and page.revision == precinct.counted?.revision
+    and page.withdrawn == precinct.withdrawn?.revision
     and page.parts.is_empty()
     and summarizes(page, [precinct], candidates)
 }
@@ -186,6 +188,7 @@ spec fn is_named(page: Page, area: AreaName) -> Bool {
   page.county is none
     and page.district is none
     and page.revision is none
+    and page.withdrawn is none
     and page.id == area.id
     and match area.division {
       :total => page.kind is :total
@@ -201,7 +204,8 @@ fn summary(kind: Kind, id: Str, precincts: [Precinct], votes: [Int], contest: Co
     and every at, count in votes { count == precincts.sum(precinct => votes_for(precinct, at)) }
 
   claim result.kind == kind and result.id == id and result.parts.is_empty()
-  claim result.county is none and result.district is none and result.revision is none
+  claim result.county is none and result.district is none
+  claim result.revision is none and result.withdrawn is none
   claim summarizes(result, precincts, contest.candidates) and is_labeled(result, contest.label())
 
   candidates = contest.candidates
@@ -238,6 +242,7 @@ fn precinct_page(precinct: Precinct, contest: Contest) -> Page {
     county: precinct.county,
     district: precinct.district,
     revision: precinct.counted?.revision,
+    withdrawn: precinct.withdrawn?.revision,
   }
 }
 

@@ -33,6 +33,24 @@ test "a precinct's file gives its count and where it belongs" {
       + "\n"
 }
 
+test "a withdrawal renames the same files as a report, and the precinct's has no votes" {
+  var election = small_ledger()
+  _ = election.receive([delivery(0, 7, 5, 6), delivery(3, 1, 2, 1)])
+  before = render(election)
+  _ = election.withdraw("a1", none)
+  after = render(election)
+
+  renamed = after.files().filter(file => not before.files().any(was => was.name == file.name))
+  pages = (renamed + [after.root()]).map(file => json.decode<Page>(file.contents))
+  expect pages.map(page => "{page.id} {page.changed_in} {page.reporting} {page.votes.values()}")
+    == ["a1 3 0 [0, 0]", "Adams 3 0 [0, 0]", "North 3 0 [0, 0]", "all 3 1 [2, 1]"]
+  expect after.main.precincts[0].contents
+    == `{"kind":"precinct","id":"a1","county":"Adams","district":"North","withdrawn":7,`
+      + `"changed_in":3,"registered":100,"precincts":1,"reporting":0,"votes":{"Ada":0,"Bo":0},`
+      + `"leaders":[],"parts":[]}`
+      + "\n"
+}
+
 test "an area's file gives its totals and links to its precincts" {
   var election = small_ledger()
   _ = election.receive([delivery(0, 1, 5, 6), delivery(2, 1, 1, 0), delivery(3, 1, 0, 0)])

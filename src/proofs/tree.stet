@@ -80,7 +80,8 @@ proof fn same_page(a: Page, b: Page, was: [Precinct], now: [Precinct], candidate
     summarizes(b, now, candidates),
     all_look_the_same(was, now)
   require a.kind == b.kind, a.id == b.id, a.parts == b.parts
-  require a.county == b.county, a.district == b.district, a.revision == b.revision
+  require a.county == b.county, a.district == b.district
+  require a.revision == b.revision, a.withdrawn == b.withdrawn
   require a.contest == b.contest, a.covers == b.covers, a.contests == b.contests
   claim identical(a, b)
 
