@@ -39,6 +39,7 @@ claim never uses Site.publish except [Site.change, Site.recover, Site.prune]
 claim never uses Public.repair except [Site.recover]
 claim never uses Public.prune except [Site.prune]
 claim never uses Ledger.acknowledge except [acknowledge]
+claim never uses Ledger.withdraw except [withdraw]
 
 // No report's fate depends on this machine's clock agreeing with a sender's or a disk's.
 claim never uses Clock.now
@@ -52,8 +53,13 @@ type Command =
   | status(site: cli.File)  // show the count, and what needs attention
   | ack(site: cli.File, changes: Numbers)  // acknowledge changes of leader
   | register(site: cli.File, precinct: Text, voters: Voters)  // correct the registered voters
+  | withdraw(site: cli.File, precinct: Text, Scope)  // withdraw a report that was sent by mistake
   | recover(site: cli.File, Source)  // finish or repair the current root, then show the status
   | prune(site: cli.File, Retention)  // remove old roots and their files
+
+data Scope {
+  contest: Text?,  // withdraw it in this contest only
+}
 
 data Source {
   from_published: Bool,  // bring a ledger from an older backup up to the published root
@@ -64,6 +70,7 @@ data Retention {
 }
 
 Command is cli.Cli
+Scope is cli.Cli { contest as "--contest NAME" }
 Source is cli.Cli
 Retention is cli.Cli
 
@@ -138,6 +145,24 @@ fn register(target: Site, id: Str, voters: Voters) -> Ending {
   :done
 }
 
+fn withdraw(target: Site, id: Str, only: Str?) -> Ending {
+  var lines = List<Text>()
+  publications = target.change((edit election) => {
+    listed = election.unacknowledged.size
+    reports = election.withdraw(id, only) catch e {
+      fail Problem { message: messages.not_withdrawn(id, e) }
+    }
+
+    changes = election.unacknowledged[listed..]
+    lines = reports.map(report => messages.withdrawn(id, report))
+      + changes.map(change => messages.change_line(election, change))
+  })
+
+  for line in lines { Console.print(line) }
+  print_publications(publications)
+  :done
+}
+
 fn recover(target: Site) -> Ending {
   match target.recover() {
     :published(publication) => print_publications([publication])
@@ -176,6 +201,7 @@ fn run(command: Command) -> Ending {
     :status(folder) => status(Site.open_to_read(folder.path()))
     :ack(folder, numbers) => acknowledge(Site.open_to_edit(folder.path()), numbers)
     :register(folder, id, voters) => register(Site.open_to_edit(folder.path()), id, voters)
+    :withdraw(folder, id, scope) => withdraw(Site.open_to_edit(folder.path()), id, scope.contest)
     :recover(folder, source) => {
       target = Site.open_to_edit(folder.path())
       if source.from_published { target.restore() }

@@ -1,7 +1,7 @@
 // The lines that the commands print.
 import ./areas
 import ./contests { Contest, main_name }
-import ./ledger { BadListing, Delivery, LeaderChange, Ledger }
+import ./ledger { BadListing, BadWithdrawal, Delivery, LeaderChange, Ledger, Withdrawn }
 import ./precincts { Outcome, Precinct, Report }
 import ./public { Publication }
 
@@ -37,6 +37,18 @@ pub fn received(election: Ledger, delivery: Delivery, outcome: Outcome) -> Text 
   contest = election.contests[delivery.contest]
   id = contest.precincts[delivery.precinct].id
   about(contest.name, "{id} revision {delivery.report.revision}: {explanation(outcome)}")
+}
+
+pub fn withdrawn(id: Str, report: Withdrawn) -> Text {
+  about(report.contest, "{id} revision {report.revision}: withdrawn")
+}
+
+pub fn not_withdrawn(id: Str, problem: BadWithdrawal) -> Text {
+  match problem {
+    :unknown_precinct => "there's no precinct {id}"
+    :unknown_contest(name) => "there's no contest {name}"
+    :not_covered(name) => "{name} doesn't cover {id}"
+  }
 }
 
 fn votes_text(candidates: [Text], votes: [Int]) -> Text {

@@ -210,13 +210,19 @@ pub fn Precinct.receive(edit self, report: Report, root: RootNumber) -> Outcome 
   outcome
 }
 
+// Returns the report that it counts or has withdrawn, as a withdrawal records it.
+pub fn Precinct.last_counted(self) -> Withdrawal? {
+  report = @counted else return @withdrawn
+  Withdrawal { revision: report.revision, votes: report.votes }
+}
+
 // Stops counting its report, if it has one. `root` is the one that would publish that.
 pub fn Precinct.withdraw(edit self, root: RootNumber) {
   claim if (old @counted) is none { self == old self } else { is_withdrawn(old self, self) }
   claim @registered == old @registered and @held == old @held and is_dated(old self, self, root)
 
-  report = @counted else return
-  @withdrawn = Withdrawal { revision: report.revision, votes: report.votes }
+  if @counted is none { return }
+  @withdrawn = @last_counted()
   @counted = none
   @changed_in = root
 }

@@ -125,6 +125,7 @@ pub data ReadPage {
   contest: Text?,
   changed_in: Int,
   registered: Int,
+  reporting: Int,
   votes: Map<Text, Int>,
   parts: List<ReadLink>,
   contests: List<ReadLink> = [],
@@ -177,6 +178,7 @@ pub fn ballot_below(root: Str) -> Map<Text, List<Int>> {
         expect votes == precincts.sum(precinct => precinct.votes[candidate])
       }
 
+      expect area.reporting == precincts.sum(precinct => precinct.reporting)
       for precinct in precincts {
         expect precinct.contest == total.contest and area.contest == total.contest
         expect covered.get_or_insert(precinct.id, precinct) == precinct
@@ -189,6 +191,7 @@ pub fn ballot_below(root: Str) -> Map<Text, List<Int>> {
       expect votes == covered.values().sum(precinct => precinct.votes[candidate])
     }
 
+    expect total.reporting == covered.values().sum(precinct => precinct.reporting)
     found["{contest} all"] = total.votes.values()
   }
 

@@ -2,7 +2,7 @@
 import ./areas { Area, AreaName }
 import ./contests { Contest, Listing, have_same_voters, is_same_contest, keeps_held, main_name }
 import ./ledger { Ledger, restores }
-import ./precincts { Count, Figures, Precinct, Report, RootNumber, Voters }
+import ./precincts { Count, Figures, Precinct, Report, RootNumber, Voters, last_revision }
 import ./tree { Kind, Page, kind_of }
 
 // `pages` are those that a reader can reach from a root, by contest. `lost` has the paths of the
@@ -21,15 +21,30 @@ pub spec fn has_page(found: Survey, page: Page) -> Bool {
     and any other in pages { identical(other, page) }
 }
 
-// Whether each report on these pages is counted, or has been replaced by a higher revision.
+// Whether it counts the page's report, has withdrawn that very one, or has had a higher revision.
+spec fn keeps_report(precinct: Precinct, page: Page) -> Bool {
+  revision = page.revision else return true
+  votes = page.votes.values()
+  last_revision(precinct) > revision
+    or (precinct.counted is some(report) and report.revision == revision and report.votes == votes)
+    or (precinct.withdrawn is some(gone)
+      and gone.revision == revision
+      and gone.votes is some(were)
+      and were == votes)
+}
+
+// Whether it has the page's withdrawal too, or has had a higher revision.
+spec fn keeps_withdrawal(precinct: Precinct, page: Page) -> Bool {
+  revision = page.withdrawn else return true
+  last_revision(precinct) > revision or precinct.withdrawn?.revision == revision
+}
+
+// Whether that's so of each report and each withdrawal on these pages.
 spec fn keeps_reports(precincts: [Precinct], pages: [Page]) -> Bool {
   every page in pages {
-    if page.kind is :precinct and page.revision is some(revision) {
+    if page.kind is :precinct {
       any precinct in precincts {
-        precinct.id == page.id
-          and precinct.counted is some(report)
-          and (report.revision > revision
-            or (report.revision == revision and report.votes == page.votes.values()))
+        precinct.id == page.id and keeps_report(precinct, page) and keeps_withdrawal(precinct, page)
       }
     }
   }
@@ -43,7 +58,8 @@ spec fn keeps_contest(contest: Contest, pages: [Page]) -> Bool {
   }
 }
 
-// Whether the ledger could be published without taking back a contest or a report on these pages.
+// Whether the ledger could be published without taking back a contest, a withdrawal or a report on
+// these pages, unless it has withdrawn that report.
 pub spec fn takes_nothing_back(election: Ledger, found: Survey) -> Bool {
   every name, pages in found.pages {
     any contest in election.contests { contest.name == name and keeps_contest(contest, pages) }
@@ -192,14 +208,24 @@ fn precinct_mismatch(pages: [Page], precincts: [Precinct]) -> Text? {
     if page.revision is some(revision) and not has_kept(precinct, revision, page.votes.values()) {
       return "it would take back revision {revision} of {page.id}"
     }
+
+    if page.withdrawn is some(revision) and not has_kept_withdrawal(precinct, revision) {
+      return "it would undo the withdrawal of revision {revision} of {page.id}"
+    }
   }
 
   none
 }
 
-// Whether the precinct counts that report, or else a newer one.
+// Whether the last report that the precinct counted is that one, or else a newer one.
 fn has_kept(precinct: Precinct, revision: Int, votes: [Int]) -> Bool {
-  report = precinct.counted else return false
-  report.revision > revision
-    or (report.revision == revision and report.votes.map(count => Int(count)) == votes)
+  last = precinct.last_counted() else return false
+  last.revision > revision
+    or (last.revision == revision and last.votes is some(own) and own.map(n => Int(n)) == votes)
+}
+
+// Whether the precinct has withdrawn that revision, or else has counted a newer one.
+fn has_kept_withdrawal(precinct: Precinct, revision: Int) -> Bool {
+  last = precinct.last_counted() else return false
+  last.revision > revision or (last.revision == revision and precinct.counted is none)
 }
