@@ -1,4 +1,4 @@
-import ./precincts { Figures }
+import ./precincts { Figures, Withdrawal }
 import ./samples { delivery, house, in_contest, levy, small_ledger, whole_ballot }
 
 test "a batch makes one new root, and only if something in it is counted" {
@@ -100,6 +100,7 @@ fn Ledger.restore_from(self, backup: Ledger) -> Ledger {
     start.restored(contest.precincts.map(precinct => Figures {
       registered: precinct.registered,
       counted: precinct.counted,
+      withdrawn: precinct.withdrawn?.revision,
       changed_in: precinct.changed_in,
     }))
   })
@@ -127,6 +128,26 @@ test "a backup's held reports stay held, unless one as new or newer has been cou
   expect restored.main().precincts.map(precinct => precinct.held.map(held => Int(held.revision)))
     == [[1], [], [3], [1]]
   expect restored.main().precincts == ledger.main().precincts
+}
+
+test "a withdrawal since the backup settles only the held reports that its count did" {
+  var ledger = small_ledger()
+  _ = ledger.receive([
+    delivery(0, 1, 5, 6),
+    delivery(0, 1, 6, 5),  // a conflict, which a withdrawal doesn't settle
+    delivery(1, 1, 200, 0),
+    delivery(1, 2, 200, 0),
+    delivery(1, 3, 200, 0),
+  ])
+
+  backup = copy ledger
+  _ = ledger.receive([delivery(1, 2, 1, 1)])
+  for id in ["a1", "a2"] { _ = ledger.withdraw(id, none) }
+  restored = ledger.restore_from(backup).main().precincts
+  expect restored.map(precinct => precinct.held.map(held => Int(held.revision)))
+    == [[1], [3], [], []]
+  expect restored[0] == ledger.main().precincts[0]
+  expect restored[1].withdrawn == Withdrawal { revision: 2, votes: none }
 }
 
 // A root that's `unpublished` is saved, and its changes are shown, just before the ledger is lost.

@@ -1733,6 +1733,44 @@ test "a later ledger can't take back a report by withdrawing an older one, or ot
   })
 }
 
+test "a withdrawal outlasts a restore from any backup, and the mistake stays out" with scenarios {
+  with_site(() => {
+    var backups: List<List<u8>> = [ledger_of("site")]
+    _ = put_on_ballot("site", house_rows + levy_rows)
+    for revision in [1, 2] {
+      rows = long_rows("a1,{revision},main", 5, 6) + long_rows("a1,{revision},levy", 3, 4)
+      _ = submit_long("site", rows)
+      backups.push(ledger_of("site"))
+    }
+
+    _ = output_of("withdraw site a1")
+    backups.push(ledger_of("site"))
+    _ = submit_rows(["a2,1,2,0"])
+    (status, before) = (output_of("status site"), snapshot("site/public"))
+
+    write_file("site/ledger", backups[each(0..4)])
+    expect output_of(restore_command).lines()[..4] == status.lines()[..4]
+    late =
+      long_rows("a1,2,main", 5, 6) + long_rows("a1,2,levy", 3, 4) + long_rows("a1,1,levy", 3, 4)
+    expect submit_long("site", late).exit_code == 0
+    expect snapshot("site/public") == before and published_totals() == mended_totals
+
+    expect submit_rows(["a1,3,1,1"]).stdout.ends_with("3 written, 0 salvaged, 17 reused\n")
+    expect published_votes("all") == [3, 1]
+  })
+}
+
+test "a restore from a backup with a withdrawal takes the real return that came since"
+    with scenarios {
+  with_mistake(() => {
+    _ = output_of("withdraw site a1")
+    backup = ledger_of("site")
+    _ = submit_rows(["a1,3,1,1"])
+    write_file("site/ledger", backup)
+    expect output_of(restore_command).lines()[1] == "2 of 4 precincts: Ada 3, Bo 1"
+  })
+}
+
 fn files_in(folder: Str) -> List<Text> {
   entries = io.walk("site/{folder}", _ => true) catch e { panic("{e}") }
   entries.filter(entry => entry.stat.kind is not :folder).map(entry => entry.name)

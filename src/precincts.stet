@@ -133,13 +133,17 @@ pub spec fn never_goes_back(before: Precinct, after: Precinct) -> Bool {
   only_advances(before, after) or is_withdrawn(before, after)
 }
 
-// Whether each held report is still held, unless one that's as new or newer has been counted since.
+// Whether each held report is still held, unless one that's as new or newer has been counted since,
+// and perhaps then withdrawn.
 pub spec fn keeps_held(before: Precinct, after: Precinct) -> Bool {
   every report in before.held {
     after.held.has(report)
       or (after.counted != before.counted
         and after.counted is some(now)
         and now.revision >= report.revision)
+      or (after.withdrawn is some(gone)
+        and gone.revision > last_revision(before)
+        and gone.revision >= report.revision)
   }
 }
 
@@ -228,12 +232,13 @@ pub fn Precinct.withdraw(edit self, root: RootNumber) {
 }
 
 // What readers are shown of a precinct's count.
-pub data Figures { registered: Voters, counted: Report?, changed_in: RootNumber }
-  where counted is not some(report) or report.fits(registered)
+pub data Figures { registered: Voters, counted: Report?, withdrawn: Count?, changed_in: RootNumber }
+  where counted is not some(report) or (report.fits(registered) and withdrawn is none)
 
 pub spec fn has_figures(precinct: Precinct, shown: Figures) -> Bool {
   precinct.registered == shown.registered
     and precinct.counted == shown.counted
+    and precinct.withdrawn?.revision == shown.withdrawn
     and precinct.changed_in == shown.changed_in
 }
 
@@ -248,15 +253,27 @@ pub fn Precinct.restored(self, shown: Figures) -> Precinct {
       and (result.counted == @counted
         or result.counted is not some(now)
         or now.revision < report.revision)
+      and (shown.withdrawn is not some(revision)
+        or revision <= last_revision(self)
+        or revision < report.revision)
   }
 
-  Figures { registered, counted, changed_in } = shown
+  Figures { registered, counted, changed_in, .. } = shown
   var held = copy @held
   if counted != @counted and counted is some(now) {
     held.retain(report => report.revision > now.revision)
   }
 
-  Precinct { ..self, registered, counted, withdrawn: none, held, changed_in }
+  var withdrawn: Withdrawal? = none
+  if shown.withdrawn is some(revision) {
+    last = @last_counted()
+    withdrawn = if last?.revision == revision { last } else { Withdrawal { revision } }
+    if last is not some(own) or own.revision < revision {
+      held.retain(report => report.revision > revision)
+    }
+  }
+
+  Precinct { ..self, registered, counted, withdrawn, held, changed_in }
 }
 
 // The failure of a correction that would leave fewer voters than counted votes.

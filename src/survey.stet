@@ -156,7 +156,8 @@ fn figures_in(page: Page) -> Figures? {
   for _, count in page.votes { votes.push(try Count.of(count)) }
   counted = page.revision.map(revision => Report { revision, votes })
   if counted is some(report) and not report.fits(registered) { return none }
-  Figures { registered, counted, changed_in: page.changed_in }
+  if counted is not none and page.withdrawn is not none { return none }
+  Figures { registered, counted, withdrawn: page.withdrawn, changed_in: page.changed_in }
 }
 
 fn area_mismatch(pages: [Page], all_areas: [Area]) -> Text? {
