@@ -648,7 +648,11 @@ test "a prune beside a report never takes the new root's files" with scenarios {
 }
 
 type Few = Int where 0 <= it <= 3
-type Step = report(precinct: Few, revision: Few, ada: Few, bo: Few) | prune(extra_roots: Few)
+
+type Step =
+  | report(precinct: Few, revision: Few, ada: Few, bo: Few)
+  | withdraw(precinct: Few)
+  | prune(extra_roots: Few)
 
 const precinct_ids: List<Text> = ["a1", "a2", "b1", "b2"]
 
@@ -656,7 +660,7 @@ test "each retained root shows what a plain model did when it was published" (st
     with scenarios {
   with_site(() => {
     var revisions = List.filled(4, -1), votes: List<List<Int>> = List.filled(4, [0, 0])
-    var history: List<List<List<Int>>> = [votes]
+    var history: List<List<List<Int>>> = [votes], reporting = Set<Int>()
     for step in steps {
       match step {
         :report(at, revision, ada, bo) => {
@@ -664,7 +668,18 @@ test "each retained root shows what a plain model did when it was published" (st
           if revision > revisions[at] and ada + bo <= 4 {
             revisions[at] = revision
             votes[at] = [ada * 25, bo * 25]
+            reporting.add(at)
             history.push(votes)
+          }
+        }
+        :withdraw(at) => {
+          printed = output_of("withdraw site {precinct_ids[at]}")
+          if reporting.swap_remove(at) {
+            expect printed.starts_with("{precinct_ids[at]} revision {revisions[at]}: withdrawn\n")
+            votes[at] = [0, 0]
+            history.push(votes)
+          } else {
+            expect printed == ""
           }
         }
         :prune(extra_roots) => {
@@ -677,6 +692,7 @@ test "each retained root shows what a plain model did when it was published" (st
     found = roots().sorted_by(root => read_page(root).changed_in).map(root => votes_below(root))
     expect found.map(shown => precinct_ids.map(id => shown[id])) == history
     expect precinct_ids.map(id => published_votes(id)) == votes
+    expect read_page("current.json").reporting == reporting.size
   })
 }
 
@@ -693,19 +709,57 @@ const short_commands: List<Text> = [
   init_command,
 ]
 
-data Sent { precinct: Bit, revision: Few, ada: Bit }
+// A report, and whether `withdraw` is then run on its precinct.
+data Sent { precinct: Bit, revision: Few, ada: Bit, then_withdraws: Bool }
 type Bit = Int where 0 <= it <= 1
 type History = List<Sent> where it.size <= 4
 
-fn Sent.row(self) -> Text { "{precinct_ids[@precinct]},{@revision},{@ada},0" }
-
-// Returns the last root, and each precinct's counted report with the root that counted it.
-fn model_of(history: [Sent]) -> (Int, Map<Int, (Sent, Int)>) {
-  var root = 1, counted = Map<Int, (Sent, Int)>()
+fn play(folder: Str, history: [Sent]) {
   for sent in history {
-    if counted.get(sent.precinct) is some((was, _)) and was.revision >= sent.revision { continue }
-    root += 1
-    counted[sent.precinct] = (sent, root)
+    id = precinct_ids[sent.precinct]
+    write_reports("reports.csv", ["{id},{sent.revision},{sent.ada},0"])
+    _ = run_command("submit {folder} reports.csv")
+    if sent.then_withdraws { _ = output_of("withdraw {folder} {id}") }
+  }
+}
+
+// Returns the ledger that this history makes of the site's, in another folder.
+fn played_elsewhere(history: [Sent]) -> List<u8> {
+  write_file("elsewhere/ledger", ledger_of("site"))
+  play("elsewhere", history)
+  ledger_of("elsewhere")
+}
+
+// The last report that a precinct counted, and the root that counted or withdrew it.
+data Latest { revision: Int, ada: Int, is_withdrawn: Bool, root: Int }
+
+fn Latest.as_shown(self) -> Latest {
+  Latest { ..self, ada: if @is_withdrawn { 0 } else { @ada } }
+}
+
+fn Latest.can_follow(self, was: Latest) -> Bool {
+  if @revision != was.revision { return @revision > was.revision }
+  if was.is_withdrawn { @is_withdrawn } else { @ada == was.ada }
+}
+
+// Returns the last root, and each precinct's latest report.
+fn model_of(history: [Sent]) -> (Int, Map<Int, Latest>) {
+  var root = 1, counted = Map<Int, Latest>()
+  for sent in history {
+    if sent.revision > (counted.get(sent.precinct)?.revision else -1) {
+      root += 1
+      counted[sent.precinct] = Latest {
+        revision: sent.revision,
+        ada: sent.ada,
+        is_withdrawn: false,
+        root,
+      }
+    }
+
+    if sent.then_withdraws and not counted[sent.precinct].is_withdrawn {
+      root += 1
+      counted[sent.precinct] = Latest { ..counted[sent.precinct], is_withdrawn: true, root }
+    }
   }
 
   (root, counted)
@@ -717,25 +771,28 @@ test "a ledger with any other history is refused just if it disagrees with what 
   theirs: History,
 ) with scenarios {
   with_site(() => {
-    other = carried_on_elsewhere(ledger_of("site"), (common + theirs).map(sent => sent.row()))
-    for sent in common + ours { _ = submit_rows([sent.row()]) }
+    other = played_elsewhere(common + theirs)
+    play("site", common + ours)
     write_file("site/ledger", other)
     write_reports("next.csv", ["b1,1,1,1"])
 
     (shown_root, shown) = model_of(common + ours)
     (root, counted) = model_of(common + theirs)
-    keeps_reports = shown.all((precinct, was) => {
-      counted.get(precinct) is some((now, _)) and (now == was.0 or now.revision > was.0.revision)
-    })
+    keeps_reports =
+      shown.all((precinct, was) => { counted.get(precinct) is some(now) and now.can_follow(was) })
+
+    looks_the_same = [0, 1].all(at => counted.get(at)?.as_shown() == shown.get(at)?.as_shown())
 
     if root < shown_root {
       expect_refusal(sim.one_of(short_commands), "is older than root {shown_root}")
-    } else if (root == shown_root and counted != shown) or not keeps_reports {
+    } else if (root == shown_root and not looks_the_same) or not keeps_reports {
       expect_refusal(sim.one_of(short_commands), "doesn't match")
     } else {
       _ = output_of("status site")
       _ = output_of("submit site next.csv")
-      for at, (sent, _) in counted { expect published_votes(precinct_ids[at]) == [sent.ada, 0] }
+      for at, now in counted {
+        expect published_votes(precinct_ids[at]) == [now.as_shown().ada, 0]
+      }
     }
   })
 }
@@ -785,7 +842,7 @@ test "whichever files are lost, recover and watch write just those of the curren
   is_watched: Bool,
 ) with scenarios {
   with_site(() => {
-    for sent in history { _ = submit_rows([sent.row()]) }
+    play("site", history)
     (status, saved, retained) = (output_of("status site"), ledger_of("site"), roots())
     files = Place.all.map(place => file_of(place.id))
     contents = files.map(file => read_file_bytes(file))
@@ -1008,9 +1065,9 @@ test "whatever the backup's history, a restored site goes on as if its ledger ha
   theirs: History,
 ) with scenarios {
   with_site(() => {
-    backup = carried_on_elsewhere(ledger_of("site"), (common + theirs).map(sent => sent.row()))
-    for sent in common + ours { _ = submit_rows([sent.row()]) }
-    for at in 0..=theirs.size { _ = output_of("register site b2 {200 + at}") }
+    backup = played_elsewhere(common + theirs)
+    play("site", common + ours)
+    for at in 0..=2 * theirs.size { _ = output_of("register site b2 {200 + at}") }
     (lost, before) = (ledger_of("site"), snapshot("site/public"))
     status = output_of("status site")
 
@@ -1432,7 +1489,13 @@ table Office | candidates: Str | members: [Int] | rows: [Text] {
 
 data Return { office: Office, precinct: Bit, revision: Few, first: Few, second: Few }
 type Returns = List<Return> where it.size <= 4
-type Turn = add(Office) | report(Returns) | register(precinct: Few, voters: Few)
+
+type Turn =
+  | add(Office)
+  | report(Returns)
+  | register(precinct: Few, voters: Few)
+  | withdraw(precinct: Few, only: Office?)
+
 type Night = List<Turn> where it.size <= 8
 
 // Sets up a site with only this contest, in a folder of its name.
@@ -1487,6 +1550,23 @@ fn report_to_all(offices: [Office], returns: [Return]) {
   expect ended.exit_code == exit_code
 }
 
+fn withdraw_from_all(offices: [Office], at: Int, only: Office?) {
+  id = precinct_ids[at]
+  there = offices.filter(office => office.members.has(at) and (only is none or only == office))
+  option = if only is some(office) { " --contest {office.name}" } else { "" }
+  if there.is_empty() { return expect_refusal("withdraw site {id}{option}", "") }
+
+  (before, root_count) = (links_by_contest(), roots().size)
+  printed = output_of("withdraw site {id}{option}")
+  after = links_by_contest()
+  expect roots().size == root_count + if after == before { 0 } else { 1 }
+  for office in offices {
+    alone = if there.has(office) { output_of("withdraw {office.name} {id}") } else { "" }
+    expect lines_about(office, printed) == lines_about(:main, alone)
+    expect (after[office.name] != before[office.name]) == alone.contains("published")
+  }
+}
+
 test "each contest goes as a site with only its precincts does, even after a restore" (night: Night)
     with scenarios {
   with_no_site(() => {
@@ -1504,6 +1584,7 @@ test "each contest goes as a site with only its precincts does, even after a res
           offices.push_unique(office)
         }
         :report(returns) => report_to_all(offices, returns)
+        :withdraw(at, only) => withdraw_from_all(offices, at, only)
         :register(at, few) => {
           (id, number) = (precinct_ids[at], few + 2)
           there = offices.filter(office => office.members.has(at))
