@@ -59,9 +59,9 @@ def read_page(file, contest):
 
 
 def check_figures(page, contest, ids):
-    assert page["votes"] == {
-        name: sum(counted[contest, id][name] for id in ids) for name in CANDIDATES
-    }
+    reports = [counted[contest, id] for id in ids if (contest, id) in counted]
+    assert page["votes"] == {name: sum(votes[name] for votes in reports) for name in CANDIDATES}
+    assert page["reporting"] == len(reports)
     assert page["registered"] == sum(voters[id] for id in ids) and page["precincts"] == len(ids)
 
 
@@ -130,6 +130,18 @@ def correct_the_voters():
     assert "published root 5: 47 written" in run("register", "site", "p7", "1200")
 
 
+def withdraw_in_every_contest():
+    contests = [contest for contest in COVERS if "p8" in covered(contest)]
+    labels = ["" if contest == "main" else f"[{contest}] " for contest in contests]
+    start = processor_seconds()
+    lines = run("withdraw", "site", "p8").splitlines()
+    assert processor_seconds() - start < 2
+    assert lines[: len(labels)] == [f"{label}p8 revision 1: withdrawn" for label in labels]
+    assert lines[-1].startswith("published root 6: 47 written, 0 salvaged")
+    for contest in contests:
+        del counted[contest, "p8"]
+
+
 def restore(backup):
     counts = run("status", "site").splitlines()[: len(COVERS) + 1]
     Path("site/ledger").write_bytes(backup)
@@ -142,6 +154,7 @@ add_contests()
 kill_a_report_for_everything()
 one_report_is_quick()
 correct_the_voters()
+withdraw_in_every_contest()
 run("prune", "site", "--keep", "1")
 restore(first_backup)
 check_tree()

@@ -66,6 +66,7 @@ def read_page(file):
 def check_sum(area, precincts):
     for name in CANDIDATES:
         assert area["votes"][name] == sum(page["votes"][name] for page in precincts), area["id"]
+    assert area["reporting"] == sum(page["reporting"] for page in precincts), area["id"]
 
 
 def check_root(root):
@@ -171,6 +172,25 @@ def read_while_the_watcher_is_killed():
     assert check_root(current_root()) == newest
 
 
+def withdraw_a_mistake():
+    """Kills the first tries. Readers see the report everywhere or nowhere."""
+    write_reports("mistake.csv", [("p9", 50, [7, 8, 9])])
+    run("submit", "site", "mistake.csv")
+    mistaken, before = dict(newest), identities()
+    del newest["p9"]
+    for delay in [0.01, 0.03, 0.05]:
+        process = start("withdraw", "site", "p9")
+        time.sleep(delay)
+        process.kill()
+        process.wait()
+        assert check_root(current_root()) in [mistaken, newest]
+
+    run("withdraw", "site", "p9")
+    after = identities()
+    assert check_root(current_root()) == newest
+    assert len(after.keys() - before.keys()) == 3 and before.items() <= after.items()
+
+
 def prune():
     run("prune", "site", "--keep", "2")
     roots = [name for name in os.listdir(PUBLIC / "roots") if not name.startswith(".")]
@@ -214,6 +234,7 @@ def restore(backup):
     raised = change_numbers(restored) - change_numbers(status)
     assert raised and min(raised) > max(change_numbers(status))
 
+    assert "p9 revision 50: ignored" in run("submit", "site", "mistake.csv")
     write_reports("last.csv", [("p7", 99, [3, 2, 1])])
     assert ": 3 written" in run("submit", "site", "last.csv")
     assert check_root(current_root()) == newest
@@ -224,6 +245,7 @@ kill_in_the_middle_of_a_large_batch()
 early_backup = Path("site/ledger").read_bytes()
 one_correction_writes_three_files()
 read_while_the_watcher_is_killed()
+withdraw_a_mistake()
 prune()
 repair()
 restore(early_backup)

@@ -57,3 +57,8 @@ until is_all_filed; do
   sleep 0.1
 done
 expect_text site/public/current.json '"votes":{"Ada":3,"Bo":3}'
+
+expect_exit 1 withdraw site b1 --contest house
+expect_exit 0 withdraw site b1 --contest main
+expect_text out 'b1 revision 2: withdrawn'
+expect_text site/public/current.json '"reporting":1,"votes":{"Ada":1,"Bo":1}'
