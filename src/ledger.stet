@@ -372,6 +372,10 @@ pub fn Ledger.set_registered(edit self, precinct: Size, registered: Voters) {
   @start_root(leaders_before)
 }
 
+spec fn withdraws_if_chosen(was: Contest, now: Contest, id: Str, only: Str?) -> Bool {
+  if only is none or only == was.name { withdraws(was, now, id) } else { now == was }
+}
+
 // Withdraws a precinct's counted report in the contest that's named, or else in every one, all in
 // one new root. Returns those reports, by contest.
 pub fn Ledger.withdraw(edit self, id: Str, only: Str?) -> List<Withdrawn> {
@@ -381,13 +385,8 @@ pub fn Ledger.withdraw(edit self, id: Str, only: Str?) -> List<Withdrawn> {
         or any contest in old @contests { only == contest.name and has_precinct(contest, id) }))
 
   claim if succeeds {
-    @contests.size == (old @contests).size and every at, was in old @contests {
-      if only is none or only == was.name {
-        withdraws(was, @contests[at], id)
-      } else {
-        @contests[at] == was
-      }
-    }
+    @contests.size == (old @contests).size
+      and every at, was in old @contests { withdraws_if_chosen(was, @contests[at], id, only) }
   }
 
   // If it's refused, or there's nothing to withdraw, nothing changes.
@@ -405,7 +404,9 @@ pub fn Ledger.withdraw(edit self, id: Str, only: Str?) -> List<Withdrawn> {
 
   next_root = @root + 1
   var ballot = copy @contests, reports = List<Withdrawn>()
-  for edit contest in ballot {
+  for done, edit contest in ballot {
+    invariant every at in 0..done { withdraws_if_chosen(@contests[at], ballot[at], id, only) }
+
     if only is some(name) and name != contest.name { continue }
     if contest.precinct(id)?.counted is some(report) {
       reports.push(Withdrawn { contest: contest.name, revision: report.revision })

@@ -72,14 +72,14 @@ pub type Branch {
   pub readonly areas: List<File>,
   pub readonly precincts: List<File>,
 }
-  // The total links to every area's file, and its votes are the sum of all the precincts' files.
+  // The total links to every area's file, and its counts are the sum of all the precincts' files.
   claim @total.page.kind is :total and are_links_to(@total.page.parts, @areas)
   claim adds_up(@total.page, @precincts)
 
   // No file is shared with another contest.
   claim are_labeled(@areas, @total.page.contest) and are_labeled(@precincts, @total.page.contest)
 
-  // An area's file links to just its precincts' files, and its votes are their sum.
+  // An area's file links to just its precincts' files, and its counts are their sum.
   claim every area in @areas {
     area.page.kind is :county | :district
       and are_links_to(area.page.parts, files_in(area.page, @precincts))
@@ -129,6 +129,7 @@ spec fn adds_up(area: Page, precincts: [File]) -> Bool {
     and every candidate, votes in area.votes {
       votes == precincts.sum(file => file.page.votes.get(candidate) else 0)
     }
+    and area.reporting == precincts.sum(file => file.page.reporting)
 }
 
 pub const files_folder = "files"

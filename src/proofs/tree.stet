@@ -30,6 +30,18 @@ proof fn sums_agree(page: Page, files: [File], precincts: [Precinct], candidates
     files.sum(file => file.page.votes.get(candidate) else 0)
       == precincts.sum(precinct => votes_for(precinct, at))
   }
+
+  reporting_agrees(files, precincts, candidates)
+}
+
+proof fn reporting_agrees(files: [File], precincts: [Precinct], candidates: [Text]) {
+  require show_precincts(files, precincts, candidates)
+  claim files.sum(file => file.page.reporting)
+    == precincts.count(precinct => precinct.counted is not none)
+
+  if files.size > 0 {
+    reporting_agrees(files[..files.size - 1], precincts[..files.size - 1], candidates)
+  }
 }
 
 proof fn has_file(
