@@ -41,6 +41,7 @@ A report gives a precinct's whole count. A correction is a report with a higher 
 | `status SITE` | Shows each contest's count, the held reports and the unacknowledged changes of leader. |
 | `ack SITE CHANGES...` | Acknowledges changes of leader, by number. |
 | `register SITE PRECINCT VOTERS` | Corrects a precinct's registered voters in every contest, and counts in each the newest held report that now fits. |
+| `withdraw SITE PRECINCT [--contest NAME]` | Withdraws a precinct's counted report in every contest, or just in that one, as below. |
 | `recover SITE` | Finishes an interrupted publication, keeping the files that were finished, or puts back the current root's missing or damaged files. Then it shows the status. |
 | `recover SITE --from-published` | Carries the site on from an older backup of its ledger, as below. |
 | `prune SITE --keep N` | Retains the newest N roots, and removes what only older ones reach. Keep enough for your slowest reader. |
@@ -86,6 +87,20 @@ exactly once. Each contest has its own revisions, held reports and leaders, but 
 number of voters. A line about an added contest begins with `[NAME] `, and changes of leader share
 one numbering.
 
+## Withdrawing a report
+
+```sh
+totals withdraw site a1 --contest house  # NAME may also be main
+totals withdraw site a1                  # in every contest that counts a report for a1
+```
+
+The precinct goes back to not reporting there, and the totals above it lose its votes, all in one
+root. Its voters and held reports stay. With no counted report, the command does nothing. An unknown
+precinct or contest is refused, and so is a contest that doesn't cover the precinct.
+
+**The real return needs a higher revision than the one that was withdrawn,** so that a late or
+repeated file can't bring the mistake back.
+
 ## Serving it
 
 Serve SITE/public, with links followed. The rest of SITE is private, and SITE/ledger is the file to
@@ -100,7 +115,8 @@ A reader fetches current.json once, and follows the `file` of each of its `parts
 to SITE/public. Don't cache current.json. Every other file can be cached forever, since its name has
 the first half of its SHA-256. Each has `kind`, `id`, `votes`, `leaders`, `registered`, `precincts`,
 `reporting`, `parts` and `changed_in`, the number of the root that last changed it. A precinct also
-has `county`, `district` and, once it's counted, `revision`.
+has `county`, `district` and, once it's counted, `revision`. While its report is withdrawn, it has
+that number as `withdrawn` instead.
 
 Once there are added contests, current.json also has `contests`, a list of links like those in
 `parts`. Each leads to a total that has the contest's name as its `id`, and its `covers`, and on to
@@ -115,13 +131,14 @@ precinct about 20 s. With 4,000 precincts and 200 contests, 12 to a precinct, on
 1. Stop the watcher.
 2. Copy the newest backup to SITE/ledger, and leave SITE/public as it is.
 3. Run `totals recover SITE --from-published`. If it's killed, run it again.
-4. Start the watcher, and send again any report that was held back or not yet published.
+4. Start the watcher, and send again any report that was held back or not yet published. Repeat any
+   withdrawal that wasn't published.
 
-Each precinct's report and voters are taken from the published tree, so readers see no change. The
-backup's held reports and unacknowledged changes stay, and each area whose leaders differ from the
-backup's is listed as a change at the published root. Contests that were added since the backup come
-from the tree too, and their leaders are listed as changes from no votes. The numbers of changes
-jump.
+Each precinct's report or withdrawal, and its voters, are taken from the published tree, so readers
+see no change. The backup's held reports and unacknowledged changes stay, and each area whose
+leaders differ from the backup's is listed as a change at the published root. Contests that were
+added since the backup come from the tree too, and their leaders are listed as changes from no
+votes. The numbers of changes jump.
 
 **Other changes of leader, acknowledgments and held reports since the backup are lost,** and so is a
 root that was saved but not yet published. If that happens between two restores at the same root,
@@ -129,20 +146,20 @@ its changes' numbers may be used again.
 
 The restore refuses a tree that has a missing or damaged file, or is another election's. If the tree
 is gone, put the backup in an empty folder, and `recover` publishes the backup's own root there.
-That shows older counts until the later reports are sent again, and reuses numbers of roots and
-changes.
+That shows older counts until the later reports and withdrawals are repeated, and reuses numbers of
+roots and changes.
 
 ## What's proved
 
 Each rule holds in every contest, and is followed by where its proof stops.
 
 - **Totals agree.** In every tree that's handed over for publishing, the JSON of a county or a
-  district links to just its precincts' files, and its votes are their exact sum. A contest's total
-  links to each of its counties and districts once, and its votes are the sum of all its precincts'
-  files. The root is `main`'s total, and links to each other one, in order. A precinct's file gives
-  its counted report, under the right candidates' names. The leaders, the voters and the numbers of
-  precincts are right too. That the same bytes reach the disk, and that the link leads to that root,
-  is only tested.
+  district links to just its precincts' files, and its votes and `reporting` are their exact sums. A
+  contest's total links to each of its counties and districts once, and has those sums of all its
+  precincts' files. The root is `main`'s total, and links to each other one, in order. A precinct's
+  file gives its counted report, under the right candidates' names, or else no votes and any
+  withdrawn revision. The leaders, the voters and the numbers of precincts are right too. That the
+  same bytes reach the disk, and that the link leads to that root, is only tested.
 - **Contests are added whole, and stay.** A list is added in one root or not at all, and the ledger
   only refuses it for the name `main`, an area with no precinct, or two versions of a contest. A new
   contest has just the precincts that it covers, and no reports. No command removes a contest, or
@@ -151,22 +168,29 @@ Each rule holds in every contest, and is followed by where its proof stops.
 - **A precinct has the same voters in every contest.** No command saves a ledger that makes them
   differ. A correction is refused just if some contest counts more votes there, and otherwise
   reaches all of them in one root.
-- **No report goes back.** A counted report is only ever replaced by one with a higher revision, in
-  any ledger that a command saves, except that a restore replaces the backup's with the published
-  ones. A newer report that fits is always counted. Nothing is counted but a report for that
-  precinct, or a held one once the voters are corrected. A saved ledger reads back the same if its
-  bytes do. Reading reports from CSV, and that a command which succeeds has saved its change, are
-  only tested.
+- **No report goes back.** A counted report only ever gives way to a higher revision or to
+  `withdraw`, and a withdrawal only to a higher revision, in any ledger that a command saves, except
+  that a restore replaces the backup's with the published ones. A newer report that fits is always
+  counted. Nothing is counted but a report for that precinct, or a held one once the voters are
+  corrected. A saved ledger reads back the same if its bytes do. Reading reports from CSV, and that
+  a command which succeeds has saved its change, are only tested.
+- **A withdrawal takes out just the reports that it's asked to,** in one root. Other precincts and
+  contests stay as they were, and so do the precinct's voters and held reports. The ledger refuses
+  it just for an unknown precinct or contest, or a contest that doesn't cover the precinct. Then, or
+  if there's no report, the ledger doesn't change. Reading the command line, the lines that it
+  prints, and holding back other votes under a withdrawn revision are only tested.
 - **No precinct counts more votes than it has registered voters.** A newer report that has more is
   held back. A held report stays in the ledger until one that's as new or newer is counted, and
   correcting the voters counts the newest that then fits. Listing them is only tested.
-- **No ledger takes back a report that readers can see.** Nothing is published, repaired or pruned,
-  and no change is saved, until the ledger has been checked against the link. It has to give the
-  very root that the link names, or else have a later number and each contest that can be reached
-  from that root, with the same candidates and `covers`, and each of its reports or a higher
-  revision. Reading the link and the pages, telling which files are lost, comparing the areas and
-  the list of contests, and accepting every ledger that does match are only tested. A report whose
-  own file is lost or can't be reached isn't compared.
+- **No ledger takes back a report that readers can see, unless it has withdrawn it,** and none
+  undoes a withdrawal. Nothing is published, repaired or pruned, and no change is saved, until the
+  ledger has been checked against the link. It has to give the very root that the link names, or
+  else have a later number and each contest that can be reached from that root, with the same
+  candidates and `covers`. It then has to count or have withdrawn each of those reports, and have
+  each of those withdrawals, unless it has had a higher revision counted there. Reading the link and
+  the pages, telling which files are lost, comparing the areas and the list of contests, and
+  accepting every ledger that does match are only tested. A precinct whose own file is lost or can't
+  be reached isn't compared.
 - **`status` never shows an older root than readers see,** makes that same check, and only calls a
   root published if the link has its name.
 - **When `recover` succeeds, each file of the ledger's root has been found right or written.** A
@@ -180,11 +204,11 @@ Each rule holds in every contest, and is followed by where its proof stops.
   root and leaders, and nothing else is. One ledger never gives a number twice. Nothing but
   acknowledging that number takes it off, and only `ack` does that. That a change is listed just
   once, and printing the list, are only tested.
-- **A report changes only its own part of the tree.** It leaves other precincts as they were, and a
-  precinct's `changed_in` moves exactly when its count or its voters do. An unchanged precinct keeps
-  its file's name and bytes, and so does a county or a district with no changed precinct. An added
-  contest with no report in the batch keeps all of its files. A publication only writes a file that
-  it found missing or different.
+- **A report or a withdrawal changes only its own part of the tree.** It leaves other precincts as
+  they were, and a precinct's `changed_in` moves exactly when its count or its voters do. An
+  unchanged precinct keeps its file's name and bytes, and so does a county or a district with no
+  changed precinct. An added contest with no report in the batch keeps all of its files. A
+  publication only writes a file that it found missing or different.
 - **A prune spares what's retained.** It removes neither the current root, nor one with any of the
   N - 1 numbers before that, nor the N highest-numbered ones that it found. It reads those, their
   contests' totals and their areas before it removes anything, and removes no file that they link
@@ -203,9 +227,9 @@ bytes also takes a map to be just its entries, in order.
 ## What's checked as it runs
 
 - A ledger is refused as damaged if its checksum is wrong, it can't be decoded, it counts more votes
-  than voters, or it repeats a contest's name or a change's number. One from an earlier release
-  keeps its layout, which may have no checksum, until it's next changed. After that those releases
-  can't read it.
+  than voters, it has a precinct both counted and withdrawn, or it repeats a contest's name or a
+  change's number. One from an earlier release keeps its layout, which may have no checksum, until
+  it's next changed. After that those releases can't read it.
 - Nothing is published from a ledger that has a precinct's id or a candidate twice in a contest.
   It's proved that the checks in `init` refuse both, and that those in `contests` refuse the second.
 - A restore checks that the published contests agree on each precinct's voters.
