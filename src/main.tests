@@ -339,6 +339,29 @@ test "a ledger with one contest gives the same tree, held reports and changes" w
   })
 }
 
+// The last release to have no withdrawals saved this one.
+const no_withdrawals_root = "roots/3-4af40817d4d466ea8ab8bb3f256fe442.json"
+
+const no_withdrawals_ledger =
+  "746f74616c73206c65646765720a47661ab1850000b82e3d937fcc73fe02036003a2043128df3013a037c962"
+    + "4341646142426f446d61696ea4080000e9153f22c95cd85d8889089b0fa002454e6f72746801e04261311864"
+    + "454164616d73600245536f75746801e04261321864454164616d736002454e6f72746801e042623118644542"
+    + "726f776e600245536f75746801e042623218644542726f776e6082d85d62e643616c6cc02d96624359657342"
+    + "4e6f446c657679a2080000e9153f22c95cd85d8889089b0fa002454e6f7274680382c5498eb9420506014261"
+    + "311864454164616d73600245536f75746802e04261321864454164616d736082d85d62e6454164616d73c008"
+    + "9b"
+
+test "a ledger from before withdrawals gives the same tree, and its report can be withdrawn"
+    with scenarios {
+  with_site(() => {
+    write_file("site/ledger", codec.from_hex(no_withdrawals_ledger) else panic("it's hex"))
+    _ = output_of("recover site")
+    expect roots().last() == no_withdrawals_root
+    expect output_of("withdraw site a1").starts_with("[levy] a1 revision 1: withdrawn\n")
+    expect published_totals() == ["main [0, 0]", "levy [0, 0]"]
+  })
+}
+
 test "a file that someone removed or damaged is put back before the next root" with scenarios {
   with_site(() => {
     names = io.list_names("site/public/files")
