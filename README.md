@@ -151,78 +151,92 @@ roots and changes.
 
 ## What's proved
 
-Each rule holds in every contest, and is followed by where its proof stops.
+Each rule holds in every contest, and is followed by where its proof stops. These jobs are only
+tested, for all of the rules:
 
-- **Totals agree.** In every tree that's handed over for publishing, the JSON of a county or a
-  district links to just its precincts' files, and its votes and `reporting` are their exact sums. A
-  contest's total links to each of its counties and districts once, and has those sums of all its
-  precincts' files. The root is `main`'s total, and links to each other one, in order. A precinct's
-  file gives its counted report, under the right candidates' names, or else no votes and any
-  withdrawn revision. The leaders, the voters and the numbers of precincts are right too. That the
-  same bytes reach the disk, and that the link leads to that root, is only tested.
-- **Contests are added whole, and stay.** A list is added in one root or not at all, and the ledger
-  only refuses it for the name `main`, an area with no precinct, or two versions of a contest. A new
+- Reading the command line and the CSV files, and handing the ledger just what they say.
+- That a command which succeeds has saved its change, and has published it.
+- The lines that a command prints, and its exit code.
+
+The rules:
+
+- **Totals agree.** In every tree that's handed over for publishing:
+  - A precinct's file gives its counted report, under the right candidates' names, or else no votes
+    and any withdrawn revision.
+  - A county or a district links to just its precincts' files. Its votes and `reporting` are their
+    exact sums.
+  - A contest's total links to each of its counties and districts once. Its votes and `reporting`
+    are the exact sums of all its precincts' files.
+  - The root is `main`'s total, and links to each other contest's, in order.
+  - The leaders, the voters and the numbers of precincts are right.
+
+  That the same bytes reach the disk, and that the link leads to that root, is only tested.
+- **Contests are added whole, and stay.** A list is added in one root or not at all. The ledger only
+  refuses it for the name `main`, an area with no precinct, or two versions of a contest. A new
   contest has just the precincts that it covers, and no reports. No command removes a contest, or
-  changes its candidates, its `covers` or its precincts. Reading the list from CSV, and the wording
-  of `covers` in a file, are only tested.
+  changes its candidates, its `covers` or its precincts. The wording of `covers` in a file is only
+  tested.
 - **A precinct has the same voters in every contest.** No command saves a ledger that makes them
-  differ. A correction is refused just if some contest counts more votes there, and otherwise
-  reaches all of them in one root.
-- **No report goes back.** A counted report only ever gives way to a higher revision or to
-  `withdraw`, and a withdrawal only to a higher revision, in any ledger that a command saves, except
-  that a restore replaces the backup's with the published ones. A newer report that fits is always
-  counted. Nothing is counted but a report for that precinct, or a held one once the voters are
-  corrected. A saved ledger reads back the same if its bytes do. Reading reports from CSV, and that
-  a command which succeeds has saved its change, are only tested.
+  differ. The ledger refuses a correction just if some contest counts more votes there. Otherwise
+  the correction reaches all of them in one root.
+- **No report goes back.** A counted report only gives way to a higher revision or to `withdraw`. A
+  withdrawal only gives way to a higher revision. The exception is a restore, which replaces the
+  backup's reports with the published ones. A newer report that fits is always counted. Nothing is
+  counted but a report for that precinct, or a held one once the voters are corrected. A saved
+  ledger reads back the same if its bytes do. Holding back a report that repeats a counted or
+  withdrawn revision with other votes is only tested.
 - **A withdrawal takes out just the reports that it's asked to,** in one root. Other precincts and
   contests stay as they were, and so do the precinct's voters and held reports. The ledger refuses
   it just for an unknown precinct or contest, or a contest that doesn't cover the precinct. Then, or
-  if there's no report, the ledger doesn't change. Reading the command line, the lines that it
-  prints, and holding back other votes under a withdrawn revision are only tested.
-- **No precinct counts more votes than it has registered voters.** A newer report that has more is
-  held back. A held report stays in the ledger until one that's as new or newer is counted, and
-  correcting the voters counts the newest that then fits. Listing them is only tested.
+  if there's no report, the ledger doesn't change.
+- **No precinct counts more votes than it has registered voters.** A precinct that's handed a newer
+  report with more holds it back. A held report stays in the ledger until one that's as new or newer
+  is counted, and correcting the voters counts the newest that then fits. That each oversized report
+  in a batch is handed to its precinct, and so is held and not dropped, is only tested.
 - **No ledger takes back a report that readers can see, unless it has withdrawn it,** and none
   undoes a withdrawal. Nothing is published, repaired or pruned, and no change is saved, until the
-  ledger has been checked against the link. It has to give the very root that the link names, or
-  else have a later number and each contest that can be reached from that root, with the same
-  candidates and `covers`. It then has to count or have withdrawn each of those reports, and have
-  each of those withdrawals, unless it has had a higher revision counted there. Reading the link and
-  the pages, telling which files are lost, comparing the areas and the list of contests, and
-  accepting every ledger that does match are only tested. A precinct whose own file is lost or can't
-  be reached isn't compared.
-- **`status` never shows an older root than readers see,** makes that same check, and only calls a
-  root published if the link has its name.
+  ledger has been checked against current.json. It has to give that very root, or else be a later
+  ledger that has:
+  - each published contest, with the same candidates and `covers`;
+  - each published report, counted or withdrawn, or a higher revision in its place;
+  - each published withdrawal, or a higher revision in its place.
+
+  **If current.json is missing, nothing is compared, and even an old backup is published.** A
+  precinct whose own file is lost or can't be reached isn't compared either, and a later ledger's
+  voters never are. Reading the link and the files, telling which are lost, comparing the areas and
+  the list of contests, and accepting every ledger that does match are only tested.
+- **`status` never shows an older root than readers see.** It makes that same check, and only calls
+  a root published if the link has its name.
 - **When `recover` succeeds, each file of the ledger's root has been found right or written.** A
-  repair writes no other file, and leaves the link alone. Its count is only tested.
-- **A restore writes only the ledger,** and only one that's been checked to give the published root.
-  It keeps the backup's contests and unacknowledged changes, and its held reports unless one as new
-  or newer has been counted since. It lists just the areas whose leaders differ, under numbers above
+  repair writes no other file, and leaves the link alone.
+- **A restore writes only the ledger,** and checks each time that the new ledger gives the published
+  root. The command then goes on as plain `recover`, which may publish or repair. A restore keeps
+  the backup's contests and unacknowledged changes. It keeps each held report, unless one as new or
+  newer has been counted since. It lists just the areas whose leaders differ, under numbers above
   the backup's. That the lost ledger never gave out those numbers is only tested, and so is refusing
   a tree with a lost file.
 - **Each change of leader is listed,** in every county, every district and the total, with the right
-  root and leaders, and nothing else is. One ledger never gives a number twice. Nothing but
-  acknowledging that number takes it off, and only `ack` does that. That a change is listed just
-  once, and printing the list, are only tested.
+  root and leaders, and nothing else is. One ledger never gives a number twice. Only an `ack` of
+  that number takes a change off its list. That a change is listed just once is only tested.
 - **A report or a withdrawal changes only its own part of the tree.** It leaves other precincts as
-  they were, and a precinct's `changed_in` moves exactly when its count or its voters do. An
-  unchanged precinct keeps its file's name and bytes, and so does a county or a district with no
-  changed precinct. An added contest with no report in the batch keeps all of its files. A
-  publication only writes a file that it found missing or different.
-- **A prune spares what's retained.** It removes neither the current root, nor one with any of the
-  N - 1 numbers before that, nor the N highest-numbered ones that it found. It reads those, their
-  contests' totals and their areas before it removes anything, and removes no file that they link
-  to. Old roots are removed, and that's synced, before any file is. Parsing the roots' names, the
-  link and the pages is only tested, and so is leaving other people's files alone.
+  they were. A precinct's `changed_in` moves exactly when a report is counted or withdrawn there, or
+  its voters change. An unchanged precinct keeps its file's name and bytes, and so does a county or
+  a district with no changed precinct. An added contest with no report in the batch keeps all of its
+  files. A publication only writes a file that it found missing or different.
+- **A prune spares what's retained.** It keeps the current root, the roots with the N - 1 numbers
+  before it, and the N highest-numbered roots that it found. Before it removes anything, it reads
+  those roots, their contests' totals and their areas. It removes no file that they link to. Old
+  roots are removed, and that's synced, before any file is. Parsing the roots' names, the link and
+  the files is only tested, and so is leaving other people's files alone.
 - **Steps come in a safe order.** A change is saved before it's published, and each of a tree's
   files is found or written before the link flips. A file of reports leaves working/ only after its
-  batch's change has succeeded. No command saves the ledger, publishes or prunes by any other route,
-  except that the code which opens the inbox and moves files out of it is only tested. So is what
-  those steps leave on the disk after a crash, and that the lock keeps runs apart.
+  batch's change has succeeded. No command saves the ledger, publishes or prunes by any other route.
+  The code that opens the inbox and moves files out of it is only tested. So is what those steps
+  leave on the disk after a crash, and that the lock keeps runs apart.
 
 The proofs are about calls that don't panic. They assume that nobody else changes the site, and that
 two different files never share the 128 bits of hash in their names. The proof that a file keeps its
-bytes also takes a map to be just its entries, in order.
+bytes also assumes that two maps with the same entries, in the same order, are written alike.
 
 ## What's checked as it runs
 
