@@ -66,3 +66,88 @@ Each of these was seen. The first four are, or follow from, rules in NOTES.md.
   a withdrawal 8 s, a restore 22 s, and acknowledging 17,000 changes 2 s.
 
 Not tried: a full disk, a power cut, and a sender that's another user.
+
+## 2027-01-09, second review, at a0263e7
+
+The code is the same as above, so that review's bug is still open. The examples use the same site.
+
+### Bugs
+
+**1. A busy watcher can keep `withdraw` waiting for minutes.** It depends on timing, so it takes
+several tries.
+
+1. `init` a site of 180,000 precincts, the size that README.md gives, with 60 to a county and 414 to
+   a district. One report takes about 2 s there.
+2. Start the watcher, and rename a file with one new report into the inbox every second. The watcher
+   then always has a next batch.
+3. Start four `withdraw`s at once, for four counted precincts, as four editors might. Repeat that
+   for five minutes.
+
+*The right answer* is that each has its turn within a few batches, or some 10 to 20 s. README.md
+says that commands may run at the same time. The mistake stays published for as long as its
+withdrawal waits, and this happens when the night is busiest.
+
+*The program* took 97, 12, 57, 29, 34 and 8 s over the last of the four. In the seventh round, one
+was still waiting when I killed it after 240 s, and 137 roots had been published ahead of it. A lone
+`withdraw` usually took 4 s, but of 65, three took 25, 27 and 180 s. That last one had two files
+arriving a second, and saw 84 roots go by. A waiting command's only message advises "end the run
+that has it", which is the watcher. No data was lost. With 25,000 precincts and ten files a second,
+the waits that I saw were 2 s or less.
+
+**2. After restoring a backup of the published root, numbers of changes are given out again.** A
+late `ack` then takes off a change that no editor has seen.
+
+1. `init`, submit `a1,1,40,30` (root 2), and `ack site 1 2 3`. Back up the ledger.
+2. Submit `a1,2,10,30`, and kill that before the link flips, as with
+   `strace -f -e inject=symlinkat:signal=KILL totals submit …`. `status` says that root 3 is saved,
+   and lists changes 4 to 6. Number 5 is county Adams.
+3. Follow "Restoring a backup" with that backup.
+4. Submit `b1,1,0,50`. The editor from step 2 now runs `ack site 4 5 6`.
+
+*The right answer* is that step 4's changes get new numbers, and stay listed. README.md says of a
+restore that "the numbers of changes jump", and only warns of reuse "between two restores at the
+same root". With a backup of root 1 instead, they're numbered 21 to 23, and stay.
+
+*The program* numbered them 4 to 6 again, with 5 now for county Brown's first lead. The `ack` exited
+0, and left the list empty.
+
+### For the owner to decide
+
+Each of these was seen. The first four are, or follow from, rules in NOTES.md.
+
+1. **A revision that's mistyped too high silences a precinct.** After `a1,11,40,30`, meant as 1, the
+   correction `a1,2,10,30` is ignored with exit 0, and `status` doesn't list it. A withdrawal
+   doesn't help.
+2. **An oversized correction under the counted revision leaves no trace.** After `a1,1,40,30`,
+   `a1,1,90,30` is ignored with exit 0, where one that fits is held as a conflict. It's still gone
+   after `register site a1 130`.
+3. **An older backup and one lost file stop the site.** The restore refuses, and `recover` and
+   `submit` both say to run the restore. That's so even for the file of a precinct that has never
+   reported, which the backup could give byte for byte.
+4. **In one batch of the watcher's, the "first" of two conflicting reports goes by file name.** With
+   the watcher busy or stopped, send `a1,1,40,30` as 9.csv, and a second later `a1,1,4,30` as
+   10.csv. The later one is published, and the earlier one is held.
+5. **A copy of the site that follows links, as by `cp -rL`, can't be used.** `status`, `submit` and
+   `recover` say only "current.json: the path or the operation is invalid". Removing that file gets
+   it going, but with an older ledger that's the first review's bug.
+6. **One sender can hold the site up with oversized reports.** A 5 MB file with 300,000 revisions of
+   one precinct, all oversized, took `submit` 94 s, against 0.6 s for 40,000. The watcher takes
+   files of up to 64 MB. I wouldn't expect that of a real county.
+
+### Tried, with nothing else found
+
+- About 3,300 runs of the built program with one system call failed or killed by strace: a full
+  disk, a quota, EIO and SIGKILL. They covered `submit`, `withdraw`, `register`, `contests`, `ack`,
+  `prune`, a repair, a restore and the watcher. Running again always gave the right state. No
+  command but the watcher, where I checked just the end state, claimed a false success or broke a
+  retained root. If the last sync fails, the message says "isn't published yet" of a root that is.
+- A prune after a full disk or a quota, and the order of syncs and renames in a real `submit`.
+- Eight senders at once for some 3,000 roots each way: overwriting one name, renaming, hard-linking,
+  deleting and opening without blocking. Also a sender with a write lease, as Samba takes, and a
+  watcher whose output is full.
+- 1,100 candidates in 10,000 precincts (9 s for all reports), 300,000 precincts in one county, and
+  3,000 files in one `submit` with 256 descriptors.
+- Restores and prunes with candidates such as `__proto__`, `1` and U+FFFF, a revision over 2^53, and
+  a hard-linked backup. Sites inside another's inbox/ and public/. Flags in odd places.
+
+Not tried: a real power cut, a disk that's really full, NFS, and a sender that's another user.
