@@ -1145,6 +1145,41 @@ test "a restore and another command at once act as if one came first" with scena
   })
 }
 
+const link_path = "site/public/current.json"
+
+test "without current.json, a backup isn't published until the link is back" with scenarios {
+  with_site(() => {
+    _ = submit_rows(["a1,1,40,30", "b1,1,5,5"])
+    backup = ledger_of("site")
+    _ = submit_rows(["a1,2,10,30"])
+    _ = output_of("withdraw site b1")
+    root = roots()[3]
+    io.remove(link_path)
+    write_file("site/ledger", backup)
+
+    write_reports("next.csv", ["a2,1,5,6"])
+    for command in [restore_command] + short_commands {
+      expect_refusal(
+        command,
+        "{link_path} is missing, and the ledger is older than site/public/{root}.",
+      )
+    }
+
+    expect_refusal("watch site", link_path)
+    file_details.make_symlink_below(io.Folder.open_to_edit("site/public"), "current.json", root)
+    expect output_of(restore_command).starts_with("root 4 is published\n")
+    expect published_votes("all") == [10, 30]
+  })
+}
+
+test "init doesn't start again below a root that has lost its link and its ledger" with scenarios {
+  with_no_site(() => {
+    root = "site/public/roots/3-726549d1259275507f9e2705304e6242.json"
+    write_file(root, `{"kind":"total","id":"all","changed_in":3}`)
+    expect_refusal(init_command, "{link_path} is missing, and the ledger is older than {root}.")
+  })
+}
+
 // The site is at root 2, with house in a1 and b1, and levy in a1 and a2.
 fn with_ballot(scene: fn()) {
   with_site(() => {
