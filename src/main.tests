@@ -1180,6 +1180,32 @@ test "init doesn't start again below a root that has lost its link and its ledge
   })
 }
 
+test "with or without current.json, a backup leads to just what readers saw, or is refused" (
+  earlier: History,
+  later: History,
+  is_pruned: Bool,
+  has_link: Bool,
+) with scenarios {
+  with_site(() => {
+    play("site", earlier)
+    (backup, backup_root) = (ledger_of("site"), read_page("current.json").changed_in)
+    play("site", later)
+    if is_pruned { _ = output_of("prune site --keep 1") }
+    seen = read_page("current.json")
+    if not has_link { io.remove(link_path) }
+    write_file("site/ledger", backup)
+
+    write_reports("next.csv", ["b1,1,1,1"])
+    if backup_root < seen.changed_in {
+      for command in short_commands { expect_refusal(command, "the ledger is older than") }
+      if not has_link { return expect_refusal(restore_command, link_path) }
+    }
+
+    _ = output_of(restore_command)
+    expect read_page("current.json") == seen
+  })
+}
+
 // The site is at root 2, with house in a1 and b1, and levy in a1 and a2.
 fn with_ballot(scene: fn()) {
   with_site(() => {
