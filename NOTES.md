@@ -1,14 +1,13 @@
 # Notes
 
 ## Open questions
-Each has a working answer.
+It has a working answer.
 
-1. **What if a precinct's real return has no higher revision than the report that was withdrawn?**
-   That's likely when the mistake was another precinct's id. It isn't counted, since nothing tells
-   it from a late report (rule 3), so the county has to send it again with a higher revision.
-2. **May a ledger that's put in a site withdraw a report that readers can see?** Rule 8 used to say
-   no. But a kill during `withdraw` leaves just such a ledger, and rule 6 has it published. So it
-   may, if it has withdrawn that very report, with the same votes, or a higher revision.
+1. **Without current.json, should a ledger be refused if it isn't older than the highest root, but
+   doesn't match it?** That takes a ledger from another copy of the site, or a backup of a root that
+   was saved and then given up in a restore. It's published, as the ticket says, though it can take
+   back what readers have seen (rule 13). Nothing tells it from the right ledger beside a root that
+   was never shown.
 
 ## Rules that must always hold
 Each holds in every contest.
@@ -17,7 +16,9 @@ Each holds in every contest.
    its number of precincts reporting.
 2. A file that I can reach from a retained root never changes or disappears.
 3. An older report that arrives late never replaces a newer correction. Once a report is withdrawn,
-   only a higher revision is counted there, even after a restore.
+   only a higher revision is counted there, even after a restore. So the withdrawn report never
+   counts again, nor does an older one, and a real return with no higher revision has to be
+   renumbered by its county.
 4. No precinct is ever published with more votes than it has registered voters.
 5. A change of leader stays on the editors' list until one of them acknowledges it, or the ledger
    that lists it is replaced by a backup.
@@ -26,15 +27,18 @@ Each holds in every contest.
 7. A report or a withdrawal rewrites only its precinct and the totals above it. It changes no other
    contest's files, apart from the root's own.
 8. Whatever ledger is put in a site, no new root takes back a report that readers can see, except by
-   a `withdraw` of it or of a higher revision, and none undoes a withdrawal that they can see. The
-   limit is a lost file: a later ledger can take back a report or a withdrawal whose own file is
-   lost or can't be reached, though readers still see it in the totals. With the root's file lost,
-   nothing is compared. Running `recover` before a ledger is replaced closes the gap.
+   a `withdraw` of it or of a higher revision, and none undoes a withdrawal that they can see. So a
+   ledger may have withdrawn that very report, with the same votes, as a kill during `withdraw`
+   leaves it. The limit is a lost file: a later ledger can take back a report or a withdrawal whose
+   own file is lost or can't be reached, though readers still see it in the totals. With the root's
+   file lost, nothing is compared. Running `recover` before a ledger is replaced closes the gap.
 9. When `recover` succeeds, every file of the current root is there and right.
 10. A restore that's killed can be run again, and never changes what readers see.
 11. Every root shows all or none of what a command counted or withdrew, and the same voters for a
     precinct in every contest.
 12. Votes in different contests are never added together, and a contest is never removed.
+13. With or without current.json, an old backup that's put in a site never takes back what readers
+    have seen. Without it, a backup is known to be old by a higher number in public/roots.
 
 ## Other rules
 - A report is newer if the sender's revision number for that precinct and contest is higher,
@@ -104,7 +108,9 @@ Each holds in every contest.
   So it leaves one more than N.
 - A ledger that's older than the published root, as from a backup, is refused, and the refusal names
   `recover SITE --from-published`. Given any other ledger, that acts as plain `recover`.
-- That restore takes each precinct's report or withdrawal and its voters from the published tree,
+- Without current.json, a root above the ledger's stops every command even if it was never shown.
+  An `init` with no ledger counts as root 1.
+- A restore takes each precinct's report or withdrawal and its voters from the published tree,
   even where the backup has one that readers never saw. No public file changes, and the next root
   has the next number. It refuses, with nothing changed, if the tree has a missing or damaged file
   or is another election's, as it is if it lacks or alters one of the backup's contests.

@@ -49,7 +49,8 @@ A report gives a precinct's whole count. A correction is a report with a higher 
 Commands may run at the same time, and any may be killed. Each one that changes the site first
 finishes what an earlier one left. The exit code is 1 for a failure, 2 for a wrong command line, and
 3 if `submit` held a report back and took the rest. Every command refuses a ledger that's older than
-the published root, or that doesn't match its tree.
+the published root, or that doesn't match its tree. If current.json is missing, it refuses one
+that's older than a root in SITE/public/roots, until the link is put back, as below.
 
 ## More contests
 
@@ -149,6 +150,21 @@ is gone, put the backup in an empty folder, and `recover` publishes the backup's
 That shows older counts until the later reports and withdrawals are repeated, and reuses numbers of
 roots and changes.
 
+### If current.json is missing
+
+`recover` makes the link again, unless SITE/public/roots has a root numbered above the ledger's.
+Then every command refuses, and names that root's file. Link to it, and then restore:
+
+```sh
+ln -s roots/4-HASH.json site/public/current.json
+totals recover site --from-published
+```
+
+If it names several, only the last to be written can have been shown, and `ls -t` lists that first.
+
+Without the link, only the roots' numbers are compared. So put it back before you put in a ledger
+from another copy of the site, or a backup that was made while a root was saved but not published.
+
 ## What's proved
 
 Each rule holds in every contest, and is followed by where its proof stops. These jobs are only
@@ -201,10 +217,11 @@ The rules:
   - each published report, counted or withdrawn, or a higher revision in its place;
   - each published withdrawal, or a higher revision in its place.
 
-  **If current.json is missing, nothing is compared, and even an old backup is published.** A
-  precinct whose own file is lost or can't be reached isn't compared either, and a later ledger's
-  voters never are. Reading the link and the files, telling which are lost, comparing the areas and
-  the list of contests, and accepting every ledger that does match are only tested.
+  If current.json is missing, it's only checked that no root in public/roots has a higher number
+  than the ledger's. A precinct whose own file is lost or can't be reached isn't compared, and a
+  later ledger's voters never are. Reading the link, the roots' names and the files, telling which
+  are lost, comparing the areas and the list of contests, the check before `init` saves a new
+  ledger, and accepting every ledger that does match are only tested.
 - **`status` never shows an older root than readers see.** It makes that same check, and only calls
   a root published if the link has its name.
 - **When `recover` succeeds, each file of the ledger's root has been found right or written.** A

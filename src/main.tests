@@ -1180,6 +1180,32 @@ test "init doesn't start again below a root that has lost its link and its ledge
   })
 }
 
+test "without current.json, the refusal names each root that has the highest number"
+    with scenarios {
+  with_site(() => {
+    backup = ledger_of("site")
+    abandon_root("a1,1,5,6")
+    _ = submit_rows(["a1,2,7,8"])
+    io.remove(link_path)
+    write_file("site/ledger", backup)
+    expect_refusal("recover site", "than site/public/{roots()[1]} and site/public/{roots()[2]}.")
+  })
+}
+
+test "status isn't refused for roots that are published beside it, after the link was lost"
+    with scenarios {
+  with_site(() => {
+    io.remove(link_path)
+    write_reports("next.csv", ["a1,1,5,6"])
+    _ = sim.pause_at_file_operation(
+      each(1..=20),
+      1m,
+      () => output_of("status site"),
+      _ => output_of("submit site next.csv"),
+    )
+  })
+}
+
 test "with or without current.json, a backup leads to just what readers saw, or is refused" (
   earlier: History,
   later: History,

@@ -9,7 +9,7 @@ import ./problem { Problem }
 import ./survey { Survey, has_page }
 import ./tree { Branch, File, Page, Tree, files_folder, roots_folder }
 
-const link_name = "current.json"
+pub const link_name = "current.json"
 const next_link_name = ".next"
 
 pub type Public { folder: io.Folder }
@@ -39,7 +39,7 @@ pub fn Root.path(self) -> Text { "{roots_folder}/{@name}" }
 
 pub fn Public.name_of(self, path: Str) -> Text { @folder.name_of(path) }
 
-// Returns none before the first root is published.
+// Returns none before the first root is published, or if the link has been lost.
 pub fn Public.current(self) -> Root? {
   target = file_details.link_target_in(@folder, link_name) catch io.Error { reason: :missing, .. } {
     return none

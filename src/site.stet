@@ -7,7 +7,7 @@ import ./ledger { Ledger, can_follow, restores }
 import ./ledger_file
 import ./precincts { RootNumber }
 import ./problem { Problem }
-import ./public { Pruned, Public, Publication, Root }
+import ./public { Pruned, Public, Publication, Root, link_name }
 import ./survey { takes_nothing_back }
 import ./tree
 
@@ -16,6 +16,9 @@ const ledger_name = "ledger"
 pub type Site { folder: io.Folder }
 
 pub type Recovery = published(Publication) | repaired(root: RootNumber, written: Int)
+
+// What readers have seen. With no link, that may be any of the retained roots.
+type Seen = linked(Root) | unlinked(retained: List<Root>)
 
 pub fn Site.open_to_read(path: Path) -> Site { Site { folder: io.Folder.open_to_read(path) } }
 pub fn Site.open_to_edit(path: Path) -> Site { Site { folder: io.Folder.open_to_edit(path) } }
@@ -31,8 +34,10 @@ fn Site.start_ledger(self, election: Ledger) {
   _lock = @folder.lock()
   if @folder.exists(ledger_name) {
     found = @load()
-    _ = @has_published(@current_root(), found)
+    _ = @has_published(@seen(), found)
     if found == election { return }
+  } else if @seen() is :unlinked(retained) {
+    @check_unlinked(retained, election)
   }
 
   readers = Public.create(@folder)
@@ -65,31 +70,60 @@ fn Site.load(self) -> Ledger {
 pub fn Site.look(self) -> (Ledger, Bool) {
   // It's never behind what readers see, and is only called published if they see just that root.
   claim if succeeds {
-    last Site.current_root returned shown
-      and (shown?.number else 0) <= result.0.root
-      and result.1 == (shown?.number == result.0.root)
-      and is_in_step(result.0, shown)
+    last Site.seen returned seen
+      and (seen is not :linked(shown) or shown.number <= result.0.root)
+      and result.1 == (seen is :linked(current) and current.number == result.0.root)
+      and is_in_step(result.0, seen)
   }
 
-  // The link comes first, or another run could flip it past the ledger that was loaded.
-  current = @current_root()
+  // This comes first, or another run could publish a root past the ledger that was loaded.
+  seen = @seen()
   election = @load()
   @folder.sync()  // Otherwise a power cut could undo what's shown, and reuse a change's number.
-  is_published = @has_published(current, election)
+  is_published = @has_published(seen, election)
   (election, is_published)
 }
 
-fn Site.current_root(self) -> Root? {
-  Public.open(@folder).current() catch io.Error { reason: :missing, .. } { none }
+fn Site.seen(self) -> Seen {
+  {
+    readers = Public.open(@folder)
+    if readers.current() is some(shown) { Seen.linked(shown) } else { :unlinked(readers.roots()) }
+  } catch io.Error { reason: :missing, .. } {
+    :unlinked([])
+  }
+}
+
+// Fails if there's a root above the ledger's, since the lost link may have led to it.
+fn Site.check_unlinked(self, retained: [Root], election: Ledger) {
+  highest = retained.max_by(root => root.number) else return
+  if highest.number <= election.root { return }
+
+  // A root that was never shown can share its number with one that was.
+  readers = Public.open(@folder)
+  files =
+    retained.filter(root => root.number == highest.number).map(root => readers.name_of(root.path()))
+  fail Problem {
+    message: "{readers.name_of(link_name)} is missing, and the ledger is older than "
+      + "{files.join(" and ")}. Put the link back, as README.md describes",
+  }
 }
 
 // Whether readers see the ledger's root. Fails unless they do, or it can follow the one they see.
-fn Site.has_published(self, current: Root?, election: Ledger) -> Bool {
+fn Site.has_published(self, seen: Seen, election: Ledger) -> Bool {
+  claim never fails Problem { is_disk_full: true, .. }  // So a prune never goes past a refusal.
   claim if succeeds {
-    is_in_step(election, current) and result == (current?.number == election.root)
+    is_in_step(election, seen)
+      and result == (seen is :linked(current) and current.number == election.root)
   }
 
-  shown = current else return false
+  shown = match seen {
+    :linked(root) => root
+    :unlinked(retained) => {
+      @check_unlinked(retained, election)
+      return false
+    }
+  }
+
   if shown.number > election.root {
     fail Problem {
       message: "the ledger is older than root {shown.number}, which is published. "
@@ -118,21 +152,22 @@ spec fn gives_root(election: Ledger, root: Root) -> Bool {
   }
 }
 
-// Whether the ledger has been found to give the published root, or to be fit to follow it.
-spec fn is_in_step(election: Ledger, current: Root?) -> Bool {
-  current is not some(shown)
-    or gives_root(election, shown)
-    or (election.root > shown.number
-      and any Public.survey(_, root) returned found {
-        root == shown and takes_nothing_back(election, found)
-      })
+// Whether the ledger has been found to give the published root, or to be fit to follow it. With no
+// link, it's whether the ledger is as new as every root that readers may have seen.
+spec fn is_in_step(election: Ledger, seen: Seen) -> Bool {
+  match seen {
+    :linked(shown) => gives_root(election, shown)
+      or (election.root > shown.number
+        and any Public.survey(_, root) returned found {
+          root == shown and takes_nothing_back(election, found)
+        })
+    :unlinked(retained) => every root in retained { root.number <= election.root }
+  }
 }
 
 // Whether that's so of the latest ledger that was loaded, and the latest link that was read.
 spec fn is_checked() -> Bool {
-  last Site.load returned loaded
-    and last Site.current_root returned current
-    and is_in_step(loaded, current)
+  last Site.load returned loaded and last Site.seen returned seen and is_in_step(loaded, seen)
 }
 
 fn mismatch(shown: Root, reason: Str) -> Problem {
@@ -205,7 +240,7 @@ pub fn Site.restore(self) {
   claim before Site.save(_, now) { last Site.load returned backup and restores(backup, now) }
 
   claim before Site.save(_, now) {
-    last Site.current_root returned current and current is some(shown) and gives_root(now, shown)
+    last Site.seen returned seen and seen is :linked(shown) and gives_root(now, shown)
   }
 
   // The ledger is all that it writes.
@@ -219,7 +254,7 @@ pub fn Site.restore(self) {
 
   _lock = @folder.lock()
   backup = @load()
-  shown = @current_root() else return
+  :linked(shown) = @seen() else return
   if shown.number <= backup.root { return }
 
   readers = Public.open(@folder)
@@ -263,7 +298,7 @@ pub fn Site.prune(self, keep: Size) -> (List<Publication>, Pruned) {
 
 // Finishes what an interrupted run left, so that the ledger's root is published, durably.
 fn Site.catch_up(self, election: Ledger) -> List<Publication> {
-  is_published = @has_published(@current_root(), election)
+  is_published = @has_published(@seen(), election)
   readers = Public.create(@folder)  // A site that's restored may have only its ledger.
 
   // That run may have been killed between a rename and its sync.
