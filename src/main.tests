@@ -1962,6 +1962,68 @@ test "a restore from a backup with a withdrawal takes the real return that came 
   })
 }
 
+const held_behind = "held back, since a report that's as new or newer was withdrawn"
+
+fn held_lines() -> List<Text> {
+  output_of("status site").lines().filter(line => line.starts_with("held")).map(line => copy line)
+}
+
+test "a real return below a withdrawn revision is held until it's renumbered, as in its ticket"
+    with scenarios {
+  with_no_site(() => {
+    write_file("precincts.csv", precinct_list.replace("b2,Brown,South,100\n", ""))
+    _ = output_of(init_command)
+    _ = submit_rows(["a1,3,9,8"])
+    _ = output_of("withdraw site a1")
+    expect submit_rows(["a1,1,40,30", "a1,3,9,8"]) == CommandResult {
+      exit_code: 3,
+      stdout: """
+          a1 revision 1: {held_behind}
+          a1 revision 3: ignored, since a report that's as new or newer was withdrawn
+
+          """,
+    }
+
+    expect output_of("register site a1 120")
+      == "published root 4: 3 written, 0 salvaged, 4 reused\n"
+    held = "held: a1 revision 1 has Ada 40, Bo 30, but revision 3 was withdrawn"
+    expect output_of("status site").lines() == [
+      "root 4 is published",
+      "0 of 3 precincts: Ada 0, Bo 0",
+      held,
+      "change 1: total, root 2: no votes -> Ada",
+      "change 2: county Adams, root 2: no votes -> Ada",
+      "change 3: district North, root 2: no votes -> Ada",
+      "change 4: total, root 3: Ada -> no votes",
+      "change 5: county Adams, root 3: Ada -> no votes",
+      "change 6: district North, root 3: Ada -> no votes",
+    ]
+
+    // More voters wouldn't release it, so too few aren't given as the reason.
+    _ = output_of("register site a1 69")
+    expect held_lines() == [held]
+    expect submit_rows(["a1,4,39,30"]).exit_code == 0 and held_lines() == []
+  })
+}
+
+test "a real return with the withdrawn revision is held after a restore from before the mistake"
+    with scenarios {
+  with_site(() => {
+    backup = ledger_of("site")
+    _ = submit_rows(["a1,3,9,8"])
+    _ = output_of("withdraw site a1")
+    write_file("site/ledger", backup)
+    _ = output_of(restore_command)
+
+    expect submit_rows(["a1,3,40,30"])
+      == CommandResult { exit_code: 3, stdout: "a1 revision 3: {held_behind}\n" }
+    _ = output_of("register site a1 120")
+    expect held_lines()
+      == ["held: a1 revision 3 has Ada 40, Bo 30, but that revision was withdrawn"]
+    expect published_votes("all") == [0, 0]
+  })
+}
+
 fn files_in(folder: Str) -> List<Text> {
   entries = io.walk("site/{folder}", _ => true) catch e { panic("{e}") }
   entries.filter(entry => entry.stat.kind is not :folder).map(entry => entry.name)
