@@ -6,7 +6,9 @@ import ./contests {
   is_corrected, is_new, is_outvoted, is_same_contest, keeps_held, leaders_by_race, leaders_of,
   main_name, never_goes_back, only_advances, withdraws,
 }
-import ./precincts { Count, Outcome, Precinct, Report, RootNumber, Voters, has_caught_up }
+import ./precincts {
+  Count, Outcome, Precinct, Report, RootNumber, Voters, has_caught_up, outlasts_withdrawal,
+}
 
 // A report, with the positions of its contest in the ledger and of its precinct in that contest.
 pub data Delivery { contest: Size = 0, precinct: Size, report: Report }
@@ -281,9 +283,14 @@ pub fn Ledger.receive(edit self, batch: [Delivery]) -> List<Outcome> {
 
   claim result.size == batch.size and @contests.size == (old @contests).size
 
-  // No sound report is dropped: its revision or a newer one ends up counted.
+  // No sound report is dropped: its revision or a newer one has been counted.
   claim every delivery in batch {
     has_caught_up(@contests[delivery.contest].precincts[delivery.precinct], delivery.report)
+  }
+
+  // If that one was withdrawn, the report may be the real return, so it's kept for the editors.
+  claim every delivery in batch {
+    outlasts_withdrawal(@contests[delivery.contest].precincts[delivery.precinct], delivery.report)
   }
 
   // Nothing else is counted, and what the batch doesn't name is left alone, in every contest.

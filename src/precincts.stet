@@ -151,6 +151,14 @@ pub spec fn has_caught_up(precinct: Precinct, report: Report) -> Bool {
   report.votes.sum() > precinct.registered or last_revision(precinct) >= report.revision
 }
 
+// Whether a report that fits isn't lost to a withdrawal: it's held, or is known to be the mistake.
+pub spec fn outlasts_withdrawal(precinct: Precinct, report: Report) -> Bool {
+  gone = precinct.withdrawn else return true
+  report.votes.sum() > precinct.registered
+    or precinct.held.has(report)
+    or (gone.revision == report.revision and gone.votes == report.votes)
+}
+
 pub spec fn is_same_place(before: Precinct, after: Precinct) -> Bool {
   before.id == after.id and before.county == after.county and before.district == after.district
 }
@@ -195,6 +203,7 @@ pub fn Precinct.receive(edit self, report: Report, root: RootNumber) -> Outcome 
   claim if result is :over_registered | :conflicting | :reused_revision { @held.has(report) }
   claim keeps_held(old self, self)
   claim every held in @held { held == report or (old @held).has(held) }
+  claim outlasts_withdrawal(self, report)
 
   outcome = @judge(report)
   match outcome {
