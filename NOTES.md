@@ -39,6 +39,8 @@ Each holds in every contest.
 12. Votes in different contests are never added together, and a contest is never removed.
 13. With or without current.json, an old backup that's put in a site never takes back what readers
     have seen. Without it, a backup is known to be old by a higher number in public/roots.
+14. A return that fits, for a precinct whose report is withdrawn, is counted or listed as held,
+    unless it's the withdrawn report again.
 
 ## Other rules
 - A report is newer if the sender's revision number for that precinct and contest is higher,
@@ -50,8 +52,8 @@ Each holds in every contest.
 - A mistyped revision can't be taken back. Once revision 9999 is counted, a correction needs a
   higher one, even after a withdrawal. If it's held, it stays listed.
 - A withdrawal doesn't bring back the report before it, or release a held one.
-- A withdrawn report that comes again is ignored, and so is an older one. A sound one with its
-  revision and other votes is held back as a conflict, which `register` doesn't release.
+- A withdrawn report is known by its revision and its votes. A lower revision is held even with the
+  same votes, and `status` gives the withdrawal as its reason even if the voters are then lowered.
 - `withdraw` first finishes an interrupted root, even if it then withdraws nothing or is refused.
 - current.json's `changed_in` is always the number of the root, even if only an added contest has
   changed. That of `main`'s counties and districts says when `main`'s own figures last changed.
@@ -115,7 +117,8 @@ Each holds in every contest.
   has the next number. It refuses, with nothing changed, if the tree has a missing or damaged file
   or is another election's, as it is if it lacks or alters one of the backup's contests.
 - The tree only has a withdrawn report's revision. So after a restore from a backup that's older
-  than that report, any report with that revision is ignored, and none is held as a conflict.
+  than that report, each sound report with that revision is held, even the mistake itself. A backup
+  that counts that revision is trusted to have its votes.
 - A restore takes the contests that were added since the backup from the published tree, and lists
   their leaders as changes from no votes.
 - A site with only an older backup, and a lost file too, can't go on in place, since the restore

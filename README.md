@@ -100,7 +100,10 @@ root. Its voters and held reports stay. With no counted report, the command does
 precinct or contest is refused, and so is a contest that doesn't cover the precinct.
 
 **The real return needs a higher revision than the one that was withdrawn,** so that a late or
-repeated file can't bring the mistake back.
+repeated file can't bring the mistake back. A report that fits but has no higher revision is held
+back, so that someone can ask the county to renumber it. `register` doesn't release it, and `status`
+lists it until a higher revision than the withdrawn one is counted. The withdrawn report itself is
+ignored if it comes again.
 
 ## Serving it
 
@@ -199,8 +202,11 @@ The rules:
   withdrawal only gives way to a higher revision. The exception is a restore, which replaces the
   backup's reports with the published ones. A newer report that fits is always counted. Nothing is
   counted but a report for that precinct, or a held one once the voters are corrected. A saved
-  ledger reads back the same if its bytes do. Holding back a report that repeats a counted or
-  withdrawn revision with other votes is only tested.
+  ledger reads back the same if its bytes do. Holding back a report that repeats a counted revision
+  with other votes is only tested.
+- **No return is lost to a withdrawal.** While a precinct's report is withdrawn, each report in a
+  batch that fits is counted or held, unless the ledger knows it to be the withdrawn one, or that
+  batch counts one that's as new or newer. That the withdrawn one is ignored is only tested.
 - **A withdrawal takes out just the reports that it's asked to,** in one root. Other precincts and
   contests stay as they were, and so do the precinct's voters and held reports. The ledger refuses
   it just for an unknown precinct or contest, or a contest that doesn't cover the precinct. Then, or

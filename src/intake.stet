@@ -35,8 +35,7 @@ fn receive(edit election: Ledger, batch: [Delivery]) -> Receipt {
     lines.push(messages.change_line(election, change))
   }
 
-  has_held = outcomes.any(outcome => outcome is :over_registered | :conflicting | :reused_revision)
-  Receipt { lines, has_held, root: election.root }
+  Receipt { lines, has_held: outcomes.any(outcome => outcome.is_held), root: election.root }
 }
 
 // Takes all of the files or none. Returns whether a report was held back.

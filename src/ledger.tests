@@ -322,5 +322,5 @@ test "a contest that's added after a withdrawal takes any revision" {
   _ = ledger.withdraw("a1", none)
   ledger.add_contests([house()])
   expect ledger.receive([delivery(0, 1, 5, 6), in_contest(1, delivery(0, 1, 5, 6))])
-    == [:withdrawn, :counted]
+    == [:behind_withdrawal, :counted]
 }

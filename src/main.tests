@@ -1850,8 +1850,9 @@ test "no late, repeated or held report brings a withdrawn mistake back" with sce
     _ = submit_rows(["a1,2,6,5"])
     _ = output_of("withdraw site a1")
     ignored = "ignored, since a report that's as new or newer was withdrawn"
-    expect submit_rows(["a1,2,5,6", "a1,1,9,9"])
-      == CommandResult { stdout: "a1 revision 2: {ignored}\na1 revision 1: {ignored}\n" }
+    expect submit_rows(["a1,2,5,6"]) == CommandResult { stdout: "a1 revision 2: {ignored}\n" }
+    expect submit_rows(["a1,1,9,9"])
+      == CommandResult { exit_code: 3, stdout: "a1 revision 1: {held_behind}\n" }
     expect submit_rows(["a1,2,7,7"]) == CommandResult {
       exit_code: 3,
       stdout: "a1 revision 2: held back, since that revision was withdrawn with other votes\n",
@@ -1859,7 +1860,8 @@ test "no late, repeated or held report brings a withdrawn mistake back" with sce
 
     _ = output_of("register site a1 150")
     expect published_totals() == mended_totals
-    expect output_of("status site").lines()[4..6] == [
+    expect output_of("status site").lines()[4..7] == [
+      "held: a1 revision 1 has Ada 9, Bo 9, but revision 2 was withdrawn",
       "held: a1 revision 2 has Ada 6, Bo 5, but that revision was withdrawn",
       "held: a1 revision 2 has Ada 7, Bo 7, but that revision was withdrawn",
     ]
@@ -1939,11 +1941,14 @@ test "a withdrawal outlasts a restore from any backup, and the mistake stays out
     _ = submit_rows(["a2,1,2,0"])
     (status, before) = (output_of("status site"), snapshot("site/public"))
 
-    write_file("site/ledger", backups[each(0..4)])
+    at = each(0..4)
+    write_file("site/ledger", backups[at])
     expect output_of(restore_command).lines()[..4] == status.lines()[..4]
-    late =
-      long_rows("a1,2,main", 5, 6) + long_rows("a1,2,levy", 3, 4) + long_rows("a1,1,levy", 3, 4)
-    expect submit_long("site", late).exit_code == 0
+
+    // Only a backup that had counted the mistake can tell it from a real return.
+    again = long_rows("a1,2,main", 5, 6) + long_rows("a1,2,levy", 3, 4)
+    expect submit_long("site", again).exit_code == if at < 2 { 3 } else { 0 }
+    expect submit_long("site", long_rows("a1,1,levy", 3, 4)).exit_code == 3
     expect snapshot("site/public") == before and published_totals() == mended_totals
 
     expect submit_rows(["a1,3,1,1"]).stdout.ends_with("3 written, 0 salvaged, 17 reused\n")
@@ -1965,7 +1970,7 @@ test "a restore from a backup with a withdrawal takes the real return that came 
 const held_behind = "held back, since a report that's as new or newer was withdrawn"
 
 fn held_lines() -> List<Text> {
-  output_of("status site").lines().filter(line => line.starts_with("held")).map(line => copy line)
+  output_of("status site").lines().filter(line => line.contains("held")).map(line => copy line)
 }
 
 test "a real return below a withdrawn revision is held until it's renumbered, as in its ticket"
@@ -2021,6 +2026,20 @@ test "a real return with the withdrawn revision is held after a restore from bef
     expect held_lines()
       == ["held: a1 revision 3 has Ada 40, Bo 30, but that revision was withdrawn"]
     expect published_votes("all") == [0, 0]
+  })
+}
+
+test "a return that's held behind a withdrawal outlasts a restore, unless one is counted since"
+    with scenarios {
+  with_mistake(() => {
+    _ = output_of("withdraw site a1")
+    _ = submit_long("site", long_rows("a1,1,main", 1, 1) + long_rows("a1,1,levy", 1, 1))
+    backup = ledger_of("site")
+    _ = submit_rows(["a1,3,1,1"])
+    write_file("site/ledger", backup)
+    _ = output_of(restore_command)
+    expect held_lines()
+      == ["[levy] held: a1 revision 1 has Yes 1, No 1, but revision 2 was withdrawn"]
   })
 }
 

@@ -24,13 +24,14 @@ pub fn published(publication: Publication) -> Text {
 }
 
 table explanation(outcome: Outcome) -> Str {
-  :counted         => "counted"
-  :duplicate       => "already counted"
-  :outdated        => "ignored, since a report that's as new or newer is counted"
-  :over_registered => "held back, with more votes than registered voters"
-  :conflicting     => "held back, since that revision is counted with other votes"
-  :withdrawn       => "ignored, since a report that's as new or newer was withdrawn"
-  :reused_revision => "held back, since that revision was withdrawn with other votes"
+  :counted           => "counted"
+  :duplicate         => "already counted"
+  :outdated          => "ignored, since a report that's as new or newer is counted"
+  :over_registered   => "held back, with more votes than registered voters"
+  :conflicting       => "held back, since that revision is counted with other votes"
+  :withdrawn         => "ignored, since a report that's as new or newer was withdrawn"
+  :reused_revision   => "held back, since that revision was withdrawn with other votes"
+  :behind_withdrawal => "held back, since a report that's as new or newer was withdrawn"
 }
 
 pub fn received(election: Ledger, delivery: Delivery, outcome: Outcome) -> Text {
@@ -57,7 +58,9 @@ fn votes_text(candidates: [Text], votes: [Int]) -> Text {
 
 fn held_line(contest: Contest, precinct: Precinct, report: Report) -> Text {
   votes = votes_text(contest.candidates, report.votes.map(count => Int(count)))
-  reason = if not report.fits(precinct.registered) {
+  reason = if precinct.withdrawn is some(gone) and report.revision < gone.revision {
+    "revision {gone.revision} was withdrawn"
+  } else if not report.fits(precinct.registered) {
     "only {precinct.registered} are registered"
   } else if report.revision == precinct.counted?.revision {
     "that revision is counted with other votes"

@@ -17,14 +17,16 @@ pub data Report { revision: Count, votes: List<Count> }
 pub data Withdrawal { revision: Count, votes: List<Count>? = none }
 
 // What became of a report.
-pub type Outcome =
-  | counted
-  | duplicate        // It's the report that already counts.
-  | outdated         // A report that's at least as new counts.
-  | over_registered  // It's held back, for having more votes than there are voters.
-  | conflicting      // It's held back, for having the counted revision but other votes.
-  | withdrawn        // A report that's at least as new was withdrawn.
-  | reused_revision  // It's held back, for having the withdrawn revision but other votes.
+pub table Outcome   | is_held: Bool {
+  counted           | false
+  duplicate         | false  // It's the report that already counts.
+  outdated          | false  // A report that's at least as new counts.
+  over_registered   | true   // It has more votes than there are voters.
+  conflicting       | true   // It has the counted revision, but other votes.
+  withdrawn         | false  // It's the withdrawn report, or is no newer and too large.
+  reused_revision   | true   // It has the withdrawn revision, but other votes.
+  behind_withdrawal | true   // It's no newer than the withdrawn report, and may be the real return.
+}
 
 pub type Precinct {
   pub readonly id: Text,
@@ -181,9 +183,12 @@ fn Precinct.judge(self, report: Report) -> Outcome {
   }
 
   if @withdrawn is some(gone) and report.revision <= gone.revision {
-    differs = gone.votes is some(votes) and votes != report.votes
-    is_reused = report.revision == gone.revision and fits and differs
-    return if is_reused { :reused_revision } else { :withdrawn }
+    if not fits { return :withdrawn }
+    if report.revision == gone.revision and gone.votes is some(votes) {
+      return if votes == report.votes { :withdrawn } else { :reused_revision }
+    }
+
+    return :behind_withdrawal
   }
 
   if fits { :counted } else { :over_registered }
@@ -200,7 +205,7 @@ pub fn Precinct.receive(edit self, report: Report, root: RootNumber) -> Outcome 
 
   // A newer report that's too large is held back, and one that's said to be held back is kept.
   claim (result is :over_registered) == (is_newer and report.votes.sum() > @registered)
-  claim if result is :over_registered | :conflicting | :reused_revision { @held.has(report) }
+  claim if result.is_held { @held.has(report) }
   claim keeps_held(old self, self)
   claim every held in @held { held == report or (old @held).has(held) }
   claim outlasts_withdrawal(self, report)
@@ -213,7 +218,7 @@ pub fn Precinct.receive(edit self, report: Report, root: RootNumber) -> Outcome 
       @changed_in = root
       @held.retain(held => held.revision > report.revision)
     }
-    :over_registered | :conflicting | :reused_revision => {
+    :over_registered | :conflicting | :reused_revision | :behind_withdrawal => {
       @held.push_unique(report)
       @held.sort_by(held => held.revision)
     }

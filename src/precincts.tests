@@ -63,7 +63,7 @@ test "after a withdrawal, only a higher revision is counted" {
 
   withdrawn = copy precinct
   expect precinct.send(2, 10, 20) == :withdrawn
-  expect precinct.send(1, 5, 6) == :withdrawn
+  expect precinct.send(1, 500, 6) == :withdrawn
   expect precinct.send(2, 500, 6) == :withdrawn
   precinct.withdraw(4)
   expect precinct == withdrawn
@@ -79,6 +79,19 @@ test "other votes under a withdrawn revision are held back until a higher revisi
   expect precinct.send(1, 20, 10) == :reused_revision
   expect precinct.counted is none and precinct.held.map(held => held.votes) == [[20, 10]]
   _ = precinct.send(2, 20, 10)
+  expect precinct.held == []
+}
+
+test "a lower revision than the withdrawn one is held back, whatever its votes and the voters" {
+  var precinct = hundred_voters()
+  _ = precinct.send(3, 10, 20)
+  precinct.withdraw(3)
+  expect precinct.send(1, 5, 6) == :behind_withdrawal
+  expect precinct.send(2, 10, 20) == :behind_withdrawal
+  precinct.set_registered(120, 4)
+  expect precinct.send(4, 500, 6) == :over_registered
+  expect precinct.counted is none and precinct.held.map(held => held.revision) == [1, 2, 4]
+  _ = precinct.send(4, 5, 6)
   expect precinct.held == []
 }
 

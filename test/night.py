@@ -25,9 +25,10 @@ newest = {}  # For each precinct, the highest sound revision that was sent, and 
 sent = set()
 
 
-def run(*arguments):
-    command = [PROGRAM, *arguments]
-    return subprocess.run(command, check=True, stdout=subprocess.PIPE, text=True).stdout
+def run(*arguments, exit_code=0):
+    ended = subprocess.run([PROGRAM, *arguments], stdout=subprocess.PIPE, text=True)
+    assert ended.returncode == exit_code, ended
+    return ended.stdout
 
 
 def start(*arguments):
@@ -234,7 +235,8 @@ def restore(backup):
     raised = change_numbers(restored) - change_numbers(status)
     assert raised and min(raised) > max(change_numbers(status))
 
-    assert "p9 revision 50: ignored" in run("submit", "site", "mistake.csv")
+    # The backup is from before the mistake, so it can't tell that from the real return.
+    assert "p9 revision 50: held back" in run("submit", "site", "mistake.csv", exit_code=3)
     write_reports("last.csv", [("p7", 99, [3, 2, 1])])
     assert ": 3 written" in run("submit", "site", "last.csv")
     assert check_root(current_root()) == newest
