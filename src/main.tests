@@ -2080,6 +2080,30 @@ test "editors can work beside a watcher, but a second watcher is refused" with s
   })
 }
 
+test "withdrawals that are waiting go before the watcher's next batch, with no advice to end a run"
+    with scenarios {
+  with_site(() => {
+    _ = submit_rows(precinct_ids.map(id => "{id},1,9,8"))
+    _ = start_command("watch site")
+    wait(2s)
+
+    long_run = io.lock("site/")
+    editors = precinct_ids.map(id => start_command("withdraw site {id}"))
+    wait(11s)
+    write_reports("site/inbox/next.csv", ["a1,2,40,30"])
+    wait(100ms)
+    _ = take long_run
+    wait(2s)
+
+    for editor in editors {
+      expect editor.exit_code() == 0
+      expect editor.stderr() == "totals: still waiting for a turn at site\n"
+    }
+
+    expect files_in("done") == ["7/next.csv"] and published_votes("all") == [40, 30]
+  })
+}
+
 test "watch leaves a file alone until its sender has closed it" with scenarios {
   with_site(() => {
     _ = start_command("watch site")
