@@ -93,6 +93,9 @@ Each holds in every contest.
 - The watcher rejects a link, a pipe, a file that it may not read or one of over 64 MB, which
   `submit` still takes. It exits if the disk fails, and the next one takes up its files. A site has
   one watcher at a time.
+- Commands that are waiting together go in any order. After 10 seconds, a run says once on standard
+  error that it's still waiting. One that's suspended as it waits is passed, once the site has stood
+  unused for a second.
 - Every file that the watcher reads is kept. If its name is taken in done/ROOT or rejected/ROOT, it
   goes in ROOT.2, then ROOT.3, and so on.
 - A published file that someone removed or damaged is put back before the next root that needs it.

@@ -52,6 +52,9 @@ finishes what an earlier one left. The exit code is 1 for a failure, 2 for a wro
 the published root, or that doesn't match its tree. If current.json is missing, it refuses one
 that's older than a root in SITE/public/roots, until the link is put back, as below.
 
+A command that has to wait for the site goes before the watcher's next batch, or the one after it if
+the watcher was waiting first. The watcher only waits for the commands that came before it.
+
 ## More contests
 
 The contest that `init` made is named `main`. Others can be added at any time, and are never
@@ -284,4 +287,5 @@ bytes also assumes that two maps with the same entries, in the same order, are w
 - That ledgers from earlier releases still load, and give the same files.
 - The inbox, including uploads that are still under way or whose events were lost, and that every
   file it reads is kept.
+- Whose turn it is. test/turns.py withdraws reports beside a watcher that always has a next batch.
 - That a prune frees a full disk, and that a site can be rebuilt from its ledger.

@@ -175,7 +175,7 @@ fn recover(target: Site) -> Ending {
 }
 
 fn watch(path: Path) -> Ending {
-  target = Site.open_to_edit(path)
+  target = Site.open_to_watch(path)
   _ = recover(target)
   var arrivals = Inbox.open(path)
   intake.watch(target, edit arrivals)

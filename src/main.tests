@@ -2089,7 +2089,7 @@ test "withdrawals that are waiting go before the watcher's next batch, with no a
 
     long_run = io.lock("site/")
     editors = precinct_ids.map(id => start_command("withdraw site {id}"))
-    wait(11s)
+    wait(12s)
     write_reports("site/inbox/next.csv", ["a1,2,40,30"])
     wait(100ms)
     _ = take long_run
@@ -2101,6 +2101,41 @@ test "withdrawals that are waiting go before the watcher's next batch, with no a
     }
 
     expect files_in("done") == ["7/next.csv"] and published_votes("all") == [40, 30]
+  })
+}
+
+test "an editor's command that's killed or suspended as it waits doesn't stop the inbox"
+    with scenarios {
+  with_site(() => {
+    _ = submit_rows(["a1,1,9,8"])
+    _ = start_command("watch site")
+    wait(2s)
+
+    long_run = io.lock("site/")
+    editor = start_command("withdraw site a1")
+    wait(100ms)
+    editor.signal(each(:kill, :stop))
+    write_reports("site/inbox/next.csv", ["b1,1,40,30"])
+    wait(100ms)
+    _ = take long_run
+    wait(3s)
+    expect published_votes("all") == [49, 38]
+  })
+}
+
+test "a watcher that's killed or suspended as it waits doesn't keep editors out" with scenarios {
+  with_site(() => {
+    _ = submit_rows(["a1,1,9,8"])
+    watcher = start_command("watch site")
+    wait(2s)
+
+    long_run = io.lock("site/")
+    write_reports("site/inbox/next.csv", ["b1,1,40,30"])
+    wait(100ms)
+    watcher.signal(each(:kill, :stop))
+    _ = take long_run
+    _ = output_of("withdraw site a1")
+    expect published_votes("all") == [0, 0]
   })
 }
 

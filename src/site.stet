@@ -10,10 +10,11 @@ import ./problem { Problem }
 import ./public { Pruned, Public, Publication, Root, link_name }
 import ./survey { takes_nothing_back }
 import ./tree
+import ./turns { Role }
 
 const ledger_name = "ledger"
 
-pub type Site { folder: io.Folder }
+pub type Site { folder: io.Folder, role: Role = :command }
 
 pub type Recovery = published(Publication) | repaired(root: RootNumber, written: Int)
 
@@ -23,6 +24,10 @@ type Seen = linked(Root) | unlinked(retained: List<Root>)
 pub fn Site.open_to_read(path: Path) -> Site { Site { folder: io.Folder.open_to_read(path) } }
 pub fn Site.open_to_edit(path: Path) -> Site { Site { folder: io.Folder.open_to_edit(path) } }
 
+pub fn Site.open_to_watch(path: Path) -> Site {
+  Site { folder: io.Folder.open_to_edit(path), role: :watcher }
+}
+
 // Sets a site up, and publishes its first root. The same call again finishes an interrupted one.
 pub fn create(path: Path, election: Ledger) -> List<Publication> {
   site = Site { folder: io.Folder.open_or_create(path) }
@@ -31,7 +36,7 @@ pub fn create(path: Path, election: Ledger) -> List<Publication> {
 }
 
 fn Site.start_ledger(self, election: Ledger) {
-  _lock = @folder.lock()
+  _lock = turns.lock(@folder, @role)
   if @folder.exists(ledger_name) {
     found = @load()
     _ = @has_published(@seen(), found)
@@ -200,9 +205,9 @@ pub fn Site.change<E>(self, change: fn(edit Ledger) fails E) -> List<Publication
 
   // No command saves a ledger that goes back on the one it loaded.
   claim before Site.save(_, now) { last Site.load returned was and can_follow(was, now) }
-  claim before Site.load(_) { io.Folder.lock returned _ }
+  claim before Site.load(_) { turns.lock returned _ }
 
-  _lock = @folder.lock()
+  _lock = turns.lock(@folder, @role)
   was = @load()
   var publications = @catch_up(was), now = copy was
   change(edit now)
@@ -213,7 +218,7 @@ pub fn Site.change<E>(self, change: fn(edit Ledger) fails E) -> List<Publication
 
 // Finishes an interrupted publication, or else puts back what the published root has lost.
 pub fn Site.recover(self) -> Recovery {
-  claim before Site.load(_) { io.Folder.lock returned _ }
+  claim before Site.load(_) { turns.lock returned _ }
 
   claim before Site.publish(_, _) { is_checked() }
   claim before Public.repair(_, _) { is_checked() }
@@ -226,7 +231,7 @@ pub fn Site.recover(self) -> Recovery {
 
   claim if succeeds { Public.publish returned _ or Public.repair returned _ }
 
-  _lock = @folder.lock()
+  _lock = turns.lock(@folder, @role)
   election = @load()
   if @catch_up(election) is [publication] { return :published(publication) }
   :repaired(election.root, Public.open(@folder).repair(tree.render(election)))
@@ -234,7 +239,7 @@ pub fn Site.recover(self) -> Recovery {
 
 // Brings a ledger that's older than the published root up to it, and leaves any other as it is.
 pub fn Site.restore(self) {
-  claim before Site.load(_) { io.Folder.lock returned _ }
+  claim before Site.load(_) { turns.lock returned _ }
 
   // What's saved is the backup, carried on to just the tree that readers see.
   claim before Site.save(_, now) { last Site.load returned backup and restores(backup, now) }
@@ -252,7 +257,7 @@ pub fn Site.restore(self) {
     Site.save,
   ]
 
-  _lock = @folder.lock()
+  _lock = turns.lock(@folder, @role)
   backup = @load()
   :linked(shown) = @seen() else return
   if shown.number <= backup.root { return }
@@ -274,7 +279,7 @@ pub fn Site.restore(self) {
 
 // The lock keeps this from removing the files of a root that's about to be published.
 pub fn Site.prune(self, keep: Size) -> (List<Publication>, Pruned) {
-  claim before Site.load(_) { io.Folder.lock returned _ }
+  claim before Site.load(_) { turns.lock returned _ }
   claim before Site.publish(_, shown) {
     is_checked() and last Site.load returned loaded and loaded == shown
   }
@@ -286,7 +291,7 @@ pub fn Site.prune(self, keep: Size) -> (List<Publication>, Pruned) {
   claim before Public.prune(_, _) { Site.catch_up returned _ or Site.publish called }
   claim if succeeds { Site.catch_up returned _ }
 
-  _lock = @folder.lock()
+  _lock = turns.lock(@folder, @role)
   election = @load()
   publications = @catch_up(election) catch Problem { is_disk_full: true, .. } {
     removed = Public.open(@folder).prune(keep)

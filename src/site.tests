@@ -41,7 +41,7 @@ test "however runs arrive, a command waits for one new batch at most, and a batc
 ) {
   _ = create("site", small_ledger())
   (batches, by_editor) = tasks.all(
-    () => take_turns(Site.open_to_edit("site"), 6, 10ms * batch_length),
+    () => take_turns(Site.open_to_watch("site"), 6, 10ms * batch_length),
     () => tasks.map(editors, editor => {
       _ = tasks.sleep(7ms * editor.start)
       take_turns(Site.open_to_edit("site"), editor.commands, 10ms * editor.length)
