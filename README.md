@@ -47,10 +47,11 @@ A report gives a precinct's whole count. A correction is a report with a higher 
 | `prune SITE --keep N` | Retains the newest N roots, and removes what only older ones reach. Keep enough for your slowest reader. |
 
 Commands may run at the same time, and any may be killed. Each one that changes the site first
-finishes what an earlier one left. The exit code is 1 for a failure, 2 for a wrong command line, and
-3 if `submit` held a report back and took the rest. Every command refuses a ledger that's older than
-the published root, or that doesn't match its tree. If current.json is missing, it refuses one
-that's older than a root in SITE/public/roots, until the link is put back, as below.
+finishes what an earlier one left. The exit code is 1 for a failure, 2 for a wrong command line,
+such as one that has `--contest` or `--keep` twice, and 3 if `submit` held a report back and took
+the rest. Every command refuses a ledger that's older than the published root, or that doesn't match
+its tree. If current.json is missing, it refuses one that's older than a root in SITE/public/roots,
+until the link is put back, as below.
 
 A command that has to wait for the site goes before the watcher's next batch, or the one after it if
 the watcher was waiting first. The watcher only waits for the commands that came before it.

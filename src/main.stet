@@ -212,7 +212,7 @@ fn run(command: Command) -> Ending {
 }
 
 fn main() -> u8 {
-  command = cli.read<Command>("totals") catch e { return cli.report(e) }
+  command = cli.read<Command>("totals", reject_repeats: true) catch e { return cli.report(e) }
   ending = run(command) catch e {
     message = match e {
       Problem(problem) => problem.message
