@@ -564,12 +564,17 @@ test "prune leaves someone else's file, even if its name is nearly like ours" wi
   })
 }
 
-// Leaves a root that's written, but that no reader was shown and no ledger knows.
-fn abandon_root(row: Text) {
-  backup = read_file_bytes("site/ledger") else panic("init saves a ledger")
-  io.make_folders("site/public/.next/in the way")  // This stops the run just before the flip.
+// Leaves a root that's saved and written, but that no reader was shown.
+fn stop_before_flip(row: Text) {
+  io.make_folders("site/public/.next/in the way")
   expect submit_rows([row]).exit_code == 1
   io.remove_tree("site/public/.next")
+}
+
+// Leaves such a root that no ledger knows.
+fn abandon_root(row: Text) {
+  backup = read_file_bytes("site/ledger") else panic("init saves a ledger")
+  stop_before_flip(row)
   write_file("site/ledger", backup)
 }
 
@@ -1142,6 +1147,26 @@ test "a restore and another command at once act as if one came first" with scena
     write_reports("next.csv", ["a2,1,0,6"])
     other = each("submit site next.csv", "prune site --keep 1", restore_command)
     check_concurrent(restore_command, other, reads: ["status site"])
+  })
+}
+
+test "editors aren't shown the numbers of an unpublished root, which a restore gives out again"
+    with scenarios {
+  with_site(() => {
+    _ = submit_rows(["a1,1,40,30"])
+    (backup, listed) = (ledger_of("site"), listed_changes("status site"))
+    stop_before_flip("a1,2,10,30")
+    expect output_of("status site").lines()[0] == "root 3 is saved, but isn't published yet"
+    expect listed_changes("status site") == listed and listed.size == 3
+
+    write_file("site/ledger", backup)
+    _ = output_of(restore_command)
+    _ = submit_rows(["b1,1,0,50"])
+    expect listed_changes("status site")[3..] == [
+      "change 4: total, root 3: Ada -> Bo",
+      "change 5: county Brown, root 3: no votes -> Bo",
+      "change 6: district North, root 3: Ada -> Bo",
+    ]
   })
 }
 
