@@ -1170,6 +1170,53 @@ test "editors aren't shown the numbers of an unpublished root, which a restore g
   })
 }
 
+type Mishap =
+  | report(precinct: Few, ada: Bit, is_stopped: Bool)
+  | restore(backups_ago: Few)
+  | recover
+
+type Mishaps = List<Mishap> where it.size <= 8
+
+test "whatever is stopped or restored, a number that an editor was shown keeps its meaning" (
+  mishaps: Mishaps,
+) with scenarios {
+  with_site(() => {
+    var backups: List<List<u8>> = [ledger_of("site")], shown = Map<Text, Text>()
+    for revision, mishap in mishaps {
+      match mishap {
+        :report(at, ada, is_stopped) => {
+          row = "{precinct_ids[at]},{revision},{ada * 2},1"
+          if is_stopped { stop_before_flip(row) } else { _ = submit_rows([row]) }
+        }
+        :restore(backups_ago) => {
+          backups.truncate(max(backups.size - backups_ago, 1))
+          write_file("site/ledger", backups[backups.size - 1])
+          _ = output_of(restore_command)
+        }
+        :recover => _ = output_of("recover site")
+      }
+
+      for line in listed_changes("status site") {
+        expect shown.get_or_insert(line.cut(':').0, line) == line
+      }
+
+      if output_of("status site").contains("is published") { backups.push(ledger_of("site")) }
+    }
+  })
+}
+
+test "whatever fails, status lists just the changes that readers see, and will after a power cut"
+    with scenarios {
+  with_site(() => {
+    _ = submit_rows(["a1,1,40,30"])
+    write_reports("next.csv", ["a1,2,10,30"])
+    _ = simulate(() => run_command("submit site next.csv"))
+    listed = listed_changes("status site")
+    power_loss()
+    expect listed.size == if published_votes("all") == [10, 30] { 6 } else { 3 }
+  })
+}
+
 const link_path = "site/public/current.json"
 
 test "without current.json, a backup isn't published until the link is back" with scenarios {
