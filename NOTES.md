@@ -20,8 +20,8 @@ Each holds in every contest.
    counts again, nor does an older one, and a real return with no higher revision has to be
    renumbered by its county.
 4. No precinct is ever published with more votes than it has registered voters.
-5. A change of leader stays on the editors' list until one of them acknowledges it, or the ledger
-   that lists it is replaced by a backup.
+5. A change of leader is on the editors' list from when its root is published, and not before, until
+   one of them acknowledges it, or the ledger that lists it is replaced by a backup.
 6. A kill or a power cut loses no report or withdrawal that was taken, and never shows readers half
    an update.
 7. A report or a withdrawal rewrites only its precinct and the totals above it. It changes no other
@@ -114,7 +114,8 @@ Each holds in every contest.
 - A ledger that's older than the published root, as from a backup, is refused, and the refusal names
   `recover SITE --from-published`. Given any other ledger, that acts as plain `recover`.
 - Without current.json, a root above the ledger's stops every command even if it was never shown.
-  An `init` with no ledger counts as root 1.
+  An `init` with no ledger counts as root 1. If no root is above it, `status` takes the ledger's own
+  root to be unpublished, and lists the changes of the earlier ones.
 - A restore takes each precinct's report or withdrawal and its voters from the published tree,
   even where the backup has one that readers never saw. No public file changes, and the next root
   has the next number. It refuses, with nothing changed, if the tree has a missing or damaged file
@@ -130,7 +131,7 @@ Each holds in every contest.
 - It keeps the backup's unacknowledged changes, and its held reports unless one as new or newer has
   been counted since. A held report that fits the published voters is counted if it's sent again.
 - It lists each area whose leaders differ between the backup and the published root as a change at
-  that root, under a number that no other change has had, but for the one case in README.md. Numbers
+  that root, under a number that no other listed change has had, within README.md's limits. Numbers
   jump, to nearly the number of areas in all contests times the square of the root's. Restoring a
   backup of the same root again, with no new root in between, gives an area the same number again.
 - Every command refuses, with "doesn't match" and nothing changed, a ledger that has the published

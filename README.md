@@ -38,7 +38,7 @@ A report gives a precinct's whole count. A correction is a report with a higher 
 | `contests SITE FILE` | Adds contests in one root, as below. |
 | `submit SITE REPORTS...` | Publishes files of reports as one root. A malformed file refuses them all. |
 | `watch SITE` | Recovers, and then publishes each `*.csv` that arrives in SITE/inbox. Files end up in SITE/done/ROOT, or in SITE/rejected/ROOT if they're malformed. |
-| `status SITE` | Shows each contest's count, the held reports and the unacknowledged changes of leader. |
+| `status SITE` | Shows each contest's count, the held reports and the unacknowledged changes of leader. A root's changes are listed once it's published. |
 | `ack SITE CHANGES...` | Acknowledges changes of leader, by number. |
 | `register SITE PRECINCT VOTERS` | Corrects a precinct's registered voters in every contest, and counts in each the newest held report that now fits. |
 | `withdraw SITE PRECINCT [--contest NAME]` | Withdraws a precinct's counted report in every contest, or just in that one, as below. |
@@ -146,11 +146,20 @@ Each precinct's report or withdrawal, and its voters, are taken from the publish
 see no change. The backup's held reports and unacknowledged changes stay, and each area whose
 leaders differ from the backup's is listed as a change at the published root. Contests that were
 added since the backup come from the tree too, and their leaders are listed as changes from no
-votes. The numbers of changes jump.
+votes. If the backup is older than the published root, the numbers of changes jump.
 
 **Other changes of leader, acknowledgments and held reports since the backup are lost,** and so is a
-root that was saved but not yet published. If that happens between two restores at the same root,
-its changes' numbers may be used again.
+root that was saved but not yet published. That root's numbers of changes may be used again, but no
+editor has been shown them.
+
+Three kinds of restore can still reuse a number that an editor holds. After one of them, have the
+editors run `status` again before they `ack`:
+
+- One from a backup that was made while a root was saved but not published, if an earlier restore
+  gave that root up. It brings back that root's changes, under their old numbers.
+- One from a backup of the published root, if the site has already been restored at that root from
+  an older backup. The numbers go on from the newer backup's, and in time reach that restore's.
+- One in an empty folder, as below.
 
 The restore refuses a tree that has a missing or damaged file, or is another election's. If the tree
 is gone, put the backup in an empty folder, and `recover` publishes the backup's own root there.
@@ -233,7 +242,8 @@ The rules:
   are lost, comparing the areas and the list of contests, the check before `init` saves a new
   ledger, and accepting every ledger that does match are only tested.
 - **`status` never shows an older root than readers see.** It makes that same check, and only calls
-  a root published if the link has its name.
+  a root published if the link has its name, and has been synced. That it lists just the changes of
+  published roots is only tested.
 - **When `recover` succeeds, each file of the ledger's root has been found right or written.** A
   repair writes no other file, and leaves the link alone.
 - **A restore writes only the ledger,** and checks each time that the new ledger gives the published

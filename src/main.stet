@@ -115,8 +115,8 @@ fn add_contests(target: Site, list: cli.File) -> Ending {
 }
 
 fn status(target: Site) -> Ending {
-  (election, is_published) = target.look()
-  for line in messages.status(election, is_published) { Console.print(line) }
+  (election, published_root) = target.look()
+  for line in messages.status(election, published_root) { Console.print(line) }
   :done
 }
 

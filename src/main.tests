@@ -1170,6 +1170,20 @@ test "editors aren't shown the numbers of an unpublished root, which a restore g
   })
 }
 
+test "a later ledger's changes are listed once readers see them, and earlier ones all along"
+    with scenarios {
+  with_site(() => {
+    _ = submit_rows(["a1,1,40,30"])
+    listed = listed_changes("status site")
+    has_link = each(true, false)
+    rows: List<Text> = if has_link { ["a1,2,1,2", "a1,3,2,1"] } else { ["a1,2,1,2"] }
+    write_file("site/ledger", carried_on_elsewhere(ledger_of("site"), rows))
+    if not has_link { io.remove(link_path) }
+    expect listed_changes("status site") == listed
+    expect listed_changes("recover site") == listed_changes("status elsewhere")
+  })
+}
+
 type Mishap =
   | report(precinct: Few, ada: Bit, is_stopped: Bool)
   | restore(backups_ago: Few)

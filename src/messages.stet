@@ -96,7 +96,8 @@ fn count_line(contest: Contest) -> Text {
   about(contest.name, "{reporting} of {precincts.size} precincts: {votes}")
 }
 
-pub fn status(election: Ledger, is_published: Bool) -> List<Text> {
+pub fn status(election: Ledger, published_root: Int) -> List<Text> {
+  is_published = election.root == published_root
   stage = if is_published { "is published" } else { "is saved, but isn't published yet" }
   var lines: List<Text> = ["root {election.root} {stage}"]
   for contest in election.contests { lines.push(count_line(contest)) }
@@ -106,5 +107,7 @@ pub fn status(election: Ledger, is_published: Bool) -> List<Text> {
     }
   }
 
-  lines + election.unacknowledged.map(change => change_line(election, change))
+  // Until a root is published, a restore may give its changes' numbers to others.
+  changes = election.unacknowledged.filter(change => change.root <= published_root)
+  lines + changes.map(change => change_line(election, change))
 }

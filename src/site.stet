@@ -71,22 +71,30 @@ fn Site.load(self) -> Ledger {
     else fail Problem { message: "{@folder.name_of(ledger_name)} is damaged" }
 }
 
-// Returns the ledger, and whether its root is published yet.
-pub fn Site.look(self) -> (Ledger, Bool) {
+// Returns the ledger, and the number of the last of its roots that's been published.
+pub fn Site.look(self) -> (Ledger, Int) {
   // It's never behind what readers see, and is only called published if they see just that root.
   claim if succeeds {
-    last Site.seen returned seen
-      and (seen is not :linked(shown) or shown.number <= result.0.root)
-      and result.1 == (seen is :linked(current) and current.number == result.0.root)
-      and is_in_step(result.0, seen)
+    last Site.seen returned seen and is_in_step(result.0, seen) and match seen {
+      :linked(shown) => result.1 == shown.number <= result.0.root and Public.sync_link returned _
+      :unlinked(_) => result.1 < result.0.root
+    }
   }
 
   // This comes first, or another run could publish a root past the ledger that was loaded.
   seen = @seen()
   election = @load()
-  @folder.sync()  // Otherwise a power cut could undo what's shown, and reuse a change's number.
-  is_published = @has_published(seen, election)
-  (election, is_published)
+  _ = @has_published(seen, election)
+
+  // Without the syncs, a power cut could undo what's shown, and a change's number be used again.
+  @folder.sync()
+  match seen {
+    :linked(shown) => {
+      Public.open(@folder).sync_link()
+      (election, shown.number)
+    }
+    :unlinked(_) => (election, election.root - 1)  // It only moved on once that was published.
+  }
 }
 
 fn Site.seen(self) -> Seen {
