@@ -1,7 +1,7 @@
 # Notes
 
 ## Open questions
-It has a working answer.
+There's one, with a working answer.
 
 1. **Without current.json, should a ledger be refused if it isn't older than the highest root, but
    doesn't match it?** That takes a ledger from another copy of the site, or a backup of a root that

@@ -107,7 +107,7 @@ precinct or contest is refused, and so is a contest that doesn't cover the preci
 repeated file can't bring the mistake back. A report that fits but has no higher revision is held
 back, so that someone can ask the county to renumber it. `register` doesn't release it, and `status`
 lists it until a higher revision than the withdrawn one is counted. The withdrawn report itself is
-ignored if it comes again.
+ignored if it comes again, or held too if a restore has lost its votes.
 
 ## Serving it
 
@@ -176,7 +176,8 @@ ln -s roots/4-HASH.json site/public/current.json
 totals recover site --from-published
 ```
 
-If it names several, only the last to be written can have been shown, and `ls -t` lists that first.
+If a restore has ever given up an unpublished root, the message may name that one's file, or
+several. Link to the root that was written last, which `ls -t site/public/roots` lists first.
 
 Without the link, only the roots' numbers are compared. So put it back before you put in a ledger
 from another copy of the site, or a backup that was made while a root was saved but not published.
@@ -242,8 +243,8 @@ The rules:
   are lost, comparing the areas and the list of contests, the check before `init` saves a new
   ledger, and accepting every ledger that does match are only tested.
 - **`status` never shows an older root than readers see.** It makes that same check, and only calls
-  a root published if the link has its name, and has been synced. That it lists just the changes of
-  published roots is only tested.
+  a root published if the link has its name. That it lists just the changes of published roots, even
+  across a power cut, is only tested.
 - **When `recover` succeeds, each file of the ledger's root has been found right or written.** A
   repair writes no other file, and leaves the link alone.
 - **A restore writes only the ledger,** and checks each time that the new ledger gives the published
