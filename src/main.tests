@@ -6,15 +6,17 @@ import sim
 import system
 import tasks
 import server/scenarios {
-  CommandResult, check_all_or_nothing, check_concurrent, power_loss, read_file, read_file_bytes,
-  remove_file, run_command, set_disk_fault, start_command, wait, kill, main_host, move_clock,
+  CommandResult, check_all_or_nothing, check_concurrent, kill, main_host, move_clock, power_loss,
+  read_file, read_file_bytes, remove_file, run_command, set_disk_fault, start_command, wait,
   write_file,
 }
-import ./scenes {
-  failure, init_command, read_page, snapshot, votes_below, roots, output_of, precinct_list,
-  published_votes, set_up_site, submit_rows, write_reports, back_up_and_correct,
-  carried_on_elsewhere, ledger_of, expect_refusal, put_on_ballot, ballot_below, house_rows,
-  levy_rows, published_totals, write_contests, long_rows, submit_long, write_long,
+import ./scenes/helpers {
+  back_up_and_correct, carried_on_elsewhere, expect_refusal, failure, house_rows, init_command,
+  ledger_of, levy_rows, long_rows, output_of, precinct_list, put_on_ballot, set_up_site, snapshot,
+  submit_long, submit_rows, write_contests, write_long, write_reports,
+}
+import ./scenes/reader {
+  ballot_below, published_totals, published_votes, read_page, roots, votes_below,
 }
 
 fn with_no_site(scene: fn()) {

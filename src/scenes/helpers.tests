@@ -1,7 +1,6 @@
 // Helpers for the tests that run the real main on a simulated machine.
 import codec
 import io
-import json
 import system
 import server/scenarios { CommandResult, read_file_bytes, run_command, write_file }
 
@@ -117,97 +116,4 @@ pub fn expect_refusal(command: Str, words: Str) {
   ended = run_command(command)
   expect (ended.exit_code, ended.stdout) == (1, "") and ended.stderr.contains(words)
   expect snapshot("site") == before
-}
-
-// What a reader needs of a file. It's declared again here, so that a change to the format shows.
-pub data ReadPage {
-  id: Text,
-  contest: Text?,
-  changed_in: Int,
-  registered: Int,
-  reporting: Int,
-  votes: Map<Text, Int>,
-  parts: List<ReadLink>,
-  contests: List<ReadLink> = [],
-}
-
-pub data ReadLink { file: Text }
-pub ReadPage is json.Json
-
-fn public_path(file: Str) -> Path { system.any_path("site/public/{file}") }
-
-pub fn read_page(file: Str) -> ReadPage {
-  text = io.read_text(public_path(file)) catch e { panic("{e}") }
-  json.decode<ReadPage>(text) catch e { panic("{file}: {e}") }
-}
-
-// Walks down from a root as a reader does, checks each sum, and returns the votes by id.
-pub fn votes_below(root: Str) -> Map<Text, List<Int>> {
-  total = read_page(root)
-  var found = Map.of_pairs([(total.id, total.votes.values())])
-  for area in total.parts.map(link => read_page(link.file)) {
-    precincts = area.parts.map(link => read_page(link.file))
-    for candidate, votes in area.votes {
-      expect votes == precincts.sum(precinct => precinct.votes[candidate])
-    }
-
-    found[area.id] = area.votes.values()
-    for precinct in precincts {
-      expect found.get_or_insert(precinct.id, precinct.votes.values()) == precinct.votes.values()
-    }
-  }
-
-  for candidate in 0..2 {
-    expect found["all"][candidate] == ["a1", "a2", "b1", "b2"].sum(id => found[id][candidate])
-  }
-
-  found
-}
-
-// Walks down every contest of a root, and checks each sum and each precinct's voters. Returns the
-// votes under keys such as "house a1", and "house all" for a total.
-pub fn ballot_below(root: Str) -> Map<Text, List<Int>> {
-  top = read_page(root)
-  var found = Map<Text, List<Int>>(), voters = Map<Text, Int>()
-  for total in [top] + top.contests.map(link => read_page(link.file)) {
-    contest = total.contest else "main"
-    var covered = Map<Text, ReadPage>()
-    for area in total.parts.map(link => read_page(link.file)) {
-      precincts = area.parts.map(link => read_page(link.file))
-      for candidate, votes in area.votes {
-        expect votes == precincts.sum(precinct => precinct.votes[candidate])
-      }
-
-      expect area.reporting == precincts.sum(precinct => precinct.reporting)
-      for precinct in precincts {
-        expect precinct.contest == total.contest and area.contest == total.contest
-        expect covered.get_or_insert(precinct.id, precinct) == precinct
-        expect voters.get_or_insert(precinct.id, precinct.registered) == precinct.registered
-        found["{contest} {precinct.id}"] = precinct.votes.values()
-      }
-    }
-
-    for candidate, votes in total.votes {
-      expect votes == covered.values().sum(precinct => precinct.votes[candidate])
-    }
-
-    expect total.reporting == covered.values().sum(precinct => precinct.reporting)
-    found["{contest} all"] = total.votes.values()
-  }
-
-  found
-}
-
-// Returns each published contest's total, as in "house [5, 6]".
-pub fn published_totals() -> List<Text> {
-  ballot_below("current.json")
-    .filter_map((key, votes) => { key.strip_suffix(" all").map(contest => "{contest} {votes}") })
-}
-
-pub fn published_votes(id: Str) -> List<Int> { votes_below("current.json")[id] }
-
-// Returns the paths of the retained roots.
-pub fn roots() -> List<Text> {
-  names = io.list_names("site/public/roots") catch e { panic("{e}") }
-  names.filter(name => name.ends_with(".json")).map(name => "roots/{name}")
 }
