@@ -33,6 +33,15 @@ fn with_site(scene: fn()) {
   })
 }
 
+// The site has a1, a2 and b1, as in README.md.
+fn with_three_precincts(scene: fn()) {
+  with_no_site(() => {
+    write_file("precincts.csv", precinct_list.replace("b2,Brown,South,100\n", ""))
+    expect output_of(init_command) == "published root 1: 7 written, 0 salvaged, 0 reused\n"
+    scene()
+  })
+}
+
 test "init publishes a root with no votes" with scenarios {
   with_no_site(() => {
     expect output_of(init_command) == "published root 1: 8 written, 0 salvaged, 0 reused\n"
@@ -141,7 +150,7 @@ test "a missing or damaged ledger is never taken for an empty one" with scenario
 test "a count that's damaged in the ledger isn't published" with scenarios {
   with_site(() => {
     _ = submit_rows(["a1,1,5,6"])
-    var saved = read_file_bytes("site/ledger") else panic("init saves a ledger")
+    var saved = ledger_of("site")
     saved[saved.find_bytes([5, 6]) else panic("the votes are side by side")] = 7
     write_file("site/ledger", saved)
     ended = submit_rows(["b1,1,0,0"])
@@ -153,7 +162,7 @@ test "a count that's damaged in the ledger isn't published" with scenarios {
 test "a ledger is refused, whichever of its bytes is damaged" with scenarios {
   with_site(() => {
     _ = submit_rows(["a1,1,5,6", "b2,4,50,51"])
-    saved = read_file_bytes("site/ledger") else panic("init saves a ledger")
+    saved = ledger_of("site")
     for at in 0..saved.size {
       var damaged = copy saved
       damaged[at] ^= u8(1) << (at % 8)
@@ -234,7 +243,7 @@ const older_than_root_2 = "the ledger is older than root 2, which is published. 
 
 test "a ledger from a backup can't take the site back" with scenarios {
   with_site(() => {
-    backup = read_file_bytes("site/ledger") else panic("init saves a ledger")
+    backup = ledger_of("site")
     _ = submit_rows(["a1,2,5,6"])
     write_file("site/ledger", backup)
     expect submit_rows(["a1,1,9,9"]) == failure(older_than_root_2)
@@ -244,7 +253,7 @@ test "a ledger from a backup can't take the site back" with scenarios {
 
 test "status doesn't pass a backup's counts off as the published ones" with scenarios {
   with_site(() => {
-    backup = read_file_bytes("site/ledger") else panic("init saves a ledger")
+    backup = ledger_of("site")
     _ = submit_rows(["a1,2,5,6"])
     write_file("site/ledger", backup)
     expect run_command("status site") == failure(older_than_root_2)
@@ -387,14 +396,14 @@ test "recover puts back a county's file, or the root's own" with scenarios {
 
 test "recover salvages the files that an interrupted run had finished" with scenarios {
   with_site(() => {
-    io.make_folders("site/public/.next/in the way")  // This stops the run just before the flip.
-    stopped = submit_rows(["a1,1,5,6"])
-    expect stopped.exit_code == 1
-      and stopped.stderr.contains("root 2 is saved, but isn't published")
-    expect output_of("status site").starts_with("root 2 is saved, but isn't published yet\n")
-    expect published_votes("all") == [0, 0]
+    with_flip_blocked(() => {
+      stopped = submit_rows(["a1,1,5,6"])
+      expect stopped.exit_code == 1
+        and stopped.stderr.contains("root 2 is saved, but isn't published")
+      expect output_of("status site").starts_with("root 2 is saved, but isn't published yet\n")
+      expect published_votes("all") == [0, 0]
+    })
 
-    io.remove_tree("site/public/.next")
     expect output_of("recover site")
       .starts_with("published root 2: 0 written, 3 salvaged, 5 reused")
     expect published_votes("all") == [5, 6]
@@ -566,16 +575,21 @@ test "prune leaves someone else's file, even if its name is nearly like ours" wi
   })
 }
 
+// A run in this scene saves and writes its root, and then fails just before it can flip the link.
+fn with_flip_blocked(scene: fn()) {
+  io.make_folders("site/public/.next/in the way")
+  scene()
+  io.remove_tree("site/public/.next")
+}
+
 // Leaves a root that's saved and written, but that no reader was shown.
 fn stop_before_flip(row: Text) {
-  io.make_folders("site/public/.next/in the way")
-  expect submit_rows([row]).exit_code == 1
-  io.remove_tree("site/public/.next")
+  with_flip_blocked(() => { expect submit_rows([row]).exit_code == 1 })
 }
 
 // Leaves such a root that no ledger knows.
 fn abandon_root(row: Text) {
-  backup = read_file_bytes("site/ledger") else panic("init saves a ledger")
+  backup = ledger_of("site")
   stop_before_flip(row)
   write_file("site/ledger", backup)
 }
@@ -901,9 +915,7 @@ test "whichever files are lost, recover and watch write just those of the curren
 }
 
 test "a site is repaired twice, and its next root reuses the repaired files" with scenarios {
-  with_no_site(() => {
-    write_file("precincts.csv", precinct_list.replace("b2,Brown,South,100\n", ""))
-    expect output_of(init_command) == "published root 1: 7 written, 0 salvaged, 0 reused\n"
+  with_three_precincts(() => {
     _ = back_up_and_correct()
     status = """
       root 3 is published
@@ -1399,10 +1411,8 @@ test "prune removes nothing if a retained contest's total or area is damaged" wi
   })
 }
 
-test "a ballot is added, reported, corrected and listed, as in its ticket" with scenarios {
-  with_no_site(() => {
-    write_file("precincts.csv", precinct_list.replace("b2,Brown,South,100\n", ""))
-    expect output_of(init_command) == "published root 1: 7 written, 0 salvaged, 0 reused\n"
+test "a ballot is added, reported, corrected and listed" with scenarios {
+  with_three_precincts(() => {
     expect put_on_ballot("site", [house_rows[0]] + levy_rows + [house_rows[1]])
       == "published root 2: 12 written, 0 salvaged, 7 reused\n"
 
@@ -1517,9 +1527,10 @@ test "whatever fails, readers see a precinct's return in every contest or in non
 
 test "recover salvages an added contest's finished files, its total among them" with scenarios {
   with_ballot(() => {
-    io.make_folders("site/public/.next/in the way")  // This stops the run just before the flip.
-    expect submit_long("site", long_rows("a1,1,house", 5, 6)).exit_code == 1
-    io.remove_tree("site/public/.next")
+    with_flip_blocked(() => {
+      expect submit_long("site", long_rows("a1,1,house", 5, 6)).exit_code == 1
+    })
+
     expect output_of("recover site")
       .starts_with("published root 3: 0 written, 4 salvaged, 16 reused")
   })
@@ -1807,10 +1818,8 @@ test "each contest goes as a site with only its precincts does, even after a res
   })
 }
 
-test "reports are withdrawn, and the real return is counted, as in their ticket" with scenarios {
-  with_no_site(() => {
-    write_file("precincts.csv", precinct_list.replace("b2,Brown,South,100\n", ""))
-    expect output_of(init_command) == "published root 1: 7 written, 0 salvaged, 0 reused\n"
+test "reports are withdrawn, and the real return is counted" with scenarios {
+  with_three_precincts(() => {
     expect put_on_ballot("site", house_rows + levy_rows)
       == "published root 2: 12 written, 0 salvaged, 7 reused\n"
 
@@ -1990,10 +1999,11 @@ test "whatever fails, readers see all of a withdrawal or none, and it can be run
 
 test "a withdrawal that was stopped before the flip is finished by the next one" with scenarios {
   with_mistake(() => {
-    io.make_folders("site/public/.next/in the way")  // This stops the run just before the flip.
-    expect run_command("withdraw site a1").stderr.contains("root 4 is saved, but isn't published")
-    expect published_totals() == mistaken_totals
-    io.remove_tree("site/public/.next")
+    with_flip_blocked(() => {
+      expect run_command("withdraw site a1").stderr.contains("root 4 is saved, but isn't published")
+      expect published_totals() == mistaken_totals
+    })
+
     expect output_of("withdraw site a1") == "published root 4: 0 written, 7 salvaged, 13 reused\n"
     expect published_totals() == mended_totals
   })
@@ -2077,11 +2087,8 @@ fn held_lines() -> List<Text> {
   output_of("status site").lines().filter(line => line.contains("held")).map(line => copy line)
 }
 
-test "a real return below a withdrawn revision is held until it's renumbered, as in its ticket"
-    with scenarios {
-  with_no_site(() => {
-    write_file("precincts.csv", precinct_list.replace("b2,Brown,South,100\n", ""))
-    _ = output_of(init_command)
+test "a real return below a withdrawn revision is held until it's renumbered" with scenarios {
+  with_three_precincts(() => {
     _ = submit_rows(["a1,3,9,8"])
     _ = output_of("withdraw site a1")
     expect submit_rows(["a1,1,40,30", "a1,3,9,8"]) == CommandResult {
@@ -2281,16 +2288,36 @@ test "whatever fails, no file in the inbox is lost" with scenarios {
   })
 }
 
-test "watch waits for another user's upload, though it can't see who has it open" with scenarios {
+const owner = 1000
+const stranger = 2000
+
+fn switch_user(user: Int) {
+  main_host().edit_disk(disk => { disk.user = user })
+}
+
+// The site and its commands belong to `owner`, who can't ask Linux who has a stranger's file open.
+fn with_owned_site(scene: fn()) {
   with_no_site(() => {
-    main_host().edit_disk(disk => { disk.user = 1000 })
+    switch_user(owner)
     set_up_site()
+    scene()
+  })
+}
+
+// Opens the file to write. It belongs to `sender` if it's new.
+fn open_as(sender: Int, path: Path) -> io.File {
+  switch_user(sender)
+  upload = io.open_to_write(path, durable: false)
+  switch_user(owner)
+  upload
+}
+
+test "watch waits for another user's upload, though it can't see who has it open" with scenarios {
+  with_owned_site(() => {
     _ = start_command("watch site")
     wait(2s)
 
-    main_host().edit_disk(disk => { disk.user = 2000 })
-    upload = io.open_to_write("site/inbox/slow.csv", durable: false)
-    main_host().edit_disk(disk => { disk.user = 1000 })
+    upload = open_as(stranger, "site/inbox/slow.csv")
     upload.add("precinct,revision,Ada,Bo\na1,1,1,2\n")
     expect io.is_open_for_writing("site/inbox/slow.csv") is none
     wait(1m)
@@ -2328,15 +2355,11 @@ test "watch rejects a file that it may not read, and takes the others" with scen
 
 // Runs the scene as the site's owner, with a file in the inbox that another user has just written.
 fn with_foreign_file(scene: fn()) {
-  with_no_site(() => {
-    main_host().edit_disk(disk => { disk.user = 1000 })
-    set_up_site()
+  with_owned_site(() => {
     io.make_folders("site/inbox")
-    main_host().edit_disk(disk => { disk.user = 2000 })
-    upload = io.open_to_write("site/inbox/early.csv", durable: false)
+    upload = open_as(stranger, "site/inbox/early.csv")
     upload.add("precinct,revision,Ada,Bo\na1,1,1,2\n")
     upload.close()
-    main_host().edit_disk(disk => { disk.user = 1000 })
     scene()
   })
 }
@@ -2391,11 +2414,9 @@ test "watch waits for a file that its sender opened again just as it left the in
   })
 }
 
-// Starts to replace the file, which belongs to `sender` if it's new. The site's owner is user 1000.
+// Starts to replace the file, which belongs to `sender` if it's new.
 fn start_upload(path: Path, sender: Int, row: Str) -> io.File {
-  main_host().edit_disk(disk => { disk.user = sender })
-  upload = io.open_to_write(path, durable: false)
-  main_host().edit_disk(disk => { disk.user = 1000 })
+  upload = open_as(sender, path)
   upload.resize(0)
   upload.add("precinct,revision,Ada,Bo\n{row}\n")
   upload
@@ -2403,13 +2424,11 @@ fn start_upload(path: Path, sender: Int, row: Str) -> io.File {
 
 test "whenever a sender starts its next upload under the same name, all of it is counted"
     with scenarios {
-  with_no_site(() => {
-    main_host().edit_disk(disk => { disk.user = 1000 })
-    set_up_site()
+  with_owned_site(() => {
     _ = start_command("watch site")
     wait(2500ms)
 
-    sender = each(1000, 2000)
+    sender = each(owner, stranger)
     operation = each(1..=30)
     start_upload("site/inbox/next.csv", sender, "a1,1,1,2").close()
     (_, started) = sim.pause_at_file_operation(
@@ -2433,7 +2452,7 @@ test "whenever a sender starts its next upload under the same name, all of it is
 test "an upload that the watcher can't see into isn't taken at once for having a wrong date"
     with scenarios {
   with_foreign_file(() => {
-    upload = start_upload("site/inbox/early.csv", 2000, "a1,1,1,2")
+    upload = start_upload("site/inbox/early.csv", stranger, "a1,1,1,2")
     move_clock(each(-1h, -6s, 6s, 1h))
     _ = start_command("watch site")
     wait(3s)
