@@ -11,35 +11,18 @@ import server/scenarios {
   write_file,
 }
 import ./scenes/helpers {
-  back_up_and_correct, carried_on_elsewhere, expect_refusal, failure, house_rows, init_command,
-  ledger_of, levy_rows, long_rows, output_of, precinct_list, put_on_ballot, set_up_site, snapshot,
-  submit_long, submit_rows, write_contests, write_long, write_reports,
+  expect_refusal, failure, files_in, house_rows, init_command, ledger_of, levy_rows, listed_changes,
+  long_rows, output_of, precinct_ids, precinct_list, put_on_ballot, restore_command, set_up_site,
+  short_commands, snapshot, submit_long, submit_rows, with_ballot, with_no_site, with_site,
+  with_three_precincts, write_contests, write_long, write_reports,
+}
+import ./scenes/histories { Bit, Few, History, Sent, play, played_elsewhere }
+import ./scenes/mishaps {
+  Damage, abandon_root, back_up_and_correct, carried_on_elsewhere, damage, file_of, link_path,
+  put_in_later_ledger, stop_before_flip, with_flip_blocked,
 }
 import ./scenes/reader {
   ballot_below, published_totals, published_votes, read_page, roots, votes_below,
-}
-
-fn with_no_site(scene: fn()) {
-  scenarios.run(main, autostart: false, files: [("precincts.csv", precinct_list)], () => {
-    write_contests(["bond,all,Yes"])
-    scene()
-  })
-}
-
-fn with_site(scene: fn()) {
-  with_no_site(() => {
-    set_up_site()
-    scene()
-  })
-}
-
-// The site has a1, a2 and b1, as in README.md.
-fn with_three_precincts(scene: fn()) {
-  with_no_site(() => {
-    write_file("precincts.csv", precinct_list.replace("b2,Brown,South,100\n", ""))
-    expect output_of(init_command) == "published root 1: 7 written, 0 salvaged, 0 reused\n"
-    scene()
-  })
 }
 
 test "init publishes a root with no votes" with scenarios {
@@ -422,10 +405,6 @@ test "a full disk leaves the published root whole" with scenarios {
   })
 }
 
-fn listed_changes(command: Str) -> List<Text> {
-  output_of(command).lines().filter(line => line.starts_with("change")).map(line => copy line)
-}
-
 test "a change of leader is listed until it's acknowledged" with scenarios {
   with_site(() => {
     _ = submit_rows(["a1,1,10,5"])
@@ -575,25 +554,6 @@ test "prune leaves someone else's file, even if its name is nearly like ours" wi
   })
 }
 
-// A run in this scene saves and writes its root, and then fails just before it can flip the link.
-fn with_flip_blocked(scene: fn()) {
-  io.make_folders("site/public/.next/in the way")
-  scene()
-  io.remove_tree("site/public/.next")
-}
-
-// Leaves a root that's saved and written, but that no reader was shown.
-fn stop_before_flip(row: Text) {
-  with_flip_blocked(() => { expect submit_rows([row]).exit_code == 1 })
-}
-
-// Leaves such a root that no ledger knows.
-fn abandon_root(row: Text) {
-  backup = ledger_of("site")
-  stop_before_flip(row)
-  write_file("site/ledger", backup)
-}
-
 test "prune retains the current root, even if a newer one was written and never shown"
     with scenarios {
   with_site(() => {
@@ -691,14 +651,10 @@ test "a prune beside a report never takes the new root's files" with scenarios {
   })
 }
 
-type Few = Int where 0 <= it <= 3
-
 type Step =
   | report(precinct: Few, revision: Few, ada: Few, bo: Few)
   | withdraw(precinct: Few)
   | prune(extra_roots: Few)
-
-const precinct_ids: List<Text> = ["a1", "a2", "b1", "b2"]
 
 test "each retained root shows what a plain model did when it was published" (steps: List<Step>)
     with scenarios {
@@ -738,40 +694,6 @@ test "each retained root shows what a plain model did when it was published" (st
     expect precinct_ids.map(id => published_votes(id)) == votes
     expect read_page("current.json").reporting == reporting.size
   })
-}
-
-// Every command but `watch`, which doesn't end unless it's refused.
-const short_commands: List<Text> = [
-  "status site",
-  "recover site",
-  "submit site next.csv",
-  "ack site 1",
-  "register site b2 150",
-  "withdraw site a1",
-  "contests site contests.csv",
-  "prune site --keep 1",
-  init_command,
-]
-
-// A report, and whether `withdraw` is then run on its precinct.
-data Sent { precinct: Bit, revision: Few, ada: Bit, then_withdraws: Bool }
-type Bit = Int where 0 <= it <= 1
-type History = List<Sent> where it.size <= 4
-
-fn play(folder: Str, history: [Sent]) {
-  for sent in history {
-    id = precinct_ids[sent.precinct]
-    write_reports("reports.csv", ["{id},{sent.revision},{sent.ada},0"])
-    _ = run_command("submit {folder} reports.csv")
-    if sent.then_withdraws { _ = output_of("withdraw {folder} {id}") }
-  }
-}
-
-// Returns the ledger that this history makes of the site's, in another folder.
-fn played_elsewhere(history: [Sent]) -> List<u8> {
-  write_file("elsewhere/ledger", ledger_of("site"))
-  play("elsewhere", history)
-  ledger_of("elsewhere")
 }
 
 // The last report that a precinct counted, and the root that counted or withdrew it.
@@ -839,33 +761,6 @@ test "a ledger with any other history is refused just if it disagrees with what 
       }
     }
   })
-}
-
-// Returns the path of one of the current root's files.
-fn file_of(id: Str) -> Text {
-  if id == "all" {
-    return "site/public/{roots().last() else panic("init publishes a root")}"
-  }
-
-  areas = read_page("current.json").parts
-  links = areas + areas.flat_map(area => read_page(area.file).parts)
-  link = links.first_where(link => read_page(link.file).id == id) else panic("there's no {id}")
-  "site/public/{link.file}"
-}
-
-type Damage = removed | emptied | overwritten | lengthened | linked
-
-fn damage(file: Str, how: Damage) {
-  match how {
-    :removed => remove_file(file)
-    :emptied => write_file(file, "")
-    :overwritten => write_file(file, "\{\}")
-    :lengthened => write_file(file, ((read_file(file) else panic("it's there")).bytes) + "\n")
-    :linked => {
-      remove_file(file)
-      file_details.make_symlink_below(io.Folder.open_to_edit("."), file, "nowhere")
-    }
-  }
 }
 
 table Place | id: Str {
@@ -1039,8 +934,6 @@ test "every command refuses another election's ledger, whatever its root" with s
     expect_refusal(restore_command, "it's another election's")
   })
 }
-
-const restore_command = "recover site --from-published"
 
 test "a site goes on from its backup, even if the roots between were pruned" with scenarios {
   with_site(() => {
@@ -1245,8 +1138,6 @@ test "whatever fails, status lists just the changes that readers see, and will a
   })
 }
 
-const link_path = "site/public/current.json"
-
 test "without current.json, a backup isn't published until the link is back" with scenarios {
   with_site(() => {
     _ = submit_rows(["a1,1,40,30", "b1,1,5,5"])
@@ -1329,14 +1220,6 @@ test "with or without current.json, a backup leads to just what readers saw, or 
 
     _ = output_of(restore_command)
     expect read_page("current.json") == seen
-  })
-}
-
-// The site is at root 2, with house in a1 and b1, and levy in a1 and a2.
-fn with_ballot(scene: fn()) {
-  with_site(() => {
-    _ = put_on_ballot("site", house_rows + levy_rows)
-    scene()
   })
 }
 
@@ -1534,15 +1417,6 @@ test "recover salvages an added contest's finished files, its total among them" 
     expect output_of("recover site")
       .starts_with("published root 3: 0 written, 4 salvaged, 16 reused")
   })
-}
-
-// Puts in a later ledger that has these contests, and has been sent these reports.
-fn put_in_later_ledger(ballot: [Text], reports: [Text]) {
-  _ = output_of("init other precincts.csv Ada Bo")
-  _ = put_on_ballot("other", ballot)
-  _ = submit_long("other", reports)
-  for voters in [101, 102] { _ = output_of("register other b2 {voters}") }
-  write_file("site/ledger", ledger_of("other"))
 }
 
 test "a later ledger may have more contests, and newer reports in them" with scenarios {
@@ -2152,11 +2026,6 @@ test "a return that's held behind a withdrawal outlasts a restore, unless one is
     expect held_lines()
       == ["[levy] held: a1 revision 1 has Yes 1, No 1, but revision 2 was withdrawn"]
   })
-}
-
-fn files_in(folder: Str) -> List<Text> {
-  entries = io.walk("site/{folder}", _ => true) catch e { panic("{e}") }
-  entries.filter(entry => entry.stat.kind is not :folder).map(entry => entry.name)
 }
 
 test "watch publishes what's waiting and what arrives, and sets a bad file aside" with scenarios {
