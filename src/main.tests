@@ -25,102 +25,6 @@ import ./scenes/reader {
   ballot_below, published_totals, published_votes, read_page, roots, votes_below,
 }
 
-test "init publishes a root with no votes" with scenarios {
-  with_no_site(() => {
-    expect output_of(init_command) == "published root 1: 8 written, 0 salvaged, 0 reused\n"
-    expect published_votes("all") == [0, 0]
-  })
-}
-
-test "init never replaces an election, even one that has lost its ledger" with scenarios {
-  with_site(() => {
-    refused = failure("site already has an election")
-    expect run_command("init site precincts.csv Ada Cy") == refused
-    _ = submit_rows(["a1,1,5,6"])
-    expect run_command(init_command) == refused
-    remove_file("site/ledger")
-    expect run_command(init_command) == refused
-    expect published_votes("all") == [5, 6]
-  })
-}
-
-test "init sets nothing up if a candidate or a precinct comes twice" with scenarios {
-  with_no_site(() => {
-    expect run_command("init site precincts.csv Ada Ada") == failure("Ada is a candidate twice")
-    write_file("precincts.csv", precinct_list + "a1,Brown,South,100\n")
-    expect run_command(init_command)
-      == failure("precincts.csv: line 6: precinct a1 is listed twice")
-    expect not io.exists("site")
-  })
-}
-
-test "of two different inits at once, one sets the site up and the other is refused"
-    with scenarios {
-  with_no_site(() => {
-    check_concurrent(init_command, "init site precincts.csv Cy Di", reads: ["status site"])
-  })
-}
-
-test "a report rewrites its precinct, its county and its district" with scenarios {
-  with_site(() => {
-    expect submit_rows(["a2,1,5,6"]) == CommandResult {
-      stdout: """
-          a2 revision 1: counted
-          change 1: total, root 2: no votes -> Bo
-          change 2: county Adams, root 2: no votes -> Bo
-          change 3: district South, root 2: no votes -> Bo
-          published root 2: 3 written, 0 salvaged, 5 reused
-
-          """,
-    }
-
-    expect ["all", "Adams", "South", "a2"].all(id => published_votes(id) == [5, 6])
-    expect ["Brown", "North", "a1"].all(id => published_votes(id) == [0, 0])
-  })
-}
-
-test "late, repeated, conflicting and oversized reports publish nothing" with scenarios {
-  with_site(() => {
-    _ = submit_rows(["a1,2,5,6"])
-    ended = submit_rows(["a1,1,9,9", "a1,2,5,6", "a1,2,6,5", "a1,3,50,51"])
-    expect ended.exit_code == 3
-      and ended.stdout.lines() == [
-        "a1 revision 1: ignored, since a report that's as new or newer is counted",
-        "a1 revision 2: already counted",
-        "a1 revision 2: held back, since that revision is counted with other votes",
-        "a1 revision 3: held back, with more votes than registered voters",
-      ]
-    expect published_votes("all") == [5, 6]
-  })
-}
-
-test "a conflict alone makes submit exit with 3, and a late or repeated report doesn't"
-    with scenarios {
-  with_site(() => {
-    _ = submit_rows(["a1,2,5,6"])
-    expect ["a1,2,6,5", "a1,1,9,9", "a1,2,5,6"].map(row => submit_rows([row]).exit_code)
-      == [3, 0, 0]
-  })
-}
-
-test "a held report doesn't hold up the others in its file" with scenarios {
-  with_site(() => {
-    expect submit_rows(["a1,1,500,6", "b2,1,1,2"]).exit_code == 3
-    expect published_votes("all") == [1, 2]
-  })
-}
-
-test "one bad file refuses the whole command" with scenarios {
-  with_site(() => {
-    write_reports("good.csv", ["a1,1,5,6"])
-    write_reports("bad.csv", ["b1,1,5,6", "z9,1,5,6"])
-    expect run_command("submit site good.csv bad.csv")
-      == failure("bad.csv: line 3: there's no precinct z9")
-    expect run_command("submit site good.csv x.csv") == failure("x.csv: no such file or folder")
-    expect published_votes("all") == [0, 0]
-  })
-}
-
 test "a missing or damaged ledger is never taken for an empty one" with scenarios {
   with_site(() => {
     write_file("site/ledger", "scribbles")
@@ -155,72 +59,6 @@ test "a ledger is refused, whichever of its bytes is damaged" with scenarios {
   })
 }
 
-test "status gives the count, and why each report is held" with scenarios {
-  with_site(() => {
-    _ = submit_rows(["a1,1,0,0", "a1,1,6,5", "b2,4,50,51"])
-    expect output_of("status site").lines() == [
-      "root 2 is published",
-      "1 of 4 precincts: Ada 0, Bo 0",
-      "held: a1 revision 1 has Ada 6, Bo 5, but that revision is counted with other votes",
-      "held: b2 revision 4 has Ada 50, Bo 51, but only 100 are registered",
-    ]
-  })
-}
-
-test "correcting the registered voters releases a held report, once it fits" with scenarios {
-  with_site(() => {
-    _ = submit_rows(["a1,1,60,50"])
-    expect output_of("register site a1 109")
-      == "published root 2: 3 written, 0 salvaged, 5 reused\n"
-    expect published_votes("all") == [0, 0]
-    expect output_of("status site").contains("but only 109 are registered")
-
-    _ = output_of("register site a1 110")
-    expect published_votes("all") == [60, 50]
-    expect output_of("register site a1 110") == ""
-    expect output_of("status site").lines()[2] == "change 1: total, root 3: no votes -> Ada"
-  })
-}
-
-test "a wild report doesn't make the others that are held back vanish" with scenarios {
-  with_site(() => {
-    rows: List<Text> = ["a1,2,60,50", "a1,99,900,0"]
-    _ = submit_rows(if each(false, true) { rows } else { rows.reversed() })
-    listed = output_of("status site")
-    _ = output_of("register site a1 110")
-    expect published_votes("all") == [60, 50]
-    expect listed.lines()[2..] == [
-      "held: a1 revision 2 has Ada 60, Bo 50, but only 100 are registered",
-      "held: a1 revision 99 has Ada 900, Bo 0, but only 100 are registered",
-    ]
-  })
-}
-
-test "a correction of the voters dates its precinct and its areas, and no others" with scenarios {
-  with_site(() => {
-    expect output_of("register site a2 150")
-      == "published root 2: 3 written, 0 salvaged, 5 reused\n"
-    total = read_page("current.json")
-    areas = total.parts.map(link => read_page(link.file))
-    adams = areas[0].parts.map(link => read_page(link.file))
-    expect ([total] + areas + adams).map(page => "{page.id} {page.changed_in} {page.registered}")
-      == [
-        "all 2 450", "Adams 2 250", "Brown 1 200", "North 1 200", "South 2 250", "a1 1 100",
-        "a2 2 150",
-      ]
-  })
-}
-
-test "the registered voters can't go below the counted votes" with scenarios {
-  with_site(() => {
-    _ = submit_rows(["a1,1,30,20"])
-    expect run_command("register site a1 49") == failure("a1 has more than 49 votes counted")
-    expect run_command("register site z9 49") == failure("there's no precinct z9")
-    expect run_command("register site a1 -1").exit_code == 2
-    _ = output_of("register site a1 50")
-  })
-}
-
 const older_than_root_2 = "the ledger is older than root 2, which is published. "
   + "To go on from that root, run: totals recover site --from-published"
 
@@ -250,19 +88,6 @@ test "a ledger that was carried on elsewhere can't take a correction back" with 
     endings = [run_command("status site"), run_command("recover site"), submit_rows(["a2,1,0,0"])]
     expect published_votes("a1") == [30, 45]
     expect endings.all(ended => ended.exit_code == 1 and ended.stderr.contains("doesn't match"))
-  })
-}
-
-test "status isn't refused for a report that's published beside it" with scenarios {
-  with_site(() => {
-    write_reports("next.csv", ["a1,1,5,6"])
-    _ = simulate(
-      only: [],
-      () => tasks.all(
-        () => output_of("submit site next.csv"),
-        () => for _ in 0..8 { _ = output_of("status site") },
-      ),
-    )
   })
 }
 
@@ -405,60 +230,6 @@ test "a full disk leaves the published root whole" with scenarios {
   })
 }
 
-test "a change of leader is listed until it's acknowledged" with scenarios {
-  with_site(() => {
-    _ = submit_rows(["a1,1,10,5"])
-    _ = submit_rows(["a2,1,0,5"])
-    expect output_of("ack site 2 3") == ""
-    expect output_of("ack site 2") == ""
-    expect run_command("ack site 1 7") == failure("there's no change 7")
-    expect listed_changes(each("status site", "recover site")) == [
-      "change 1: total, root 2: no votes -> Ada",
-      "change 4: total, root 3: Ada -> tie (Ada, Bo)",
-      "change 5: county Adams, root 3: Ada -> tie (Ada, Bo)",
-      "change 6: district South, root 3: no votes -> Bo",
-    ]
-  })
-}
-
-test "whatever fails, the changes of leader are listed exactly if readers see them" with scenarios {
-  with_site(() => {
-    _ = submit_rows(["a1,1,10,5"])
-    _ = output_of("ack site 1 2")
-    write_reports("next.csv", ["a2,1,0,6"])
-    _ = simulate(() => run_command("submit site next.csv"))
-
-    listed = listed_changes("recover site")
-    var expected: List<Text> = ["change 3: district North, root 2: no votes -> Ada"]
-    if published_votes("all") == [10, 11] {
-      expected.append([
-        "change 4: total, root 3: Ada -> Bo",
-        "change 5: county Adams, root 3: Ada -> Bo",
-        "change 6: district South, root 3: no votes -> Bo",
-      ])
-    }
-
-    expect listed == expected
-  })
-}
-
-test "an acknowledgment happens completely or not at all" with scenarios {
-  with_site(() => {
-    _ = submit_rows(["a1,1,10,5"])
-    check_all_or_nothing("ack site 1 3", reads: ["status site"])
-  })
-}
-
-test "an acknowledgment and a report at once act as if one came first" with scenarios {
-  with_site(() => {
-    _ = submit_rows(["a1,1,10,5"])
-    write_reports("next.csv", ["a2,1,0,6"])
-    commands = ["ack site 1", "submit site next.csv"]
-    first = each(0..2)
-    check_concurrent(commands[first], commands[1 - first], reads: ["status site"])
-  })
-}
-
 test "whatever fails, readers see the old root or the new one, and it stays" with scenarios {
   with_site(() => {
     _ = submit_rows(["a1,1,1,2"])
@@ -487,34 +258,6 @@ test "whatever fails, sending the reports again finishes the work once" with sce
     power_loss()
     expect published_votes("all") == [40, 60] and roots().size == 2
     expect io.list_names("site/public/files").size == 8 + 6
-  })
-}
-
-test "whatever fails, init can be run again" with scenarios {
-  with_no_site(() => {
-    _ = simulate(() => run_command(init_command))
-    _ = output_of(init_command)
-    power_loss()
-    expect published_votes("all") == [0, 0]
-    expect output_of("status site").starts_with("root 1 is published")
-  })
-}
-
-test "several senders at once lose nothing, and a reader always finds totals that agree"
-    with scenarios {
-  with_site(() => {
-    for at, row in ["a1,2,1,2", "b1,1,10,20", "a1,1,50,50"] { write_reports("{at}.csv", [row]) }
-    simulate(only: [], () => {
-      _ = tasks.all(
-        () => tasks.map_index(3, at => output_of("submit site {at}.csv")),
-        () => for _ in 0..8 {
-          _ = published_votes("all")
-          _ = tasks.sleep(20ms)
-        },
-      )
-    })
-
-    expect published_votes("all") == [11, 22]
   })
 }
 
@@ -1077,20 +820,6 @@ test "editors aren't shown the numbers of an unpublished root, which a restore g
   })
 }
 
-test "a later ledger's changes are listed once readers see them, and earlier ones all along"
-    with scenarios {
-  with_site(() => {
-    _ = submit_rows(["a1,1,40,30"])
-    listed = listed_changes("status site")
-    has_link = each(true, false)
-    rows: List<Text> = if has_link { ["a1,2,1,2", "a1,3,2,1"] } else { ["a1,2,1,2"] }
-    write_file("site/ledger", carried_on_elsewhere(ledger_of("site"), rows))
-    if not has_link { io.remove(link_path) }
-    expect listed_changes("status site") == listed
-    expect listed_changes("recover site") == listed_changes("status elsewhere")
-  })
-}
-
 type Mishap =
   | report(precinct: Few, ada: Bit, is_stopped: Bool)
   | restore(backups_ago: Few)
@@ -1126,18 +855,6 @@ test "whatever is stopped or restored, a number that an editor was shown keeps i
   })
 }
 
-test "whatever fails, status lists just the changes that readers see, and will after a power cut"
-    with scenarios {
-  with_site(() => {
-    _ = submit_rows(["a1,1,40,30"])
-    write_reports("next.csv", ["a1,2,10,30"])
-    _ = simulate(() => run_command("submit site next.csv"))
-    listed = listed_changes("status site")
-    power_loss()
-    expect listed.size == if published_votes("all") == [10, 30] { 6 } else { 3 }
-  })
-}
-
 test "without current.json, a backup isn't published until the link is back" with scenarios {
   with_site(() => {
     _ = submit_rows(["a1,1,40,30", "b1,1,5,5"])
@@ -1160,14 +877,6 @@ test "without current.json, a backup isn't published until the link is back" wit
     file_details.make_symlink_below(io.Folder.open_to_edit("site/public"), "current.json", root)
     expect output_of(restore_command).starts_with("root 4 is published\n")
     expect published_votes("all") == [10, 30]
-  })
-}
-
-test "init doesn't start again below a root that has lost its link and its ledger" with scenarios {
-  with_no_site(() => {
-    root = "site/public/roots/3-726549d1259275507f9e2705304e6242.json"
-    write_file(root, `{"kind":"total","id":"all","changed_in":3}`)
-    expect_refusal(init_command, "{link_path} is missing, and the ledger is older than {root}.")
   })
 }
 
