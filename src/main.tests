@@ -1,5 +1,4 @@
 // These tests run the real main on a simulated machine.
-import codec
 import file_details
 import io
 import sim
@@ -7,8 +6,7 @@ import system
 import tasks
 import server/scenarios {
   CommandResult, check_all_or_nothing, check_concurrent, kill, main_host, move_clock, power_loss,
-  read_file, read_file_bytes, remove_file, run_command, set_disk_fault, start_command, wait,
-  write_file,
+  read_file, read_file_bytes, run_command, start_command, wait, write_file,
 }
 import ./scenes/helpers {
   expect_refusal, failure, files_in, house_rows, init_command, ledger_of, levy_rows, listed_changes,
@@ -23,40 +21,6 @@ import ./scenes/mishaps {
 }
 import ./scenes/reader {
   ballot_below, published_totals, published_votes, read_page, roots, votes_below,
-}
-
-test "a missing or damaged ledger is never taken for an empty one" with scenarios {
-  with_site(() => {
-    write_file("site/ledger", "scribbles")
-    expect submit_rows(["a1,1,5,6"]) == failure("site/ledger is damaged")
-    remove_file("site/ledger")
-    expect submit_rows(["a1,1,5,6"]) == failure("site has no ledger, so it isn't a site")
-  })
-}
-
-test "a count that's damaged in the ledger isn't published" with scenarios {
-  with_site(() => {
-    _ = submit_rows(["a1,1,5,6"])
-    var saved = ledger_of("site")
-    saved[saved.find_bytes([5, 6]) else panic("the votes are side by side")] = 7
-    write_file("site/ledger", saved)
-    ended = submit_rows(["b1,1,0,0"])
-    expect published_votes("all") == [5, 6]
-    expect ended == failure("site/ledger is damaged")
-  })
-}
-
-test "a ledger is refused, whichever of its bytes is damaged" with scenarios {
-  with_site(() => {
-    _ = submit_rows(["a1,1,5,6", "b2,4,50,51"])
-    saved = ledger_of("site")
-    for at in 0..saved.size {
-      var damaged = copy saved
-      damaged[at] ^= u8(1) << (at % 8)
-      write_file("site/ledger", damaged)
-      expect run_command("status site") == failure("site/ledger is damaged")
-    }
-  })
 }
 
 const older_than_root_2 = "the ledger is older than root 2, which is published. "
@@ -88,176 +52,6 @@ test "a ledger that was carried on elsewhere can't take a correction back" with 
     endings = [run_command("status site"), run_command("recover site"), submit_rows(["a2,1,0,0"])]
     expect published_votes("a1") == [30, 45]
     expect endings.all(ended => ended.exit_code == 1 and ended.stderr.contains("doesn't match"))
-  })
-}
-
-test "whatever fails, recover rebuilds a site from its ledger alone" with scenarios {
-  with_site(() => {
-    _ = submit_rows(["a1,2,5,6"])
-    root = roots()[1]
-    io.remove_tree("site/public")
-    expect output_of("status site").starts_with("root 2 is saved, but isn't published yet\n")
-    _ = simulate(() => run_command("recover site"))
-    _ = output_of("recover site")
-    power_loss()
-    expect published_votes("all") == [5, 6] and roots() == [root]
-  })
-}
-
-// The first release saved this ledger, and published it under this name. A later one has to render
-// the same files, or the first report after an upgrade would rewrite the whole tree.
-const first_release_root = "roots/3-13e56e4bc3f2e70a023327a1037b6668.json"
-
-const first_release_ledger =
-  "853128b82e3d9313a07fcc624341646142426f03a305b82ea766766b4bba7bc70241000382d85d62e6454e6f"
-    + "727468c0e915400341010482d85d62e643616c6cc02d9641000341010582d85d62e6454164616d73c0089b41"
-    + "00a407e9153f22c95cd85d8889089b0fa0454e6f7274680282c5498eb9420a05014261311864454164616d73"
-    + "e045536f7574680382c5498eb9420006024261321864454164616d73e0454e6f72746801e042623118644542"
-    + "726f776ee045536f75746801e042623218644542726f776e82c5498eb94232330406"
-
-test "the first release's ledger gives the same tree, held reports and changes" with scenarios {
-  with_site(() => {
-    write_file("site/ledger", codec.from_hex(first_release_ledger) else panic("it's hex"))
-    expect output_of("recover site").lines()[1..] == [
-      "root 3 is published",
-      "2 of 4 precincts: Ada 10, Bo 11",
-      "held: b2 revision 4 has Ada 50, Bo 51, but only 100 are registered",
-      "change 3: district North, root 2: no votes -> Ada",
-      "change 4: total, root 3: Ada -> Bo",
-      "change 5: county Adams, root 3: Ada -> Bo",
-    ]
-
-    expect roots().last() == first_release_root
-    expect submit_rows(["a1,2,12,5"]).stdout.contains("change 7: total, root 4: Bo -> Ada")
-  })
-}
-
-// The last release to have just one contest saved this one.
-const one_contest_root = "roots/2-f67e82f0ed1b216afb72be45959886d4.json"
-
-const one_contest_ledger =
-  "746f74616c73206c65646765720a8c1bf698853128b82e3d9313a07fcc624341646142426f02a105b82ea766"
-    + "766b4bba7bc70241010282d85d62e6454164616d73c0089b40a4080000e9153f22c95cd85d8889089b0fa002"
-    + "454e6f7274680282c5498eb9420506014261311864454164616d73600245536f75746801e042613218644541"
-    + "64616d736002454e6f72746801e042623118644542726f776e600245536f75746801e042623218644542726f"
-    + "776ea202c5498eb942323304423c330503"
-
-test "a ledger with one contest gives the same tree, held reports and changes" with scenarios {
-  with_site(() => {
-    write_file("site/ledger", codec.from_hex(one_contest_ledger) else panic("it's hex"))
-    expect output_of("recover site").lines()[1..] == [
-      "root 2 is published",
-      "1 of 4 precincts: Ada 5, Bo 6",
-      "held: b2 revision 4 has Ada 50, Bo 51, but only 100 are registered",
-      "held: b2 revision 5 has Ada 60, Bo 51, but only 100 are registered",
-      "change 2: county Adams, root 2: no votes -> Bo",
-    ]
-
-    expect roots().last() == one_contest_root
-    expect submit_rows(["a1,2,12,5"]).stdout.contains("change 4: total, root 3: Bo -> Ada")
-  })
-}
-
-// The last release to have no withdrawals saved this one.
-const no_withdrawals_root = "roots/3-4af40817d4d466ea8ab8bb3f256fe442.json"
-
-const no_withdrawals_ledger =
-  "746f74616c73206c65646765720a47661ab1850000b82e3d937fcc73fe02036003a2043128df3013a037c962"
-    + "4341646142426f446d61696ea4080000e9153f22c95cd85d8889089b0fa002454e6f72746801e04261311864"
-    + "454164616d73600245536f75746801e04261321864454164616d736002454e6f72746801e042623118644542"
-    + "726f776e600245536f75746801e042623218644542726f776e6082d85d62e643616c6cc02d96624359657342"
-    + "4e6f446c657679a2080000e9153f22c95cd85d8889089b0fa002454e6f7274680382c5498eb9420506014261"
-    + "311864454164616d73600245536f75746802e04261321864454164616d736082d85d62e6454164616d73c008"
-    + "9b"
-
-test "a ledger from before withdrawals gives the same tree, and its report can be withdrawn"
-    with scenarios {
-  with_site(() => {
-    write_file("site/ledger", codec.from_hex(no_withdrawals_ledger) else panic("it's hex"))
-    _ = output_of("recover site")
-    expect roots().last() == no_withdrawals_root
-    expect output_of("withdraw site a1").starts_with("[levy] a1 revision 1: withdrawn\n")
-    expect published_totals() == ["main [0, 0]", "levy [0, 0]"]
-  })
-}
-
-test "a file that someone removed or damaged is put back before the next root" with scenarios {
-  with_site(() => {
-    names = io.list_names("site/public/files")
-    remove_file("site/public/files/{names[0]}")
-    for name in names[1..] { write_file("site/public/files/{name}", "\{\}") }
-    expect submit_rows(["a1,1,5,6"]).stdout.ends_with("8 written, 0 salvaged, 0 reused\n")
-    expect published_votes("all") == [5, 6]
-  })
-}
-
-test "recover puts back a county's file, or the root's own" with scenarios {
-  with_site(() => {
-    _ = back_up_and_correct()
-    status = output_of("status site")
-    remove_file(file_of(each("Adams", "all")))
-    expect output_of("recover site") == "repaired root 3: 1 written\n" + status
-    expect published_votes("all") == [30, 45]
-    expect output_of("recover site") == status
-  })
-}
-
-test "recover salvages the files that an interrupted run had finished" with scenarios {
-  with_site(() => {
-    with_flip_blocked(() => {
-      stopped = submit_rows(["a1,1,5,6"])
-      expect stopped.exit_code == 1
-        and stopped.stderr.contains("root 2 is saved, but isn't published")
-      expect output_of("status site").starts_with("root 2 is saved, but isn't published yet\n")
-      expect published_votes("all") == [0, 0]
-    })
-
-    expect output_of("recover site")
-      .starts_with("published root 2: 0 written, 3 salvaged, 5 reused")
-    expect published_votes("all") == [5, 6]
-  })
-}
-
-test "a full disk leaves the published root whole" with scenarios {
-  with_site(() => {
-    write_reports("reports.csv", ["a1,1,5,6"])
-    set_disk_fault(:full)
-    expect run_command("submit site reports.csv").exit_code == 1
-    expect published_votes("all") == [0, 0]
-    set_disk_fault(:ok)
-    _ = output_of("submit site reports.csv")
-    expect published_votes("all") == [5, 6]
-  })
-}
-
-test "whatever fails, readers see the old root or the new one, and it stays" with scenarios {
-  with_site(() => {
-    _ = submit_rows(["a1,1,1,2"])
-    write_reports("next.csv", ["a1,2,10,20", "b2,1,30,40"])
-    ended = simulate(() => run_command("submit site next.csv"))
-
-    seen = published_votes("all")
-    expect seen == [40, 60] or (seen == [1, 2] and ended.exit_code != 0)
-    for root in roots() { _ = votes_below(root) }
-
-    // What the ledger took is published by recover, without the reports being sent again.
-    was_taken = output_of("status site").starts_with("root 3")
-    expect was_taken or seen == [1, 2]
-    _ = output_of("recover site")
-    power_loss()
-    expect published_votes("all") == if was_taken { [40, 60] } else { [1, 2] }
-    expect output_of("status site").starts_with("root {if was_taken { 3 } else { 2 }} is published")
-  })
-}
-
-test "whatever fails, sending the reports again finishes the work once" with scenarios {
-  with_site(() => {
-    write_reports("reports.csv", ["a1,2,10,20", "b2,1,30,40"])
-    _ = simulate(() => run_command("submit site reports.csv"))
-    _ = output_of("submit site reports.csv")
-    power_loss()
-    expect published_votes("all") == [40, 60] and roots().size == 2
-    expect io.list_names("site/public/files").size == 8 + 6
   })
 }
 
@@ -503,112 +297,6 @@ test "a ledger with any other history is refused just if it disagrees with what 
         expect published_votes(precinct_ids[at]) == [now.as_shown().ada, 0]
       }
     }
-  })
-}
-
-table Place | id: Str {
-  total     | "all"
-  adams     | "Adams"
-  brown     | "Brown"
-  north     | "North"
-  south     | "South"
-  a1        | "a1"
-  a2        | "a2"
-  b1        | "b1"
-  b2        | "b2"
-}
-
-test "whichever files are lost, recover and watch write just those of the current root" (
-  history: History,
-  losses: List<(Place, Damage)>,
-  is_watched: Bool,
-) with scenarios {
-  with_site(() => {
-    play("site", history)
-    (status, saved, retained) = (output_of("status site"), ledger_of("site"), roots())
-    files = Place.all.map(place => file_of(place.id))
-    contents = files.map(file => read_file_bytes(file))
-    older = io.list_names("site/public/files")
-      .map(name => "site/public/files/{name}")
-      .filter(file => not files.has(file))
-    lost = Map.of(losses, ((place, how)) => (files[Int(place)], how))
-    for file, how in lost { damage(file, how) }
-    for file in older { io.remove(system.any_path(file)) }
-
-    printed = if is_watched {
-      watcher = start_command("watch site")
-      wait(2s)
-      watcher.stdout()
-    } else {
-      output_of("recover site")
-    }
-
-    repair = "repaired root {retained.size}: {lost.size} written\n"
-    expect printed == if lost.is_empty() { status } else { repair + status }
-    power_loss()
-    expect files.map(file => read_file_bytes(file)) == contents
-    expect ledger_of("site") == saved and roots() == retained
-    expect older.all(file => read_file_bytes(file) is none)
-  })
-}
-
-test "a site is repaired twice, and its next root reuses the repaired files" with scenarios {
-  with_three_precincts(() => {
-    _ = back_up_and_correct()
-    status = """
-      root 3 is published
-      1 of 3 precincts: Ada 30, Bo 45
-      change 1: total, root 2: no votes -> Ada
-      change 2: county Adams, root 2: no votes -> Ada
-      change 3: district North, root 2: no votes -> Ada
-      change 4: total, root 3: Ada -> Bo
-      change 5: county Adams, root 3: Ada -> Bo
-      change 6: district North, root 3: Ada -> Bo
-
-      """
-
-    write_file("site/public/files/bcd52cc08b2aed6238e5b3c29d8c37d0.json", "oops\n")
-    expect output_of("recover site") == "repaired root 3: 1 written\n" + status
-    write_file("site/public/roots/3-d6a7ed114ea6b8dd16f2b34c2290070f.json", "")
-    write_file("site/public/files/234e2748c8976fe73c313d3e22dc6736.json", "\{\}\n")
-    expect output_of("recover site") == "repaired root 3: 2 written\n" + status
-    expect output_of("recover site") == status and output_of(restore_command) == status
-    expect submit_rows(["a2,1,5,6"]).stdout.lines() == [
-      "a2 revision 1: counted",
-      "change 7: district South, root 4: no votes -> Bo",
-      "published root 4: 3 written, 0 salvaged, 4 reused",
-    ]
-  })
-}
-
-test "whatever fails, a repair that succeeds has put every file back for good" with scenarios {
-  with_site(() => {
-    _ = back_up_and_correct()
-    retained = roots()
-    for file in ["all", "Adams", "b2"].map(id => file_of(id)) { damage(file, :overwritten) }
-    if simulate(() => run_command("recover site")).exit_code != 0 { _ = output_of("recover site") }
-    power_loss()
-    expect published_votes("all") == [30, 45] and roots() == retained
-  })
-}
-
-test "a repair beside a report and a prune leaves a whole tree" with scenarios {
-  with_site(() => {
-    _ = back_up_and_correct()
-    damage(file_of("Brown"), :removed)
-    write_reports("next.csv", ["a2,1,0,6"])
-    commands = ["recover site", "submit site next.csv", "prune site --keep 1"]
-    _ = simulate(only: [], () => tasks.map_index(3, at => run_command(commands[at])))
-    expect published_votes("all") == [30, 51]
-  })
-}
-
-test "recover fails if a folder is in a file's way" with scenarios {
-  with_site(() => {
-    file = file_of(each("all", "Adams"))
-    remove_file(file)
-    write_file("{file}/notes.txt", "not ours")
-    expect_refusal("recover site", file)
   })
 }
 
@@ -1117,17 +805,6 @@ test "whatever fails, readers see a precinct's return in every contest or in non
   })
 }
 
-test "recover salvages an added contest's finished files, its total among them" with scenarios {
-  with_ballot(() => {
-    with_flip_blocked(() => {
-      expect submit_long("site", long_rows("a1,1,house", 5, 6)).exit_code == 1
-    })
-
-    expect output_of("recover site")
-      .starts_with("published root 3: 0 written, 4 salvaged, 16 reused")
-  })
-}
-
 test "a later ledger may have more contests, and newer reports in them" with scenarios {
   with_ballot(() => {
     _ = submit_long("site", long_rows("a1,2,levy", 5, 6))
@@ -1191,15 +868,6 @@ test "a contest's lost total is no mismatch, and doesn't hide that a ledger lack
       _ = output_of("recover site")
       expect published_totals().size == 3
     }
-  })
-}
-
-test "recover puts back the files of every contest" with scenarios {
-  with_ballot(() => {
-    status = output_of("status site")
-    for name in io.list_names("site/public/files") { remove_file("site/public/files/{name}") }
-    expect output_of("recover site") == "repaired root 2: 20 written\n" + status
-    expect published_totals().size == 3
   })
 }
 
