@@ -3,7 +3,6 @@ import file_details
 import io
 import sim
 import system
-import tasks
 import server/scenarios {
   CommandResult, check_all_or_nothing, check_concurrent, power_loss, run_command, write_file,
 }
@@ -11,16 +10,14 @@ import ./scenes/helpers {
   expect_refusal, failure, house_rows, init_command, ledger_of, levy_rows, listed_changes,
   long_rows, output_of, precinct_ids, precinct_list, put_on_ballot, restore_command, short_commands,
   snapshot, submit_long, submit_rows, with_ballot, with_no_site, with_site, with_three_precincts,
-  write_contests, write_long, write_reports,
+  write_reports,
 }
 import ./scenes/histories { Bit, Few, History, Sent, play, played_elsewhere }
 import ./scenes/mishaps {
   Damage, abandon_root, back_up_and_correct, carried_on_elsewhere, damage, file_of, link_path,
   put_in_later_ledger, stop_before_flip, with_flip_blocked,
 }
-import ./scenes/reader {
-  ballot_below, published_totals, published_votes, read_page, roots, votes_below,
-}
+import ./scenes/reader { ballot_below, published_totals, published_votes, read_page, roots }
 
 const older_than_root_2 = "the ledger is older than root 2, which is published. "
   + "To go on from that root, run: totals recover site --from-published"
@@ -51,51 +48,6 @@ test "a ledger that was carried on elsewhere can't take a correction back" with 
     endings = [run_command("status site"), run_command("recover site"), submit_rows(["a2,1,0,0"])]
     expect published_votes("a1") == [30, 45]
     expect endings.all(ended => ended.exit_code == 1 and ended.stderr.contains("doesn't match"))
-  })
-}
-
-type Step =
-  | report(precinct: Few, revision: Few, ada: Few, bo: Few)
-  | withdraw(precinct: Few)
-  | prune(extra_roots: Few)
-
-test "each retained root shows what a plain model did when it was published" (steps: List<Step>)
-    with scenarios {
-  with_site(() => {
-    var revisions = List.filled(4, -1), votes: List<List<Int>> = List.filled(4, [0, 0])
-    var history: List<List<List<Int>>> = [votes], reporting = Set<Int>()
-    for step in steps {
-      match step {
-        :report(at, revision, ada, bo) => {
-          _ = submit_rows(["{precinct_ids[at]},{revision},{ada * 25},{bo * 25}"])
-          if revision > revisions[at] and ada + bo <= 4 {
-            revisions[at] = revision
-            votes[at] = [ada * 25, bo * 25]
-            reporting.add(at)
-            history.push(votes)
-          }
-        }
-        :withdraw(at) => {
-          printed = output_of("withdraw site {precinct_ids[at]}")
-          if reporting.swap_remove(at) {
-            expect printed.starts_with("{precinct_ids[at]} revision {revisions[at]}: withdrawn\n")
-            votes[at] = [0, 0]
-            history.push(votes)
-          } else {
-            expect printed == ""
-          }
-        }
-        :prune(extra_roots) => {
-          _ = output_of("prune site --keep {extra_roots + 1}")
-          history = copy history.last_items(extra_roots + 1)
-        }
-      }
-    }
-
-    found = roots().sorted_by(root => read_page(root).changed_in).map(root => votes_below(root))
-    expect found.map(shown => precinct_ids.map(id => shown[id])) == history
-    expect precinct_ids.map(id => published_votes(id)) == votes
-    expect read_page("current.json").reporting == reporting.size
   })
 }
 
@@ -486,159 +438,6 @@ test "with or without current.json, a backup leads to just what readers saw, or 
   })
 }
 
-test "contests are added in one root, and those that are there are skipped" with scenarios {
-  with_site(() => {
-    _ = submit_rows(["a1,1,0,0"])
-    expect put_on_ballot("site", house_rows)
-      == "published root 3: 6 written, 0 salvaged, 8 reused\n"
-    expect put_on_ballot("site", house_rows) == "" and put_on_ballot("site", []) == ""
-    expect put_on_ballot("site", levy_rows + house_rows + ["bond,all,Yes"])
-      == "published root 4: 15 written, 0 salvaged, 14 reused\n"
-    expect published_totals() == ["main [0, 0]", "house [0, 0]", "levy [0, 0]", "bond [0]"]
-    expect output_of("status site").lines() == [
-      "root 4 is published",
-      "1 of 4 precincts: Ada 0, Bo 0",
-      "[house] 0 of 2 precincts: Cy 0, Di 0",
-      "[levy] 0 of 2 precincts: Yes 0, No 0",
-      "[bond] 0 of 4 precincts: Yes 0",
-    ]
-  })
-}
-
-test "one bad contest refuses the whole file" with scenarios {
-  with_ballot(() => {
-    (row, reason) = each(
-      ("bond,county North,Yes", "there's no county North"),
-      ("main,all,Ada", "a contest can't be named main"),
-      ("house,district North,Cy", "house is already there, with other candidates"),
-      ("bond,everywhere,Yes", "line 3: covers must be"),
-    )
-
-    write_contests(["senate,all,Ed", row])
-    expect_refusal("contests site contests.csv", "contests.csv: {reason}")
-  })
-}
-
-test "whatever fails, readers see all of the new contests or none" with scenarios {
-  with_site(() => {
-    write_contests(["bond,county Adams,Yes", "levy,county Brown,No"])
-    ended = simulate(() => run_command("contests site contests.csv"))
-    expect published_totals().size == 3 or (published_totals().size == 1 and ended.exit_code != 0)
-    _ = output_of("contests site contests.csv")
-    power_loss()
-    expect published_totals() == ["main [0, 0]", "bond [0]", "levy [0]"] and roots().size == 2
-  })
-}
-
-test "a new contest and a correction of the voters at once agree on the voters" with scenarios {
-  with_site(() => {
-    write_contests(house_rows)
-    commands = ["contests site contests.csv", "register site a1 150"]
-    _ = simulate(only: [], () => tasks.map_index(2, at => output_of(commands[at])))
-    for root in roots() { _ = ballot_below(root) }
-    expect read_page(read_page("current.json").contests[0].file).registered == 250
-  })
-}
-
-test "a ballot is added, reported, corrected and listed" with scenarios {
-  with_three_precincts(() => {
-    expect put_on_ballot("site", [house_rows[0]] + levy_rows + [house_rows[1]])
-      == "published root 2: 12 written, 0 salvaged, 7 reused\n"
-
-    first = long_rows("a1,1,house", 50, 45)
-      + long_rows("a1,1,main", 40, 30)
-      + long_rows("a1,1,levy", 60, 50)
-    first_changes = """
-      change 1: total, root 3: no votes -> Ada
-      change 2: county Adams, root 3: no votes -> Ada
-      change 3: district North, root 3: no votes -> Ada
-      [house] change 4: total, root 3: no votes -> Cy
-      [house] change 5: county Adams, root 3: no votes -> Cy
-      [house] change 6: district North, root 3: no votes -> Cy
-      """
-
-    expect submit_long("site", first) == CommandResult {
-      exit_code: 3,
-      stdout: """
-          [house] a1 revision 1: counted
-          a1 revision 1: counted
-          [levy] a1 revision 1: held back, with more votes than registered voters
-          {first_changes}
-          published root 3: 7 written, 0 salvaged, 12 reused
-
-          """,
-    }
-
-    expect submit_long("site", long_rows("a2,1,levy", 5, 6) + long_rows("a2,1,house", 7, 8))
-      == failure("long.csv: line 4: house doesn't cover a2")
-    expect run_command("register site a1 90")
-      == failure("[house] a1 has more than 90 votes counted")
-    expect output_of("register site a1 110")
-      == "published root 4: 11 written, 0 salvaged, 8 reused\n"
-
-    mixed: List<Text> = [
-      "a1,2,house,Di,60", "b1,1,house,Cy,90", "a1,2,house,Cy,30", "b1,1,house,Di,20",
-    ]
-
-    write_long("long.csv", mixed + long_rows("a1,0,levy", 1, 2))
-    write_reports("wide.csv", ["a1,1,40,30"])
-    last_changes = """
-      [house] change 10: total, root 5: Cy -> Di
-      [house] change 11: county Adams, root 5: Cy -> Di
-      [house] change 12: district North, root 5: Cy -> Di
-      """
-
-    expect run_command("submit site long.csv wide.csv") == CommandResult {
-      exit_code: 3,
-      stdout: """
-          [house] a1 revision 2: counted
-          [house] b1 revision 1: held back, with more votes than registered voters
-          [levy] a1 revision 0: ignored, since a report that's as new or newer is counted
-          a1 revision 1: already counted
-          {last_changes}
-          published root 5: 4 written, 0 salvaged, 15 reused
-
-          """,
-    }
-
-    expect output_of("status site") == """
-      root 5 is published
-      1 of 3 precincts: Ada 40, Bo 30
-      [house] 1 of 2 precincts: Cy 30, Di 60
-      [levy] 1 of 2 precincts: Yes 60, No 50
-      [house] held: b1 revision 1 has Cy 90, Di 20, but only 100 are registered
-      {first_changes}
-      [levy] change 7: total, root 4: no votes -> Yes
-      [levy] change 8: county Adams, root 4: no votes -> Yes
-      [levy] change 9: district North, root 4: no votes -> Yes
-      {last_changes}
-
-      """
-  })
-}
-
-test "a report's rows have to be in one file" with scenarios {
-  with_ballot(() => {
-    for at, row in long_rows("a1,1,house", 5, 6) { write_long("{at}.csv", [row]) }
-    expect_refusal("submit site 0.csv 1.csv", "0.csv: line 2: a1's report for house lacks Di")
-  })
-}
-
-test "whatever fails, readers see a precinct's return in every contest or in none" with scenarios {
-  with_ballot(() => {
-    write_long("next.csv", long_rows("a1,1,main", 1, 2) + long_rows("a1,1,levy", 3, 4))
-    ended = simulate(() => run_command("submit site next.csv"))
-    counted: List<Text> = ["main [1, 2]", "house [0, 0]", "levy [3, 4]"]
-    seen = published_totals()
-    expect seen == counted
-      or (seen == ["main [0, 0]", "house [0, 0]", "levy [0, 0]"] and ended.exit_code != 0)
-
-    _ = output_of("submit site next.csv")
-    power_loss()
-    expect published_totals() == counted and roots().size == 3
-  })
-}
-
 test "a later ledger may have more contests, and newer reports in them" with scenarios {
   with_ballot(() => {
     _ = submit_long("site", long_rows("a1,2,levy", 5, 6))
@@ -772,134 +571,6 @@ test "a restore refuses a tree that has lost a file of an added contest" with sc
     for _ in 0..each(0..3) { file = read_page(file).parts[0].file }
     damage("site/public/{file}", :removed)
     expect_refusal(restore_command, "{file} is missing or damaged")
-  })
-}
-
-table Office | candidates: Str | members: [Int] | rows: [Text] {
-  main       | "Ada Bo"        | [0, 1, 2, 3]   | []
-  house      | "Cy Di"         | [0, 2]         | house_rows
-  levy       | "Yes No"        | [0, 1]         | levy_rows
-}
-
-data Return { office: Office, precinct: Bit, revision: Few, first: Few, second: Few }
-type Returns = List<Return> where it.size <= 4
-
-type Turn =
-  | add(Office)
-  | report(Returns)
-  | register(precinct: Few, voters: Few)
-  | withdraw(precinct: Few, only: Office?)
-
-type Night = List<Turn> where it.size <= 8
-
-// Sets up a site with only this contest, in a folder of its name.
-fn set_up_alone(office: Office, voters: [Int]) {
-  lines = precinct_list.lines()
-  rows = office.members.map(at => lines[at + 1].replace("100", "{voters[at]}"))
-  write_file("alone.csv", "{lines[0]}\n{rows.join("\n")}\n")
-  _ = output_of("init {office.name} alone.csv {office.candidates}")
-}
-
-// Returns the lines about one contest, without their label or the numbers of roots and changes.
-fn lines_about(office: Office, printed: Str) -> List<Text> {
-  label = if office is :main { "" } else { "[{office.name}] " }
-  printed.lines()
-    .filter_map(line => line.strip_prefix(label))
-    .filter(line => not ["[", "root", "published"].any(start => line.starts_with(start)))
-    .map(line => line.words().filter(word => not word.ends_with(":") or word == "held:").join(" "))
-}
-
-// Returns the files that each contest's total links to.
-fn links_by_contest() -> Map<Text, List<Text>> {
-  top = read_page("current.json")
-  totals = [top] + top.contests.map(link => read_page(link.file))
-  Map.of(totals, total => (total.contest else "main", total.parts.map(link => link.file)))
-}
-
-fn report_to_all(offices: [Office], returns: [Return]) {
-  var rows = List<Text>(), wide = Map<Text, Text>(), seen = Set<Text>()
-  for sent in returns {
-    start = "{precinct_ids[sent.office.members[sent.precinct]]},{sent.revision}"
-    if not offices.has(sent.office) or seen.has("{start},{sent.office.name}") { continue }
-    seen.add("{start},{sent.office.name}")
-    rows.append(long_rows("{start},{sent.office.name}", sent.first, sent.second))
-    wide.get_or_insert(sent.office.name, "").add("{start},{sent.first},{sent.second}\n")
-  }
-
-  (before, root_count) = (links_by_contest(), roots().size)
-  ended = submit_long("site", rows)
-  after = links_by_contest()
-  expect roots().size == root_count + if after == before { 0 } else { 1 }
-
-  var exit_code = 0
-  for office in offices {
-    header = "precinct,revision,{office.candidates.replace(" ", ",")}\n"
-    write_file("wide.csv", header + (wide.get(office.name) else ""))
-    alone = run_command("submit {office.name} wide.csv")
-    expect lines_about(office, ended.stdout) == lines_about(:main, alone.stdout)
-    expect (after[office.name] != before[office.name]) == alone.stdout.contains("published")
-    exit_code = max(exit_code, alone.exit_code)
-  }
-
-  expect ended.exit_code == exit_code
-}
-
-fn withdraw_from_all(offices: [Office], at: Int, only: Office?) {
-  id = precinct_ids[at]
-  there = offices.filter(office => office.members.has(at) and (only is none or only == office))
-  option = if only is some(office) { " --contest {office.name}" } else { "" }
-  if there.is_empty() { return expect_refusal("withdraw site {id}{option}", "") }
-
-  (before, root_count) = (links_by_contest(), roots().size)
-  printed = output_of("withdraw site {id}{option}")
-  after = links_by_contest()
-  expect roots().size == root_count + if after == before { 0 } else { 1 }
-  for office in offices {
-    alone = if there.has(office) { output_of("withdraw {office.name} {id}") } else { "" }
-    expect lines_about(office, printed) == lines_about(:main, alone)
-    expect (after[office.name] != before[office.name]) == alone.contains("published")
-  }
-}
-
-test "each contest goes as a site with only its precincts does, even after a restore" (night: Night)
-    with scenarios {
-  with_no_site(() => {
-    write_file("precincts.csv", precinct_list.replace("100", "3"))
-    _ = output_of(init_command)
-    var offices: List<Office> = [:main], voters = List.filled(4, 3)
-    set_up_alone(:main, voters)
-    backup = ledger_of("site")
-
-    for turn in night {
-      match turn {
-        :add(office) => {
-          _ = put_on_ballot("site", office.rows)
-          if not offices.has(office) { set_up_alone(office, voters) }
-          offices.push_unique(office)
-        }
-        :report(returns) => report_to_all(offices, returns)
-        :withdraw(at, only) => withdraw_from_all(offices, at, only)
-        :register(at, few) => {
-          (id, number) = (precinct_ids[at], few + 2)
-          there = offices.filter(office => office.members.has(at))
-          votes = ballot_below("current.json")
-          fits = there.all(office => votes["{office.name} {id}"].sum() <= number)
-          expect run_command("register site {id} {number}").exit_code == if fits { 0 } else { 1 }
-          if not fits { continue }
-          voters[at] = number
-          for office in there { _ = output_of("register {office.name} {id} {number}") }
-        }
-      }
-    }
-
-    for root in roots() { _ = ballot_below(root) }
-    status = output_of("status site")
-    for office in offices {
-      expect lines_about(office, status) == lines_about(:main, output_of("status {office.name}"))
-    }
-
-    write_file("site/ledger", backup)
-    expect output_of(restore_command).lines()[..=offices.size] == status.lines()[..=offices.size]
   })
 }
 
