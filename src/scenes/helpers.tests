@@ -72,6 +72,20 @@ pub fn with_ballot(scene: fn()) {
   })
 }
 
+// The site is at root 3, where a1 has revision 2 in main and levy, and a2 has revision 1 in main.
+pub fn with_mistake(scene: fn()) {
+  with_ballot(() => {
+    rows = long_rows("a1,2,main", 5, 6) + long_rows("a1,2,levy", 3, 4)
+    _ = submit_long("site", rows + long_rows("a2,1,main", 2, 0))
+    scene()
+  })
+}
+
+pub const mistaken_totals: List<Text> = ["main [7, 6]", "house [0, 0]", "levy [3, 4]"]
+pub const mended_totals: List<Text> = ["main [2, 0]", "house [0, 0]", "levy [0, 0]"]
+
+pub const held_behind = "held back, since a report that's as new or newer was withdrawn"
+
 // Runs a command that has to succeed, and returns what it printed.
 pub fn output_of(command: Str) -> Text {
   ended = run_command(command)
@@ -85,6 +99,10 @@ pub fn failure(message: Str) -> CommandResult {
 
 pub fn listed_changes(command: Str) -> List<Text> {
   output_of(command).lines().filter(line => line.starts_with("change")).map(line => copy line)
+}
+
+pub fn held_lines() -> List<Text> {
+  output_of("status site").lines().filter(line => line.contains("held")).map(line => copy line)
 }
 
 pub fn ledger_of(site: Str) -> List<u8> {
