@@ -1,4 +1,4 @@
-// src/main.tests has the watcher's other tests. These are for a sender who is another user.
+// scenes/watcher.tests has the watcher's other tests. These are for a sender who is another user.
 import system { Disks, FakeDisk }
 import unix { FakeWatch }
 
