@@ -35,18 +35,21 @@ pub fn create(path: Path, election: Ledger) -> List<Publication> {
   site.change(_ => {})
 }
 
+// Saves a new site's ledger, unless an interrupted run has saved that very one.
 fn Site.start_ledger(self, election: Ledger) {
   _lock = turns.lock(@folder, @role)
-  if @folder.exists(ledger_name) {
-    found = @load()
-    _ = @has_published(@seen(), found)
+  existing = if @folder.exists(ledger_name) { some(@load()) } else { none }
+  seen = @seen()
+  if existing is some(found) {
+    @check_in_step(seen, found)
     if found == election { return }
-  } else if @seen() is :unlinked(retained) {
-    @check_unlinked(retained, election)
   }
 
-  readers = Public.create(@folder)
-  if @folder.exists(ledger_name) or readers.current() is not none {
+  // A link shows that there's an election, even if its ledger has been lost.
+  is_vacant = existing is none and seen is :unlinked(_)
+  if is_vacant { @check_in_step(seen, election) }
+  _ = Public.create(@folder)
+  if not is_vacant {
     fail Problem { message: "{@folder.name} already has an election" }
   }
 
@@ -84,7 +87,7 @@ pub fn Site.look(self) -> (Ledger, Int) {
   // This comes first, or another run could publish a root past the ledger that was loaded.
   seen = @seen()
   election = @load()
-  _ = @has_published(seen, election)
+  @check_in_step(seen, election)
 
   // Without the syncs, a power cut could undo what's shown, and a change's number be used again.
   @folder.sync()
@@ -106,6 +109,37 @@ fn Site.seen(self) -> Seen {
   }
 }
 
+// Refuses a ledger unless it gives the root that readers see, or is fit to follow what they've
+// seen.
+fn Site.check_in_step(self, seen: Seen, election: Ledger) {
+  claim never fails Problem { is_disk_full: true, .. }  // So a prune never goes past a refusal.
+  claim if succeeds { is_in_step(election, seen) }
+
+  match seen {
+    :linked(shown) => @check_linked(shown, election)
+    :unlinked(retained) => @check_unlinked(retained, election)
+  }
+}
+
+fn Site.check_linked(self, shown: Root, election: Ledger) {
+  if election.root < shown.number {
+    fail Problem {
+      message: "the ledger is older than root {shown.number}, which is published. "
+        + "To go on from that root, run: totals recover {@folder.name} --from-published",
+    }
+  }
+
+  if election.root == shown.number {
+    // A root's name has a hash of its whole tree, so no file has to be read.
+    if tree.render(election).root().name != shown.name {
+      fail mismatch(shown, "it has another tree")
+    }
+  } else {
+    found = Public.open(@folder).survey(shown)
+    if found.mismatch(election) is some(reason) { fail mismatch(shown, reason) }
+  }
+}
+
 // Fails if there's a root above the ledger's, since the lost link may have led to it.
 fn Site.check_unlinked(self, retained: [Root], election: Ledger) {
   highest = retained.max_by(root => root.number) else return
@@ -119,43 +153,6 @@ fn Site.check_unlinked(self, retained: [Root], election: Ledger) {
     message: "{readers.name_of(link_name)} is missing, and the ledger is older than "
       + "{files.join(" and ")}. Put the link back, as README.md describes",
   }
-}
-
-// Whether readers see the ledger's root. Fails unless they do, or it can follow the one they see.
-fn Site.has_published(self, seen: Seen, election: Ledger) -> Bool {
-  claim never fails Problem { is_disk_full: true, .. }  // So a prune never goes past a refusal.
-  claim if succeeds {
-    is_in_step(election, seen)
-      and result == (seen is :linked(current) and current.number == election.root)
-  }
-
-  shown = match seen {
-    :linked(root) => root
-    :unlinked(retained) => {
-      @check_unlinked(retained, election)
-      return false
-    }
-  }
-
-  if shown.number > election.root {
-    fail Problem {
-      message: "the ledger is older than root {shown.number}, which is published. "
-        + "To go on from that root, run: totals recover {@folder.name} --from-published",
-    }
-  }
-
-  // A root's name has a hash of its whole tree, so no file has to be read.
-  if shown.number == election.root {
-    if tree.render(election).root().name != shown.name {
-      fail mismatch(shown, "it has another tree")
-    }
-
-    return true
-  }
-
-  found = Public.open(@folder).survey(shown)
-  if found.mismatch(election) is some(reason) { fail mismatch(shown, reason) }
-  false
 }
 
 // Whether the ledger has been rendered, and gave the root with this name.
@@ -311,13 +308,15 @@ pub fn Site.prune(self, keep: Size) -> (List<Publication>, Pruned) {
 
 // Finishes what an interrupted run left, so that the ledger's root is published, durably.
 fn Site.catch_up(self, election: Ledger) -> List<Publication> {
-  is_published = @has_published(@seen(), election)
+  seen = @seen()
+  @check_in_step(seen, election)
   readers = Public.create(@folder)  // A site that's restored may have only its ledger.
 
   // That run may have been killed between a rename and its sync.
   @folder.sync()
   readers.sync_link()
 
+  is_published = seen is :linked(shown) and shown.number == election.root
   if is_published { [] } else { [@publish(election)] }
 }
 
