@@ -115,8 +115,7 @@ fn add_contests(target: Site, list: cli.File) -> Ending {
 }
 
 fn status(target: Site) -> Ending {
-  (election, published_root) = target.look()
-  for line in messages.status(election, published_root) { Console.print(line) }
+  for line in messages.status(target.status()) { Console.print(line) }
   :done
 }
 
@@ -183,8 +182,8 @@ fn watch(path: Path) -> Ending {
 }
 
 fn prune(target: Site, keep: RootCount) -> Ending {
-  (publications, removed) = target.prune(keep)
-  print_publications(publications)
+  (finished, removed) = target.prune(keep)
+  if finished is some(publication) { print_publications([publication]) }
   roots = removed.roots.with_noun("root", "roots")
   Console.print("removed {roots} and {removed.files.with_noun("file", "files")}")
   :done

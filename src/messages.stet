@@ -4,6 +4,7 @@ import ./contests { Contest, main_name }
 import ./ledger { BadListing, BadWithdrawal, Delivery, LeaderChange, Ledger, Withdrawn }
 import ./precincts { Outcome, Precinct, Report }
 import ./public { Publication }
+import ./site { Status }
 
 // Marks a line with its contest, unless that's `main`.
 pub fn about(contest: Str, line: Str) -> Text {
@@ -96,8 +97,9 @@ fn count_line(contest: Contest) -> Text {
   about(contest.name, "{reporting} of {precincts.size} precincts: {votes}")
 }
 
-pub fn status(election: Ledger, published_root: Int) -> List<Text> {
-  is_published = election.root == published_root
+pub fn status(found: Status) -> List<Text> {
+  Status { election, last_published } = found
+  is_published = last_published == election.root
   stage = if is_published { "is published" } else { "is saved, but isn't published yet" }
   var lines: List<Text> = ["root {election.root} {stage}"]
   for contest in election.contests { lines.push(count_line(contest)) }
@@ -108,6 +110,7 @@ pub fn status(election: Ledger, published_root: Int) -> List<Text> {
   }
 
   // Until a root is published, a restore may give its changes' numbers to others.
+  published_root = last_published else return lines
   changes = election.unacknowledged.filter(change => change.root <= published_root)
   lines + changes.map(change => change_line(election, change))
 }

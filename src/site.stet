@@ -16,6 +16,9 @@ const ledger_name = "ledger"
 
 pub type Site { folder: io.Folder, role: Role = :command }
 
+// A site's ledger, and the last of its roots that's been published, if any has.
+pub data Status { election: Ledger, last_published: RootNumber? }
+
 pub type Recovery = published(Publication) | repaired(root: RootNumber, written: Int)
 
 // What readers have seen. With no link, that may be any of the retained roots.
@@ -74,13 +77,14 @@ fn Site.load(self) -> Ledger {
     else fail Problem { message: "{@folder.name_of(ledger_name)} is damaged" }
 }
 
-// Returns the ledger, and the number of the last of its roots that's been published.
-pub fn Site.look(self) -> (Ledger, Int) {
+pub fn Site.status(self) -> Status {
   // It's never behind what readers see, and is only called published if they see just that root.
   claim if succeeds {
-    last Site.seen returned seen and is_in_step(result.0, seen) and match seen {
-      :linked(shown) => result.1 == shown.number <= result.0.root and Public.sync_link returned _
-      :unlinked(_) => result.1 < result.0.root
+    last Site.seen returned seen and is_in_step(result.election, seen) and match seen {
+      :linked(shown) => result.last_published == shown.number
+        and shown.number <= result.election.root
+        and Public.sync_link returned _
+      :unlinked(_) => result.last_published is not some(root) or root < result.election.root
     }
   }
 
@@ -91,13 +95,15 @@ pub fn Site.look(self) -> (Ledger, Int) {
 
   // Without the syncs, a power cut could undo what's shown, and a change's number be used again.
   @folder.sync()
-  match seen {
-    :linked(shown) => {
-      Public.open(@folder).sync_link()
-      (election, shown.number)
-    }
-    :unlinked(_) => (election, election.root - 1)  // It only moved on once that was published.
+  if seen is :linked(_) { Public.open(@folder).sync_link() }
+
+  // With no link, it's the root before the ledger's, which only moved on once that was published.
+  last_published: RootNumber? = match seen {
+    :linked(shown) => shown.number
+    :unlinked(_) => RootNumber.of(election.root - 1)
   }
+
+  Status { election, last_published }
 }
 
 fn Site.seen(self) -> Seen {
@@ -214,7 +220,10 @@ pub fn Site.change<E>(self, change: fn(edit Ledger) fails E) -> List<Publication
 
   _lock = turns.lock(@folder, @role)
   was = @load()
-  var publications = @catch_up(was), now = copy was
+  var publications = List<Publication>()
+  if @catch_up(was) is some(finished) { publications.push(finished) }
+
+  var now = copy was
   change(edit now)
   if now != was { @save(now) }
   if now.root != was.root { publications.push(@publish(now)) }
@@ -238,7 +247,7 @@ pub fn Site.recover(self) -> Recovery {
 
   _lock = turns.lock(@folder, @role)
   election = @load()
-  if @catch_up(election) is [publication] { return :published(publication) }
+  if @catch_up(election) is some(publication) { return :published(publication) }
   :repaired(election.root, Public.open(@folder).repair(tree.render(election)))
 }
 
@@ -282,8 +291,9 @@ pub fn Site.restore(self) {
   @save(election)
 }
 
-// The lock keeps this from removing the files of a root that's about to be published.
-pub fn Site.prune(self, keep: Size) -> (List<Publication>, Pruned) {
+// The lock keeps this from removing the files of a root that's about to be published. Returns
+// the root that an earlier run left unfinished, if it published one, and what it removed.
+pub fn Site.prune(self, keep: Size) -> (Publication?, Pruned) {
   claim before Site.load(_) { turns.lock returned _ }
   claim before Site.publish(_, shown) {
     is_checked() and last Site.load returned loaded and loaded == shown
@@ -298,16 +308,17 @@ pub fn Site.prune(self, keep: Size) -> (List<Publication>, Pruned) {
 
   _lock = turns.lock(@folder, @role)
   election = @load()
-  publications = @catch_up(election) catch Problem { is_disk_full: true, .. } {
+  finished = @catch_up(election) catch Problem { is_disk_full: true, .. } {
     removed = Public.open(@folder).prune(keep)
     return (@catch_up(election), removed)
   }
 
-  (publications, Public.open(@folder).prune(keep))
+  (finished, Public.open(@folder).prune(keep))
 }
 
-// Finishes what an interrupted run left, so that the ledger's root is published, durably.
-fn Site.catch_up(self, election: Ledger) -> List<Publication> {
+// Finishes what an interrupted run left, so that the ledger's root is published, durably. Returns
+// none if readers could see it already.
+fn Site.catch_up(self, election: Ledger) -> Publication? {
   seen = @seen()
   @check_in_step(seen, election)
   readers = Public.create(@folder)  // A site that's restored may have only its ledger.
@@ -316,8 +327,8 @@ fn Site.catch_up(self, election: Ledger) -> List<Publication> {
   @folder.sync()
   readers.sync_link()
 
-  is_published = seen is :linked(shown) and shown.number == election.root
-  if is_published { [] } else { [@publish(election)] }
+  if seen is :linked(shown) and shown.number == election.root { return none }
+  @publish(election)
 }
 
 fn Site.publish(self, election: Ledger) -> Publication {
