@@ -34,8 +34,8 @@ pub type BadListing = named_main | unknown_area(AreaName) | altered(contest: Tex
 // Why a withdrawal is refused.
 pub type BadWithdrawal = unknown_precinct | unknown_contest(Text) | not_covered(contest: Text)
 
-// A report that a withdrawal took out of the count.
-pub data Withdrawn { contest: Text, revision: Count }
+// Names one of a precinct's reports.
+pub data ContestRevision { contest: Text, revision: Count }
 
 pub type Ledger {
   pub readonly contests: List<Contest>,
@@ -385,7 +385,7 @@ spec fn withdraws_if_chosen(was: Contest, now: Contest, id: Str, only: Str?) -> 
 
 // Withdraws a precinct's counted report in the contest that's named, or else in every one, all in
 // one new root. Returns those reports, by contest.
-pub fn Ledger.withdraw(edit self, id: Str, only: Str?) -> List<Withdrawn> {
+pub fn Ledger.withdraw(edit self, id: Str, only: Str?) -> List<ContestRevision> {
   claim succeeds
     == (has_precinct((old self).main(), id)
       and (only is none
@@ -410,13 +410,13 @@ pub fn Ledger.withdraw(edit self, id: Str, only: Str?) -> List<Withdrawn> {
   }
 
   next_root = @root + 1
-  var ballot = copy @contests, reports = List<Withdrawn>()
+  var ballot = copy @contests, reports = List<ContestRevision>()
   for done, edit contest in ballot {
     invariant every at in 0..done { withdraws_if_chosen(@contests[at], ballot[at], id, only) }
 
     if only is some(name) and name != contest.name { continue }
     if contest.precinct(id)?.counted is some(report) {
-      reports.push(Withdrawn { contest: contest.name, revision: report.revision })
+      reports.push(ContestRevision { contest: contest.name, revision: report.revision })
     }
 
     contest.withdraw(id, next_root)

@@ -1,4 +1,4 @@
-import ./precincts { Figures, Withdrawal }
+import ./precincts { Figures, WithdrawnReport }
 import ./samples { delivery, house, in_contest, levy, small_ledger, whole_ballot }
 
 test "a batch makes one new root, and only if something in it is counted" {
@@ -100,7 +100,7 @@ fn Ledger.restore_from(self, backup: Ledger) -> Ledger {
     start.restored(contest.precincts.map(precinct => Figures {
       registered: precinct.registered,
       counted: precinct.counted,
-      withdrawn: precinct.withdrawn?.revision,
+      withdrawn_revision: precinct.withdrawn?.revision,
       changed_in: precinct.changed_in,
     }))
   })
@@ -147,7 +147,7 @@ test "a withdrawal since the backup settles only the held reports that its count
   expect restored.map(precinct => precinct.held.map(held => Int(held.revision)))
     == [[1], [3], [], []]
   expect restored[0] == ledger.main().precincts[0]
-  expect restored[1].withdrawn == Withdrawal { revision: 2, votes: none }
+  expect restored[1].withdrawn == WithdrawnReport { revision: 2, votes: none }
 }
 
 // A root that's `unpublished` is saved, and its changes are shown, just before the ledger is lost.
@@ -297,8 +297,8 @@ test "a withdrawal reaches the named contest, or each one that counts a report, 
   var ledger = reported_ballot()
   only = each<Str?>(none, "main", "levy")
   reports = [
-    Withdrawn { contest: "main", revision: 2 },
-    Withdrawn { contest: "levy", revision: 4 },
+    ContestRevision { contest: "main", revision: 2 },
+    ContestRevision { contest: "levy", revision: 4 },
   ].filter(report => only is none or only == report.contest)
   expect ledger.withdraw("a1", only) == reports and ledger.root == 4
   for at, was in reported_ballot().contests {

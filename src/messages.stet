@@ -1,7 +1,7 @@
 // The lines that the commands print.
 import ./areas
 import ./contests { Contest, main_name }
-import ./ledger { BadListing, BadWithdrawal, Delivery, LeaderChange, Ledger, Withdrawn }
+import ./ledger { BadListing, BadWithdrawal, ContestRevision, Delivery, LeaderChange, Ledger }
 import ./precincts { Outcome, Precinct, Report }
 import ./public { Publication }
 import ./site { Status }
@@ -25,14 +25,15 @@ pub fn published(publication: Publication) -> Text {
 }
 
 table explanation(outcome: Outcome) -> Str {
-  :counted           => "counted"
-  :duplicate         => "already counted"
-  :outdated          => "ignored, since a report that's as new or newer is counted"
-  :over_registered   => "held back, with more votes than registered voters"
-  :conflicting       => "held back, since that revision is counted with other votes"
-  :withdrawn         => "ignored, since a report that's as new or newer was withdrawn"
-  :reused_revision   => "held back, since that revision was withdrawn with other votes"
-  :behind_withdrawal => "held back, since a report that's as new or newer was withdrawn"
+  :counted             => "counted"
+  :duplicate           => "already counted"
+  :outdated            => "ignored, since a report that's as new or newer is counted"
+  :over_registered     => "held back, with more votes than registered voters"
+  :conflicting         => "held back, since that revision is counted with other votes"
+  :repeats_withdrawn   => "ignored, since a report that's as new or newer was withdrawn"
+  :stale_and_oversized => "ignored, since a report that's as new or newer was withdrawn"
+  :reused_revision     => "held back, since that revision was withdrawn with other votes"
+  :behind_withdrawal   => "held back, since a report that's as new or newer was withdrawn"
 }
 
 pub fn received(election: Ledger, delivery: Delivery, outcome: Outcome) -> Text {
@@ -41,7 +42,7 @@ pub fn received(election: Ledger, delivery: Delivery, outcome: Outcome) -> Text 
   about(contest.name, "{id} revision {delivery.report.revision}: {explanation(outcome)}")
 }
 
-pub fn withdrawn(id: Str, report: Withdrawn) -> Text {
+pub fn withdrawn(id: Str, report: ContestRevision) -> Text {
   about(report.contest, "{id} revision {report.revision}: withdrawn")
 }
 

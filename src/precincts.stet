@@ -14,18 +14,19 @@ pub data Report { revision: Count, votes: List<Count> }
 
 // A report that was counted, and then withdrawn. Readers are only shown its revision, so a restore
 // may not know its votes.
-pub data Withdrawal { revision: Count, votes: List<Count>? = none }
+pub data WithdrawnReport { revision: Count, votes: List<Count>? = none }
 
 // What became of a report.
-pub table Outcome   | is_held: Bool {
-  counted           | false
-  duplicate         | false  // It's the report that already counts.
-  outdated          | false  // A report that's at least as new counts.
-  over_registered   | true   // It has more votes than there are voters.
-  conflicting       | true   // It has the counted revision, but other votes.
-  withdrawn         | false  // It's the withdrawn report, or is no newer and too large.
-  reused_revision   | true   // It has the withdrawn revision, but other votes.
-  behind_withdrawal | true   // It's no newer than the withdrawn report, and may be the real return.
+pub table Outcome     | is_held: Bool {
+  counted             | false
+  duplicate           | false  // It's the report that already counts.
+  outdated            | false  // A report that's at least as new counts.
+  over_registered     | true   // It has more votes than there are voters.
+  conflicting         | true   // It has the counted revision, but other votes.
+  repeats_withdrawn   | false  // It's the withdrawn report again.
+  stale_and_oversized | false  // It's no newer than the withdrawn report, and has too many votes.
+  reused_revision     | true   // It has the withdrawn revision, but other votes.
+  behind_withdrawal   | true   // It's no newer than the withdrawn one, and may be the real return.
 }
 
 pub type Precinct {
@@ -34,9 +35,9 @@ pub type Precinct {
   pub readonly district: Text,
   pub readonly registered: Voters,
   pub readonly counted: Report? = none,
-  pub readonly held: List<Report> = [],        // the reports that are held back, by revision
-  pub readonly changed_in: RootNumber = 1,     // the first root to show the precinct as it is now
-  pub readonly withdrawn: Withdrawal? = none,  // It's kept until a higher revision is counted.
+  pub readonly held: List<Report> = [],  // the reports that are held back, by revision
+  pub readonly changed_in: RootNumber = 1,  // the first root to show the precinct as it is now
+  pub readonly withdrawn: WithdrawnReport? = none,  // It's kept until a higher revision is counted.
 }
   // A precinct never counts more votes than it has voters.
   claim if @counted is some(report) { report.votes.sum() <= @registered }
@@ -183,9 +184,9 @@ fn Precinct.judge(self, report: Report) -> Outcome {
   }
 
   if @withdrawn is some(gone) and report.revision <= gone.revision {
-    if not fits { return :withdrawn }
+    if not fits { return :stale_and_oversized }
     if report.revision == gone.revision and gone.votes is some(votes) {
-      return if votes == report.votes { :withdrawn } else { :reused_revision }
+      return if votes == report.votes { :repeats_withdrawn } else { :reused_revision }
     }
 
     return :behind_withdrawal
@@ -222,37 +223,42 @@ pub fn Precinct.receive(edit self, report: Report, root: RootNumber) -> Outcome 
       @held.push_unique(report)
       @held.sort_by(held => held.revision)
     }
-    :duplicate | :outdated | :withdrawn => {}
+    :duplicate | :outdated | :repeats_withdrawn | :stale_and_oversized => {}
   }
 
   outcome
 }
 
-// Returns the report that it counts or has withdrawn, as a withdrawal records it.
-pub fn Precinct.last_counted(self) -> Withdrawal? {
-  report = @counted else return @withdrawn
-  Withdrawal { revision: report.revision, votes: report.votes }
+// Returns the revision that it counts or has withdrawn.
+pub fn Precinct.last_counted_revision(self) -> Count? {
+  @counted?.revision else @withdrawn?.revision
 }
+
+// Returns that report's votes, if they're known.
+pub fn Precinct.last_counted_votes(self) -> List<Count>? { @counted?.votes else @withdrawn?.votes }
 
 // Stops counting its report, if it has one. `root` is the one that would publish that.
 pub fn Precinct.withdraw(edit self, root: RootNumber) {
   claim if (old @counted) is none { self == old self } else { is_withdrawn(old self, self) }
   claim @registered == old @registered and @held == old @held and is_dated(old self, self, root)
 
-  if @counted is none { return }
-  @withdrawn = @last_counted()
-  @counted = none
+  report = @counted.take() else return
+  @withdrawn = WithdrawnReport { revision: report.revision, votes: report.votes }
   @changed_in = root
 }
 
 // What readers are shown of a precinct's count.
-pub data Figures { registered: Voters, counted: Report?, withdrawn: Count?, changed_in: RootNumber }
-  where counted is not some(report) or (report.fits(registered) and withdrawn is none)
+pub data Figures {
+  registered: Voters,
+  counted: Report?,
+  withdrawn_revision: Count?,
+  changed_in: RootNumber,
+} where counted is not some(report) or (report.fits(registered) and withdrawn_revision is none)
 
 pub spec fn has_figures(precinct: Precinct, shown: Figures) -> Bool {
   precinct.registered == shown.registered
     and precinct.counted == shown.counted
-    and precinct.withdrawn?.revision == shown.withdrawn
+    and precinct.withdrawn?.revision == shown.withdrawn_revision
     and precinct.changed_in == shown.changed_in
 }
 
@@ -267,7 +273,7 @@ pub fn Precinct.restored(self, shown: Figures) -> Precinct {
       and (result.counted == @counted
         or result.counted is not some(now)
         or now.revision < report.revision)
-      and (shown.withdrawn is not some(revision)
+      and (shown.withdrawn_revision is not some(revision)
         or revision <= last_revision(self)
         or revision < report.revision)
   }
@@ -278,13 +284,12 @@ pub fn Precinct.restored(self, shown: Figures) -> Precinct {
     held.retain(report => report.revision > now.revision)
   }
 
-  var withdrawn: Withdrawal? = none
-  if shown.withdrawn is some(revision) {
-    last = @last_counted()
-    withdrawn = if last?.revision == revision { last } else { Withdrawal { revision } }
-    if last is not some(own) or own.revision < revision {
-      held.retain(report => report.revision > revision)
-    }
+  var withdrawn: WithdrawnReport? = none
+  if shown.withdrawn_revision is some(revision) {
+    last = @last_counted_revision()
+    votes = if last == revision { @last_counted_votes() } else { none }
+    withdrawn = WithdrawnReport { revision, votes }
+    if last is not some(own) or own < revision { held.retain(report => report.revision > revision) }
   }
 
   Precinct { ..self, registered, counted, withdrawn, held, changed_in }

@@ -62,9 +62,9 @@ test "after a withdrawal, only a higher revision is counted" {
   expect precinct.counted is none and precinct.changed_in == 3
 
   withdrawn = copy precinct
-  expect precinct.send(2, 10, 20) == :withdrawn
-  expect precinct.send(1, 500, 6) == :withdrawn
-  expect precinct.send(2, 500, 6) == :withdrawn
+  expect precinct.send(2, 10, 20) == :repeats_withdrawn
+  expect precinct.send(1, 500, 6) == :stale_and_oversized
+  expect precinct.send(2, 500, 6) == :stale_and_oversized
   precinct.withdraw(4)
   expect precinct == withdrawn
 

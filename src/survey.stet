@@ -157,7 +157,7 @@ fn figures_in(page: Page) -> Figures? {
   counted = page.revision.map(revision => Report { revision, votes })
   if counted is some(report) and not report.fits(registered) { return none }
   if counted is not none and page.withdrawn is not none { return none }
-  Figures { registered, counted, withdrawn: page.withdrawn, changed_in: page.changed_in }
+  Figures { registered, counted, withdrawn_revision: page.withdrawn, changed_in: page.changed_in }
 }
 
 fn area_mismatch(pages: [Page], all_areas: [Area]) -> Text? {
@@ -220,13 +220,13 @@ fn precinct_mismatch(pages: [Page], precincts: [Precinct]) -> Text? {
 
 // Whether the last report that the precinct counted is that one, or else a newer one.
 fn has_kept(precinct: Precinct, revision: Int, votes: [Int]) -> Bool {
-  last = precinct.last_counted() else return false
-  last.revision > revision
-    or (last.revision == revision and last.votes is some(own) and own.map(n => Int(n)) == votes)
+  last = precinct.last_counted_revision() else return false
+  if last != revision { return last > revision }
+  precinct.last_counted_votes() is some(own) and own.map(count => Int(count)) == votes
 }
 
 // Whether the precinct has withdrawn that revision, or else has counted a newer one.
 fn has_kept_withdrawal(precinct: Precinct, revision: Int) -> Bool {
-  last = precinct.last_counted() else return false
-  last.revision > revision or (last.revision == revision and precinct.counted is none)
+  last = precinct.last_counted_revision() else return false
+  last > revision or (last == revision and precinct.counted is none)
 }
