@@ -60,16 +60,12 @@ fn votes_text(candidates: [Text], votes: [Int]) -> Text {
 
 fn held_line(contest: Contest, precinct: Precinct, report: Report) -> Text {
   votes = votes_text(contest.candidates, report.votes.map(count => Int(count)))
-  reason = if precinct.withdrawn is some(gone) and report.revision < gone.revision {
-    "revision {gone.revision} was withdrawn"
-  } else if not report.fits(precinct.registered) {
-    "only {precinct.registered} are registered"
-  } else if report.revision == precinct.counted?.revision {
-    "that revision is counted with other votes"
-  } else if report.revision == precinct.withdrawn?.revision {
-    "that revision was withdrawn"
-  } else {
-    "it was held before a restore, and has to be sent again"
+  reason = match precinct.why_held(report) {
+    :too_few_voters => "only {precinct.registered} are registered"
+    :revision_counted => "that revision is counted with other votes"
+    :revision_withdrawn => "that revision was withdrawn"
+    :newer_withdrawn(revision) => "revision {revision} was withdrawn"
+    :kept_by_restore => "it was held before a restore, and has to be sent again"
   }
 
   about(contest.name, "held: {precinct.id} revision {report.revision} has {votes}, but {reason}")

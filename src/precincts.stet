@@ -29,6 +29,14 @@ pub table Outcome     | is_held: Bool {
   behind_withdrawal   | true   // It's no newer than the withdrawn one, and may be the real return.
 }
 
+// Why a held report isn't counted, as its precinct stands now.
+pub type HoldReason =
+  | too_few_voters
+  | revision_counted
+  | revision_withdrawn
+  | newer_withdrawn(revision: Count)
+  | kept_by_restore  // A restore took voters that it fits, and counts nothing by itself.
+
 pub type Precinct {
   pub readonly id: Text,
   pub readonly county: Text,
@@ -193,6 +201,23 @@ fn Precinct.judge(self, report: Report) -> Outcome {
   }
 
   if fits { :counted } else { :over_registered }
+}
+
+// The voters may have changed since the report was held, or the counted one been withdrawn. So it's
+// judged again, as if it had just arrived.
+pub fn Precinct.why_held(self, report: Report) -> HoldReason {
+  // More voters wouldn't release this one, so the withdrawal is the reason even if it doesn't fit.
+  if @withdrawn is some(gone) and report.revision < gone.revision {
+    return :newer_withdrawn(gone.revision)
+  }
+
+  match @judge(report) {
+    :over_registered | :stale_and_oversized => :too_few_voters
+    :outdated if not report.fits(@registered) => :too_few_voters  // a conflict that no longer fits
+    :conflicting | :duplicate => :revision_counted
+    :reused_revision | :behind_withdrawal | :repeats_withdrawn => :revision_withdrawn
+    :counted | :outdated => :kept_by_restore
+  }
 }
 
 // Counts the report, holds it back or ignores it. `root` is the one that would publish it.

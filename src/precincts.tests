@@ -113,6 +113,27 @@ test "with no counted report, a withdrawal does nothing, and revision 0 still co
   expect precinct.send(0, 1, 2) == :counted
 }
 
+fn Precinct.reasons(self) -> List<HoldReason> { @held.map(report => @why_held(report)) }
+
+test "the reason that a report is held follows the voters and a withdrawal" {
+  var precinct = hundred_voters()
+  for (revision, votes) in [(2, 10), (2, 60), (3, 200)] { _ = precinct.send(revision, votes, 0) }
+  expect precinct.reasons() == [:revision_counted, :too_few_voters]
+  precinct.set_registered(50, 3)
+  expect precinct.reasons() == [:too_few_voters, :too_few_voters]
+
+  precinct.withdraw(4)
+  precinct.set_registered(100, 5)
+  _ = precinct.send(1, 60, 0)
+  expect precinct.reasons() == [:newer_withdrawn(2), :revision_withdrawn, :too_few_voters]
+  precinct.set_registered(50, 6)
+  expect precinct.reasons() == [:newer_withdrawn(2), :too_few_voters, :too_few_voters]
+
+  shown = Figures { registered: 200, counted: none, withdrawn_revision: 2, changed_in: 7 }
+  expect precinct.restored(shown).reasons()
+    == [:newer_withdrawn(2), :revision_withdrawn, :kept_by_restore]
+}
+
 type Revision = Int where 0 <= it <= 4
 type Votes = Int where 48 <= it <= 52
 
