@@ -56,33 +56,32 @@ pub type Ledger {
     @unacknowledged[at - 1].number < @unacknowledged[at].number
   }
 
+  // No contest is removed, so the next five claims can compare each with what it was.
+  claim every method { @contests.size >= (old @contests).size }
+
   // Whatever is done to a ledger, an older report never replaces a newer one.
   claim every method {
-    @contests.size >= (old @contests).size
-      and every at, was in old @contests { never_goes_back(was, @contests[at]) }
+    every at, was in old @contests { never_goes_back(was, @contests[at]) }
   }
 
   // Nothing but a withdrawal leaves a precinct that was reporting with no report.
   claim every method except [withdraw] {
-    @contests.size >= (old @contests).size
-      and every at, was in old @contests { only_advances(was, @contests[at]) }
+    every at, was in old @contests { only_advances(was, @contests[at]) }
   }
 
   // A report that's held back stays so, until one that's as new or newer is counted.
   claim every method {
-    @contests.size >= (old @contests).size
-      and every at, was in old @contests { keeps_held(was, @contests[at]) }
+    every at, was in old @contests { keeps_held(was, @contests[at]) }
   }
 
-  // Each contest stays, and so do its candidates and each precinct's place.
+  // Each contest keeps its place, its candidates and each precinct's place.
   claim every method {
-    @contests.size >= (old @contests).size
-      and every at, was in old @contests { is_same_contest(was, @contests[at]) }
+    every at, was in old @contests { is_same_contest(was, @contests[at]) }
   }
 
   // A precinct's figures only change along with the root, and just those that do are dated anew.
   claim every method {
-    @contests.size >= (old @contests).size and every at, was in old @contests {
+    every at, was in old @contests {
       dates_news(was, @contests[at], @root)
         and (has_no_news(was, @contests[at]) or @root == old @root + 1)
     }
