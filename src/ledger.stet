@@ -25,8 +25,9 @@ pub data LeaderChange {
 
 pub data NoSuchChange { number: Int }
 
-// A contest in which a precinct has more votes counted than a correction would leave it voters.
-pub data Outvoted { contest: Text }
+// Why a correction of the voters is refused. A contest is outvoted if the precinct has more votes
+// counted there than it would have voters.
+pub type BadCorrection = unknown_precinct | outvoted(contest: Text)
 
 // Why a list of contests is refused.
 pub type BadListing = named_main | unknown_area(AreaName) | altered(contest: Text)
@@ -348,34 +349,30 @@ pub fn Ledger.receive(edit self, batch: [Delivery]) -> List<Outcome> {
   outcomes
 }
 
-// Corrects how many voters one of `main`'s precincts has, in every contest that covers it. That may
-// release a held report in each.
-pub fn Ledger.set_registered(edit self, precinct: Size, registered: Voters) {
-  require precinct < @main().precincts.size
+// Corrects how many voters a precinct has, in every contest that covers it. That may release a held
+// report in each.
+pub fn Ledger.set_registered(edit self, id: Str, registered: Voters) {
+  claim succeeds
+    == (has_precinct((old self).main(), id)
+      and every contest in old @contests { not is_outvoted(contest, id, registered) })
 
-  spec corrected = (old self).main().precincts[precinct].id
-  claim fails == any contest in old @contests { is_outvoted(contest, corrected, registered) }
   claim if succeeds {
     @contests.size == (old @contests).size
-      and every at, was in old @contests { is_corrected(was, @contests[at], corrected, registered) }
+      and every at, was in old @contests { is_corrected(was, @contests[at], id, registered) }
   } else {
     identical(self, old self)
   }
 
-  id = @main().precincts[precinct].id
+  if @main().precinct(id) is none { fail BadCorrection.unknown_precinct }
   next_root = @root + 1
   var ballot = copy @contests
   for edit contest in ballot {
     contest.set_registered(id, registered, next_root) catch _ {
-      fail Outvoted { contest: contest.name }
+      fail BadCorrection.outvoted(contest.name)
     }
   }
 
-  if ballot == @contests { return }
-  proof contests.same_races(@contests, ballot)
-  leaders_before = leaders_by_race(@contests)
-  @contests = ballot
-  @start_root(leaders_before)
+  adopt(edit self, ballot)
 }
 
 spec fn withdraws_if_chosen(was: Contest, now: Contest, id: Str, only: Str?) -> Bool {
@@ -421,14 +418,21 @@ pub fn Ledger.withdraw(edit self, id: Str, only: Str?) -> List<ContestRevision> 
     contest.withdraw(id, next_root)
   }
 
-  if ballot != @contests {
-    proof contests.same_races(@contests, ballot)
-    leaders_before = leaders_by_race(@contests)
-    @contests = ballot
-    @start_root(leaders_before)
-  }
-
+  adopt(edit self, ballot)
   reports
+}
+
+// Gives the ledger an edited copy of its contests, in a new root, unless nothing in it has changed.
+// It isn't a method, since only its callers know that the edits keep the claims on every method.
+fn adopt(edit election: Ledger, take ballot: List<Contest>) {
+  proved require ballot.size == election.contests.size
+    and every at, contest in election.contests { is_same_contest(contest, ballot[at]) }
+
+  if ballot == election.contests { return }
+  proof contests.same_races(election.contests, ballot)
+  leaders_before = leaders_by_race(election.contests)
+  election.contests = ballot
+  election.start_root(leaders_before)
 }
 
 // Moves on to the next root, and lists each race that it gives other leaders.

@@ -122,7 +122,7 @@ test "a backup's held reports stay held, unless one as new or newer has been cou
   ])
 
   backup = copy ledger
-  ledger.set_registered(0, 150)
+  ledger.set_registered("a1", 150)
   _ = ledger.receive([delivery(1, 2, 1, 1), delivery(2, 2, 1, 1)])
   restored = ledger.restore_from(backup)
   expect restored.main().precincts.map(precinct => precinct.held.map(held => Int(held.revision)))
@@ -208,7 +208,7 @@ test "however often a site is restored, and from whichever backup, no number is 
 test "a contest starts with its own precincts, their voters as corrected, and no reports" {
   var ledger = small_ledger()
   _ = ledger.receive([delivery(0, 1, 5, 6), delivery(2, 1, 200, 0)])
-  ledger.set_registered(2, 150)
+  ledger.set_registered("b1", 150)
   was = copy ledger
   ledger.add_contests([house(), levy()])
   expect ledger.root == 4 and ledger.main() == was.main()
@@ -264,7 +264,7 @@ test "a correction of the voters reaches every contest there, in one root" {
     in_contest(1, delivery(1, 3, 0, 111)),
   ])
 
-  ledger.set_registered(2, 110)
+  ledger.set_registered("b1", 110)
   b1 = [ledger.main().precincts[2], ledger.contests[1].precincts[1]]
   expect b1.map(precinct => (Int(precinct.registered), precinct.counted?.votes.sum()))
     == [(110, some(110)), (110, some(110))]
@@ -275,9 +275,10 @@ test "votes in any one contest can refuse a correction, and those of several are
   var ledger = whole_ballot()
   _ = ledger.receive([delivery(0, 1, 40, 30), in_contest(2, delivery(0, 1, 50, 45))])
   was = copy ledger
-  expect ledger.set_registered(0, 94) fails Outvoted { contest: "levy" }
+  expect ledger.set_registered("a1", 94) fails :outvoted("levy")
+  expect ledger.set_registered("z9", 100) fails :unknown_precinct
   expect ledger == was
-  ledger.set_registered(0, 95)
+  ledger.set_registered("a1", 95)
   expect ledger.contests.all(contest => contest.precincts[0].registered == 95)
 }
 

@@ -132,11 +132,8 @@ fn acknowledge(target: Site, numbers: [Int]) -> Ending {
 
 fn register(target: Site, id: Str, voters: Voters) -> Ending {
   publications = target.change((edit election) => {
-    at = election.main().precincts.find_where(precinct => precinct.id == id)
-      else fail Problem { message: "there's no precinct {id}" }
-    election.set_registered(at, voters) catch e {
-      message = messages.about(e.contest, "{id} has more than {voters} votes counted")
-      fail Problem { message }
+    election.set_registered(id, voters) catch e {
+      fail Problem { message: messages.not_corrected(id, voters, e) }
     }
   })
 

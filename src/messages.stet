@@ -1,13 +1,15 @@
 // The lines that the commands print.
 import ./areas
 import ./contests { Contest, main_name }
-import ./ledger { BadListing, BadWithdrawal, ContestRevision, Delivery, LeaderChange, Ledger }
-import ./precincts { Outcome, Precinct, Report }
+import ./ledger {
+  BadCorrection, BadListing, BadWithdrawal, ContestRevision, Delivery, LeaderChange, Ledger,
+}
+import ./precincts { Outcome, Precinct, Report, Voters }
 import ./public { Publication }
 import ./site { Status }
 
 // Marks a line with its contest, unless that's `main`.
-pub fn about(contest: Str, line: Str) -> Text {
+fn about(contest: Str, line: Str) -> Text {
   if contest == main_name { line } else { "[{contest}] {line}" }
 }
 
@@ -40,6 +42,13 @@ pub fn received(election: Ledger, delivery: Delivery, outcome: Outcome) -> Text 
   contest = election.contests[delivery.contest]
   id = contest.precincts[delivery.precinct].id
   about(contest.name, "{id} revision {delivery.report.revision}: {explanation(outcome)}")
+}
+
+pub fn not_corrected(id: Str, voters: Voters, problem: BadCorrection) -> Text {
+  match problem {
+    :unknown_precinct => "there's no precinct {id}"
+    :outvoted(contest) => about(contest, "{id} has more than {voters} votes counted")
+  }
 }
 
 pub fn withdrawn(id: Str, report: ContestRevision) -> Text {
