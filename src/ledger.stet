@@ -42,7 +42,7 @@ pub type Ledger {
   pub readonly contests: List<Contest>,
   pub readonly root: RootNumber = 1,  // the root that shows these counts
   pub readonly unacknowledged: List<LeaderChange> = [],
-  changes_raised: Count = 0,  // They're numbered from 1, and a number is never used again.
+  highest_number: Count = 0,  // of the changes that it has listed, or that a restore jumped over
 }
   // `main` comes first, and each contest has a name of its own.
   claim @contests.size > 0 and @contests[0].name == "main"
@@ -52,7 +52,7 @@ pub type Ledger {
   }
 
   // Each change of leader on the list has a number of its own, which `acknowledge` accepts.
-  claim every change in @unacknowledged { 1 <= change.number <= @changes_raised }
+  claim every change in @unacknowledged { 1 <= change.number <= @highest_number }
   claim every at in 1..@unacknowledged.size {
     @unacknowledged[at - 1].number < @unacknowledged[at].number
   }
@@ -98,10 +98,11 @@ pub type Ledger {
     every change in old @unacknowledged { @unacknowledged.has(change) }
   }
 
-  // A number is never given out again, so a late acknowledgment can't take off a newer change.
+  // One ledger never gives a number out again, so a late acknowledgment can't take off a newer
+  // change. For a backup that takes a ledger's place, see `restored_numbers`.
   claim every method {
-    @changes_raised >= old @changes_raised and every change in @unacknowledged {
-      (old @unacknowledged).has(change) or change.number > old @changes_raised
+    @highest_number >= old @highest_number and every change in @unacknowledged {
+      (old @unacknowledged).has(change) or change.number > old @highest_number
     }
   }
 
@@ -112,10 +113,12 @@ pub type Ledger {
 pub Ledger is Bytes {
   is_saved = true
   version = 2
+  highest_number as "changes_raised"
 
   fn upgrade(take old: LedgerV1) -> Ledger {
     LedgerV1 { candidates, precincts, root, unacknowledged, changes_raised } = take old
-    Ledger { contests: [Contest.main(candidates, precincts)], root, unacknowledged, changes_raised }
+    ballot: List<Contest> = [Contest.main(candidates, precincts)]
+    Ledger { contests: ballot, root, unacknowledged, highest_number: changes_raised }
   }
 }
 
@@ -172,7 +175,7 @@ spec fn lists_every_change(was: Ledger, now: Ledger) -> Bool {
   every race: Race {
     leaders_of(was.contests, race) == leaders_of(now.contests, race)
       or any change in now.unacknowledged {
-        change.race() == race and change.number > was.changes_raised and describes(change, was, now)
+        change.race() == race and change.number > was.highest_number and describes(change, was, now)
       }
   }
 }
@@ -194,7 +197,7 @@ pub spec fn can_follow(was: Ledger, now: Ledger) -> Bool {
     })
     and (not agree_on_voters(was.contests) or agree_on_voters(now.contests))
     and now.root >= was.root
-    and now.changes_raised >= was.changes_raised
+    and now.highest_number >= was.highest_number
     and lists_every_change(was, now)
 }
 
@@ -209,7 +212,7 @@ spec fn carries_on(backup: Ledger, ballot: [Contest]) -> Bool {
 pub spec fn restores(backup: Ledger, now: Ledger) -> Bool {
   carries_on(backup, now.contests)
     and agree_on_voters(now.contests)
-    and now.changes_raised >= backup.changes_raised
+    and now.highest_number >= backup.highest_number
     and (every change in backup.unacknowledged { now.unacknowledged.has(change) })
     and lists_every_change(backup, now)
     and lists_only_changes(backup, now)
@@ -441,13 +444,13 @@ fn Ledger.start_root(edit self, leaders_before: Map<Race, List<Size>>) {
   claim every race: Race {
     if has_race(@contests, race) and leaders_before.get(race) != leaders_of(@contests, race) {
       any change in @unacknowledged {
-        change.race() == race and change.number > old @changes_raised
+        change.race() == race and change.number > old @highest_number
       }
     }
   }
 
   claim every change in @unacknowledged {
-    ((old @unacknowledged).has(change) and change.number <= old @changes_raised)
+    ((old @unacknowledged).has(change) and change.number <= old @highest_number)
       or (change.root == @root
         and leaders_before.get(change.race()) == change.before
         and change.after == leaders_of(@contests, change.race())
@@ -459,15 +462,15 @@ fn Ledger.start_root(edit self, leaders_before: Map<Race, List<Size>>) {
   for race, after in leaders_after {
     invariant every done, found in leaders_after {
       _rest.has(done) or leaders_before.get(done) == found or any change in @unacknowledged {
-        change.race() == done and change.number > old @changes_raised
+        change.race() == done and change.number > old @highest_number
       }
     }
 
     before = leaders_before[race]
     if before == after { continue }
 
-    @changes_raised += 1
-    @unacknowledged.push(LeaderChange(@changes_raised, @root, race, before, after))
+    @highest_number += 1
+    @unacknowledged.push(LeaderChange(@highest_number, @root, race, before, after))
   }
 }
 
@@ -480,8 +483,8 @@ pub fn Ledger.restored(self, root: RootNumber, take ballot: List<Contest>) -> Le
   claim result.root == root and result.contests == old ballot and restores(self, result)
 
   (leaders_before, leaders_after) = (leaders_by_race(@contests), leaders_by_race(ballot))
-  (skipped, reserved) = restored_numbers(leaders_after.size, @root, root)
-  var number = max(@changes_raised, skipped), unacknowledged = copy @unacknowledged
+  numbers = restored_numbers(leaders_after.size, @root, root)
+  var number = max(@highest_number, numbers.skipped), unacknowledged = copy @unacknowledged
   for race, after in leaders_after {
     invariant every change in unacknowledged {
       @unacknowledged.has(change)
@@ -496,7 +499,7 @@ pub fn Ledger.restored(self, root: RootNumber, take ballot: List<Contest>) -> Le
         or (leaders_before.get(done) else []) == found
         or any change in unacknowledged {
           change.race() == done
-            and change.number > @changes_raised
+            and change.number > @highest_number
             and change.root == root
             and (leaders_before.get(done) else []) == change.before
             and change.after == found
@@ -510,28 +513,42 @@ pub fn Ledger.restored(self, root: RootNumber, take ballot: List<Contest>) -> Le
     }
   }
 
-  Ledger { contests: ballot, root, unacknowledged, changes_raised: max(number, reserved) }
+  Ledger { contests: ballot, root, unacknowledged, highest_number: max(number, numbers.limit) }
 }
+
+// A restore gives each race one of the numbers just above `skipped`. Later roots go on from
+// `limit`.
+data RestoredNumbers { skipped: Int, limit: Int }
 
 // Nothing records which numbers the lost ledger gave out, and it may have been restored itself. So
 // no ledger at root R goes above R * R numbers for each race. That limit never falls, as no contest
 // is removed, and a root that adds races lists no change. A restore at R takes a block near the top
-// of it, and each root that a backup may be from has its own. Returns the number before the block,
-// and the top.
-fn restored_numbers(race_count: Size, backup: RootNumber, root: RootNumber) -> (Int, Int) {
+// of it, and each root that a backup may be from has its own.
+//
+// Say that a site has 5 races, and is restored at root 3:
+//
+//    1 to 20   may have been given out by root 2, even by a restore there (5 * 2 * 2)
+//   21 to 30   may have been given out by root 3, and by a root 4 that was never published
+//   36 to 40   are for a restore of a backup of root 2
+//   41 to 45   are for a restore of a backup of root 1, and end at the limit (5 * 3 * 3)
+//   46 and up  are for the roots after either restore
+fn restored_numbers(race_count: Size, backup: RootNumber, root: RootNumber) -> RestoredNumbers {
   require backup < root
 
   // The lost ledger may have been two roots past that limit for R - 1, with one left unpublished.
-  claim result.0 >= race_count * (root - 1) * (root - 1) + 2 * race_count
-  claim result.0 + race_count <= result.1 == race_count * root * root
+  claim result.skipped >= race_count * (root - 1) * (root - 1) + 2 * race_count
+  claim result.skipped + race_count <= result.limit == race_count * root * root
 
-  top = race_count * root * root
-  (top - race_count * backup, top)
+  limit = race_count * root * root
+  RestoredNumbers { skipped: limit - race_count * backup, limit }
 }
+
+expect restored_numbers(5, backup: 2, root: 3) == RestoredNumbers { skipped: 35, limit: 45 }
+expect restored_numbers(5, backup: 1, root: 3) == RestoredNumbers { skipped: 40, limit: 45 }
 
 // A change may be acknowledged twice, but not before it has happened.
 pub fn Ledger.acknowledge(edit self, numbers: [Int]) {
-  claim succeeds == every number in numbers { 1 <= number <= @changes_raised }
+  claim succeeds == every number in numbers { 1 <= number <= @highest_number }
   claim if succeeds {
     @unacknowledged == (old @unacknowledged).filter(change => not numbers.has(change.number))
   } else {
@@ -539,7 +556,7 @@ pub fn Ledger.acknowledge(edit self, numbers: [Int]) {
   }
 
   for number in numbers {
-    if not (1 <= number <= @changes_raised) { fail NoSuchChange { number } }
+    if not (1 <= number <= @highest_number) { fail NoSuchChange { number } }
   }
 
   proof numbers_rise(@unacknowledged)

@@ -150,7 +150,8 @@ test "a withdrawal since the backup settles only the held reports that its count
   expect restored[1].withdrawn == WithdrawnReport { revision: 2, votes: none }
 }
 
-// A root that's `unpublished` is saved, and its changes are shown, just before the ledger is lost.
+// A root that's `unpublished` is saved just before the ledger is lost. Editors are never shown its
+// changes, but a restore from an older root leaves room for them, so their numbers count as given.
 type Event =
   | report(Position, Few, Few)
   | add_contest
