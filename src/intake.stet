@@ -5,37 +5,31 @@ import system
 import tasks
 import ./inbox { Inbox }
 import ./input { Invalid, ReportParser }
-import ./ledger { Delivery, Ledger }
+import ./ledger { Delivery }
 import ./messages
-import ./precincts { RootNumber }
+import ./precincts { Outcome, RootNumber }
 import ./problem { Problem }
 import ./site { Site }
 
-// What to tell the operator. It's printed once the site is unlocked, since printing may block.
-data Receipt { lines: List<Text> = [], has_held: Bool = false, root: RootNumber = 1 }
+// `root` is the one that was current once the batch had been taken.
+data Receipt { has_held: Bool, root: RootNumber }
 
-// Publishes the reports that `gather` returns as one root. Returns the receipt that it printed.
+// Publishes the reports that `gather` returns as one root, and prints what became of them.
 fn publish<E>(target: Site, gather: fn(ReportParser) -> List<Delivery> fails E) -> Receipt {
-  var receipt = Receipt {}
-  publications = target.change((edit election) => {
+  var batch = List<Delivery>(), outcomes = List<Outcome>()
+  update = target.change((edit election) => {
     batch = gather(ReportParser.new(election))
-    receipt = receive(edit election, batch)
+    outcomes = election.receive(batch)
   })
 
-  for line in receipt.lines { Console.print(line) }
-  for publication in publications { Console.print(messages.published(publication)) }
-  receipt
-}
-
-fn receive(edit election: Ledger, batch: [Delivery]) -> Receipt {
-  listed = election.unacknowledged.size
-  outcomes = election.receive(batch)
-  var lines = List.filled_by(batch.size, at => messages.received(election, batch[at], outcomes[at]))
-  for change in election.unacknowledged[listed..] {
-    lines.push(messages.change_line(election, change))
+  // Printing may block, so it waits until the site is unlocked.
+  for at, delivery in batch {
+    Console.print(messages.received(update.election, delivery, outcomes[at]))
   }
 
-  Receipt { lines, has_held: outcomes.any(outcome => outcome.is_held), root: election.root }
+  for change in update.new_changes { Console.print(messages.change_line(update.election, change)) }
+  for publication in update.publications { Console.print(messages.published(publication)) }
+  Receipt { has_held: outcomes.any(outcome => outcome.is_held), root: update.election.root }
 }
 
 // Takes all of the files or none. Returns whether a report was held back.

@@ -151,6 +151,11 @@ pub fn Ledger.contest(self, name: Str) -> read Contest? {
   @contests.first_where(contest => contest.name == name)
 }
 
+// Returns the changes of leader that it has listed since it was that ledger.
+pub fn Ledger.changes_since(self, earlier: Ledger) -> List<LeaderChange> {
+  @unacknowledged.filter(change => change.number > earlier.highest_number)
+}
+
 fn LeaderChange.new(
   number: Int,
   root: RootNumber,

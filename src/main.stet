@@ -7,7 +7,7 @@ import system
 import ./inbox { Inbox }
 import ./input { Invalid }
 import ./intake
-import ./ledger { Ledger }
+import ./ledger { ContestRevision, Ledger }
 import ./messages
 import ./precincts { Voters }
 import ./problem { Problem }
@@ -95,7 +95,7 @@ fn init(path: Path, list: cli.File, candidates: [Text]) -> Ending {
     fail e.in_file(list.text())
   }
 
-  print_publications(site.create(path, Ledger.new(copy candidates, precincts)))
+  print_publications(site.create(path, Ledger.new(copy candidates, precincts)).publications)
   :done
 }
 
@@ -104,13 +104,13 @@ fn add_contests(target: Site, list: cli.File) -> Ending {
     fail e.in_file(list.text())
   }
 
-  publications = target.change((edit election) => {
+  update = target.change((edit election) => {
     election.add_contests(listings) catch e {
       fail Invalid { message: messages.refused(e) }.in_file(list.text())
     }
   })
 
-  print_publications(publications)
+  print_publications(update.publications)
   :done
 }
 
@@ -120,42 +120,38 @@ fn status(target: Site) -> Ending {
 }
 
 fn acknowledge(target: Site, numbers: [Int]) -> Ending {
-  publications = target.change((edit election) => {
+  update = target.change((edit election) => {
     election.acknowledge(numbers) catch e {
       fail Problem { message: "there's no change {e.number}" }
     }
   })
 
-  print_publications(publications)
+  print_publications(update.publications)
   :done
 }
 
 fn register(target: Site, id: Str, voters: Voters) -> Ending {
-  publications = target.change((edit election) => {
+  update = target.change((edit election) => {
     election.set_registered(id, voters) catch e {
       fail Problem { message: messages.not_corrected(id, voters, e) }
     }
   })
 
-  print_publications(publications)
+  print_publications(update.publications)
   :done
 }
 
 fn withdraw(target: Site, id: Str, only: Str?) -> Ending {
-  var lines = List<Text>()
-  publications = target.change((edit election) => {
-    listed = election.unacknowledged.size
+  var reports = List<ContestRevision>()
+  update = target.change((edit election) => {
     reports = election.withdraw(id, only) catch e {
       fail Problem { message: messages.not_withdrawn(id, e) }
     }
-
-    changes = election.unacknowledged[listed..]
-    lines = reports.map(report => messages.withdrawn(id, report))
-      + changes.map(change => messages.change_line(election, change))
   })
 
-  for line in lines { Console.print(line) }
-  print_publications(publications)
+  for report in reports { Console.print(messages.withdrawn(id, report)) }
+  for change in update.new_changes { Console.print(messages.change_line(update.election, change)) }
+  print_publications(update.publications)
   :done
 }
 

@@ -3,7 +3,7 @@
 // A change is saved in the ledger first, and published afterward. If a run is killed in between,
 // the next one renders the same tree from the same ledger, and writes whatever is still missing.
 import io
-import ./ledger { Ledger, can_follow, restores }
+import ./ledger { LeaderChange, Ledger, can_follow, restores }
 import ./ledger_file
 import ./precincts { RootNumber }
 import ./problem { Problem }
@@ -19,6 +19,14 @@ pub type Site { folder: io.Folder, role: Role = :command }
 // A site's ledger, and the last of its roots that's been published, if any has.
 pub data Status { election: Ledger, last_published: RootNumber? }
 
+// What came of a change. It publishes up to two roots: one that an earlier run left unfinished, and
+// then its own.
+pub data Update {
+  election: Ledger,
+  new_changes: List<LeaderChange>,
+  publications: List<Publication>,
+}
+
 pub type Recovery = published(Publication) | repaired(root: RootNumber, written: Int)
 
 // What readers have seen. With no link, that may be any of the retained roots.
@@ -32,7 +40,7 @@ pub fn Site.open_to_watch(path: Path) -> Site {
 }
 
 // Sets a site up, and publishes its first root. The same call again finishes an interrupted one.
-pub fn create(path: Path, election: Ledger) -> List<Publication> {
+pub fn create(path: Path, election: Ledger) -> Update {
   site = Site { folder: io.Folder.open_or_create(path) }
   site.start_ledger(election)
   site.change(_ => {})
@@ -202,9 +210,8 @@ fn Site.save(self, election: Ledger) {
   @folder.save(ledger_name, ledger_file.encode(election))
 }
 
-// Every change to the ledger goes through here, one run at a time. Returns the roots that it
-// published: one that an earlier run left unfinished, and one for this change.
-pub fn Site.change<E>(self, change: fn(edit Ledger) fails E) -> List<Publication> {
+// Every change to the ledger goes through here, one run at a time.
+pub fn Site.change<E>(self, change: fn(edit Ledger) fails E) -> Update {
   // Readers never see counts that a crash could take out of the ledger.
   claim before Site.publish(_, shown) {
     (last Site.load returned loaded and loaded == shown) or Site.save(election: shown) returned _
@@ -227,7 +234,8 @@ pub fn Site.change<E>(self, change: fn(edit Ledger) fails E) -> List<Publication
   change(edit now)
   if now != was { @save(now) }
   if now.root != was.root { publications.push(@publish(now)) }
-  publications
+  new_changes = now.changes_since(was)
+  Update { election: now, new_changes, publications }
 }
 
 // Finishes an interrupted publication, or else puts back what the published root has lost.
