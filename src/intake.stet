@@ -1,7 +1,6 @@
 // Brings files of reports into a site, from the command line or from its inbox.
 import cli
 import io
-import system
 import tasks
 import ./inbox { Inbox }
 import ./input { Invalid, ReportParser }
@@ -23,12 +22,7 @@ fn publish<E>(target: Site, gather: fn(ReportParser) -> List<Delivery> fails E) 
   })
 
   // Printing may block, so it waits until the site is unlocked.
-  for at, delivery in batch {
-    Console.print(messages.received(update.election, delivery, outcomes[at]))
-  }
-
-  for change in update.new_changes { Console.print(messages.change_line(update.election, change)) }
-  for publication in update.publications { Console.print(messages.published(publication)) }
+  messages.print_batch(batch, outcomes, update)
   Receipt { has_held: outcomes.any(outcome => outcome.is_held), root: update.election.root }
 }
 
@@ -72,10 +66,7 @@ fn take_files(target: Site, arrivals: Inbox, names: [Text]) {
     batch
   }))
 
-  for _, reason in rejected {
-    Log.line("totals: rejected {system.unquoted_line(reason.message)}")
-  }
-
+  for _, reason in rejected { messages.print_rejection(reason) }
   arrivals.put_away(taken, :done, receipt.root)
   arrivals.put_away(rejected.keys(), :rejected, receipt.root)
 }

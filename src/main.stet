@@ -11,7 +11,7 @@ import ./ledger { ContestRevision, Ledger }
 import ./messages
 import ./precincts { Voters }
 import ./problem { Problem }
-import ./public { Public, Publication }
+import ./public { Public }
 import ./site { Site }
 
 // A new command can't go round the functions that have the claims.
@@ -85,17 +85,13 @@ table Ending | exit_code: u8 {
   held_back  | 3  // 2 is for a wrong command line.
 }
 
-fn print_publications(publications: [Publication]) {
-  for publication in publications { Console.print(messages.published(publication)) }
-}
-
 fn init(path: Path, list: cli.File, candidates: [Text]) -> Ending {
   if input.candidates_problem(candidates) is some(message) { fail Problem { message } }
   precincts = input.parse_precincts(io.read(list.path())) catch Invalid(e) {
     fail e.in_file(list.text())
   }
 
-  print_publications(site.create(path, Ledger.new(copy candidates, precincts)).publications)
+  messages.print_roots(site.create(path, Ledger.new(copy candidates, precincts)))
   :done
 }
 
@@ -106,27 +102,25 @@ fn add_contests(target: Site, list: cli.File) -> Ending {
 
   update = target.change((edit election) => {
     election.add_contests(listings) catch e {
-      fail Invalid { message: messages.refused(e) }.in_file(list.text())
+      fail Invalid { message: messages.not_added(e) }.in_file(list.text())
     }
   })
 
-  print_publications(update.publications)
+  messages.print_roots(update)
   :done
 }
 
 fn status(target: Site) -> Ending {
-  for line in messages.status(target.status()) { Console.print(line) }
+  messages.print_status(target.status())
   :done
 }
 
 fn acknowledge(target: Site, numbers: [Int]) -> Ending {
   update = target.change((edit election) => {
-    election.acknowledge(numbers) catch e {
-      fail Problem { message: "there's no change {e.number}" }
-    }
+    election.acknowledge(numbers) catch e { fail Problem { message: messages.not_acknowledged(e) } }
   })
 
-  print_publications(update.publications)
+  messages.print_roots(update)
   :done
 }
 
@@ -137,7 +131,7 @@ fn register(target: Site, id: Str, voters: Voters) -> Ending {
     }
   })
 
-  print_publications(update.publications)
+  messages.print_roots(update)
   :done
 }
 
@@ -149,20 +143,12 @@ fn withdraw(target: Site, id: Str, only: Str?) -> Ending {
     }
   })
 
-  for report in reports { Console.print(messages.withdrawn(id, report)) }
-  for change in update.new_changes { Console.print(messages.change_line(update.election, change)) }
-  print_publications(update.publications)
+  messages.print_withdrawal(id, reports, update)
   :done
 }
 
 fn recover(target: Site) -> Ending {
-  match target.recover() {
-    :published(publication) => print_publications([publication])
-    :repaired(root, written) => if written > 0 {
-      Console.print("repaired root {root}: {written} written")
-    }
-  }
-
+  messages.print_recovery(target.recover())
   status(target)
 }
 
@@ -176,9 +162,7 @@ fn watch(path: Path) -> Ending {
 
 fn prune(target: Site, keep: RootCount) -> Ending {
   (finished, removed) = target.prune(keep)
-  if finished is some(publication) { print_publications([publication]) }
-  roots = removed.roots.with_noun("root", "roots")
-  Console.print("removed {roots} and {removed.files.with_noun("file", "files")}")
+  messages.print_prune(finished, removed)
   :done
 }
 
