@@ -89,6 +89,8 @@ fn holds(folder: io.Folder, file: File) -> Bool {
   contents == file.contents.bytes
 }
 
+// Puts all but the root's own file in place. They go in one batch, so that they share their syncs.
+// A file gets its name only after its contents are synced, so one that has its name is finished.
 fn Public.put_files(self, files: Tree) -> Publication {
   claim if succeeds {
     are_in_place(files.main.precincts)
@@ -96,50 +98,50 @@ fn Public.put_files(self, files: Tree) -> Publication {
       and every branch in files.added { is_branch_in_place(branch) }
   }
 
+  folder = @folder.subfolder(files_folder)
   totals = files.added.map(branch => branch.total)
-  var levels: List<[File]> = [files.main.precincts, files.main.areas, totals]
-  for done, branch in files.added {
-    invariant levels.size == 3 + 2 * done
-    invariant every at in 0..done {
-      identical(levels[3 + 2 * at], files.added[at].precincts)
-        and identical(levels[4 + 2 * at], files.added[at].areas)
-    }
-
-    levels.push(branch.precincts)
-    levels.push(branch.areas)
-  }
-
-  put(@folder.subfolder(files_folder), levels, files.root().changed_in)
-}
-
-fn Public.put_root(self, root: File) -> Publication {
-  put(@folder.subfolder(roots_folder), [[root]], root.changed_in)
-}
-
-// A file gets its name only after its contents are synced, so one that has its name is finished.
-fn put(folder: io.Folder, levels: [[File]], root: RootNumber) -> Publication {
-  claim if succeeds {
-    every files in levels { are_in_place(files) }
-  }
-
-  var publication = Publication { root }
+  var publication = Publication { root: files.root().changed_in }
   file_changes.save_many(batch => {
-    for files in levels {
-      for file in files {
-        if not holds(folder, file) {
-          stage(edit batch, folder, file.name, file.contents)
-          publication.written += 1
-        } else if file.changed_in == root {
-          publication.salvaged += 1
-        } else {
-          publication.reused += 1
-        }
-      }
+    put(edit batch, folder, files.main.precincts, edit publication)
+    put(edit batch, folder, files.main.areas, edit publication)
+    put(edit batch, folder, totals, edit publication)
+    for branch in files.added {
+      put(edit batch, folder, branch.precincts, edit publication)
+      put(edit batch, folder, branch.areas, edit publication)
     }
   })
 
   folder.sync()  // The names of salvaged files may not be durable yet.
   publication
+}
+
+fn Public.put_root(self, root: File) -> Publication {
+  folder = @folder.subfolder(roots_folder)
+  var publication = Publication { root: root.changed_in }
+  file_changes.save_many(batch => put(edit batch, folder, [root], edit publication))
+  folder.sync()  // It may have been salvaged too.
+  publication
+}
+
+// Adds each file that the folder lacks to the batch, and counts how each one got there.
+fn put(
+  edit batch: file_changes.SaveBatch,
+  folder: io.Folder,
+  files: [File],
+  edit publication: Publication,
+) {
+  claim if succeeds { are_in_place(files) }
+
+  for file in files {
+    if not holds(folder, file) {
+      stage(edit batch, folder, file.name, file.contents)
+      publication.written += 1
+    } else if file.changed_in == publication.root {
+      publication.salvaged += 1
+    } else {
+      publication.reused += 1
+    }
+  }
 }
 
 // It also replaces a link that has taken the file's name.
