@@ -11,6 +11,10 @@ import ./problem { Problem }
 import ./survey { Survey, has_page }
 import ./tree { Branch, File, Page, Tree, files_folder, roots_folder }
 
+// These two paths are from the site's folder.
+pub const folder_path = "public"
+pub const roots_path = "{folder_path}/{roots_folder}"
+
 pub const link_name = "current.json"
 
 pub type Public { folder: io.Folder }
@@ -18,11 +22,11 @@ pub type Public { folder: io.Folder }
 pub data Root { number: RootNumber, name: Text }
 
 pub fn Public.create(site: io.Folder) -> Public {
-  for name in [files_folder, roots_folder] { site.make_folders("public/{name}") }
+  for name in [files_folder, roots_folder] { site.make_folders("{folder_path}/{name}") }
   Public.open(site)
 }
 
-pub fn Public.open(site: io.Folder) -> Public { Public { folder: site.subfolder("public") } }
+pub fn Public.open(site: io.Folder) -> Public { Public { folder: site.subfolder(folder_path) } }
 
 fn Root.from_name(name: Str) -> Root? {
   (digits, rest) = name.cut('-')

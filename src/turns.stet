@@ -9,9 +9,10 @@
 // anyway, so waiting writes nothing, and a kill leaves nothing behind.
 import io
 import tasks
+import ./public
 
-const door_folder = "public"
-const line_folder = "public/roots"
+const door_folder = public.folder_path
+const line_folder = public.roots_path
 
 // If nobody takes the site for this long, the run that's next must be suspended, and is passed.
 const idle_limit = 1s

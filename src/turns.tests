@@ -1,7 +1,8 @@
-// src/main.tests has the site's other tests. These are about whose turn it is.
+// The order of turns, for any timing. scenes/taking_turns.tests runs the real commands.
 import system { Disks, FakeDisk }
 import tasks
 import ./samples { small_ledger }
+import ./site { Site }
 
 with Fs, Disk, Disks, FileInfo, FileControl = FakeDisk.new()
 
@@ -39,7 +40,7 @@ test "however runs arrive, a command waits for one new batch at most, and a batc
   editors: Editors,
   batch_length: Few,
 ) {
-  _ = create("site", small_ledger())
+  _ = site.create("site", small_ledger())
   (batches, by_editor) = tasks.all(
     () => take_turns(Site.open_to_watch("site"), 6, 10ms * batch_length),
     () => tasks.map(editors, editor => {
