@@ -327,6 +327,11 @@ pub fn Site.prune(self, keep: Size) -> (Publication?, Pruned) {
 // Finishes what an interrupted run left, so that the ledger's root is published, durably. Returns
 // none if readers could see it already.
 fn Site.catch_up(self, election: Ledger) -> Publication? {
+  claim if succeeds {
+    last Site.seen returned seen
+      and (result is none) == (seen is :linked(current) and current.number == election.root)
+  }
+
   seen = @seen()
   @check_in_step(seen, election)
   readers = Public.create(@folder)  // A site that's restored may have only its ledger.
