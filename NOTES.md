@@ -133,8 +133,8 @@ These are the ones that neither SPEC.md nor README.md gives.
   the number after the published one.
 - A restore drops a held report of the backup's if one as new or newer has been counted since. A
   held report that fits the published voters is only counted if it's sent again.
-- A tree that lacks or alters one of the backup's contests is refused as another election's. A
-  refused restore changes nothing.
+- A tree that lacks or alters one of the backup's contests is refused as another election's, and so
+  is one whose contests disagree on a precinct's voters. A refused restore changes nothing.
 - The tree only has a withdrawn report's revision. So after a restore from a backup that's older
   than that report, each sound report with that revision is held, even the mistake itself. A backup
   that counts that revision is trusted to have its votes.

@@ -1,13 +1,18 @@
 # totals
 
-Publishes an election's results as thousands of small JSON files whose totals agree. A report
-rewrites one precinct, its county, its district and the total. Every other file is reused, and one
-link then flips to show readers the whole new tree at once. A site can hold a whole ballot of
-contests behind that link. It runs on Linux.
+`totals` publishes an election's results on the night, as small JSON files for a news site's maps
+and charts. It's for a graphics desk. Counties send it their precincts' reports, an operator keeps
+it running, and editors use it to see where the lead has changed and which reports look wrong.
 
-Build it with `stet release -o out/totals`, and put out/ on your PATH.
+Each precinct is in one county and one district. Readers always get totals that agree with the
+precincts below them, even while reports are arriving or if the program is killed.
 
-## Try it
+It runs on Linux. Build it with `stet release -o out/totals`, and put out/ on your PATH.
+
+## Running a night
+
+First set up a *site*, which is a folder for one election, from a list of precincts and the
+candidates' names. Run these examples in order, in an empty folder.
 
 ```sh
 cat > precincts.csv <<END
@@ -17,20 +22,59 @@ a2,Adams,South,100
 b1,Brown,North,100
 END
 
+totals init site precincts.csv Ada Bo
+```
+```text
+published root 1: 7 written, 0 salvaged, 0 reused
+```
+
+The site keeps all that it knows in a private file, its *ledger*. Each version of the results that
+it publishes is a tree of files with a numbered *root*, and site/public/current.json is a link to
+the latest. A new root reuses the files that haven't changed, and salvages any that an interrupted
+run had finished.
+
+Then submit reports as they come. A report gives a precinct's whole count. A correction is a report
+with a higher revision, and the highest counts, whichever arrives first.
+
+```sh
 cat > reports.csv <<END
 precinct,revision,Ada,Bo
 a1,1,40,30
 b1,1,90,20
 END
 
-totals init site precincts.csv Ada Bo
-totals submit site reports.csv  # a1 is published, and b1 is held back
-totals status site              # lists b1, and changes of leader 1 to 3
-totals ack site 1 2 3
-cat site/public/current.json
+totals submit site reports.csv
+```
+```text
+a1 revision 1: counted
+b1 revision 1: held back, with more votes than registered voters
+change 1: total, root 2: no votes -> Ada
+change 2: county Adams, root 2: no votes -> Ada
+change 3: district North, root 2: no votes -> Ada
+published root 2: 3 written, 0 salvaged, 4 reused
 ```
 
-A report gives a precinct's whole count. A correction is a report with a higher revision.
+Readers now see a1's votes. The report for b1 has 110 votes from 100 voters, so it's held back until
+the county corrects it or `register` corrects the voters. Each change of leader stays on the
+editors' list until one of them acknowledges it.
+
+```sh
+totals ack site 1 2
+totals status site
+```
+```text
+root 2 is published
+1 of 3 precincts: Ada 40, Bo 30
+held: b1 revision 1 has Ada 90, Bo 20, but only 100 are registered
+change 3: district North, root 2: no votes -> Ada
+```
+
+On a real night, leave `totals watch site` running, and have the counties put their files in
+site/inbox. It publishes them as `submit` does, and prints the same lines. Uploading under a name
+that begins with a dot, and then renaming the file, is always safe. If the watcher is killed, start
+it again, and it finishes what it had begun.
+
+## Commands
 
 | Command | What it does |
 |-|-|
@@ -109,10 +153,19 @@ back, so that someone can ask the county to renumber it. `register` doesn't rele
 lists it until a higher revision than the withdrawn one is counted. The withdrawn report itself is
 ignored if it comes again, or held too if a restore has lost its votes.
 
+Two things need care:
+
+- **A repeated `withdraw` takes out a real return that came in between.** The command withdraws
+  whichever report is counted, and the county then has to send that one with a higher revision.
+- **`register` can publish a held report after a withdrawal,** if it's newer than the withdrawn one
+  and now fits. That includes test figures, and no command discards a held report, so look at
+  `status` first.
+
 ## Serving it
 
 Serve SITE/public, with links followed. The rest of SITE is private, and SITE/ledger is the file to
-back up.
+back up. A copy of a site has to keep current.json as a link, as `cp -a` does, since the commands
+fail on a plain file in its place.
 
     current.json -> roots/2-HASH.json    main's total, with links to the counties and districts,
                                          and to the other contests' totals
@@ -140,7 +193,7 @@ precinct about 20 s. With 4,000 precincts and 200 contests, 12 to a precinct, on
 2. Copy the newest backup to SITE/ledger, and leave SITE/public as it is.
 3. Run `totals recover SITE --from-published`. If it's killed, run it again.
 4. Start the watcher, and send again any report that was held back or not yet published. Repeat any
-   withdrawal that wasn't published.
+   withdrawal that wasn't published, unless the real return has been counted since.
 
 Each precinct's report or withdrawal, and its voters, are taken from the published tree, so readers
 see no change. The backup's held reports and unacknowledged changes stay, and each area whose
@@ -184,120 +237,65 @@ from another copy of the site, or a backup that was made while a root was saved 
 
 ## What's proved
 
-Each rule holds in every contest, and is followed by where its proof stops. These jobs are only
-tested, for all of the rules:
+These are proved for every contest. They're about the ledger, the tree that's made from it and the
+order of a command's steps. What the disk then holds is only tested.
 
-- Reading the command line and the CSV files, and handing the ledger just what they say.
-- That a command which succeeds has saved its change, and has published it.
-- The lines that a command prints, and its exit code.
+- **Totals agree.** In each tree that's handed over for publishing, a precinct's file gives its
+  counted report. Each county, district and total gives the exact sums of its precincts, and the
+  right leaders.
+- **No precinct counts more votes than it has voters,** and no command makes its voters differ
+  between contests.
+- **No report goes back.** A counted report only gives way to a higher revision or to `withdraw`,
+  and a withdrawal only to a higher revision. The exception is a restore, which replaces the
+  backup's reports with the published ones.
+- **A newer report that fits is counted.** While a precinct's report is withdrawn, any other that
+  fits is counted or held, unless its batch counts one that's as new or newer. A held report stays
+  held until such a one is counted.
+- **A report or a withdrawal changes only the precinct and contests that it's for.** An unchanged
+  precinct keeps its file, and so does a county or a district with no changed precinct.
+- **Contests are added all together or not at all,** and are never removed or redefined.
+- **Each change of leader is listed,** and nothing else is. One ledger never gives a number twice,
+  and only `ack` takes a change off its list.
+- **The ledger is checked against what readers see** before a change is saved, or a root is
+  published, repaired, pruned or shown by `status`. It has to give the published root, or be a later
+  ledger that has each published contest, and in which no published report or withdrawal goes back.
+  Lost files and a later ledger's voters aren't compared. Without current.json, only the roots'
+  numbers are.
+- **Steps come in a safe order.** A change is saved before it's published. Each of a tree's files is
+  found or written before the link flips, or `recover` succeeds.
+- **A restore writes only the ledger,** and keeps the backup's contests and unacknowledged changes.
+- **A prune spares the current root and the newest N,** and every file that it finds below them.
 
-The rules:
-
-- **Totals agree.** In every tree that's handed over for publishing:
-  - A precinct's file gives its counted report, under the right candidates' names, or else no votes
-    and any withdrawn revision.
-  - A county or a district links to just its precincts' files. Its votes and `reporting` are their
-    exact sums.
-  - A contest's total links to each of its counties and districts once. Its votes and `reporting`
-    are the exact sums of all its precincts' files.
-  - The root is `main`'s total, and links to each other contest's, in order.
-  - The leaders, the voters and the numbers of precincts are right.
-
-  That the same bytes reach the disk, and that the link leads to that root, is only tested.
-- **Contests are added whole, and stay.** A list is added in one root or not at all. The ledger only
-  refuses it for the name `main`, an area with no precinct, or two versions of a contest. A new
-  contest has just the precincts that it covers, and no reports. No command removes a contest, or
-  changes its candidates, its `covers` or its precincts. The wording of `covers` in a file is only
-  tested.
-- **A precinct has the same voters in every contest.** No command saves a ledger that makes them
-  differ. The ledger refuses a correction just if some contest counts more votes there. Otherwise
-  the correction reaches all of them in one root.
-- **No report goes back.** A counted report only gives way to a higher revision or to `withdraw`. A
-  withdrawal only gives way to a higher revision. The exception is a restore, which replaces the
-  backup's reports with the published ones. A newer report that fits is always counted. Nothing is
-  counted but a report for that precinct, or a held one once the voters are corrected. A saved
-  ledger reads back the same if its bytes do. Holding back a report that repeats a counted revision
-  with other votes is only tested.
-- **No return is lost to a withdrawal.** While a precinct's report is withdrawn, each report in a
-  batch that fits is counted or held, unless the ledger knows it to be the withdrawn one, or that
-  batch counts one that's as new or newer. That the withdrawn one is ignored is only tested.
-- **A withdrawal takes out just the reports that it's asked to,** in one root. Other precincts and
-  contests stay as they were, and so do the precinct's voters and held reports. The ledger refuses
-  it just for an unknown precinct or contest, or a contest that doesn't cover the precinct. Then, or
-  if there's no report, the ledger doesn't change.
-- **No precinct counts more votes than it has registered voters.** A precinct that's handed a newer
-  report with more holds it back. A held report stays in the ledger until one that's as new or newer
-  is counted, and correcting the voters counts the newest that then fits. That each oversized report
-  in a batch is handed to its precinct, and so is held and not dropped, is only tested.
-- **No ledger takes back a report that readers can see, unless it has withdrawn it,** and none
-  undoes a withdrawal. Nothing is published, repaired or pruned, and no change is saved, until the
-  ledger has been checked against current.json. It has to give that very root, or else be a later
-  ledger that has:
-  - each published contest, with the same candidates and `covers`;
-  - each published report, counted or withdrawn, or a higher revision in its place;
-  - each published withdrawal, or a higher revision in its place.
-
-  If current.json is missing, it's only checked that no root in public/roots has a higher number
-  than the ledger's. A precinct whose own file is lost or can't be reached isn't compared, and a
-  later ledger's voters never are. Reading the link, the roots' names and the files, telling which
-  are lost, comparing the areas and the list of contests, the check before `init` saves a new
-  ledger, and accepting every ledger that does match are only tested.
-- **`status` never shows an older root than readers see.** It makes that same check, and only calls
-  a root published if the link has its name. That it lists just the changes of published roots, even
-  across a power cut, is only tested.
-- **When `recover` succeeds, each file of the ledger's root has been found right or written.** A
-  repair writes no other file, and leaves the link alone.
-- **A restore writes only the ledger,** and checks each time that the new ledger gives the published
-  root. The command then goes on as plain `recover`, which may publish or repair. A restore keeps
-  the backup's contests and unacknowledged changes. It keeps each held report, unless one as new or
-  newer has been counted since. It lists just the areas whose leaders differ, under numbers above
-  the backup's. That the lost ledger never gave out those numbers is only tested, and so is refusing
-  a tree with a lost file.
-- **Each change of leader is listed,** in every county, every district and the total, with the right
-  root and leaders, and nothing else is. One ledger never gives a number twice. Only an `ack` of
-  that number takes a change off its list. That a change is listed just once is only tested.
-- **A report or a withdrawal changes only its own part of the tree.** It leaves other precincts as
-  they were. A precinct's `changed_in` moves exactly when a report is counted or withdrawn there, or
-  its voters change. An unchanged precinct keeps its file's name and bytes, and so does a county or
-  a district with no changed precinct. An added contest with no report in the batch keeps all of its
-  files. A publication only writes a file that it found missing or different.
-- **A prune spares what's retained.** It keeps the current root, the roots with the N - 1 numbers
-  before it, and the N highest-numbered roots that it found. Before it removes anything, it reads
-  those roots, their contests' totals and their areas. It removes no file that they link to. Old
-  roots are removed, and that's synced, before any file is. Parsing the roots' names, the link and
-  the files is only tested, and so is leaving other people's files alone.
-- **Steps come in a safe order.** A change is saved before it's published, and each of a tree's
-  files is found or written before the link flips. A file of reports leaves working/ only after its
-  batch's change has succeeded. No command saves the ledger, publishes or prunes by any other route.
-  The code that opens the inbox and moves files out of it is only tested. So is what those steps
-  leave on the disk after a crash, and that the lock keeps runs apart.
-
-The proofs are about calls that don't panic. They assume that nobody else changes the site, and that
-two different files never share the 128 bits of hash in their names. The proof that a file keeps its
-bytes also assumes that two maps with the same entries, in the same order, are written alike.
-
-## What's checked as it runs
-
-- A ledger is refused as damaged if its checksum is wrong, it can't be decoded, it counts more votes
-  than voters, it has a precinct both counted and withdrawn, or it repeats a contest's name or a
-  change's number. One from an earlier release keeps its layout, which may have no checksum, until
-  it's next changed. After that those releases can't read it.
-- Nothing is published from a ledger that has a precinct's id or a candidate twice in a contest.
-  It's proved that the checks in `init` refuse both, and that those in `contests` refuse the second.
-- A restore checks that the published contests agree on each precinct's voters.
-- A prune checks each root, total and area that it reads against the hash in its name.
+The proofs are about calls that don't panic. They assume that nobody else changes the site, that two
+different files never share the 128 bits of hash in their names, and that equal maps in the same
+order are written alike.
 
 ## What's only tested
 
-- That a file reachable from a retained root never changes or disappears on the disk itself.
-- Salvage, repair and restore. A simulated disk gets kills, power cuts and failures at each file
-  operation, and runs several commands at once.
-- A whole night on a real disk: test/night.py kills the program again and again while an independent
-  reader checks every hash and sum.
-- That each contest prints and holds what a site with only its precincts would. test/ballot.py runs
-  200 contests on a real disk.
-- That ledgers from earlier releases still load, and give the same files.
-- The inbox, including uploads that are still under way or whose events were lost, and that every
-  file it reads is kept.
-- Whose turn it is. test/turns.py withdraws reports beside a watcher that always has a next batch.
-- That a prune frees a full disk, and that a site can be rebuilt from its ledger.
+These are tested, and not proved:
+
+- Reading the command line and the CSV files, the lines that a command prints, and its exit code.
+- That a command which succeeds has saved and published its change, that the right bytes and link
+  reach the disk, and that a file below a retained root never changes or disappears there.
+- Kills, power cuts, full or failing disks, and commands that run at once or wait for a turn. A
+  simulated disk fails at each file operation, and test/night.py kills the real program while an
+  independent reader checks every hash and sum.
+- That each oversized or conflicting report in a batch is held and not dropped, and that the
+  withdrawn one is ignored.
+- Reading back the link, the roots' names and the files, to check a ledger, restore or prune.
+- That a ledger with other areas or another order of contests is refused, that every ledger which
+  does match is accepted, and the check that `init` makes.
+- That a change of leader is listed just once, and only when its root is published, and that a
+  restore doesn't reuse a lost ledger's numbers.
+- The inbox, including uploads that are still under way.
+- That each contest goes as a site with only its precincts would, and that ledgers from earlier
+  releases still load and give the same files.
+
+A few things are checked on every run instead. A ledger is refused as damaged if its checksum is
+wrong or it breaks its own rules, as by counting more votes than voters. Nothing is published from
+one that has a precinct or a candidate twice in a contest. A restore checks that its new ledger
+gives the published root, and a prune checks each file that it reads against the hash in its name.
+
+The tests that run whole commands are in src/scenes, by subject, and the scripts in test/ try the
+built program on a real disk. Run `stet prove --thorough` and `stet test --thorough --scripts` to
+check it all.

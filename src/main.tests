@@ -4,7 +4,33 @@
 // files there have no tests, and are shared by the others: helpers, mishaps, histories and reader.
 import server/scenarios { CommandResult, run_command, write_file }
 import ./scenes/helpers {
-  expect_refusal, output_of, snapshot, with_mistake, with_three_precincts, write_reports,
+  expect_refusal, output_of, snapshot, submit_rows, with_mistake, with_three_precincts,
+  write_reports,
+}
+
+test "the night in README.md prints what it shows" with scenarios {
+  with_three_precincts(() => {
+    expect submit_rows(["a1,1,40,30", "b1,1,90,20"]) == CommandResult {
+      exit_code: 3,
+      stdout: """
+          a1 revision 1: counted
+          b1 revision 1: held back, with more votes than registered voters
+          change 1: total, root 2: no votes -> Ada
+          change 2: county Adams, root 2: no votes -> Ada
+          change 3: district North, root 2: no votes -> Ada
+          published root 2: 3 written, 0 salvaged, 4 reused
+
+          """,
+    }
+
+    expect output_of("ack site 1 2") == ""
+    expect output_of("status site").lines() == [
+      "root 2 is published",
+      "1 of 3 precincts: Ada 40, Bo 30",
+      "held: b1 revision 1 has Ada 90, Bo 20, but only 100 are registered",
+      "change 3: district North, root 2: no votes -> Ada",
+    ]
+  })
 }
 
 test "a short night has ties, a conflict, a cut-off file, acknowledgments and a prune"
